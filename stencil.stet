@@ -3,6 +3,11 @@
 
 pub module
 
+import ./exact/exactness
 import ./exact/fraction
+import ./exact/stencils
 
 pub type Fraction = fraction.Fraction
+pub type Tap = exactness.Tap
+pub type Stencil = stencils.Stencil
+pub type StencilRefusal = stencils.StencilRefusal

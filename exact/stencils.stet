@@ -1,0 +1,87 @@
+// A stencil that is known to be exact, and the requests that make one.
+
+import ./exactness { Tap }
+import ./lagrange
+
+pub type StencilRefusal =
+  | negative_derivative
+  | order_below_one
+  | repeated_offset(Int)
+  | too_few_points
+  | overflow
+
+pub StencilRefusal is Shown {
+  fn text(self) -> Text {
+    match self {
+      :negative_derivative => "a derivative can't be negative"
+      :order_below_one => "the order of accuracy has to be at least 1"
+      :repeated_offset(offset) => "offset {offset} is listed twice"
+      :too_few_points => "there are too few points for that derivative and order"
+      :overflow => "a weight's numerator or denominator doesn't fit in 64 bits"
+    }
+  }
+}
+
+// The weights that estimate one derivative. On a grid with spacing h, the estimate at x is the sum
+// of weight * f(x + offset * h), divided by h^derivative.
+pub type Stencil {
+  pub readonly derivative: Size,
+  // The estimate is exact for every polynomial of up to this degree.
+  pub readonly degree: Size,
+  pub readonly taps: List<Tap>,
+} where derivative <= degree
+  claim every power in 0..=@degree { exactness.is_exact_for(@taps, @derivative, power) }
+
+// Lists the taps, as in "-1: -1/2, 0: 0, 1: 1/2".
+pub Stencil is Shown {
+  fn text(self) -> Text { @taps.map(tap => "{tap.offset}: {tap.weight}").join(", ") }
+}
+
+// The order of accuracy: on a smooth function, the error falls as h^order.
+pub fn Stencil.order(self) -> Int { @degree - @derivative + 1 }
+
+// Derives the most accurate stencil on these offsets, which may be in any order and have gaps. It
+// is refused unless it reaches `order`.
+pub fn Stencil.derive(derivative: Int, offsets: [Int], order: Int = 1) -> Stencil
+    fails StencilRefusal {
+  claim if succeeds { result.derivative == derivative and result.order() >= order }
+  claim if succeeds { result.taps.map(tap => tap.offset) == offsets }
+  claim if offsets.size <= derivative { fails }
+
+  // Having enough points is never held against a request.
+  claim if fails :too_few_points { offsets.size < derivative + order }
+
+  check_request(derivative, order)
+  if first_repeat(offsets) is some(offset) { fail :repeated_offset(offset) }
+  if offsets.size <= derivative { fail :too_few_points }
+
+  var taps = List<Tap>()
+  for at, offset in offsets {
+    invariant taps.map(tap => tap.offset) == offsets[..at]
+
+    weight = lagrange.weight(derivative, offsets, offset) else fail :overflow
+    taps.push(Tap { offset, weight })
+  }
+
+  // Any n points are exact for n powers of x, and well-placed ones, as in a symmetric stencil,
+  // for one more.
+  exact_powers = exactness.count_exact_powers(taps, derivative, offsets.size + 1)
+  if exact_powers < offsets.size { panic("the derived weights aren't exact") }
+  if exact_powers - derivative < order { fail :too_few_points }
+  Stencil { derivative, degree: exact_powers - 1, taps }
+}
+
+fn check_request(derivative: Int, order: Int) fails StencilRefusal {
+  if derivative < 0 { fail :negative_derivative }
+  if order < 1 { fail :order_below_one }
+}
+
+fn first_repeat(offsets: [Int]) -> Int? {
+  var seen = Set<Int>()
+  for offset in offsets {
+    if seen.has(offset) { return offset }
+    seen.add(offset)
+  }
+
+  none
+}

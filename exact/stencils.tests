@@ -1,0 +1,79 @@
+import big { Integer }
+
+fn run(first: Int, count: Size) -> List<Int> { List.filled_by(count, step => first + step) }
+
+test "a stencil keeps its offsets in the order they were given" {
+  expect "{Stencil.derive(1, [3, -1, 0])}" == "3: 1/12, -1: -3/4, 0: 2/3"
+}
+
+test "a stencil states the degree and order that it really has" {
+  lopsided = Stencil.derive(2, [0, 1, 2])
+  expect (lopsided.degree, lopsided.order()) == (2, 1)
+  symmetric = Stencil.derive(2, [-1, 0, 1])
+  expect (symmetric.degree, symmetric.order()) == (3, 2)
+
+  // These offsets aren't symmetric, but they gain an order too.
+  expect Stencil.derive(2, [-3, 1, 2]).order() == 2
+}
+
+test "a request with too few points is refused" {
+  expect Stencil.derive(0, []) fails :too_few_points
+  expect Stencil.derive(2, [0, 1]) fails :too_few_points
+  expect Stencil.derive(Int.max_value(), [0, 1]) fails :too_few_points
+  expect Stencil.derive(2, [0, 1, 2], order: 2) fails :too_few_points
+  expect Stencil.derive(2, [-1, 0, 1], order: 2) succeeds
+  expect Stencil.derive(2, [-1, 0, 1], order: Int.max_value()) fails :too_few_points
+}
+
+test "a request that makes no sense is refused" {
+  expect Stencil.derive(-1, [0, 1]) fails :negative_derivative
+  expect Stencil.derive(1, [0, 1], order: 0) fails :order_below_one
+  expect Stencil.derive(1, [0, 1, 0]) fails :repeated_offset(0)
+}
+
+test "a request is refused just when a weight overflows" {
+  // The nth derivative on n + 1 points has binomial weights. C(66, 33) fits, and C(67, 33) doesn't.
+  expect Stencil.derive(66, run(0, 67)).taps[33].weight.numerator == -7_219_428_434_016_265_740
+  expect Stencil.derive(67, run(0, 68)) fails :overflow
+
+  // Here the denominator is the square of the step.
+  expect Stencil.derive(2, [-3_037_000_499, 0, 3_037_000_499]) succeeds
+  expect Stencil.derive(2, [-3_037_000_500, 0, 3_037_000_500]) fails :overflow
+}
+
+type Derivative = Int where 0 <= it <= 5
+type Offset = Int where -9 <= it <= 9
+
+test "any offsets give the derivative of any polynomial" (
+  derivative: Derivative,
+  drawn: List<Offset>,
+  coefficients: [i16; 20],
+) {
+  offsets: List<Int> = Set.of(drawn).keys().map(offset => Int(offset))
+  if offsets.size <= derivative {
+    expect Stencil.derive(derivative, offsets) fails :too_few_points
+    return
+  }
+
+  stencil = Stencil.derive(derivative, offsets)
+  expect stencil.degree >= offsets.size - 1
+
+  // The estimate is top / bottom.
+  var top = Integer.from_int(0), bottom = Integer.from_int(1)
+  for tap in stencil.taps {
+    var value = Integer.from_int(0)
+    for c in reverse coefficients[..=stencil.degree] {
+      value = value.mul_int(tap.offset).add_int(c)
+    }
+
+    top = top.mul_int(tap.weight.denominator).add(value.mul_int(tap.weight.numerator).mul(bottom))
+    bottom = bottom.mul_int(tap.weight.denominator)
+  }
+
+  expect top == bottom.mul_int([1, 1, 2, 6, 24, 120][derivative] * coefficients[derivative])
+}
+
+test "offsets of any size are derived or refused" (derivative: Derivative, offsets: [Int; 4]) {
+  stencil = Stencil.derive(derivative, offsets) catch _ { return }
+  expect stencil.degree >= 3
+}
