@@ -8,19 +8,19 @@ import ./fraction { Fraction }
 pub data Tap { offset: Int, weight: Fraction }
 
 // Claims have only integers, so each weighted sum here is multiplied by this number.
-internal spec fn common_denominator(taps: [Tap]) -> Int {
+pub spec fn common_denominator(taps: [Tap]) -> Int {
   claim result > 0
 
   last = taps.last() else return 1
   common_denominator(taps[..taps.size - 1]) * last.weight.denominator
 }
 
-internal spec fn factorial(n: Int) -> Int {
+pub spec fn factorial(n: Int) -> Int {
   if n <= 0 { 1 } else { n * factorial(n - 1) }
 }
 
 // The sum of weight * offset^power, times the common denominator.
-internal spec fn moment(taps: [Tap], power: Int) -> Int {
+pub spec fn moment(taps: [Tap], power: Int) -> Int {
   last = taps.last() else return 0
   rest = taps[..taps.size - 1]
   moment(rest, power) * last.weight.denominator
@@ -28,7 +28,7 @@ internal spec fn moment(taps: [Tap], power: Int) -> Int {
 }
 
 // Whether the taps give the true derivative of x^power at 0.
-internal spec fn is_exact_for(taps: [Tap], derivative: Int, power: Int) -> Bool {
+pub spec fn is_exact_for(taps: [Tap], derivative: Int, power: Int) -> Bool {
   moment(taps, power)
     == if power == derivative { common_denominator(taps) * factorial(derivative) } else { 0 }
 }
