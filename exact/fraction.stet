@@ -13,6 +13,8 @@ pub Fraction is Shown {
   }
 }
 
+internal fn one() -> Fraction { Fraction { numerator: 1, denominator: 1 } }
+
 // Returns top / bottom in lowest terms, or none if a part doesn't fit in an Int even then.
 internal fn reduce(top: Integer, bottom: Integer) -> Fraction? {
   require not bottom.is_zero()

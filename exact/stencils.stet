@@ -1,6 +1,9 @@
 // A stencil that is known to be exact, and the requests that make one.
 
+part boundaries
+
 import ./exactness { Tap }
+import ./fraction
 import ./lagrange
 
 pub type StencilRefusal =
@@ -27,9 +30,9 @@ pub StencilRefusal is Shown {
 pub type Stencil {
   pub readonly derivative: Size,
   // The estimate is exact for every polynomial of up to this degree.
-  pub readonly degree: Size,
+  pub readonly degree: Int,
   pub readonly taps: List<Tap>,
-} where derivative <= degree
+} where derivative <= degree < Int.max_value()
   claim every power in 0..=@degree { exactness.is_exact_for(@taps, @derivative, power) }
 
 // Lists the taps, as in "-1: -1/2, 0: 0, 1: 1/2".

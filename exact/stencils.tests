@@ -77,3 +77,57 @@ test "offsets of any size are derived or refused" (derivative: Derivative, offse
   stencil = Stencil.derive(derivative, offsets) catch _ { return }
   expect stencil.degree >= 3
 }
+
+test "central and one-sided stencils match the published tables" {
+  expect "{Stencil.central(1, 2)}" == "-1: -1/2, 0: 0, 1: 1/2"
+  expect "{Stencil.central(2, 4)}" == "-2: -1/12, -1: 4/3, 0: -5/2, 1: 4/3, 2: -1/12"
+  expect "{Stencil.central(3, 2)}" == "-2: -1/2, -1: 1, 0: 0, 1: -1, 2: 1/2"
+  expect "{Stencil.forward(2, 2)}" == "0: 2, 1: -5, 2: 4, 3: -1"
+  expect "{Stencil.backward(1, 2)}" == "-2: 1/2, -1: -2, 0: 3/2"
+}
+
+test "a central stencil rounds an odd order up, and is no wider than it has to be" {
+  derivative = each(1..=6)
+  order = each(1..=8)
+  stencil = Stencil.central(derivative, order)
+  expect stencil.order() == order.round_up(2)
+
+  narrower = stencil.taps[1..stencil.taps.size - 1].map(tap => tap.offset)
+  expect Stencil.derive(derivative, narrower, order) fails :too_few_points
+}
+
+test "derivative 0 is the value itself, at any order" {
+  expect "{Stencil.central(0, Int.max_value())}" == "0: 1"
+  expect "{Stencil.derive(0, [-1, 1]).at(0, 5)}" == "0: 1"
+}
+
+test "an order that is too high is refused, however high it is" {
+  expect Stencil.central(69, 2).taps.size == 71
+  order = each(70, longest_run_to_try - 1, longest_run_to_try, Int.max_value())
+  expect Stencil.central(1, order) fails :overflow
+  expect Stencil.forward(1, order) fails :overflow
+  expect Stencil.backward(order, order) fails :overflow
+}
+
+test "near a boundary, a second derivative takes one more point to keep its order" {
+  stencil = Stencil.central(2, 4)
+  expect "{stencil.at(1, 9)}" == "-1: 5/6, 0: -5/4, 1: -1/3, 2: 7/6, 3: -1/2, 4: 1/12"
+  expect "{stencil.at(2, 9)}" == "{stencil}"
+  expect "{stencil.at(8, 9)}" == "{Stencil.backward(2, 4)}"
+}
+
+test "a line that is too short for the order is refused" {
+  stencil = Stencil.central(2, 2)
+  expect stencil.at(0, 3) fails :too_few_points
+  expect stencil.at(0, 4) succeeds
+}
+
+test "every point of a long enough line gets a stencil that fits and keeps the order" {
+  stencil = each(Stencil.central(1, 4), Stencil.forward(3, 2), Stencil.derive(2, [-7, 1, 2, 9]))
+  size = stencil.derivative + stencil.order() + each(0, 1, 14)
+  for index in 0..size {
+    chosen = stencil.at(index, size)
+    expect chosen.taps.all(tap => 0 <= index + tap.offset < size)
+    expect chosen.derivative == stencil.derivative and chosen.order() >= stencil.order()
+  }
+}
