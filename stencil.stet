@@ -6,8 +6,15 @@ pub module
 import ./exact/exactness
 import ./exact/fraction
 import ./exact/stencils
+import ./grids/grid
 
 pub type Fraction = fraction.Fraction
 pub type Tap = exactness.Tap
 pub type Stencil = stencils.Stencil
 pub type StencilRefusal = stencils.StencilRefusal
+
+pub type Axis = grid.Axis
+pub type Span = grid.Span
+pub type Point = grid.Point
+pub type Grid = grid.Grid
+pub type GridRefusal = grid.GridRefusal

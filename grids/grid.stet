@@ -1,0 +1,118 @@
+// Where the points of a grid are. The values at them stay in the caller's own list of F64s, one row
+// after another, so x changes fastest and z slowest.
+
+pub type Axis = x | y | z
+
+// Evenly spaced points along one axis. The first is at `start` and the last is at `end`.
+pub data Span { start: F64, end: F64, points: Int }
+
+// On a plane, z is 0.
+pub data Point { x: F64, y: F64, z: F64 }
+
+pub type GridRefusal = too_few_points(Axis) | bad_spacing(Axis) | too_large
+
+pub GridRefusal is Shown {
+  fn text(self) -> Text {
+    match self {
+      :too_few_points(axis) => "a grid needs at least 2 points along {axis.name}"
+      :bad_spacing(axis) => "the spacing along {axis.name} is 0 or isn't finite"
+      :too_large => "the grid has more points than a list can hold"
+    }
+  }
+}
+
+const max_list_size = 1 << 48
+
+pub type Grid { spans: List<Span>, pub readonly size: Size } where 2 <= spans.size <= 3
+
+pub fn Grid.plane(x: Span, y: Span) -> Grid fails GridRefusal { of_spans([x, y]) }
+
+pub fn Grid.box(x: Span, y: Span, z: Span) -> Grid fails GridRefusal { of_spans([x, y, z]) }
+
+fn of_spans(take spans: List<Span>) -> Grid fails GridRefusal {
+  require 2 <= spans.size <= 3
+
+  var size: Size = 1
+  for at, span in spans {
+    if span.points < 2 { fail :too_few_points(Axis.all[at]) }
+    if span.spacing() == 0.0 or not span.spacing().is_finite() { fail :bad_spacing(Axis.all[at]) }
+    if span.points > max_list_size / size { fail :too_large }
+    size *= span.points
+  }
+
+  Grid { spans, size }
+}
+
+fn Span.spacing(self) -> F64 { (@end - @start) / (F64(@points) - 1.0) }
+
+// Returns the same region with half the spacing. It still has all of this grid's points.
+pub fn Grid.refined(self) -> Grid fails GridRefusal {
+  of_spans(@spans.map(span => Span { ..span, points: 2 * span.points - 1 }))
+}
+
+pub fn Grid.has(self, axis: Axis) -> Bool { Int(axis) < @spans.size }
+
+// Returns x and y, and z if this is a box.
+pub fn Grid.axes(self) -> List<Axis> { Axis.all.filter(axis => @has(axis)) }
+
+// Returns the number of points along an axis. A plane has 1 along z.
+pub fn Grid.points(self, axis: Axis) -> Size {
+  if @has(axis) { @spans[Int(axis)].points } else { 1 }
+}
+
+// Returns the step from one point to the next. It's negative if the span runs downward.
+pub fn Grid.spacing(self, axis: Axis) -> F64 {
+  require @has(axis)
+
+  @spans[Int(axis)].spacing()
+}
+
+// Returns how far apart two neighbors along an axis are in the list of values.
+pub fn Grid.stride(self, axis: Axis) -> Size {
+  match axis {
+    :x => 1
+    :y => @points(:x)
+    :z => @points(:x) * @points(:y)
+  }
+}
+
+// Returns where the value for column i, row j and layer k is in the list.
+pub fn Grid.index(self, i: Size, j: Size, k: Size = 0) -> Size {
+  require i < @points(:x), j < @points(:y), k < @points(:z)
+
+  i + j * @stride(:y) + k * @stride(:z)
+}
+
+// Returns the point whose value is at `index` in the list.
+pub fn Grid.point_at(self, index: Size) -> Point {
+  require index < @size
+
+  Point {
+    x: @coordinate(:x, index % @points(:x)),
+    y: @coordinate(:y, index / @stride(:y) % @points(:y)),
+    z: @coordinate(:z, index / @stride(:z)),
+  }
+}
+
+fn Grid.coordinate(self, axis: Axis, step: Size) -> F64 {
+  if not @has(axis) { return 0.0 }
+  span = @spans[Int(axis)]
+
+  // Rounding mustn't put the last point past the end, where a function may not be defined.
+  if step == span.points - 1 { span.end } else { span.start + F64(step) * span.spacing() }
+}
+
+// Returns the value of `f` at each point.
+pub fn Grid.sample(self, f: fn(Point) -> F64) -> List<F64> {
+  xs = List.filled_by(@points(:x), i => @coordinate(:x, i))
+  var values = List<F64>()
+  values.reserve(@size)
+  for k in 0..@points(:z) {
+    for j in 0..@points(:y) {
+      (y, z) = (@coordinate(:y, j), @coordinate(:z, k))
+      for x in xs { values.push(f(Point { x, y, z })) }
+    }
+  }
+
+  values
+}
