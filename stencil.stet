@@ -7,6 +7,7 @@ import ./exact/exactness
 import ./exact/fraction
 import ./exact/stencils
 import ./grids/grid
+import ./grids/operator
 
 pub type Fraction = fraction.Fraction
 pub type Tap = exactness.Tap
@@ -18,3 +19,6 @@ pub type Span = grid.Span
 pub type Point = grid.Point
 pub type Grid = grid.Grid
 pub type GridRefusal = grid.GridRefusal
+
+pub type Operator = operator.Operator
+pub type SameAxisTwice = operator.SameAxisTwice
