@@ -35,6 +35,8 @@ pub type Stencil {
 } where derivative <= degree < Int.max_value()
   claim every power in 0..=@degree { exactness.is_exact_for(@taps, @derivative, power) }
 
+Stencil is Equal
+
 // Lists the taps, as in "-1: -1/2, 0: 0, 1: 1/2".
 pub Stencil is Shown {
   fn text(self) -> Text { @taps.map(tap => "{tap.offset}: {tap.weight}").join(", ") }
