@@ -8,6 +8,7 @@ import ./exact/fraction
 import ./exact/stencils
 import ./grids/grid
 import ./grids/operator
+import ./grids/plan
 
 pub type Fraction = fraction.Fraction
 pub type Tap = exactness.Tap
@@ -22,3 +23,5 @@ pub type GridRefusal = grid.GridRefusal
 
 pub type Operator = operator.Operator
 pub type SameAxisTwice = operator.SameAxisTwice
+pub type Plan = plan.Plan
+pub type PlanRefusal = plan.PlanRefusal

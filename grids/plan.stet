@@ -1,0 +1,131 @@
+// Fits an operator to a grid, and applies it. All the exact arithmetic is done once, in `Plan.new`.
+
+import ../exact/stencils { Stencil, StencilRefusal }
+import ./grid { Axis, Grid }
+import ./kernel { Load }
+import ./operator { Operator, Term }
+import ./zones { Zone }
+
+pub type PlanRefusal = missing_axis(Axis) | boundary(Axis, StencilRefusal) | weight_out_of_range
+
+pub PlanRefusal is Shown {
+  fn text(self) -> Text {
+    match self {
+      :missing_axis(axis) => "the grid has no {axis.name} axis"
+      :boundary(axis, reason) => "the order can't be kept at the ends of {axis.name}: {reason}"
+      :weight_out_of_range => "a coefficient or a spacing gives a weight that an F64 can't hold"
+    }
+  }
+}
+
+pub type Plan {
+  pub readonly grid: Grid,
+  // The grid is cut along z, each slab along y, and each band along x.
+  slabs: List<Slab>,
+}
+
+type Slab { start: Size, end: Size, bands: List<Band> }
+type Band { start: Size, end: Size, runs: List<Run> }
+type Run { start: Size, end: Size, loads: List<Load> }
+
+pub fn Plan.new(operator: Operator, take grid: Grid) -> Plan fails PlanRefusal {
+  along_x = zones_along(:x, operator, grid)
+  along_y = zones_along(:y, operator, grid)
+  slabs = zones_along(:z, operator, grid).map(z => {
+    bands = along_y.map(y => {
+      runs = along_x.map(x => Run {
+        start: x.start,
+        end: x.end,
+        loads: loads_in(x, y, z, operator, grid),
+      })
+
+      Band { start: y.start, end: y.end, runs }
+    })
+
+    Slab { start: z.start, end: z.end, bands }
+  })
+
+  Plan { grid, slabs }
+}
+
+fn zones_along(axis: Axis, operator: Operator, grid: Grid) -> List<Zone> fails PlanRefusal {
+  wanted = operator.terms.map(term => term.stencil_along(axis))
+  if not grid.has(axis) and wanted.any(own => own is not none) { fail :missing_axis(axis) }
+  zones.divide(wanted, grid.points(axis)) catch reason { fail :boundary(axis, reason) }
+}
+
+// Multiplies out each term where three zones meet. A value that several terms read gets one load.
+fn loads_in(x: Zone, y: Zone, z: Zone, operator: Operator, grid: Grid) -> List<Load>
+    fails PlanRefusal {
+  var weights = Map<Int, F64>()
+  for at, term in operator.terms {
+    if term.coefficient == 0.0 { continue }
+    var loads: List<Load> = [Load { distance: 0, weight: in_range(term.coefficient) }]
+    if x.stencils[at] is some(stencil) { loads = spread(loads, stencil, :x, grid) }
+    if y.stencils[at] is some(stencil) { loads = spread(loads, stencil, :y, grid) }
+    if z.stencils[at] is some(stencil) { loads = spread(loads, stencil, :z, grid) }
+    for load in loads { weights.get_or_insert(load.distance, 0.0) += load.weight }
+  }
+
+  var merged = List<Load>()
+  for distance, weight in weights {
+    if weight != 0.0 { merged.push(Load { distance, weight: in_range(weight) }) }
+  }
+
+  merged.sort_by_int(load => load.distance)
+  merged
+}
+
+// Replaces each load with one for each of the stencil's taps.
+fn spread(loads: [Load], stencil: Stencil, axis: Axis, grid: Grid) -> List<Load> fails PlanRefusal {
+  scale = in_range(grid.spacing(axis).powi(stencil.derivative))
+  var spread_out = List<Load>()
+  for tap in stencil.taps {
+    if tap.weight.numerator == 0 { continue }
+    weight = in_range(tap.weight.to_float() / scale)
+    for load in loads {
+      distance = load.distance + tap.offset * grid.stride(axis)
+      spread_out.push(Load { distance, weight: in_range(load.weight * weight) })
+    }
+  }
+
+  spread_out
+}
+
+// Refuses a number that has overflowed, or underflowed and so lost its digits. It can't be 0.
+fn in_range(number: F64) -> F64 fails PlanRefusal {
+  if not number.is_finite() or number.abs() < F64.smallest_normal() { fail :weight_out_of_range }
+  number
+}
+
+// Returns the operator's result at every point of the grid, boundaries included.
+pub fn Plan.apply(self, values: [F64]) -> List<F64> {
+  require values.size == @grid.size
+
+  var out = List.filled(values.size, 0.0)
+  @apply_into(values, edit out)
+  out
+}
+
+// Like `apply`, but overwrites `out`, so that a time loop can reuse its memory.
+pub fn Plan.apply_into(self, values: [F64], edit out: [F64]) {
+  require values.size == @grid.size, out.size == @grid.size
+
+  for slab in @slabs {
+    for k in slab.start..slab.end {
+      for band in slab.bands {
+        for j in band.start..band.end {
+          row = @grid.index(0, j, k)
+          for run in band.runs {
+            kernel.sweep(
+              values,
+              row + run.start,
+              run.loads,
+              edit out[row + run.start..row + run.end],
+            )
+          }
+        }
+      }
+    }
+  }
+}

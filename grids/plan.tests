@@ -1,0 +1,158 @@
+import random
+import ./grid { Span }
+
+fn span(points: Int, spacing: F64 = 1.0) -> Span {
+  Span { start: 0.0, end: spacing * F64(points - 1), points }
+}
+
+fn central(axis: Axis, derivative: Int, order: Int) -> Operator {
+  Operator.along(axis, Stencil.central(derivative, order))
+}
+
+fn noise(size: Size, seed: u64) -> List<F64> {
+  var rng = random.new(seed)
+  List.filled_by(size, _ => rng.float() - 0.5)
+}
+
+// The plain version. It takes one term and one axis at a time, and chooses a stencil for each
+// point.
+fn plain_apply(operator: Operator, grid: Grid, values: [F64]) -> List<F64> {
+  var total = List.filled(values.size, 0.0)
+  for term in operator.terms {
+    var field = copy values
+    for factor in term.factors {
+      field = plain_along(factor.axis, factor.stencil, grid, field)
+    }
+
+    for at, value in field { total[at] += term.coefficient * value }
+  }
+
+  total
+}
+
+fn plain_along(axis: Axis, stencil: Stencil, grid: Grid, values: [F64]) -> List<F64> {
+  line = List.filled_by(grid.points(axis), step => stencil.at(step, grid.points(axis)))
+  var out = List<F64>()
+  for k in 0..grid.points(:z) {
+    for j in 0..grid.points(:y) {
+      for i in 0..grid.points(:x) {
+        var sum = 0.0
+        for tap in line[[i, j, k][Int(axis)]].taps {
+          var neighbor: [Int; 3] = [i, j, k]
+          neighbor[Int(axis)] += tap.offset
+
+          // `index` panics if the neighbor is off the grid along any axis.
+          value = values[grid.index(neighbor[0], neighbor[1], neighbor[2])]
+          sum += value * F64(tap.weight.numerator) / F64(tap.weight.denominator)
+        }
+
+        out.push(sum / grid.spacing(axis).powi(stencil.derivative))
+      }
+    }
+  }
+
+  out
+}
+
+fn agree(found: [F64], expected: [F64]) -> Bool {
+  var largest = 0.0
+  for value in expected { largest = max(largest, value.abs()) }
+  found.size == expected.size
+    and every at in 0..found.size { (found[at] - expected[at]).abs() <= 1e-11 * largest }
+}
+
+fn agrees_with_plain(operator: Operator, grid: Grid, seed: u64 = 1) -> Bool {
+  values = noise(grid.size, seed)
+
+  // A point that's skipped, or added to and not overwritten, stays NaN.
+  var out = List.filled(grid.size, 0.0 / 0.0)
+  Plan(operator, grid).apply_into(values, edit out)
+  agree(out, plain_apply(operator, grid, values))
+}
+
+test "the Laplacian of a cubic is exact at every point, corners included" {
+  grid = Grid.plane(span(5, 0.5), span(4, 2.0))
+  values = grid.sample(p => p.x * p.x * p.x * p.y + p.y * p.y)
+  plan = Plan(Operator.laplacian(grid.axes(), 2), grid)
+  expect plan.apply(values) == grid.sample(p => 6.0 * p.x * p.y + 2.0)
+}
+
+test "a mixed derivative of a polynomial is exact at every point of a box" {
+  grid = Grid.box(span(7, 0.5), span(6, -0.25), span(8, 0.125))
+  operator = central(:x, 1, 4).times(central(:y, 1, 4)).times(central(:z, 2, 4))
+  values = grid.sample(p => p.x.powi(4) * p.y.powi(4) * p.z.powi(5))
+  expected = grid.sample(p => 320.0 * (p.x * p.y * p.z).powi(3))
+  expect agree(Plan(operator, grid).apply(values), expected)
+}
+
+type Kind = central | forward | backward | gapped
+type Small = Int where 0 <= it <= 3
+data DrawnStencil { kind: Kind, derivative: Small, order: Small }
+data DrawnTerm { coefficient: i8, x: DrawnStencil?, y: DrawnStencil?, z: DrawnStencil? }
+type DrawnTerms = List<DrawnTerm> where it.size <= 3
+type Width = Int where 7 <= it <= 90
+
+fn factor(axis: Axis, drawn: DrawnStencil?) -> Operator {
+  DrawnStencil { kind, derivative, order } = drawn else return Operator.identity()
+  Operator.along(axis, match kind {
+    :central => Stencil.central(derivative, order + 1)
+    :forward => Stencil.forward(derivative, order + 1)
+    :backward => Stencil.backward(derivative, order + 1)
+    :gapped => Stencil.derive(derivative, [4, -2, 1, -5])
+  })
+}
+
+test "any operator agrees with the plain version" (
+  terms: DrawnTerms,
+  is_box: Bool,
+  width: Width,
+  extra_rows: Small,
+  seed: u64,
+) {
+  var operator = Operator.identity()
+  for term in terms {
+    product = factor(:x, term.x)
+      .times(factor(:y, term.y))
+      .times(factor(:z, if is_box { term.z } else { none }))
+    operator = operator.plus(product.scaled(F64(term.coefficient)))
+  }
+
+  (x, y) = (span(width, 0.5), span(7 + 4 * extra_rows, -1.5))
+  grid = if is_box { Grid.box(x, y, span(7, 0.75)) } else { Grid.plane(x, y) }
+  expect agrees_with_plain(operator, grid, seed)
+}
+
+test "a stencil never runs off its row into the next" {
+  grid = Grid.box(span(9), span(7), span(7))
+  var values = List.filled(grid.size, 1.0)
+  for i in 0..9 { values[grid.index(i, 3, 3)] = 0.0 / 0.0 }
+  expect Plan(central(:x, 2, 4), grid).apply(values).count(value => value.is_nan()) == 9
+}
+
+test "terms that cancel give zeros" {
+  grid = Grid.plane(span(40), span(3))
+  operator = central(:x, 1, 2).minus(central(:x, 1, 2))
+  expect Plan(operator, grid).apply(noise(grid.size, 1)).all(value => value == 0.0)
+}
+
+test "a grid that can't keep the order is refused" {
+  laplacian = Operator.laplacian([:x, :y], 4)
+  expect Plan(laplacian, Grid.plane(span(6), span(5))) fails :boundary(:y, :too_few_points)
+  expect Plan(laplacian, Grid.plane(span(6), span(6))) succeeds
+  expect Plan(central(:z, 1, 2), Grid.plane(span(6), span(6))) fails :missing_axis(:z)
+}
+
+test "a boundary stencil that overflows is refused, though the central one fits" {
+  expect Plan(central(:x, 1, 50), Grid.plane(span(99), span(2))) fails :boundary(:x, :overflow)
+}
+
+test "a weight that an F64 can't hold is refused" {
+  operator = central(:x, 2, 2)
+  expect Plan(
+    operator,
+    Grid.plane(span(5, each(1e-200, 1e200)), span(2)),
+  ) fails :weight_out_of_range
+
+  coefficient = each(F64.max_value(), F64.infinity(), 0.0 / 0.0)
+  expect Plan(operator.scaled(coefficient), Grid.plane(span(5), span(2))) fails :weight_out_of_range
+}
