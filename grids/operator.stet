@@ -35,7 +35,7 @@ pub fn Operator.identity() -> Operator {
 // Adds up the central second derivatives along these axes, which are usually `grid.axes()`.
 pub fn Operator.laplacian(axes: [Axis], order: Int) -> Operator fails StencilRefusal {
   stencil = Stencil.central(2, order)
-  Operator { terms: axes.flat_map(axis => Operator.along(axis, stencil).terms) }
+  Operator { terms: axes.flat_map(axis => Operator.along(axis, copy stencil).terms) }
 }
 
 pub fn Operator.plus(self, other: Operator) -> Operator { Operator { terms: @terms + other.terms } }
