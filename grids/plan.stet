@@ -2,7 +2,7 @@
 
 import ../exact/stencils { Stencil, StencilRefusal }
 import ./grid { Axis, Grid }
-import ./kernel { Load }
+import ./kernel { Load, Run }
 import ./operator { Operator, Term }
 import ./zones { Zone }
 
@@ -26,18 +26,13 @@ pub type Plan {
 
 type Slab { start: Size, end: Size, bands: List<Band> }
 type Band { start: Size, end: Size, runs: List<Run> }
-type Run { start: Size, end: Size, loads: List<Load> }
 
 pub fn Plan.new(operator: Operator, take grid: Grid) -> Plan fails PlanRefusal {
   along_x = zones_along(:x, operator, grid)
   along_y = zones_along(:y, operator, grid)
   slabs = zones_along(:z, operator, grid).map(z => {
     bands = along_y.map(y => {
-      runs = along_x.map(x => Run {
-        start: x.start,
-        end: x.end,
-        loads: loads_in(x, y, z, operator, grid),
-      })
+      runs = along_x.map(x => Run(x.start, x.end, loads_in(x, y, z, operator, grid)))
 
       Band { start: y.start, end: y.end, runs }
     })
@@ -111,19 +106,19 @@ pub fn Plan.apply(self, values: [F64]) -> List<F64> {
 pub fn Plan.apply_into(self, values: [F64], edit out: [F64]) {
   require values.size == @grid.size, out.size == @grid.size
 
+  width = @grid.points(:x)
   for slab in @slabs {
     for k in slab.start..slab.end {
       for band in slab.bands {
-        for j in band.start..band.end {
-          row = @grid.index(0, j, k)
-          for run in band.runs {
-            kernel.sweep(
-              values,
-              row + run.start,
-              run.loads,
-              edit out[row + run.start..row + run.end],
-            )
-          }
+        for j in band.start..band.end by 4 {
+          at = @grid.index(0, j, k)
+          kernel.sweep(
+            values,
+            at,
+            width,
+            band.runs,
+            edit out[at..at + min(4, band.end - j) * width],
+          )
         }
       }
     }
