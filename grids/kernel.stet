@@ -25,6 +25,12 @@ internal fn Run.new(start: Size, end: Size, loads: [Load]) -> Run {
   Run { start, end, back, reach: back + ahead, loads: placed }
 }
 
+// The height of the tallest block. Callers do best to pass `sweep` this many rows.
+internal const rows_at_once = 4
+
+const widest = 32
+const prefetch_distance = 512
+
 // Fills `out` with the results for whole rows of `width` points, from the one that starts at `at`.
 internal simd fn sweep(values: [F64], at: Size, width: Size, runs: [Run], edit out: [F64]) {
   require width > 0
@@ -33,14 +39,14 @@ internal simd fn sweep(values: [F64], at: Size, width: Size, runs: [Run], edit o
   // A narrow run, such as a boundary's column, gets them from four rows.
   for run in runs {
     columns = run.end - run.start
-    if columns >= 32 {
-      fill_run<1, 32>(values, at, width, run, edit out)
+    if columns >= widest {
+      fill_run<1, widest>(values, at, width, run, edit out)
     } else if columns >= 8 {
-      fill_run<4, 8>(values, at, width, run, edit out)
+      fill_run<rows_at_once, 8>(values, at, width, run, edit out)
     } else if columns >= 4 {
-      fill_run<4, 4>(values, at, width, run, edit out)
+      fill_run<rows_at_once, 4>(values, at, width, run, edit out)
     } else {
-      fill_run<4, 1>(values, at, width, run, edit out)
+      fill_run<rows_at_once, 1>(values, at, width, run, edit out)
     }
   }
 }
@@ -72,6 +78,15 @@ inline fn fill_rows<rows, lanes>(values: [F64], at: Size, width: Size, run: Run,
 
 inline fn fill_block<rows, lanes>(values: [F64], at: Size, width: Size, run: Run, edit out: [F64]) {
   window = values[at - run.back..][..run.reach + (rows - 1) * width + lanes]
+
+  // Only the window's far end and the results are new to the cache, whose lines hold 8 values.
+  if lanes == widest {
+    for lane in 0..lanes by 8 {
+      window.prefetch(run.reach + prefetch_distance + lane)
+      out.prefetch(prefetch_distance + lane)
+    }
+  }
+
   var sums = [[0.0; lanes]; rows]
   for load in run.loads {
     for row in 0..rows {

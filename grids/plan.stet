@@ -24,8 +24,9 @@ pub type Plan {
   slabs: List<Slab>,
 }
 
-type Slab { start: Size, end: Size, bands: List<Band> }
-type Band { start: Size, end: Size, runs: List<Run> }
+// Each of these begins where the one before it ends.
+type Slab { end: Size, bands: List<Band> }
+type Band { end: Size, runs: List<Run> }
 
 pub fn Plan.new(operator: Operator, take grid: Grid) -> Plan fails PlanRefusal {
   along_x = zones_along(:x, operator, grid)
@@ -34,10 +35,10 @@ pub fn Plan.new(operator: Operator, take grid: Grid) -> Plan fails PlanRefusal {
     bands = along_y.map(y => {
       runs = along_x.map(x => Run(x.start, x.end, loads_in(x, y, z, operator, grid)))
 
-      Band { start: y.start, end: y.end, runs }
+      Band { end: y.end, runs }
     })
 
-    Slab { start: z.start, end: z.end, bands }
+    Slab { end: z.end, bands }
   })
 
   Plan { grid, slabs }
@@ -102,25 +103,42 @@ pub fn Plan.apply(self, values: [F64]) -> List<F64> {
   out
 }
 
-// Like `apply`, but overwrites `out`, so that a time loop can reuse its memory.
+// Like `apply`, but overwrites `out`, so that a time loop can reuse its memory. A large grid is
+// shared among the cores, which doesn't change the results.
 pub fn Plan.apply_into(self, values: [F64], edit out: [F64]) {
   require values.size == @grid.size, out.size == @grid.size
 
   width = @grid.points(:x)
-  for slab in @slabs {
-    for k in slab.start..slab.end {
-      for band in slab.bands {
-        for j in band.start..band.end by 4 {
-          at = @grid.index(0, j, k)
-          kernel.sweep(
-            values,
-            at,
-            width,
-            band.runs,
-            edit out[at..at + min(4, band.end - j) * width],
-          )
-        }
-      }
-    }
+  rows_per_job = min_points_per_job.ceil_div(width).round_up(kernel.rows_at_once)
+  out.parallel_chunks(rows_per_job * width, (at, edit rows) => {
+    @fill_rows(values, at / width, edit rows)
+  })
+}
+
+// A job has to be long enough to be worth waking a core for.
+const min_points_per_job = 1 << 16
+
+// Fills `out` with whole rows, from `first_row` on. Rows are counted through all the layers.
+fn Plan.fill_rows(self, values: [F64], first_row: Size, edit out: [F64]) {
+  (width, height) = (@grid.points(:x), @grid.points(:y))
+  total = out.size / width
+  var done = 0
+  while done < total {
+    decreases total - done
+
+    row = first_row + done
+    band = @band_at(row % height, row / height)
+
+    // The kernel gets a few rows at a time, so they're still in the cache for the boundary columns.
+    rows = min(kernel.rows_at_once, min(band.end - row % height, total - done))
+    kernel.sweep(values, row * width, width, band.runs, edit out[done * width..][..rows * width])
+    done += rows
   }
+}
+
+fn Plan.band_at(self, j: Size, k: Size) -> read Band {
+  claim j < result.end
+
+  slab = @slabs.first_where(slab => k < slab.end) else panic("the slabs cover the grid")
+  slab.bands.first_where(band => j < band.end) else panic("the bands cover a slab")
 }

@@ -122,6 +122,14 @@ test "any operator agrees with the plain version" (
   expect agrees_with_plain(operator, grid, seed)
 }
 
+test "a grid of several jobs has no seams" {
+  set_time_limit(120s)
+
+  grid = each(Grid.plane(span(301), span(230)), Grid.box(span(45), span(37), span(41)))
+  expect grid.size > min_points_per_job
+  expect agrees_with_plain(Operator.laplacian(grid.axes(), 4), grid)
+}
+
 test "a stencil never runs off its row into the next" {
   grid = Grid.box(span(9), span(7), span(7))
   var values = List.filled(grid.size, 1.0)
