@@ -6,6 +6,7 @@ pub module
 import ./exact/exactness
 import ./exact/fraction
 import ./exact/stencils
+import ./grids/convergence
 import ./grids/grid
 import ./grids/operator
 import ./grids/plan
@@ -25,3 +26,9 @@ pub type Operator = operator.Operator
 pub type SameAxisTwice = operator.SameAxisTwice
 pub type Plan = plan.Plan
 pub type PlanRefusal = plan.PlanRefusal
+
+pub type Convergence = convergence.Convergence
+pub type CheckOptions = convergence.CheckOptions
+pub type Level = convergence.Level
+pub type Verdict = convergence.Verdict
+pub type NotFinite = convergence.NotFinite

@@ -67,6 +67,13 @@ pub fn Grid.spacing(self, axis: Axis) -> F64 {
   @spans[Int(axis)].spacing()
 }
 
+// Returns the largest magnitude of any coordinate along an axis.
+internal fn Grid.farthest(self, axis: Axis) -> F64 {
+  require @has(axis)
+
+  max(@spans[Int(axis)].start.abs(), @spans[Int(axis)].end.abs())
+}
+
 // Returns how far apart two neighbors along an axis are in the list of values.
 pub fn Grid.stride(self, axis: Axis) -> Size {
   match axis {

@@ -25,6 +25,13 @@ internal fn Run.new(start: Size, end: Size, loads: [Load]) -> Run {
   Run { start, end, back, reach: back + ahead, loads: placed }
 }
 
+// Returns the sum of the weights' magnitudes.
+internal fn Run.gain(self) -> F64 {
+  var total = 0.0
+  for load in @loads { total += load.weight.abs() }
+  total
+}
+
 // The height of the tallest block. Callers do best to pass `sweep` this many rows.
 internal const rows_at_once = 4
 

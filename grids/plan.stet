@@ -94,6 +94,18 @@ fn in_range(number: F64) -> F64 fails PlanRefusal {
   number
 }
 
+// Returns the most that a result can change if each value changes by at most 1.
+internal fn Plan.gain(self) -> F64 {
+  var largest = 0.0
+  for slab in @slabs {
+    for band in slab.bands {
+      for run in band.runs { largest = max(largest, run.gain()) }
+    }
+  }
+
+  largest
+}
+
 // Returns the operator's result at every point of the grid, boundaries included.
 pub fn Plan.apply(self, values: [F64]) -> List<F64> {
   require values.size == @grid.size

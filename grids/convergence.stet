@@ -1,0 +1,144 @@
+// Measures how fast an operator's error falls as its grid is refined, and says whether that's the
+// order that was promised.
+
+import ./grid { Axis, Grid, GridRefusal, Point }
+import ./operator { Operator }
+import ./plan { Plan, PlanRefusal }
+
+pub data CheckOptions {
+  // How many times the spacing is halved.
+  refinements: Int = 3,
+  // How far short of the promise a measured order may fall. On real grids it's never exact.
+  tolerance: F64 = 0.25,
+} where refinements >= 1 and tolerance >= 0.0
+
+// The function, its derivative or the estimate is infinite or NaN at this point.
+pub data NotFinite { at: Point }
+
+pub NotFinite is Shown {
+  fn text(self) -> Text { "a value at ({@at.x}, {@at.y}, {@at.z}) isn't finite" }
+}
+
+pub type Verdict =
+  | reached
+  | missed
+  // The order falls short, but is climbing as a sound stencil's does on grids that are too coarse.
+  // Use finer grids, or a gentler function.
+  | still_rising
+  // No refined grid had an error that stood out from rounding. Use coarser grids, or a function for
+  // which the stencils aren't exact.
+  | lost_in_rounding
+
+// What was measured on one grid.
+pub data Level {
+  grid: Grid,
+  // The largest error at any point, boundaries included, and where it was.
+  error: F64,
+  worst: Point,
+  // About the most error that rounding alone could cause.
+  rounding: F64,
+  // How fast the error fell from the grid before. It's none on the first grid, and where rounding
+  // could be much of the error.
+  order: F64? = none,
+}
+
+pub type Convergence {
+  pub readonly levels: List<Level>,
+  pub readonly promised: Int?,
+  // The order on the finest grid that has one.
+  pub readonly observed: F64?,
+  pub readonly verdict: Verdict,
+}
+
+// If an error is this many times the rounding, that moves its order by less than 0.2.
+const rounding_margin = 10.0
+
+// Applies the operator to `f` on `coarsest` and on finer and finer grids, and compares each result
+// with `exact`, which is what the true derivatives give.
+pub fn Convergence.measure(
+  operator: Operator,
+  coarsest: Grid,
+  f: fn(Point) -> F64,
+  exact: fn(Point) -> F64,
+  options: CheckOptions = CheckOptions {},
+) -> Convergence fails GridRefusal | PlanRefusal | NotFinite {
+  // Making all the grids first refuses an impossible one before any long work.
+  var grids: List<Grid> = [coarsest]
+  for finer in 1..=options.refinements { grids.push(grids[finer - 1].refined()) }
+
+  var levels = List<Level>()
+  for grid in grids {
+    var level = measure_level(Plan(operator, copy grid), grid.sample(f), grid.sample(exact))
+    if levels.last() is some(coarser) and level.error > rounding_margin * level.rounding {
+      level.order = (coarser.error / level.error).log2()
+    }
+
+    levels.push(level)
+  }
+
+  promised = operator.order()
+  orders = levels.filter_map(level => level.order)
+  verdict = judge(promised, orders, options.tolerance)
+  Convergence { levels, promised, observed: orders.last(), verdict }
+}
+
+// `orders` has the measured orders, from the coarsest grid to the finest.
+fn judge(promised: Int?, orders: [F64], tolerance: F64) -> Verdict {
+  finest = orders.last() else return :lost_in_rounding
+
+  // An operator with no order should be exact, so any real error is a miss.
+  needed = F64(promised else return :missed) - tolerance
+  if finest >= needed { return :reached }
+
+  // A sound stencil's shortfall halves with the spacing, so it has as far to climb as it just did.
+  if orders.get(orders.size - 2) is some(before)
+      and finest > 0.0
+      and finest + (finest - before) >= needed {
+    return :still_rising
+  }
+
+  :missed
+}
+
+fn measure_level(plan: Plan, values: [F64], expected: [F64]) -> Level fails NotFinite {
+  grid = plan.grid
+  if values.find_where(value => not value.is_finite()) is some(at) {
+    fail NotFinite { at: grid.point_at(at) }
+  }
+
+  var error = 0.0, worst: Size = 0
+  for at, estimate in plan.apply(values) {
+    difference = (estimate - expected[at]).abs()
+
+    // A NaN loses every comparison, so it would pass for no error at all.
+    if not difference.is_finite() { fail NotFinite { at: grid.point_at(at) } }
+    if difference > error { (error, worst) = (difference, at) }
+  }
+
+  Level { grid, error, worst: grid.point_at(worst), rounding: plan.gain() * noise_in(values, grid) }
+}
+
+// Estimates how far rounding has moved any one sample. The sample itself is rounded, and so are its
+// coordinates, which matters more on a region that is far from the origin.
+fn noise_in(values: [F64], grid: Grid) -> F64 {
+  var scale = 0.0
+  for value in values { scale = max(scale, value.abs()) }
+  for axis in grid.axes() {
+    scale += largest_step(values, grid, axis) * (grid.farthest(axis) / grid.spacing(axis).abs())
+  }
+
+  F64.epsilon() * scale
+}
+
+// Returns the largest difference between two neighbors along an axis.
+fn largest_step(values: [F64], grid: Grid, axis: Axis) -> F64 {
+  stride = grid.stride(axis)
+  var largest = 0.0
+  for block in values.chunks(stride * grid.points(axis)) {
+    for at in stride..block.size {
+      largest = max(largest, (block[at] - block[at - stride]).abs())
+    }
+  }
+
+  largest
+}

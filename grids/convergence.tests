@@ -1,0 +1,129 @@
+import ../exact/stencils { Stencil }
+import ./grid { Span }
+
+fn unit(points: Int, start: F64 = 0.0) -> Span { Span { start, end: start + 1.0, points } }
+fn strip(points: Int, start: F64 = 0.0) -> Grid { Grid.plane(unit(points, start), unit(2)) }
+
+fn along_x(derivative: Int, order: Int) -> Operator {
+  Operator.along(:x, Stencil.central(derivative, order))
+}
+
+// Each derivative along x multiplies this by 3, and each along y or z by -2.
+fn growth(p: Point) -> F64 { (3.0 * p.x - 2.0 * p.y - 2.0 * p.z).exp() }
+
+fn is_near(observed: F64?, order: F64) -> Bool {
+  observed is some(seen) and (seen - order).abs() < 0.25
+}
+
+test "a Laplacian reaches its order on a plane, boundaries included" {
+  order = each(2, 4, 6)
+  grid = Grid.plane(unit(17), unit(15))
+  report =
+    Convergence.measure(Operator.laplacian(grid.axes(), order), grid, growth, p => 13.0 * growth(p))
+  expect report.verdict == :reached and report.promised == order
+  expect is_near(report.observed, F64(order))
+  expect report.levels.map(level => level.grid.points(:x)) == [17, 33, 65, 129]
+  expect report.levels[0].order is none
+  expect report.levels[1].worst == Point { x: 1.0, y: 0.0, z: 0.0 }
+}
+
+test "an order that is still climbing when rounding takes over is neither reached nor missed" {
+  grid = Grid.plane(unit(11), unit(9))
+  report =
+    Convergence.measure(Operator.laplacian(grid.axes(), 6), grid, growth, p => 13.0 * growth(p))
+  expect report.verdict == :still_rising and is_near(report.observed, 5.5)
+}
+
+test "a mixed derivative in a box reaches the lower of its orders" {
+  operator = along_x(1, 4).times(Operator.along(:z, Stencil.forward(1, 2)))
+  grid = Grid.box(unit(6), unit(2), unit(6))
+  report = Convergence.measure(operator, grid, growth, p => -6.0 * growth(p))
+  expect report.verdict == :reached and is_near(report.observed, 2.0)
+}
+
+test "a function that isn't smooth enough misses, and the report shows where" {
+  report = Convergence.measure(along_x(1, 4), strip(9), p => p.x.pow(2.5), p => 2.5 * p.x.pow(1.5))
+  expect report.verdict == :missed and is_near(report.observed, 1.5)
+  expect report.levels[3].worst.x == 0.0
+}
+
+test "a wrong derivative misses, even if coarse grids hide it" {
+  report = Convergence.measure(
+    along_x(1, 2),
+    strip(17),
+    growth,
+    p => 3.0 * growth(p) + 0.01,
+    CheckOptions { refinements: 6 },
+  )
+  expect is_near(report.levels[1].order, 2.0)
+  expect report.verdict == :missed
+}
+
+test "an error that only the finest grid shows is a miss" {
+  spike = 1.0 / 32.0
+  report = Convergence.measure(
+    along_x(1, 2),
+    strip(5),
+    p => p.x,
+    p => if p.x == spike { 2.0 } else { 1.0 },
+  )
+  expect report.verdict == :missed and report.levels[3].worst.x == spike
+}
+
+test "rounding on the finest grids isn't blamed on the stencil" {
+  start = each(0.0, 1000.1)
+  report = Convergence.measure(
+    along_x(2, 4),
+    strip(12, start),
+    p => (3.0 * (p.x - start)).exp(),
+    p => 9.0 * (3.0 * (p.x - start)).exp(),
+    CheckOptions { refinements: 9 },
+  )
+  expect report.levels[9].error > report.levels[8].error and report.levels[9].order is none
+  expect report.verdict == :reached
+}
+
+test "a function that shows no error proves nothing about the order" {
+  scale = each(0.0, 0.7)
+  report =
+    Convergence.measure(along_x(2, 2), strip(7), p => scale * p.x.powi(3), p => scale * 6.0 * p.x)
+  expect report.verdict == :lost_in_rounding and report.observed is none
+}
+
+fn where_it_fails(f: fn(Point) -> F64, exact: fn(Point) -> F64) -> Point? {
+  _ = Convergence.measure(along_x(1, 2), strip(5), f, exact) catch NotFinite(e) { return e.at }
+  none
+}
+
+test "a value that isn't finite is never taken for a small error" {
+  middle = Point { x: 0.5, y: 0.0, z: 0.0 }
+  bad = each(0.0 / 0.0, F64.infinity())
+  expect where_it_fails(p => if p == middle { bad } else { 0.0 }, _ => 0.0) == middle
+  expect where_it_fails(_ => 0.0, p => if p == middle { bad } else { 0.0 }) == middle
+}
+
+test "a grid that is too small or too large is refused" {
+  expect Convergence.measure(along_x(2, 4), strip(5), growth, growth) fails PlanRefusal.boundary(
+    :x, :too_few_points,
+  )
+  options = CheckOptions { refinements: Int.max_value() }
+  expect Convergence.measure(
+    along_x(2, 4),
+    strip(9),
+    growth,
+    growth,
+    options,
+  ) fails GridRefusal.too_large
+}
+
+test judge {
+  4, [3.75], 0.25      => :reached
+  4, [3.74], 0.25      => :missed
+  4, [1.0, 5.0], 0.0   => :reached
+  4, [4.0, 3.0], 0.25  => :missed
+  4, [3.0, 3.5], 0.25  => :still_rising
+  4, [2.0, 2.5], 0.25  => :missed
+  4, [-9.0, 0.0], 0.25 => :missed
+  4, [], 0.25          => :lost_in_rounding
+  none, [9.0], 0.25    => :missed
+}
