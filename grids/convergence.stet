@@ -142,3 +142,27 @@ fn largest_step(values: [F64], grid: Grid, axis: Axis) -> F64 {
 
   largest
 }
+
+// A table with a row for each grid, and then the verdict.
+pub Convergence is Shown {
+  fn text(self) -> Text {
+    var lines = "{"grid".pad_end(16)}{"max error".pad_end(12)}order\n"
+    for level in @levels {
+      shape = level.grid.axes().map(axis => "{level.grid.points(axis)}").join("x")
+      order = level.order.map(seen => seen.to_fixed(2)) else "-"
+      lines.add("{shape.pad_end(16)}{scientific(level.error).pad_end(12)}{order}\n")
+    }
+
+    promise = @promised.map(order => "order {order}") else "an exact result"
+    lines + "promised {promise}: {@verdict.name.replace("_", " ")}"
+  }
+}
+
+// Writes a finite error to three digits, as in 1.25e-7.
+fn scientific(error: F64) -> Text {
+  if error == 0.0 { return "0" }
+  logarithm = error.log10()
+  exponent = logarithm.floor()
+  digits = F64(10).pow(logarithm - exponent).to_fixed(2)
+  if digits == "10.00" { "1.00e{exponent + 1.0}" } else { "{digits}e{exponent}" }
+}

@@ -127,3 +127,11 @@ test judge {
   4, [], 0.25          => :lost_in_rounding
   none, [9.0], 0.25    => :missed
 }
+
+test scientific {
+  0.0      => "0"
+  1.0      => "1.00e0"
+  0.9999   => "1.00e0"
+  1.254e-7 => "1.25e-7"
+  5e-324   => "4.94e-324"
+}
