@@ -60,6 +60,8 @@ pub fn Stencil.at(self, index: Size, size: Size) -> Stencil fails StencilRefusal
     result.derivative == @derivative and result.order() >= @order()
   }
 
+  // Whatever `order` computes, no polynomial that was exact stops being so at a boundary.
+  claim if succeeds { result.degree >= @degree }
   claim if @fits_at(index, size) { succeeds and identical(result, self) }
   claim if fails :too_few_points { size < @derivative + @order() }
 

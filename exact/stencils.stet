@@ -51,6 +51,7 @@ pub fn Stencil.derive(derivative: Int, offsets: [Int], order: Int = 1) -> Stenci
     fails StencilRefusal {
   claim if succeeds { result.derivative == derivative and result.order() >= order }
   claim if succeeds { result.taps.map(tap => tap.offset) == offsets }
+  claim if succeeds { result.degree >= offsets.size - 1 }
   claim if offsets.size <= derivative { fails }
 
   // Having enough points is never held against a request.
