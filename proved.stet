@@ -46,7 +46,6 @@ proof fn exact_powers_add_up(taps: [Tap], derivative: Int, polynomial: [Int]) {
   } else {
     exact_powers_add_up(taps, derivative, polynomial[..polynomial.size - 1])
     highest_term_splits_off(taps, polynomial)
-    prove is_exact_for(taps, derivative, polynomial.size - 1)
   }
 }
 

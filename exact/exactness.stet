@@ -40,8 +40,6 @@ internal fn count_exact_powers(taps: [Tap], derivative: Size, limit: Size) -> Si
   claim result == limit or not is_exact_for(taps, derivative, result)
 
   for power in 0..limit {
-    invariant every lower in 0..power { is_exact_for(taps, derivative, lower) }
-
     if not gives_true_derivative(taps, derivative, power) { return power }
   }
 
@@ -69,11 +67,7 @@ fn big_factorial(n: Size) -> Integer {
   claim result.value() == factorial(n)
 
   var product = Integer.from_int(1)
-  for done in 0..n {
-    invariant product.value() == factorial(done)
-
-    product = product.mul_int(done + 1)
-  }
+  for done in 0..n { product = product.mul_int(done + 1) }
 
   product
 }

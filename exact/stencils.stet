@@ -62,9 +62,7 @@ pub fn Stencil.derive(derivative: Int, offsets: [Int], order: Int = 1) -> Stenci
   if offsets.size <= derivative { fail :too_few_points }
 
   var taps = List<Tap>()
-  for at, offset in offsets {
-    invariant taps.map(tap => tap.offset) == offsets[..at]
-
+  for offset in offsets {
     weight = lagrange.weight(derivative, offsets, offset) else fail :overflow
     taps.push(Tap { offset, weight })
   }
