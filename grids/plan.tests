@@ -54,6 +54,36 @@ fn plain_along(axis: Axis, stencil: Stencil, grid: Grid, values: [F64]) -> List<
   out
 }
 
+// The plain version that fixes the rounding too. Each point adds up its loads in order, with fused
+// multiply-adds.
+fn apply_in_order(operator: Operator, grid: Grid, values: [F64]) -> List<F64> {
+  (along_x, along_y) = (zones_along(:x, operator, grid), zones_along(:y, operator, grid))
+  var out = List.filled(grid.size, 0.0)
+  for z in zones_along(:z, operator, grid) {
+    for y in along_y {
+      for x in along_x {
+        loads = loads_in(x, y, z, operator, grid)
+        for k in z.start..z.end {
+          for j in y.start..y.end {
+            row = grid.index(0, j, k)
+            for at in row + x.start..row + x.end {
+              for load in loads {
+                out[at] = values[at + load.distance].mul_add(load.weight, out[at])
+              }
+            }
+          }
+        }
+      }
+    }
+  }
+
+  out
+}
+
+fn have_same_bits(found: [F64], expected: [F64]) -> Bool {
+  found.map(value => value.bits()) == expected.map(value => value.bits())
+}
+
 fn agree(found: [F64], expected: [F64]) -> Bool {
   var largest = 0.0
   for value in expected { largest = max(largest, value.abs()) }
@@ -68,6 +98,7 @@ fn agrees_with_plain(operator: Operator, grid: Grid, seed: u64 = 1) -> Bool {
   var out = List.filled(grid.size, 0.0 / 0.0)
   Plan(operator, grid).apply_into(values, edit out)
   agree(out, plain_apply(operator, grid, values))
+    and have_same_bits(out, apply_in_order(operator, grid, values))
 }
 
 test "the Laplacian of a cubic is exact at every point, corners included" {
@@ -135,6 +166,17 @@ test "a stencil never runs off its row into the next" {
   var values = List.filled(grid.size, 1.0)
   for i in 0..9 { values[grid.index(i, 3, 3)] = 0.0 / 0.0 }
   expect Plan(central(:x, 2, 4), grid).apply(values).count(value => value.is_nan()) == 9
+}
+
+test "a value that isn't finite reaches only the points that give it a weight" {
+  grid = Grid.plane(span(each(5, 9, 43)), span(9))
+  operator = central(:x, 1, 4).plus(central(:x, 1, 2).times(central(:y, 1, 2)))
+  plan = Plan(operator, copy grid)
+  for column in 0..grid.points(:x) {
+    var values = noise(grid.size, 1)
+    values[grid.index(column, 4)] = F64.infinity()
+    expect have_same_bits(plan.apply(values), apply_in_order(operator, grid, values))
+  }
 }
 
 test "terms that cancel give zeros" {
