@@ -121,14 +121,22 @@ pub fn Plan.apply_into(self, values: [F64], edit out: [F64]) {
   require values.size == @grid.size, out.size == @grid.size
 
   width = @grid.points(:x)
-  rows_per_job = min_points_per_job.ceil_div(width).round_up(kernel.rows_at_once)
+  rows_per_job = (out.size / width).ceil_div(job_count(out.size))
   out.parallel_chunks(rows_per_job * width, (at, edit rows) => {
     @fill_rows(values, at / width, edit rows)
   })
 }
 
-// A job has to be long enough to be worth waking a core for.
-const min_points_per_job = 1 << 16
+// A job takes a few microseconds. If a core has to wait much longer for another's last job, it goes
+// to sleep, and starts the next call late and with a cold cache.
+const min_points_per_job = 1 << 12
+
+// Returns a power of two, which most numbers of cores share evenly.
+fn job_count(points: Size) -> Size {
+  var jobs: Size = 1
+  while points / (2 * jobs) >= min_points_per_job { jobs *= 2 }
+  jobs
+}
 
 // Fills `out` with whole rows, from `first_row` on. Rows are counted through all the layers.
 fn Plan.fill_rows(self, values: [F64], first_row: Size, edit out: [F64]) {

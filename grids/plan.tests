@@ -157,7 +157,7 @@ test "a grid of several jobs has no seams" {
   set_time_limit(120s)
 
   grid = each(Grid.plane(span(301), span(230)), Grid.box(span(45), span(37), span(41)))
-  expect grid.size > min_points_per_job
+  expect job_count(grid.size) > 1
   expect agrees_with_plain(Operator.laplacian(grid.axes(), 4), grid)
 }
 
