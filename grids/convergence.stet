@@ -115,7 +115,7 @@ fn measure_level(plan: Plan, values: [F64], expected: [F64]) -> Level fails NotF
     if difference > error { (error, worst) = (difference, at) }
   }
 
-  Level { grid, error, worst: grid.point_at(worst), rounding: plan.gain() * noise_in(values, grid) }
+  Level { grid, error, worst: grid.point_at(worst), rounding: plan.gain * noise_in(values, grid) }
 }
 
 // Estimates how far rounding has moved any one sample. The sample itself is rounded, and so are its

@@ -4,57 +4,34 @@
 // so each result is stored once. Every point adds its loads in the same order, with fused
 // multiply-adds, so its result doesn't depend on the block's shape or on the processor.
 
-// One value that a point reads: how far away it is in the grid's list, and what it's multiplied by.
-internal data Load { distance: Int, weight: F64 }
-
-// The columns of a row from `start` up to `end`, which all have the same loads. A point's window
-// begins `back` places before it, and its loads are at most `reach` places into that. The `where`
-// lets a block test its window's bounds once, and leaves no test in the loop over the loads.
-internal type Run { start: Size, end: Size, back: Size, reach: Size, loads: List<WindowLoad> }
-  where every load in loads { load.place <= reach }
-
-type WindowLoad { place: Size, weight: F64 }
-
-internal fn Run.new(start: Size, end: Size, loads: [Load]) -> Run {
-  var back: Size = 0, ahead: Size = 0
-  for load in loads {
-    (back, ahead) = (max(back, -load.distance), max(ahead, load.distance))
-  }
-
-  placed = loads.map(load => WindowLoad { place: back + load.distance, weight: load.weight })
-  Run { start, end, back, reach: back + ahead, loads: placed }
-}
-
-// Returns the sum of the weights' magnitudes.
-internal fn Run.gain(self) -> F64 {
-  var total = 0.0
-  for load in @loads { total += load.weight.abs() }
-  total
-}
+import ./strips { Edge, Run, Strips, vector_size }
 
 // The height of the tallest block. Callers do best to pass `sweep` this many rows.
-internal const rows_at_once = 4
+internal const rows_at_once = 8
 
 const widest = 32
 const prefetch_distance = 512
 
-// Fills `out` with the results for whole rows of `width` points, from the one that starts at `at`.
-internal simd fn sweep(values: [F64], at: Size, width: Size, runs: [Run], edit out: [F64]) {
+// Fills `out` with the results for whole rows, from the one that starts at `at`.
+internal fn sweep(values: [F64], at: Size, row: Strips, edit out: [F64]) {
+  for run in row.runs { sweep_run(values, at, row.width, run, edit out) }
+  for edge in row.edges {
+    match edge.lanes {
+      2 => sweep_edge<2>(values, at, row.width, edge, edit out)
+      4 => sweep_edge<4>(values, at, row.width, edge, edit out)
+      else => sweep_edge<vector_size>(values, at, row.width, edge, edit out)
+    }
+  }
+}
+
+simd fn sweep_run(values: [F64], at: Size, width: Size, run: Run, edit out: [F64]) {
   require width > 0
 
   // Each multiply-add waits for the last one on the same sum, so a block has four sums or more.
-  // A narrow run, such as a boundary's column, gets them from four rows.
-  for run in runs {
-    columns = run.end - run.start
-    if columns >= widest {
-      fill_run<1, widest>(values, at, width, run, edit out)
-    } else if columns >= 8 {
-      fill_run<rows_at_once, 8>(values, at, width, run, edit out)
-    } else if columns >= 4 {
-      fill_run<rows_at_once, 4>(values, at, width, run, edit out)
-    } else {
-      fill_run<rows_at_once, 1>(values, at, width, run, edit out)
-    }
+  if run.end - run.start >= widest {
+    fill_run<1, widest>(values, at, width, run, edit out)
+  } else {
+    fill_run<4, vector_size>(values, at, width, run, edit out)
   }
 }
 
@@ -95,11 +72,11 @@ inline fn fill_block<rows, lanes>(values: [F64], at: Size, width: Size, run: Run
   }
 
   var sums = [[0.0; lanes]; rows]
-  for load in run.loads {
+  for step in run.steps {
     for row in 0..rows {
       for lane in 0..lanes {
         sums[row][lane] =
-          window[load.place + row * width + lane].mul_add(load.weight, sums[row][lane])
+          window[step.place + row * width + lane].mul_add(step.weight, sums[row][lane])
       }
     }
   }
@@ -108,4 +85,57 @@ inline fn fill_block<rows, lanes>(values: [F64], at: Size, width: Size, run: Run
     edit results = out[row * width..][..lanes]
     for lane in 0..lanes { results[lane] = sums[row][lane] }
   }
+}
+
+simd fn sweep_edge<lanes>(values: [F64], at: Size, width: Size, edge: Edge, edit out: [F64]) {
+  require width > 0, edge.lanes == lanes
+
+  var next = edge.start
+  while next < out.size {
+    source = values[at + next - edge.back..]
+    if next + 7 * width < out.size {
+      fill_edge<8, lanes>(source, width, edge, edit out[next..])
+      next += 8 * width
+    } else if next + 3 * width < out.size {
+      fill_edge<4, lanes>(source, width, edge, edit out[next..])
+      next += 4 * width
+    } else {
+      fill_edge<1, lanes>(source, width, edge, edit out[next..])
+      next += width
+    }
+  }
+}
+
+inline fn fill_edge<rows, lanes>(source: [F64], width: Size, edge: Edge, edit out: [F64]) {
+  window = source[..edge.size + (rows - 1) * width]
+  var sums = [[0.0; lanes]; rows]
+  for step in edge.steps {
+    var weights = [0.0; lanes]
+    for lane in 0..lanes { weights[lane] = step.weights[lane] }
+    if step.is_shared {
+      for row in 0..rows {
+        value = window[step.place + row * width]
+        for lane in 0..lanes {
+          sums[row][lane] = add_unless_zero(sums[row][lane], weights[lane], value)
+        }
+      }
+    } else {
+      for row in 0..rows {
+        for lane in 0..lanes {
+          value = window[step.place + row * width + lane]
+          sums[row][lane] = add_unless_zero(sums[row][lane], weights[lane], value)
+        }
+      }
+    }
+  }
+
+  edit results = out[..(rows - 1) * width + lanes]
+  for row in 0..rows {
+    for lane in 0..lanes { results[row * width + lane] = sums[row][lane] }
+  }
+}
+
+// Multiplying by 0 wouldn't do, since the value may be infinite or NaN.
+inline fn add_unless_zero(sum: F64, weight: F64, value: F64) -> F64 {
+  if weight != 0.0 { value.mul_add(weight, sum) } else { sum }
 }

@@ -2,8 +2,9 @@
 
 import ../exact/stencils { Stencil, StencilRefusal }
 import ./grid { Axis, Grid }
-import ./kernel { Load, Run }
+import ./kernel
 import ./operator { Operator, Term }
+import ./strips { Columns, Load, Strips }
 import ./zones { Zone }
 
 pub type PlanRefusal = missing_axis(Axis) | boundary(Axis, StencilRefusal) | weight_out_of_range
@@ -22,26 +23,34 @@ pub type Plan {
   pub readonly grid: Grid,
   // The grid is cut along z, each slab along y, and each band along x.
   slabs: List<Slab>,
+  // The most that a result can change if each value changes by at most 1.
+  internal gain: F64,
 }
 
 // Each of these begins where the one before it ends.
 type Slab { end: Size, bands: List<Band> }
-type Band { end: Size, runs: List<Run> }
+type Band { end: Size, strips: Strips }
 
 pub fn Plan.new(operator: Operator, take grid: Grid) -> Plan fails PlanRefusal {
   along_x = zones_along(:x, operator, grid)
   along_y = zones_along(:y, operator, grid)
+  var gain = 0.0
   slabs = zones_along(:z, operator, grid).map(z => {
     bands = along_y.map(y => {
-      runs = along_x.map(x => Run(x.start, x.end, loads_in(x, y, z, operator, grid)))
+      row = along_x.map(x => Columns {
+        start: x.start,
+        end: x.end,
+        loads: loads_in(x, y, z, operator, grid),
+      })
 
-      Band { end: y.end, runs }
+      for columns in row { gain = max(gain, columns.gain()) }
+      Band { end: y.end, strips: Strips(row, grid.points(:x)) }
     })
 
     Slab { end: z.end, bands }
   })
 
-  Plan { grid, slabs }
+  Plan { grid, slabs, gain }
 }
 
 fn zones_along(axis: Axis, operator: Operator, grid: Grid) -> List<Zone> fails PlanRefusal {
@@ -94,18 +103,6 @@ fn in_range(number: F64) -> F64 fails PlanRefusal {
   number
 }
 
-// Returns the most that a result can change if each value changes by at most 1.
-internal fn Plan.gain(self) -> F64 {
-  var largest = 0.0
-  for slab in @slabs {
-    for band in slab.bands {
-      for run in band.runs { largest = max(largest, run.gain()) }
-    }
-  }
-
-  largest
-}
-
 // Returns the operator's result at every point of the grid, boundaries included.
 pub fn Plan.apply(self, values: [F64]) -> List<F64> {
   require values.size == @grid.size
@@ -151,7 +148,7 @@ fn Plan.fill_rows(self, values: [F64], first_row: Size, edit out: [F64]) {
 
     // The kernel gets a few rows at a time, so they're still in the cache for the boundary columns.
     rows = min(kernel.rows_at_once, min(band.end - row % height, total - done))
-    kernel.sweep(values, row * width, width, band.runs, edit out[done * width..][..rows * width])
+    kernel.sweep(values, row * width, band.strips, edit out[done * width..][..rows * width])
     done += rows
   }
 }

@@ -1,0 +1,107 @@
+// Cuts a row into strips of columns, and lays out each strip's weights as the kernel needs them.
+
+// One value that a point reads: how far away it is in the grid's list, and what it's multiplied by.
+internal data Load { distance: Int, weight: F64 }
+
+// The columns from `start` up to `end` all have these loads, which are sorted by distance.
+internal data Columns { start: Size, end: Size, loads: List<Load> }
+
+// Returns the sum of the weights' magnitudes.
+internal fn Columns.gain(self) -> F64 {
+  var total = 0.0
+  for load in @loads { total += load.weight.abs() }
+  total
+}
+
+// The number of values in a vector, and in a line of the cache.
+internal const vector_size = 8
+
+// Every column of a row is in a strip. If it's in two, they give it the same result.
+internal data Strips { width: Size, runs: List<Run>, edges: List<Edge> } where width >= 2
+
+// `row` covers a row's columns, in order.
+internal fn Strips.new(row: [Columns], width: Size) -> Strips {
+  lanes = if width >= vector_size { vector_size } else if width >= 4 { 4 } else { 2 }
+  var runs = List<Run>(), edges = List<Edge>(), next: Size = 0
+  for columns in row {
+    while next < columns.end {
+      // An edge's lanes cost the same whether they're needed or not, so a run leaves it enough.
+      end = if columns.end == width { width } else { min(columns.end, width - lanes) }
+      if end - next >= vector_size {
+        runs.push(Run(next, end, columns.loads))
+        next = end
+      } else {
+        edges.push(Edge(min(next, width - lanes), lanes, row, width))
+        next += lanes
+      }
+    }
+  }
+
+  Strips { width, runs, edges }
+}
+
+// A strip whose columns all have the same loads. A point's window begins `back` places before it,
+// and its loads are at most `reach` places into that. The `where` lets a block test its window's
+// bounds once, and leaves no test in the loop over the loads.
+internal data Run { start: Size, end: Size, back: Size, reach: Size, steps: List<RunStep> }
+  where every step in steps { step.place <= reach }
+
+internal data RunStep { place: Size, weight: F64 }
+
+fn Run.new(start: Size, end: Size, loads: [Load]) -> Run {
+  var back: Size = 0, ahead: Size = 0
+  for load in loads {
+    (back, ahead) = (max(back, -load.distance), max(ahead, load.distance))
+  }
+
+  steps = loads.map(load => RunStep { place: back + load.distance, weight: load.weight })
+  Run { start, end, back, reach: back + ahead, steps }
+}
+
+// A strip of one vector, whose lanes each have weights of their own, as they do near a boundary.
+// Its window begins `back` places before its first point, and has `size` values.
+internal data Edge { start: Size, lanes: Size, back: Size, size: Size, steps: List<EdgeStep> }
+  where every step in steps {
+    step.place + (if step.is_shared { 1 } else { lanes }) <= size
+  }
+
+// Either all the lanes share the value at `place`, or each has its own from there on. A lane whose
+// weight is 0 skips the step.
+internal data EdgeStep { weights: [F64; vector_size], place: Size, is_shared: Bool }
+
+// A load by one of an edge's lanes. Its row is counted from the edge's own.
+data LaneLoad { lane: Size, row: Int, column: Int, weight: F64 }
+
+fn Edge.new(start: Size, lanes: Size, row: [Columns], width: Size) -> Edge {
+  var loads = List<LaneLoad>()
+  for columns in row {
+    for column in max(start, columns.start)..min(start + lanes, columns.end) {
+      for Load { distance, weight } in columns.loads {
+        at = column + distance
+        lane = column - start
+        loads.push(LaneLoad { lane, row: at.floor_div(width), column: at.floor_mod(width), weight })
+      }
+    }
+  }
+
+  // A row is read by whole vectors if none of them runs off its ends, or else a value at a time.
+  var weights = Map<(Int, Bool), [F64; vector_size]>()
+  for _, in_row in loads.group_by(load => load.row) {
+    is_shared = not in_row.all(load => 0 <= load.column - load.lane <= width - lanes)
+    for load in in_row {
+      column = if is_shared { load.column } else { load.column - load.lane }
+      distance = load.row * width + column - start
+      weights.get_or_insert((distance, is_shared), [0.0; vector_size])[load.lane] = load.weight
+    }
+  }
+
+  var back: Size = 0, size: Size = 0, steps = List<EdgeStep>()
+  for (distance, _), _ in weights { back = max(back, -distance) }
+  for (distance, is_shared), by_lane in weights {
+    steps.push(EdgeStep { weights: by_lane, place: back + distance, is_shared })
+    size = max(size, back + distance + (if is_shared { 1 } else { lanes }))
+  }
+
+  steps.sort_by(step => step.place)
+  Edge { start, lanes, back, size, steps }
+}

@@ -1,0 +1,28 @@
+// A row of f_x + f_y, by central differences except in the first and last columns.
+fn slopes(width: Size) -> Strips {
+  row = [(0, 1, 0, 1), (1, width - 1, -1, 1), (width - 1, width, -1, 0)].map(
+    ((start, end, left, right)) => {
+      loads = [-width, left, right, width].map(distance => Load { distance, weight: 1.0 })
+      Columns { start, end, loads }
+    }
+  )
+
+  Strips(row, width)
+}
+
+test "a row has an edge at each end, and a run between them if there's room" {
+  expect slopes(50).runs.map(run => (run.start, run.end)) == [(8, 42)]
+  expect slopes(50).edges.map(edge => edge.start) == [0, 42]
+  expect slopes(20).runs.is_empty() and slopes(20).edges.map(edge => edge.start) == [0, 8, 12]
+  expect slopes(5).edges.map(edge => (edge.start, edge.lanes)) == [(0, 4), (1, 4)]
+}
+
+test "an edge never reads across the end of a row, even in a lane that it skips" {
+  width = each(3..26)
+  for edge in slopes(width).edges {
+    for step in edge.steps {
+      column = (edge.start + step.place - edge.back).floor_mod(width)
+      expect step.is_shared or column + edge.lanes <= width
+    }
+  }
+}
