@@ -4,17 +4,24 @@
 // so each result is stored once. Every point adds its loads in the same order, with fused
 // multiply-adds, so its result doesn't depend on the block's shape or on the processor.
 
-import ./strips { Edge, Run, Strips, vector_size }
+import ./strips { Edge, Run, RunStep, Strips, vector_size }
 
 // The height of the tallest block. Callers do best to pass `sweep` this many rows.
 internal const rows_at_once = 8
 
-const widest = 32
 const prefetch_distance = 512
 
 // Fills `out` with the results for whole rows, from the one that starts at `at`.
 internal fn sweep(values: [F64], at: Size, row: Strips, edit out: [F64]) {
-  for run in row.runs { sweep_run(values, at, row.width, run, edit out) }
+  for run in row.runs {
+    match run.radius {
+      1 => sweep_run<1>(values, at, row.width, run, edit out)
+      2 => sweep_run<2>(values, at, row.width, run, edit out)
+      3 => sweep_run<3>(values, at, row.width, run, edit out)
+      4 => sweep_run<4>(values, at, row.width, run, edit out)
+    }
+  }
+
   for edge in row.edges {
     match edge.lanes {
       2 => sweep_edge<2>(values, at, row.width, edge, edit out)
@@ -24,67 +31,152 @@ internal fn sweep(values: [F64], at: Size, row: Strips, edit out: [F64]) {
   }
 }
 
-simd fn sweep_run(values: [F64], at: Size, width: Size, run: Run, edit out: [F64]) {
-  require width > 0
-
-  // Each multiply-add waits for the last one on the same sum, so a block has four sums or more.
-  if run.end - run.start >= widest {
-    fill_run<1, widest>(values, at, width, run, edit out)
-  } else {
-    fill_run<4, vector_size>(values, at, width, run, edit out)
+fn sweep_run<radius>(values: [F64], at: Size, width: Size, run: Run, edit out: [F64]) {
+  match run.block_vectors {
+    8 => fill_run<radius, 1, 8>(values, at, width, run, edit out)
+    7 => fill_run<radius, 1, 7>(values, at, width, run, edit out)
+    6 => fill_run<radius, 1, 6>(values, at, width, run, edit out)
+    5 => fill_run<radius, 1, 5>(values, at, width, run, edit out)
+    4 => fill_run<radius, 2, 4>(values, at, width, run, edit out)
+    else => fill_run<radius, 4, 1>(values, at, width, run, edit out)
   }
 }
 
-inline fn fill_run<rows, lanes>(values: [F64], at: Size, width: Size, run: Run, edit out: [F64]) {
-  require width > 0
+simd fn fill_run<radius, rows, vectors>(
+  values: [F64],
+  at: Size,
+  width: Size,
+  run: Run,
+  edit out: [F64],
+) {
+  require width > 0, run.radius == radius
 
   var row: Size = 0
   while row + rows * width <= out.size {
-    fill_rows<rows, lanes>(values, at + row, width, run, edit out[row..])
+    fill_rows<radius, rows, vectors>(values, at + row, width, run, edit out[row..])
     row += rows * width
   }
 
-  while row < out.size {
-    fill_rows<1, lanes>(values, at + row, width, run, edit out[row..])
-    row += width
+  if rows > 1 {
+    while row < out.size {
+      fill_rows<radius, 1, vectors>(values, at + row, width, run, edit out[row..])
+      row += width
+    }
   }
 }
 
-inline fn fill_rows<rows, lanes>(values: [F64], at: Size, width: Size, run: Run, edit out: [F64]) {
+inline fn fill_rows<radius, rows, vectors>(
+  values: [F64],
+  at: Size,
+  width: Size,
+  run: Run,
+  edit out: [F64],
+) {
   var next = run.start
   while next < run.end {
     // The last block overlaps the one before it, and so needs no scalar loop.
-    column = min(next, run.end - lanes)
-    fill_block<rows, lanes>(values, at + column, width, run, edit out[column..])
-    next += lanes
+    column = min(next, run.end - vectors * vector_size)
+    fill_block<radius, rows, vectors>(
+      values[at + column - run.back..],
+      width,
+      run,
+      edit out[column..],
+    )
+    next += vectors * vector_size
   }
 }
 
-inline fn fill_block<rows, lanes>(values: [F64], at: Size, width: Size, run: Run, edit out: [F64]) {
-  window = values[at - run.back..][..run.reach + (rows - 1) * width + lanes]
+type Vector = [F64; vector_size]
 
-  // Only the window's far end and the results are new to the cache, whose lines hold 8 values.
-  if lanes == widest {
-    for lane in 0..lanes by 8 {
-      window.prefetch(run.reach + prefetch_distance + lane)
-      out.prefetch(prefetch_distance + lane)
+inline fn fill_block<radius, rows, vectors>(source: [F64], width: Size, run: Run, edit out: [F64]) {
+  extent = (rows - 1) * width + vectors * vector_size
+  window = source[..run.reach + extent]
+
+  // Only the window's far end and the results are new to the cache.
+  if rows == 1 {
+    for v in 0..vectors {
+      window.prefetch(run.reach + prefetch_distance + v * vector_size)
+      out.prefetch(prefetch_distance + v * vector_size)
     }
   }
 
-  var sums = [[0.0; lanes]; rows]
+  var sums = [[[0.0; vector_size]; vectors]; rows]
   for step in run.steps {
-    for row in 0..rows {
-      for lane in 0..lanes {
-        sums[row][lane] =
-          window[step.place + row * width + lane].mul_add(step.weight, sums[row][lane])
+    if step.kind is :single {
+      for row in 0..rows {
+        for v in 0..vectors {
+          add(
+            edit sums[row][v],
+            step.weights[0],
+            load(window, step.place + row * width + v * vector_size),
+          )
+        }
+      }
+    } else {
+      for row in 0..rows {
+        line = window[step.place + row * width..][..vectors * vector_size + 2 * radius]
+        add_cluster<radius, vectors>(edit sums[row], step, line)
       }
     }
   }
 
+  edit results = out[..extent]
   for row in 0..rows {
-    edit results = out[row * width..][..lanes]
-    for lane in 0..lanes { results[lane] = sums[row][lane] }
+    for v in 0..vectors {
+      for lane in 0..vector_size {
+        results[row * width + v * vector_size + lane] = sums[row][v][lane]
+      }
+    }
   }
+}
+
+// A load that crosses a cache line costs double, and most of a cluster's would. So only its centers
+// are loaded, and their neighbors are shifted out of those, except at the ends of the block.
+inline fn add_cluster<radius, vectors>(edit sums: [Vector; vectors], step: RunStep, line: [F64]) {
+  var centers = [[0.0; vector_size]; vectors]
+  for v in 0..vectors { centers[v] = load(line, radius + v * vector_size) }
+  for tap in 0..2 * radius + 1 {
+    weight = step.weights[tap]
+    if tap != radius or step.kind is :cluster {
+      for v in 0..vectors {
+        values = if tap == radius {
+          centers[v]
+        } else if tap < radius and v > 0 {
+          shifted(centers[v - 1], centers[v], vector_size + tap - radius)
+        } else if tap > radius and v < vectors - 1 {
+          shifted(centers[v], centers[v + 1], tap - radius)
+        } else {
+          load(line, v * vector_size + tap)
+        }
+
+        add(edit sums[v], weight, values)
+      }
+    }
+  }
+}
+
+// Returns the vector that starts `by` lanes into `low` and goes on into `high`.
+inline fn shifted(low: Vector, high: Vector, by: Int) -> Vector {
+  var vector = [0.0; vector_size]
+  for lane in 0..vector_size {
+    vector[lane] = if lane < vector_size - by {
+      low[lane + by]
+    } else {
+      high[lane + by - vector_size]
+    }
+  }
+
+  vector
+}
+
+inline fn load(values: [F64], at: Int) -> Vector {
+  var vector = [0.0; vector_size]
+  for lane in 0..vector_size { vector[lane] = values[at + lane] }
+  vector
+}
+
+inline fn add(edit sum: Vector, weight: F64, values: Vector) {
+  for lane in 0..vector_size { sum[lane] = values[lane].mul_add(weight, sum[lane]) }
 }
 
 simd fn sweep_edge<lanes>(values: [F64], at: Size, width: Size, edge: Edge, edit out: [F64]) {

@@ -1,28 +1,42 @@
 import random
 import ./strips { Columns, Load }
 
-test "every shape of block gives exactly what a plain loop does, and stays in its strip" {
-  width = each(3, 5, 8, 80)
+// Sweeps rows whose middle columns read their neighbors at these offsets, and the rows above and
+// below. The `margin` columns at each end read nothing.
+fn matches_plain_loop(offsets: [Int], margin: Size, width: Size, rows: Size) -> Bool {
   var rng = random.new(7)
-  values = List.filled_by(15 * width, _ => rng.float())
-  loads = [-width, -1, 0, 1, width].map(distance => Load { distance, weight: rng.float() - 0.5 })
+  var values = List.filled_by((rows + 2) * width, _ => rng.float())
+  values[width + width / 2] = F64.infinity()
+  distances: List<Int> = [-width] + offsets + [width]
+  loads = distances.map(distance => Load { distance, weight: rng.float() - 0.5 })
+  row = [
+    Columns { start: 0, end: margin, loads: [] },
+    Columns { start: margin, end: width - margin, loads },
+    Columns { start: width - margin, end: width, loads: [] },
+  ]
 
-  rows = each(1, 3, 4, 13)
-  for end in 2..width {
-    var out = List.filled(rows * width, -9.0)
-    row = [
-      Columns { start: 0, end: 1, loads: [] },
-      Columns { start: 1, end, loads },
-      Columns { start: end, end: width, loads: [] },
-    ]
-    sweep(values, width, Strips(row, width), edit out)
-    for at, found in out {
-      var sum = 0.0
-      for load in loads {
-        sum = values[width + at + load.distance].mul_add(load.weight, sum)
-      }
-
-      expect found == if 1 <= at % width < end { sum } else { 0.0 }
+  var out = List.filled(rows * width, -9.0)
+  sweep(values, width, Strips(row, width), edit out)
+  out == List.filled_by(out.size, at => {
+    if not (margin <= at % width < width - margin) { return 0.0 }
+    var sum = 0.0
+    for load in loads {
+      sum = values[width + at + load.distance].mul_add(load.weight, sum)
     }
-  }
+
+    sum
+  })
+}
+
+test "rows of any width and number give exactly what a plain loop does" {
+  rows = each(1, 3, 4, 13)
+  for width in 3..=80 { expect matches_plain_loop([-1, 0, 1], 1, width, rows) }
+}
+
+test "every cluster in every shape of block gives exactly what a plain loop does" {
+  (radius, is_hollow) = (each(1..=5), each(false, true))
+  offsets = List
+    .filled_by(2 * radius + 1, tap => tap - radius)
+    .filter(offset => offset != 0 or not is_hollow)
+  for width in 23..150 by 7 { expect matches_plain_loop(offsets, radius, width, 5) }
 }

@@ -42,11 +42,28 @@ internal fn Strips.new(row: [Columns], width: Size) -> Strips {
 
 // A strip whose columns all have the same loads. A point's window begins `back` places before it,
 // and its loads are at most `reach` places into that. The `where` lets a block test its window's
-// bounds once, and leaves no test in the loop over the loads.
-internal data Run { start: Size, end: Size, back: Size, reach: Size, steps: List<RunStep> }
-  where every step in steps { step.place <= reach }
+// bounds once, and leaves no test in the loop over the steps.
+internal data Run {
+  start: Size,
+  end: Size,
+  back: Size,
+  reach: Size,
+  radius: Radius,
+  block_vectors: Size,
+  steps: List<RunStep>,
+}
+  where every step in steps {
+    step.place + (if step.kind is :single { 0 } else { 2 * radius }) <= reach
+  }
 
-internal data RunStep { place: Size, weight: F64 }
+// A step is a single load, or a cluster of neighbors that spans twice the run's radius, as a
+// central stencil along x does. An odd derivative's cluster is hollow, and has no load at its
+// center.
+internal data RunStep { place: Size, kind: StepKind, weights: [F64; 2 * max_radius + 1] }
+internal type StepKind = single | cluster | hollow_cluster
+
+const max_radius = 4
+internal type Radius = Int where 1 <= it <= max_radius
 
 fn Run.new(start: Size, end: Size, loads: [Load]) -> Run {
   var back: Size = 0, ahead: Size = 0
@@ -54,8 +71,49 @@ fn Run.new(start: Size, end: Size, loads: [Load]) -> Run {
     (back, ahead) = (max(back, -load.distance), max(ahead, load.distance))
   }
 
-  steps = loads.map(load => RunStep { place: back + load.distance, weight: load.weight })
-  Run { start, end, back, reach: back + ahead, steps }
+  var radius: Radius = 1, steps = run_steps(loads, back, 1)
+  for wider in 2..=max_radius {
+    fewer = run_steps(loads, back, wider)
+    if fewer.size < steps.size { (radius, steps) = (wider, fewer) }
+  }
+
+  Run {
+    start,
+    end,
+    back,
+    reach: back + ahead,
+    radius,
+    block_vectors: block_vectors(end - start),
+    steps,
+  }
+}
+
+// Chooses how many vectors wide a run's blocks are. Each multiply-add waits for the last one on the
+// same sum, so wide blocks are faster, but the last block repeats some of the one before it.
+fn block_vectors(columns: Size) -> Size {
+  fitting = [8, 7, 6, 5, 4].filter(vectors => vectors * vector_size <= columns)
+  fitting.min_by(vectors => columns.ceil_div(vectors * vector_size) * (vectors + 2)) else 1
+}
+
+fn run_steps(loads: [Load], back: Size, radius: Radius) -> List<RunStep> {
+  var steps = List<RunStep>(), rest = loads
+  while rest.first() is some(first) {
+    near = rest[..rest.partition_point(load => load.distance <= first.distance + 2 * radius)]
+    var weights = [0.0; 2 * max_radius + 1]
+    for load in near { weights[load.distance - first.distance] = load.weight }
+    kind: StepKind = if near.size == 2 * radius + 1 {
+      :cluster
+    } else if near.size == 2 * radius and weights[radius] == 0.0 {
+      :hollow_cluster
+    } else {
+      :single
+    }
+
+    steps.push(RunStep { place: back + first.distance, kind, weights })
+    rest = rest[if kind is :single { 1 } else { near.size }..]
+  }
+
+  steps
 }
 
 // A strip of one vector, whose lanes each have weights of their own, as they do near a boundary.

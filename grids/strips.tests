@@ -26,3 +26,18 @@ test "an edge never reads across the end of a row, even in a lane that it skips"
     }
   }
 }
+
+test "a run takes the radius that leaves it the fewest steps" {
+  distances = [-102, -101, -99, -98, -2, -1, 0, 1, 2, 99, 101]
+  run = Run(8, 92, distances.map(distance => Load { distance, weight: 1.0 }))
+  expect run.radius == 2
+  expect run.steps.map(step => step.kind) == [:hollow_cluster, :cluster, :single, :single]
+}
+
+test block_vectors {
+  31   => 1
+  32   => 4
+  65   => 5
+  112  => 7
+  1009 => 8
+}
