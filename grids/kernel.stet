@@ -9,16 +9,15 @@ import ./strips { Edge, Run, RunStep, Strips, vector_size }
 // The height of the tallest block. Callers do best to pass `sweep` this many rows.
 internal const rows_at_once = 8
 
-const prefetch_distance = 512
-
-// Fills `out` with the results for whole rows, from the one that starts at `at`.
-internal fn sweep(values: [F64], at: Size, row: Strips, edit out: [F64]) {
+// Fills `out` with the results for whole rows, from the one that starts at `at`. Meanwhile it
+// brings `upcoming` into the cache, a little with each block.
+internal fn sweep(values: [F64], at: Size, row: Strips, upcoming: [F64], edit out: [F64]) {
   for run in row.runs {
     match run.radius {
-      1 => sweep_run<1>(values, at, row.width, run, edit out)
-      2 => sweep_run<2>(values, at, row.width, run, edit out)
-      3 => sweep_run<3>(values, at, row.width, run, edit out)
-      4 => sweep_run<4>(values, at, row.width, run, edit out)
+      1 => sweep_run<1>(values, at, row.width, run, upcoming, edit out)
+      2 => sweep_run<2>(values, at, row.width, run, upcoming, edit out)
+      3 => sweep_run<3>(values, at, row.width, run, upcoming, edit out)
+      4 => sweep_run<4>(values, at, row.width, run, upcoming, edit out)
     }
   }
 
@@ -31,14 +30,21 @@ internal fn sweep(values: [F64], at: Size, row: Strips, edit out: [F64]) {
   }
 }
 
-fn sweep_run<radius>(values: [F64], at: Size, width: Size, run: Run, edit out: [F64]) {
+fn sweep_run<radius>(
+  values: [F64],
+  at: Size,
+  width: Size,
+  run: Run,
+  upcoming: [F64],
+  edit out: [F64],
+) {
   match run.block_vectors {
-    8 => fill_run<radius, 1, 8>(values, at, width, run, edit out)
-    7 => fill_run<radius, 1, 7>(values, at, width, run, edit out)
-    6 => fill_run<radius, 1, 6>(values, at, width, run, edit out)
-    5 => fill_run<radius, 1, 5>(values, at, width, run, edit out)
-    4 => fill_run<radius, 2, 4>(values, at, width, run, edit out)
-    else => fill_run<radius, 4, 1>(values, at, width, run, edit out)
+    8 => fill_run<radius, 1, 8>(values, at, width, run, upcoming, edit out)
+    7 => fill_run<radius, 1, 7>(values, at, width, run, upcoming, edit out)
+    6 => fill_run<radius, 1, 6>(values, at, width, run, upcoming, edit out)
+    5 => fill_run<radius, 1, 5>(values, at, width, run, upcoming, edit out)
+    4 => fill_run<radius, 2, 4>(values, at, width, run, upcoming, edit out)
+    else => fill_run<radius, 4, 1>(values, at, width, run, upcoming, edit out)
   }
 }
 
@@ -47,42 +53,38 @@ simd fn fill_run<radius, rows, vectors>(
   at: Size,
   width: Size,
   run: Run,
+  upcoming: [F64],
   edit out: [F64],
 ) {
   require width > 0, run.radius == radius
 
-  var row: Size = 0
-  while row + rows * width <= out.size {
-    fill_rows<radius, rows, vectors>(values, at + row, width, run, edit out[row..])
-    row += rows * width
-  }
+  lanes = vectors * vector_size
+  blocks_in_row = (run.end - run.start).ceil_div(lanes)
+  fetch_per_block = (upcoming.size * rows).ceil_div(out.size / width * blocks_in_row)
+  var row: Size = 0, due: Size = 0, fetched: Size = 0
+  while row < out.size {
+    is_full_height = rows == 1 or row + rows * width <= out.size
+    var next = run.start
+    while next < run.end {
+      due += fetch_per_block
+      while fetched < due {
+        for line in 0..4 { upcoming.prefetch(fetched + line * vector_size) }
+        fetched += 4 * vector_size
+      }
 
-  if rows > 1 {
-    while row < out.size {
-      fill_rows<radius, 1, vectors>(values, at + row, width, run, edit out[row..])
-      row += width
+      // The last block overlaps the one before it, and so needs no scalar loop.
+      first = row + min(next, run.end - lanes)
+      source = values[at + first - run.back..]
+      if is_full_height {
+        fill_block<radius, rows, vectors>(source, width, run, edit out[first..])
+      } else {
+        fill_block<radius, 1, vectors>(source, width, run, edit out[first..])
+      }
+
+      next += lanes
     }
-  }
-}
 
-inline fn fill_rows<radius, rows, vectors>(
-  values: [F64],
-  at: Size,
-  width: Size,
-  run: Run,
-  edit out: [F64],
-) {
-  var next = run.start
-  while next < run.end {
-    // The last block overlaps the one before it, and so needs no scalar loop.
-    column = min(next, run.end - vectors * vector_size)
-    fill_block<radius, rows, vectors>(
-      values[at + column - run.back..],
-      width,
-      run,
-      edit out[column..],
-    )
-    next += vectors * vector_size
+    row += if is_full_height { rows * width } else { width }
   }
 }
 
@@ -91,14 +93,6 @@ type Vector = [F64; vector_size]
 inline fn fill_block<radius, rows, vectors>(source: [F64], width: Size, run: Run, edit out: [F64]) {
   extent = (rows - 1) * width + vectors * vector_size
   window = source[..run.reach + extent]
-
-  // Only the window's far end and the results are new to the cache.
-  if rows == 1 {
-    for v in 0..vectors {
-      window.prefetch(run.reach + prefetch_distance + v * vector_size)
-      out.prefetch(prefetch_distance + v * vector_size)
-    }
-  }
 
   var sums = [[[0.0; vector_size]; vectors]; rows]
   for step in run.steps {

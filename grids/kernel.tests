@@ -16,7 +16,7 @@ fn matches_plain_loop(offsets: [Int], margin: Size, width: Size, rows: Size) -> 
   ]
 
   var out = List.filled(rows * width, -9.0)
-  sweep(values, width, Strips(row, width), edit out)
+  sweep(values, width, Strips(row, width), values, edit out)
   out == List.filled_by(out.size, at => {
     if not (margin <= at % width < width - margin) { return 0.0 }
     var sum = 0.0

@@ -4,6 +4,7 @@ import ../exact/stencils { Stencil, StencilRefusal }
 import ./grid { Axis, Grid }
 import ./kernel
 import ./operator { Operator, Term }
+import ./schedule { Schedule }
 import ./strips { Columns, Load, Strips }
 import ./zones { Zone }
 
@@ -23,6 +24,7 @@ pub type Plan {
   pub readonly grid: Grid,
   // The grid is cut along z, each slab along y, and each band along x.
   slabs: List<Slab>,
+  schedule: Schedule,
   // The most that a result can change if each value changes by at most 1.
   internal gain: F64,
 }
@@ -34,8 +36,9 @@ type Band { end: Size, strips: Strips }
 pub fn Plan.new(operator: Operator, take grid: Grid) -> Plan fails PlanRefusal {
   along_x = zones_along(:x, operator, grid)
   along_y = zones_along(:y, operator, grid)
+  along_z = zones_along(:z, operator, grid)
   var gain = 0.0
-  slabs = zones_along(:z, operator, grid).map(z => {
+  slabs = along_z.map(z => {
     bands = along_y.map(y => {
       row = along_x.map(x => Columns {
         start: x.start,
@@ -50,7 +53,12 @@ pub fn Plan.new(operator: Operator, take grid: Grid) -> Plan fails PlanRefusal {
     Slab { end: z.end, bands }
   })
 
-  Plan { grid, slabs, gain }
+  usual_loads = loads_in(longest(along_x), longest(along_y), longest(along_z), operator, grid)
+  Plan { schedule: Schedule(grid, usual_loads), grid, slabs, gain }
+}
+
+fn longest(along_axis: [Zone]) -> read Zone {
+  along_axis.max_by(zone => zone.end - zone.start) else panic("an axis has a zone")
 }
 
 fn zones_along(axis: Axis, operator: Operator, grid: Grid) -> List<Zone> fails PlanRefusal {
@@ -117,28 +125,16 @@ pub fn Plan.apply(self, values: [F64]) -> List<F64> {
 pub fn Plan.apply_into(self, values: [F64], edit out: [F64]) {
   require values.size == @grid.size, out.size == @grid.size
 
-  width = @grid.points(:x)
-  rows_per_job = (out.size / width).ceil_div(job_count(out.size))
-  out.parallel_chunks(rows_per_job * width, (at, edit rows) => {
-    @fill_rows(values, at / width, edit rows)
+  @schedule.each_tile(values, edit out, (at, upcoming, edit tile) => {
+    @fill_rows(values, at, upcoming, edit tile)
   })
 }
 
-// A job takes a few microseconds. If a core has to wait much longer for another's last job, it goes
-// to sleep, and starts the next call late and with a cold cache.
-const min_points_per_job = 1 << 12
-
-// Returns a power of two, which most numbers of cores share evenly.
-fn job_count(points: Size) -> Size {
-  var jobs: Size = 1
-  while points / (2 * jobs) >= min_points_per_job { jobs *= 2 }
-  jobs
-}
-
-// Fills `out` with whole rows, from `first_row` on. Rows are counted through all the layers.
-fn Plan.fill_rows(self, values: [F64], first_row: Size, edit out: [F64]) {
+// Fills `out` with whole rows, from the one that starts at `at`.
+fn Plan.fill_rows(self, values: [F64], at: Size, upcoming: [F64], edit out: [F64]) {
   (width, height) = (@grid.points(:x), @grid.points(:y))
-  total = out.size / width
+  (first_row, total) = (at / width, out.size / width)
+  fetch_per_row = upcoming.size / total
   var done = 0
   while done < total {
     decreases total - done
@@ -148,7 +144,14 @@ fn Plan.fill_rows(self, values: [F64], first_row: Size, edit out: [F64]) {
 
     // The kernel gets a few rows at a time, so they're still in the cache for the boundary columns.
     rows = min(kernel.rows_at_once, min(band.end - row % height, total - done))
-    kernel.sweep(values, row * width, band.strips, edit out[done * width..][..rows * width])
+    to_fetch = upcoming[done * fetch_per_row..][..rows * fetch_per_row]
+    kernel.sweep(
+      values,
+      row * width,
+      band.strips,
+      to_fetch,
+      edit out[done * width..][..rows * width],
+    )
     done += rows
   }
 }

@@ -157,8 +157,24 @@ test "a grid of several jobs has no seams" {
   set_time_limit(120s)
 
   grid = each(Grid.plane(span(301), span(230)), Grid.box(span(45), span(37), span(41)))
-  expect job_count(grid.size) > 1
-  expect agrees_with_plain(Operator.laplacian(grid.axes(), 4), grid)
+  laplacian = Operator.laplacian(grid.axes(), 4)
+  expect Plan(laplacian, copy grid).schedule.job < grid.size
+  expect agrees_with_plain(laplacian, grid)
+}
+
+test "tiles have no seams" {
+  grid = Grid.box(span(25), span(11), span(10))
+  (laplacian, values) = (Operator.laplacian(grid.axes(), 4), noise(grid.size, 1))
+  var plan = Plan(laplacian, copy grid)
+  plan.schedule = Schedule {
+    job: 4 * 275,
+    layer: 275,
+    tile: each(1, 4, 12) * 25,
+    lookahead: 775,
+    margin: 100,
+  }
+
+  expect have_same_bits(plan.apply(values), apply_in_order(laplacian, grid, values))
 }
 
 test "a stencil never runs off its row into the next" {

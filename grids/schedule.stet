@@ -1,0 +1,97 @@
+// Chooses how a grid's rows are shared among the cores, and the order in which each core visits its
+// own. That only affects the speed, and never a result.
+
+import ./grid { Grid }
+import ./kernel
+import ./strips { Load }
+
+// A core takes a job at a time. It does the first tile of each of the job's layers, then the second
+// of each, and so on. All these sizes count values, and are of whole rows.
+internal data Schedule {
+  job: Size,
+  layer: Size,
+  tile: Size,
+  // While a tile is computed, the values this far after it are prefetched, and `margin` more.
+  lookahead: Size?,
+  margin: Size = 0,
+} where job > 0 and layer > 0 and tile > 0
+
+// About how many values fit in a core's own cache.
+const cache_size = 100_000
+
+// A job usually takes a few microseconds. If a core has to wait much longer for another's last job,
+// it goes to sleep, and starts the next call late and with a cold cache.
+const min_job = 1 << 12
+
+// How long before it's read a value is prefetched, in points.
+const prefetch_lead = 256
+
+// A box is only tiled if it has enough layers for this many jobs, with a few in each.
+const min_tiled_jobs = 8
+const min_tiled_layers = 4
+
+// `loads` are those that most of the grid's points have.
+internal fn Schedule.new(grid: Grid, loads: [Load]) -> Schedule {
+  (width, layer, layers) = (grid.points(:x), grid.stride(:z), grid.points(:z))
+  layers_read = Set.of(loads.map(load => nearest(load.distance, layer))).keys()
+
+  // Each layer is read again for its neighbors, and tiles keep it in the cache until then. They
+  // need long jobs, so they only pay if whole layers are far from fitting.
+  room = cache_size / (layers_read.size + 1)
+  if layers_read.size > 1 and layer > 4 * room and layers >= min_tiled_jobs * min_tiled_layers {
+    rows_away =
+      loads.map(load => nearest(load.distance - nearest(load.distance, layer) * layer, width).abs())
+    halo = (rows_away.max() else 0) * width
+    tile_rows = max(1, (room - 2 * halo) / width / kernel.rows_at_once) * kernel.rows_at_once
+
+    // A job reads its neighbors' layers too, so it has to be several times as thick as the stencil.
+    jobs = max(min_tiled_jobs, job_count(layers, 3 * layers_read.size))
+    lookahead = max(0, ((layers_read.max() else 0) + 1) * layer - halo)
+    return Schedule {
+      job: layers.ceil_div(jobs) * layer,
+      layer,
+      tile: tile_rows * width,
+      lookahead,
+      margin: 2 * halo,
+    }
+  }
+
+  job = (grid.size / width).ceil_div(job_count(grid.size, min_job)) * width
+  farthest = max(0, loads.last()?.distance else 0)
+  stays_cached = grid.size <= 2 * cache_size
+  Schedule {
+    job,
+    layer: job,
+    tile: job,
+    lookahead: if stays_cached { none } else { farthest + prefetch_lead },
+  }
+}
+
+// Rounds a distance to a whole number of strides.
+fn nearest(distance: Int, stride: Size) -> Int { (distance + stride / 2).floor_div(stride) }
+
+// Returns a power of two, which most numbers of cores share evenly.
+fn job_count(total: Size, least_in_each: Size) -> Size {
+  var jobs: Size = 1
+  while total / (2 * jobs) >= least_in_each { jobs *= 2 }
+  jobs
+}
+
+// Calls `fill` on each tile of `out`, with its place in the grid and the values to prefetch.
+internal inline fn Schedule.each_tile(
+  self,
+  values: [F64],
+  edit out: [F64],
+  fill: pure fn(Size, [F64], edit [F64]),
+) {
+  out.parallel_chunks(@job, (job_start, edit job) => {
+    for top in 0..@layer by @tile {
+      for start in top..job.size by @layer {
+        edit tile = job[start..].first_items(min(@tile, @layer - top))
+        at = job_start + start
+        from = @lookahead.map(distance => min(at + distance, values.size)) else values.size
+        fill(at, values[from..].first_items(tile.size + @margin), edit tile)
+      }
+    }
+  })
+}
