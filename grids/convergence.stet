@@ -1,9 +1,10 @@
 // Measures how fast an operator's error falls as its grid is refined, and says whether that's the
 // order that was promised.
 
-import ./grid { Axis, Grid, GridRefusal, Point }
+import ./grid { Grid, GridRefusal, Point }
 import ./operator { Operator }
 import ./plan { Plan, PlanRefusal }
+import ./survey { Survey }
 
 pub data CheckOptions {
   // How many times the spacing is halved.
@@ -68,7 +69,7 @@ pub fn Convergence.measure(
 
   var levels = List<Level>()
   for grid in grids {
-    var level = measure_level(Plan(operator, copy grid), grid.sample(f), grid.sample(exact))
+    var level = measure_level(Plan(operator, copy grid), f, exact)
     if levels.last() is some(coarser) and level.error > rounding_margin * level.rounding {
       level.order = (coarser.error / level.error).log2()
     }
@@ -100,47 +101,26 @@ fn judge(promised: Int?, orders: [F64], tolerance: F64) -> Verdict {
   :missed
 }
 
-fn measure_level(plan: Plan, values: [F64], expected: [F64]) -> Level fails NotFinite {
-  grid = plan.grid
-  if values.find_where(value => not value.is_finite()) is some(at) {
+fn measure_level(plan: Plan, f: fn(Point) -> F64, exact: fn(Point) -> F64) -> Level
+    fails NotFinite {
+  (grid, found) = (plan.grid, Survey(plan, f, exact))
+  if (found.first_bad_value else found.first_bad_error) is some(at) {
     fail NotFinite { at: grid.point_at(at) }
   }
 
-  var error = 0.0, worst: Size = 0
-  for at, estimate in plan.apply(values) {
-    difference = (estimate - expected[at]).abs()
-
-    // A NaN loses every comparison, so it would pass for no error at all.
-    if not difference.is_finite() { fail NotFinite { at: grid.point_at(at) } }
-    if difference > error { (error, worst) = (difference, at) }
-  }
-
-  Level { grid, error, worst: grid.point_at(worst), rounding: plan.gain * noise_in(values, grid) }
+  rounding = plan.gain * noise_in(found, grid)
+  Level { grid, error: found.error, worst: grid.point_at(found.worst), rounding }
 }
 
 // Estimates how far rounding has moved any one sample. The sample itself is rounded, and so are its
 // coordinates, which matters more on a region that is far from the origin.
-fn noise_in(values: [F64], grid: Grid) -> F64 {
-  var scale = 0.0
-  for value in values { scale = max(scale, value.abs()) }
+fn noise_in(found: Survey, grid: Grid) -> F64 {
+  var scale = found.largest_value
   for axis in grid.axes() {
-    scale += largest_step(values, grid, axis) * (grid.farthest(axis) / grid.spacing(axis).abs())
+    scale += found.largest_steps[Int(axis)] * (grid.farthest(axis) / grid.spacing(axis).abs())
   }
 
   F64.epsilon() * scale
-}
-
-// Returns the largest difference between two neighbors along an axis.
-fn largest_step(values: [F64], grid: Grid, axis: Axis) -> F64 {
-  stride = grid.stride(axis)
-  var largest = 0.0
-  for block in values.chunks(stride * grid.points(axis)) {
-    for at in stride..block.size {
-      largest = max(largest, (block[at] - block[at - stride]).abs())
-    }
-  }
-
-  largest
 }
 
 // A table with a row for each grid, and then the verdict.

@@ -100,6 +100,7 @@ test "a value that isn't finite is never taken for a small error" {
   bad = each(0.0 / 0.0, F64.infinity())
   expect where_it_fails(p => if p == middle { bad } else { 0.0 }, _ => 0.0) == middle
   expect where_it_fails(_ => 0.0, p => if p == middle { bad } else { 0.0 }) == middle
+  expect where_it_fails(p => if p == middle { bad } else { 0.0 }, _ => bad) == middle
 }
 
 test "a grid that is too small or too large is refused" {

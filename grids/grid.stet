@@ -111,15 +111,26 @@ fn Grid.coordinate(self, axis: Axis, step: Size) -> F64 {
 
 // Returns the value of `f` at each point.
 pub fn Grid.sample(self, f: fn(Point) -> F64) -> List<F64> {
-  xs = List.filled_by(@points(:x), i => @coordinate(:x, i))
   var values = List<F64>()
   values.reserve(@size)
-  for k in 0..@points(:z) {
-    for j in 0..@points(:y) {
-      (y, z) = (@coordinate(:y, j), @coordinate(:z, k))
-      for x in xs { values.push(f(Point { x, y, z })) }
-    }
-  }
-
+  @push_samples(0, @size, edit values, f)
   values
+}
+
+// Appends the values of `f` at the indexes from `start` up to `end`, which are whole rows.
+//
+// This stays on one core, since a caller's `f` may have effects. The compiler vectorizes the plain
+// loop, and blocks of 8 lanes made one with sines six times slower.
+internal fn Grid.push_samples(
+  self,
+  start: Size,
+  end: Size,
+  edit values: List<F64>,
+  f: fn(Point) -> F64,
+) {
+  xs = List.filled_by(@points(:x), i => @coordinate(:x, i))
+  for row in start / xs.size..end / xs.size {
+    (y, z) = (@coordinate(:y, row % @points(:y)), @coordinate(:z, row / @points(:y)))
+    for x in xs { values.push(f(Point { x, y, z })) }
+  }
 }

@@ -27,6 +27,8 @@ pub type Plan {
   schedule: Schedule,
   // The most that a result can change if each value changes by at most 1.
   internal gain: F64,
+  // The farthest that any point reads, in either direction along the list.
+  internal reach: Size,
 }
 
 // Each of these begins where the one before it ends.
@@ -37,7 +39,7 @@ pub fn Plan.new(operator: Operator, take grid: Grid) -> Plan fails PlanRefusal {
   along_x = zones_along(:x, operator, grid)
   along_y = zones_along(:y, operator, grid)
   along_z = zones_along(:z, operator, grid)
-  var gain = 0.0
+  var gain = 0.0, reach: Size = 0
   slabs = along_z.map(z => {
     bands = along_y.map(y => {
       row = along_x.map(x => Columns {
@@ -46,7 +48,11 @@ pub fn Plan.new(operator: Operator, take grid: Grid) -> Plan fails PlanRefusal {
         loads: loads_in(x, y, z, operator, grid),
       })
 
-      for columns in row { gain = max(gain, columns.gain()) }
+      for columns in row {
+        gain = max(gain, columns.gain())
+        for load in columns.loads { reach = max(reach, load.distance.abs()) }
+      }
+
       Band { end: y.end, strips: Strips(row, grid.points(:x)) }
     })
 
@@ -54,7 +60,7 @@ pub fn Plan.new(operator: Operator, take grid: Grid) -> Plan fails PlanRefusal {
   })
 
   usual_loads = loads_in(longest(along_x), longest(along_y), longest(along_z), operator, grid)
-  Plan { schedule: Schedule(grid, usual_loads), grid, slabs, gain }
+  Plan { schedule: Schedule(grid, usual_loads), grid, slabs, gain, reach }
 }
 
 fn longest(along_axis: [Zone]) -> read Zone {
@@ -126,12 +132,20 @@ pub fn Plan.apply_into(self, values: [F64], edit out: [F64]) {
   require values.size == @grid.size, out.size == @grid.size
 
   @schedule.each_tile(values, edit out, (at, upcoming, edit tile) => {
-    @fill_rows(values, at, upcoming, edit tile)
+    @fill_rows(values, 0, at, upcoming, edit tile)
   })
 }
 
-// Fills `out` with whole rows, from the one that starts at `at`.
-fn Plan.fill_rows(self, values: [F64], at: Size, upcoming: [F64], edit out: [F64]) {
+// Fills `out` with whole rows, from the one that starts at `at`. `values` may be just the rows
+// that are within reach, which start at `origin`.
+internal fn Plan.fill_rows(
+  self,
+  values: [F64],
+  origin: Size,
+  at: Size,
+  upcoming: [F64],
+  edit out: [F64],
+) {
   (width, height) = (@grid.points(:x), @grid.points(:y))
   (first_row, total) = (at / width, out.size / width)
   fetch_per_row = upcoming.size / total
@@ -147,7 +161,7 @@ fn Plan.fill_rows(self, values: [F64], at: Size, upcoming: [F64], edit out: [F64
     to_fetch = upcoming[done * fetch_per_row..][..rows * fetch_per_row]
     kernel.sweep(
       values,
-      row * width,
+      row * width - origin,
       band.strips,
       to_fetch,
       edit out[done * width..][..rows * width],

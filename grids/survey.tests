@@ -1,0 +1,72 @@
+import random
+import ../exact/stencils { Stencil }
+import ./grid { Span }
+import ./operator { Operator }
+
+fn whole(points: Int) -> Span { Span { start: 0.0, end: F64(points - 1), points } }
+
+// The plain version, for finite values. It holds the whole grid, and takes a point at a time.
+fn plain_survey(plan: Plan, values: [F64], expected: [F64]) -> Survey {
+  var found = Survey {}
+  for at, estimate in plan.apply(values) {
+    error = (estimate - expected[at]).abs()
+    if error > found.error { (found.error, found.worst) = (error, at) }
+    found.largest_value = max(found.largest_value, values[at].abs())
+  }
+
+  for axis in plan.grid.axes() {
+    stride = plan.grid.stride(axis)
+    edit largest = found.largest_steps[Int(axis)]
+    for block in values.chunks(stride * plan.grid.points(axis)) {
+      for at in stride..block.size {
+        largest = max(largest, (block[at] - block[at - stride]).abs())
+      }
+    }
+  }
+
+  found
+}
+
+type Side = Int where 4 <= it <= 12
+type Layers = Int where 4 <= it <= 50
+
+test "batches of any size find what the plain version does" (
+  x: Side,
+  y: Side,
+  z: Layers?,
+  batch: u8,
+  job: u8,
+  seed: u64,
+) {
+  grid = if z is some(layers) {
+    Grid.box(whole(x), whole(y), whole(layers))
+  } else {
+    Grid.plane(whole(x), whole(y))
+  }
+
+  operator = each(Operator.laplacian(grid.axes(), 2), Operator.along(:x, Stencil.forward(1, 1)))
+  plan = Plan(operator, copy grid)
+
+  // These functions have state, so each must be called once for each point, in order.
+  var for_f = random.new(seed), for_exact = random.new(~seed)
+  plain =
+    plain_survey(plan, grid.sample(_ => for_f.float() - 0.5), grid.sample(_ => for_exact.float()))
+  (for_f, for_exact) = (random.new(seed), random.new(~seed))
+  batching = Batching { batch: Int(batch) + 1, job: Int(job) + 1 }
+  expect Survey(plan, _ => for_f.float() - 0.5, _ => for_exact.float(), batching) == plain
+}
+
+test "of several equal errors or bad values, the first is reported" {
+  plan = Plan(Operator.identity(), Grid.plane(whole(4), whole(20)))
+  small = Batching { batch: 8, job: 4 }
+  expect Survey(plan, p => if p.y >= 5.0 { 1.0 } else { 0.0 }, _ => 0.0, small).worst == 20
+
+  bad = each(F64.nan(), -F64.infinity())
+  found = Survey(
+    plan,
+    p => if p.y >= 9.0 { bad } else { 0.0 },
+    p => if p.y >= 2.0 { bad } else { 0.0 },
+    small,
+  )
+  expect found.first_bad_value == 36 and found.first_bad_error == 8
+}
