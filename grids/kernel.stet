@@ -4,7 +4,9 @@
 // so each result is stored once. Every point adds its loads in the same order, with fused
 // multiply-adds, so its result doesn't depend on the block's shape or on the processor.
 
-import ./strips { Edge, Run, RunStep, Strips, vector_size }
+part cross_kernel
+
+import ./strips { ClusterWeights, Cross, Edge, Run, Strips, cross_vectors, vector_size }
 
 // The height of the tallest block. Callers do best to pass `sweep` this many rows.
 internal const rows_at_once = 8
@@ -12,12 +14,20 @@ internal const rows_at_once = 8
 // Fills `out` with the results for whole rows, from the one that starts at `at`. Meanwhile it
 // brings `upcoming` into the cache, a little with each block.
 internal fn sweep(values: [F64], at: Size, row: Strips, upcoming: [F64], edit out: [F64]) {
-  for run in row.runs {
-    match run.radius {
-      1 => sweep_run<1>(values, at, row.width, run, upcoming, edit out)
-      2 => sweep_run<2>(values, at, row.width, run, upcoming, edit out)
-      3 => sweep_run<3>(values, at, row.width, run, upcoming, edit out)
-      4 => sweep_run<4>(values, at, row.width, run, upcoming, edit out)
+  for middle in row.middles {
+    match middle {
+      :run(run) => match run.radius {
+        1 => sweep_run<1>(values, at, row.width, run, upcoming, edit out)
+        2 => sweep_run<2>(values, at, row.width, run, upcoming, edit out)
+        3 => sweep_run<3>(values, at, row.width, run, upcoming, edit out)
+        4 => sweep_run<4>(values, at, row.width, run, upcoming, edit out)
+      }
+      :cross(cross) => match cross.radius {
+        1 => sweep_cross<1>(values, at, row.width, cross, upcoming, edit out)
+        2 => sweep_cross<2>(values, at, row.width, cross, upcoming, edit out)
+        3 => sweep_cross<3>(values, at, row.width, cross, upcoming, edit out)
+        4 => sweep_cross<4>(values, at, row.width, cross, upcoming, edit out)
+      }
     }
   }
 
@@ -98,40 +108,50 @@ inline fn fill_block<radius, rows, vectors>(source: [F64], width: Size, run: Run
   for step in run.steps {
     if step.kind is :single {
       for row in 0..rows {
-        for v in 0..vectors {
-          add(
-            edit sums[row][v],
-            step.weights[0],
-            load(window, step.place + row * width + v * vector_size),
-          )
-        }
+        add_single(edit sums[row], step.weights[0], window, step.place + row * width)
       }
     } else {
       for row in 0..rows {
         line = window[step.place + row * width..][..vectors * vector_size + 2 * radius]
-        add_cluster<radius, vectors>(edit sums[row], step, line)
+        add_cluster<radius, vectors>(
+          edit sums[row],
+          step.weights,
+          step.kind is :hollow_cluster,
+          line,
+        )
       }
     }
   }
 
   edit results = out[..extent]
-  for row in 0..rows {
-    for v in 0..vectors {
-      for lane in 0..vector_size {
-        results[row * width + v * vector_size + lane] = sums[row][v][lane]
-      }
-    }
+  for row in 0..rows { store(sums[row], edit results, row * width) }
+}
+
+inline fn add_single<vectors>(edit sums: [Vector; vectors], weight: F64, values: [F64], at: Int) {
+  for v in 0..vectors {
+    add(edit sums[v], weight, load(values, at + v * vector_size))
+  }
+}
+
+inline fn store<vectors>(sums: [Vector; vectors], edit out: [F64], at: Int) {
+  for v in 0..vectors {
+    for lane in 0..vector_size { out[at + v * vector_size + lane] = sums[v][lane] }
   }
 }
 
 // A load that crosses a cache line costs double, and most of a cluster's would. So only its centers
 // are loaded, and their neighbors are shifted out of those, except at the ends of the block.
-inline fn add_cluster<radius, vectors>(edit sums: [Vector; vectors], step: RunStep, line: [F64]) {
+inline fn add_cluster<radius, vectors>(
+  edit sums: [Vector; vectors],
+  weights: ClusterWeights,
+  is_hollow: Bool,
+  line: [F64],
+) {
   var centers = [[0.0; vector_size]; vectors]
   for v in 0..vectors { centers[v] = load(line, radius + v * vector_size) }
   for tap in 0..2 * radius + 1 {
-    weight = step.weights[tap]
-    if tap != radius or step.kind is :cluster {
+    weight = weights[tap]
+    if tap != radius or not is_hollow {
       for v in 0..vectors {
         values = if tap == radius {
           centers[v]

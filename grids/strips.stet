@@ -13,22 +13,30 @@ internal fn Columns.gain(self) -> F64 {
   total
 }
 
+fn Columns.weight_at(self, distance: Int) -> F64? {
+  @loads.first_where(load => load.distance == distance)?.weight
+}
+
 // The number of values in a vector, and in a line of the cache.
 internal const vector_size = 8
 
 // Every column of a row is in a strip. If it's in two, they give it the same result.
-internal data Strips { width: Size, runs: List<Run>, edges: List<Edge> } where width >= 2
+internal data Strips { width: Size, middles: List<Middle>, edges: List<Edge> } where width >= 2
+internal type Middle = run(Run) | cross(Cross)
 
 // `row` covers a row's columns, in order.
 internal fn Strips.new(row: [Columns], width: Size) -> Strips {
   lanes = if width >= vector_size { vector_size } else if width >= 4 { 4 } else { 2 }
-  var runs = List<Run>(), edges = List<Edge>(), next: Size = 0
+  var middles = List<Middle>(), edges = List<Edge>(), next: Size = 0
   for columns in row {
     while next < columns.end {
       // An edge's lanes cost the same whether they're needed or not, so a run leaves it enough.
       end = if columns.end == width { width } else { min(columns.end, width - lanes) }
       if end - next >= vector_size {
-        runs.push(Run(next, end, columns.loads))
+        cross = Cross.matching(next, end, columns, width)
+        middles.push(
+          if cross is some(found) { :cross(found) } else { :run(Run(next, end, columns.loads)) }
+        )
         next = end
       } else {
         edges.push(Edge(min(next, width - lanes), lanes, row, width))
@@ -37,7 +45,7 @@ internal fn Strips.new(row: [Columns], width: Size) -> Strips {
     }
   }
 
-  Strips { width, runs, edges }
+  Strips { width, middles, edges }
 }
 
 // A strip whose columns all have the same loads. A point's window begins `back` places before it,
@@ -59,7 +67,8 @@ internal data Run {
 // A step is a single load, or a cluster of neighbors that spans twice the run's radius, as a
 // central stencil along x does. An odd derivative's cluster is hollow, and has no load at its
 // center.
-internal data RunStep { place: Size, kind: StepKind, weights: [F64; 2 * max_radius + 1] }
+internal data RunStep { place: Size, kind: StepKind, weights: ClusterWeights }
+internal type ClusterWeights = [F64; 2 * max_radius + 1]
 internal type StepKind = single | cluster | hollow_cluster
 
 const max_radius = 4
@@ -114,6 +123,37 @@ fn run_steps(loads: [Load], back: Size, radius: Radius) -> List<RunStep> {
   }
 
   steps
+}
+
+// A strip whose points each read themselves and `radius` neighbors in all four directions, as in a
+// Laplacian on a plane. The center's weight is in `along_x`. Its loads are also right for the
+// columns from `room_start` up to `room_end`, so its blocks may spill into those.
+internal data Cross {
+  start: Size,
+  end: Size,
+  room_start: Size,
+  room_end: Size,
+  radius: Radius,
+  along_x: ClusterWeights,
+  along_y: ClusterWeights,
+}
+
+// How many vectors wide a cross's blocks are.
+internal const cross_vectors = 4
+
+fn Cross.matching(start: Size, end: Size, columns: Columns, width: Size) -> Cross? {
+  radius = try Radius.of(columns.loads.size / 4)
+  if columns.loads.size != 4 * radius + 1 or end - start < cross_vectors * vector_size {
+    return none
+  }
+
+  var along_x = [0.0; 2 * max_radius + 1], along_y = [0.0; 2 * max_radius + 1]
+  for tap in 0..=2 * radius {
+    along_x[tap] = try columns.weight_at(tap - radius)
+    along_y[tap] = try columns.weight_at((tap - radius) * width)
+  }
+
+  Cross { start, end, room_start: columns.start, room_end: columns.end, radius, along_x, along_y }
 }
 
 // A strip of one vector, whose lanes each have weights of their own, as they do near a boundary.

@@ -11,9 +11,9 @@ fn slopes(width: Size) -> Strips {
 }
 
 test "a row has an edge at each end, and a run between them if there's room" {
-  expect slopes(50).runs.map(run => (run.start, run.end)) == [(8, 42)]
+  expect slopes(50).middles is [:run(Run { start: 8, end: 42, .. })]
   expect slopes(50).edges.map(edge => edge.start) == [0, 42]
-  expect slopes(20).runs.is_empty() and slopes(20).edges.map(edge => edge.start) == [0, 8, 12]
+  expect slopes(20).middles.is_empty() and slopes(20).edges.map(edge => edge.start) == [0, 8, 12]
   expect slopes(5).edges.map(edge => (edge.start, edge.lanes)) == [(0, 4), (1, 4)]
 }
 
@@ -32,6 +32,19 @@ test "a run takes the radius that leaves it the fewest steps" {
   run = Run(8, 92, distances.map(distance => Load { distance, weight: 1.0 }))
   expect run.radius == 2
   expect run.steps.map(step => step.kind) == [:hollow_cluster, :cluster, :single, :single]
+}
+
+fn is_cross(distances: [Int]) -> Bool {
+  loads = distances.map(distance => Load { distance, weight: 1.0 })
+  Cross.matching(8, 92, Columns { start: 2, end: 98, loads }, 100) is not none
+}
+
+test is_cross {
+  [-100, -1, 0, 1, 100]                   => true
+  [-200, -100, -2, -1, 0, 1, 2, 100, 200] => true
+  [-100, -1, 1, 100]                      => false
+  [-100, -1, 0, 1, 101]                   => false
+  [-100, -1, 0, 1, 100, 101]              => false
 }
 
 test block_vectors {
