@@ -36,7 +36,12 @@ simd fn sweep_cross<radius>(
       }
 
       line = window[radius * width + column - radius..][..lanes + 2 * radius]
-      add_cluster<radius, cross_vectors>(edit sums, cross.along_x, false, line)
+      add_cluster<radius, cross_vectors>(
+        edit sums,
+        cross.along_x,
+        false,
+        load_cluster<radius, cross_vectors>(line),
+      )
       for tap in radius + 1..2 * radius + 1 {
         add_single(edit sums, cross.along_y[tap], window, tap * width + column)
       }

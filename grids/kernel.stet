@@ -4,9 +4,9 @@
 // so each result is stored once. Every point adds its loads in the same order, with fused
 // multiply-adds, so its result doesn't depend on the block's shape or on the processor.
 
-part cross_kernel
+part cross_kernel, row_kernel
 
-import ./strips { ClusterWeights, Cross, Edge, Run, Strips, cross_vectors, vector_size }
+import ./strips { ClusterWeights, Cross, Edge, Run, Strips, WholeRow, cross_vectors, vector_size }
 
 // The height of the tallest block. Callers do best to pass `sweep` this many rows.
 internal const rows_at_once = 8
@@ -21,6 +21,12 @@ internal fn sweep(values: [F64], at: Size, row: Strips, upcoming: [F64], edit ou
         2 => sweep_run<2>(values, at, row.width, run, upcoming, edit out)
         3 => sweep_run<3>(values, at, row.width, run, upcoming, edit out)
         4 => sweep_run<4>(values, at, row.width, run, upcoming, edit out)
+      }
+      :whole(whole) => match whole.radius {
+        1 => sweep_whole<1>(values, at, row.width, whole, upcoming, edit out)
+        2 => sweep_whole<2>(values, at, row.width, whole, upcoming, edit out)
+        3 => sweep_whole<3>(values, at, row.width, whole, upcoming, edit out)
+        4 => sweep_whole<4>(values, at, row.width, whole, upcoming, edit out)
       }
       :cross(cross) => match cross.radius {
         1 => sweep_cross<1>(values, at, row.width, cross, upcoming, edit out)
@@ -70,25 +76,19 @@ simd fn fill_run<radius, rows, vectors>(
 
   lanes = vectors * vector_size
   blocks_in_row = (run.end - run.start).ceil_div(lanes)
-  fetch_per_block = (upcoming.size * rows).ceil_div(out.size / width * blocks_in_row)
-  var row: Size = 0, due: Size = 0, fetched: Size = 0
+  blocks = out.size.ceil_div(rows * width) * blocks_in_row
+  var row: Size = 0, prefetcher = Prefetcher(upcoming, blocks * run.steps.size)
   while row < out.size {
     is_full_height = rows == 1 or row + rows * width <= out.size
     var next = run.start
     while next < run.end {
-      due += fetch_per_block
-      while fetched < due {
-        for line in 0..4 { upcoming.prefetch(fetched + line * vector_size) }
-        fetched += 4 * vector_size
-      }
-
       // The last block overlaps the one before it, and so needs no scalar loop.
       first = row + min(next, run.end - lanes)
       source = values[at + first - run.back..]
       if is_full_height {
-        fill_block<radius, rows, vectors>(source, width, run, edit out[first..])
+        fill_block<radius, rows, vectors>(source, width, run, edit prefetcher, edit out[first..])
       } else {
-        fill_block<radius, 1, vectors>(source, width, run, edit out[first..])
+        fill_block<radius, 1, vectors>(source, width, run, edit prefetcher, edit out[first..])
       }
 
       next += lanes
@@ -98,14 +98,40 @@ simd fn fill_run<radius, rows, vectors>(
   }
 }
 
+// Spreads the prefetches for some values evenly over a sweep's steps. In bursts, they would hold up
+// the loads that are needed now.
+data Prefetcher { upcoming: [F64], per_step: Size, fetched: Int = 0 }
+
+inline fn Prefetcher.new(upcoming: [F64], steps: Int) -> Prefetcher {
+  Prefetcher { upcoming, per_step: if steps == 0 { 0 } else { upcoming.size.ceil_div(steps) } }
+}
+
+inline fn Prefetcher.advance(edit self) {
+  if @per_step > 0 {
+    @upcoming.prefetch(@fetched)
+    if @per_step > vector_size {
+      for line in vector_size..@per_step by vector_size { @upcoming.prefetch(@fetched + line) }
+    }
+
+    @fetched += @per_step
+  }
+}
+
 type Vector = [F64; vector_size]
 
-inline fn fill_block<radius, rows, vectors>(source: [F64], width: Size, run: Run, edit out: [F64]) {
+inline fn fill_block<radius, rows, vectors>(
+  source: [F64],
+  width: Size,
+  run: Run,
+  edit prefetcher: Prefetcher,
+  edit out: [F64],
+) {
   extent = (rows - 1) * width + vectors * vector_size
   window = source[..run.reach + extent]
 
   var sums = [[[0.0; vector_size]; vectors]; rows]
   for step in run.steps {
+    prefetcher.advance()
     if step.kind is :single {
       for row in 0..rows {
         add_single(edit sums[row], step.weights[0], window, step.place + row * width)
@@ -117,7 +143,7 @@ inline fn fill_block<radius, rows, vectors>(source: [F64], width: Size, run: Run
           edit sums[row],
           step.weights,
           step.kind is :hollow_cluster,
-          line,
+          load_cluster<radius, vectors>(line),
         )
       }
     }
@@ -139,34 +165,40 @@ inline fn store<vectors>(sums: [Vector; vectors], edit out: [F64], at: Int) {
   }
 }
 
-// A load that crosses a cache line costs double, and most of a cluster's would. So only its centers
-// are loaded, and their neighbors are shifted out of those, except at the ends of the block.
+// A load that crosses a cache line costs double, and most of a cluster's would. So its taps are
+// shifted out of `values`, which has the block's own vectors and one more on each side.
 inline fn add_cluster<radius, vectors>(
   edit sums: [Vector; vectors],
   weights: ClusterWeights,
   is_hollow: Bool,
-  line: [F64],
+  values: [Vector; vectors + 2],
 ) {
-  var centers = [[0.0; vector_size]; vectors]
-  for v in 0..vectors { centers[v] = load(line, radius + v * vector_size) }
   for tap in 0..2 * radius + 1 {
     weight = weights[tap]
     if tap != radius or not is_hollow {
       for v in 0..vectors {
-        values = if tap == radius {
-          centers[v]
-        } else if tap < radius and v > 0 {
-          shifted(centers[v - 1], centers[v], vector_size + tap - radius)
-        } else if tap > radius and v < vectors - 1 {
-          shifted(centers[v], centers[v + 1], tap - radius)
+        neighbors = if tap == radius {
+          values[v + 1]
+        } else if tap < radius {
+          shifted(values[v], values[v + 1], vector_size + tap - radius)
         } else {
-          load(line, v * vector_size + tap)
+          shifted(values[v + 1], values[v + 2], tap - radius)
         }
 
-        add(edit sums[v], weight, values)
+        add(edit sums[v], weight, neighbors)
       }
     }
   }
+}
+
+// Loads the values for `add_cluster` from a line that has just `radius` more on each side.
+inline fn load_cluster<radius, vectors>(line: [F64]) -> [Vector; vectors + 2] {
+  var values = [[0.0; vector_size]; vectors + 2]
+  for v in 0..vectors { values[v + 1] = load(line, radius + v * vector_size) }
+  (first, last) = (load(line, 0), load(line, (vectors - 1) * vector_size + 2 * radius))
+  values[0] = shifted(first, first, radius)
+  values[vectors + 1] = shifted(last, last, vector_size - radius)
+  values
 }
 
 // Returns the vector that starts `by` lanes into `low` and goes on into `high`.

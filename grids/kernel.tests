@@ -42,7 +42,7 @@ test "rows of any width and number give exactly what a plain loop does" {
 
 test "every cluster in every shape of block gives exactly what a plain loop does" {
   (radius, is_hollow) = (each(1..=5), each(false, true))
-  rows_away = each(0, radius)
+  rows_away = each(0, radius, radius + 1)
   offsets = List
     .filled_by(2 * radius + 1, tap => tap - radius)
     .filter(offset => offset != 0 or not is_hollow)

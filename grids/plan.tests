@@ -121,7 +121,7 @@ type Small = Int where 0 <= it <= 3
 data DrawnStencil { kind: Kind, derivative: Small, order: Small }
 data DrawnTerm { coefficient: i8, x: DrawnStencil?, y: DrawnStencil?, z: DrawnStencil? }
 type DrawnTerms = List<DrawnTerm> where it.size <= 3
-type Width = Int where 7 <= it <= 90
+type Width = Int where 7 <= it <= 140
 
 fn factor(axis: Axis, drawn: DrawnStencil?) -> Operator {
   DrawnStencil { kind, derivative, order } = drawn else return Operator.identity()
@@ -151,6 +151,19 @@ test "any operator agrees with the plain version" (
   (x, y) = (span(width, 0.5), span(7 + 4 * extra_rows, -1.5))
   grid = if is_box { Grid.box(x, y, span(7, 0.75)) } else { Grid.plane(x, y) }
   expect agrees_with_plain(operator, grid, seed)
+}
+
+test "central stencils give a plain loop's bits in every shape of whole row" {
+  order = each(2, 4, 6, 8)
+  grid = Grid.plane(span(each(32, 40, 41, 48, 56, 64, 73, 112, 129, 195)), span(4))
+  operator = central(:x, 2, order).plus(central(:x, 1, order).times(central(:y, 1, 2)))
+  plan = Plan(operator, copy grid)
+  expect plan.band_at(1, 0).strips.middles is [:whole(_)]
+
+  var values = noise(grid.size, 1)
+  values[grid.index(order + 1, 0)] = F64.infinity()
+  values[grid.index(grid.points(:x) - 1, 3)] = F64.nan()
+  expect have_same_bits(plan.apply(values), apply_in_order(operator, grid, values))
 }
 
 test "a grid of several jobs has no seams" {

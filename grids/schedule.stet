@@ -17,7 +17,7 @@ internal data Schedule {
 } where job > 0 and layer > 0 and tile > 0
 
 // About how many values fit in a core's own cache.
-const cache_size = 100_000
+const cache_size = 70_000
 
 // A job usually takes a few microseconds. If a core has to wait much longer for another's last job,
 // it goes to sleep, and starts the next call late and with a cold cache.

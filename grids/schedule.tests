@@ -14,5 +14,5 @@ test "a tiny grid is one job, with nothing to prefetch" {
 
 test "a box is tiled only if the layers that a point reads don't fit in the cache" {
   expect for_cube(128, 2).tile == for_cube(128, 2).job
-  expect for_cube(256, 4).tile == 24 * 256 and for_cube(256, 4).job == 32 * 256 * 256
+  expect for_cube(256, 4).tile == 16 * 256 and for_cube(256, 4).job == 32 * 256 * 256
 }

@@ -1,5 +1,7 @@
 // Cuts a row into strips of columns, and lays out each strip's weights as the kernel needs them.
 
+part whole_row
+
 // One value that a point reads: how far away it is in the grid's list, and what it's multiplied by.
 internal data Load { distance: Int, weight: F64 }
 
@@ -22,10 +24,20 @@ internal const vector_size = 8
 
 // Every column of a row is in a strip. If it's in two, they give it the same result.
 internal data Strips { width: Size, middles: List<Middle>, edges: List<Edge> } where width >= 2
-internal type Middle = run(Run) | cross(Cross)
+internal type Middle = run(Run) | cross(Cross) | whole(WholeRow)
+
+// In a shorter row, a cross gains less than its edges cost.
+const min_cross_width = 100
 
 // `row` covers a row's columns, in order.
 internal fn Strips.new(row: [Columns], width: Size) -> Strips {
+  middle = row.first_where(columns => width / 2 < columns.end) else panic("the row is covered")
+  is_cross = Cross.matching(middle.start, middle.end, middle, width) is not none
+  if not (is_cross and width >= min_cross_width)
+      and WholeRow.matching(row, middle, width) is some(whole) {
+    return Strips { width, middles: [:whole(whole)], edges: [] }
+  }
+
   lanes = if width >= vector_size { vector_size } else if width >= 4 { 4 } else { 2 }
   var middles = List<Middle>(), edges = List<Edge>(), next: Size = 0
   for columns in row {

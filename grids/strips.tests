@@ -10,11 +10,16 @@ fn slopes(width: Size) -> Strips {
   Strips(row, width)
 }
 
-test "a row has an edge at each end, and a run between them if there's room" {
-  expect slopes(50).middles is [:run(Run { start: 8, end: 42, .. })]
-  expect slopes(50).edges.map(edge => edge.start) == [0, 42]
+test "a short row has an edge at each end, and a run between them if there's room" {
+  expect slopes(30).middles is [:run(Run { start: 8, end: 22, .. })]
+  expect slopes(30).edges.map(edge => edge.start) == [0, 22]
   expect slopes(20).middles.is_empty() and slopes(20).edges.map(edge => edge.start) == [0, 8, 12]
   expect slopes(5).edges.map(edge => (edge.start, edge.lanes)) == [(0, 4), (1, 4)]
+}
+
+test "a longer row of central stencils has no edges" {
+  row = slopes(each(32, 40, 50, 1000))
+  expect row.middles is [:whole(_)] and row.edges.is_empty()
 }
 
 test "an edge never reads across the end of a row, even in a lane that it skips" {
@@ -34,12 +39,12 @@ test "a run takes the radius that leaves it the fewest steps" {
   expect run.steps.map(step => step.kind) == [:hollow_cluster, :cluster, :single, :single]
 }
 
-fn is_cross(distances: [Int]) -> Bool {
+fn makes_cross(distances: [Int]) -> Bool {
   loads = distances.map(distance => Load { distance, weight: 1.0 })
   Cross.matching(8, 92, Columns { start: 2, end: 98, loads }, 100) is not none
 }
 
-test is_cross {
+test makes_cross {
   [-100, -1, 0, 1, 100]                   => true
   [-200, -100, -2, -1, 0, 1, 2, 100, 200] => true
   [-100, -1, 1, 100]                      => false

@@ -1,0 +1,110 @@
+// The loops for a row that has no edges.
+
+part of kernel
+
+fn sweep_whole<radius>(
+  values: [F64],
+  at: Size,
+  width: Size,
+  whole: WholeRow,
+  upcoming: [F64],
+  edit out: [F64],
+) {
+  match whole.block_vectors {
+    8 => fill_whole<radius, 8>(values, at, width, whole, upcoming, edit out)
+    7 => fill_whole<radius, 7>(values, at, width, whole, upcoming, edit out)
+    6 => fill_whole<radius, 6>(values, at, width, whole, upcoming, edit out)
+    5 => fill_whole<radius, 5>(values, at, width, whole, upcoming, edit out)
+    else => fill_whole<radius, 4>(values, at, width, whole, upcoming, edit out)
+  }
+}
+
+simd fn fill_whole<radius, vectors>(
+  values: [F64],
+  at: Size,
+  width: Size,
+  whole: WholeRow,
+  upcoming: [F64],
+  edit out: [F64],
+) {
+  require width >= vectors * vector_size
+
+  lanes = vectors * vector_size
+  last = width - lanes
+  blocks = out.size / width * width.ceil_div(lanes)
+  var prefetcher = Prefetcher(upcoming, blocks * whole.steps.size)
+  for row in 0..out.size by width {
+    window = values[at + row - whole.back..][..whole.reach + width]
+    edit results = out[row..][..width]
+    for next in 0..width by lanes {
+      // A block that isn't at an end of the row stays a vector away from it.
+      column: Size = if next >= last { last } else { min(next, last - vector_size) }
+      if 0 < column < vector_size { panic("a row has a vector's room beside a block") }
+
+      var sums = [[0.0; vector_size]; vectors], clusters: Size = 0
+      for step in whole.steps {
+        prefetcher.advance()
+        if step.kind is :single {
+          add_single(edit sums, step.weights[0], window, step.place + column)
+        } else {
+          line = window[step.place..][..width]
+          add_cluster_or_ends<radius, vectors>(edit sums, step, whole.ends[clusters], line, column)
+          clusters += 1
+        }
+      }
+
+      store(sums, edit results, column)
+    }
+  }
+}
+
+// `line` is a whole row. Nothing past its ends is read, and zeros stand in for it. The lanes that
+// would use those are then replaced by what their boundary stencils give.
+inline fn add_cluster_or_ends<radius, vectors>(
+  edit sums: [Vector; vectors],
+  step: strips.RunStep,
+  ends: [Vector],
+  line: [F64],
+  column: Size,
+) {
+  (is_first, is_last) = (column == 0, column == line.size - vectors * vector_size)
+  var left = copy sums[0], right = copy sums[vectors - 1]
+  var values = [[0.0; vector_size]; vectors + 2]
+  for v in 0..vectors { values[v + 1] = load(line, column + v * vector_size) }
+  if is_first {
+    add_end<radius>(edit left, ends, line, 0)
+  } else {
+    values[0] = load(line, column - vector_size)
+  }
+
+  if is_last {
+    add_end<radius>(edit right, ends, line, line.size - strips.end_columns(radius))
+  } else {
+    values[vectors + 1] = load(line, column + vectors * vector_size)
+  }
+
+  add_cluster<radius, vectors>(edit sums, step.weights, step.kind is :hollow_cluster, values)
+  if is_first { sums[0] = joined(left, sums[0], radius) }
+  if is_last {
+    sums[vectors - 1] = joined(sums[vectors - 1], right, vector_size - radius)
+  }
+}
+
+inline fn add_end<radius>(edit sum: Vector, weights: [Vector], line: [F64], first: Int) {
+  for nth in 0..2 * radius + 2 {
+    value = line[first + nth]
+    for lane in 0..vector_size {
+      sum[lane] = add_unless_zero(sum[lane], weights[nth][lane], value)
+    }
+  }
+}
+
+// Takes the lanes before `split` from `low`, and the rest from `high`.
+inline fn joined(low: Vector, high: Vector, split: Int) -> Vector {
+  var vector = [0.0; vector_size]
+  for lane in 0..vector_size {
+    vector[lane] = if lane < split { low[lane] } else { high[lane] }
+  }
+
+  vector
+}
