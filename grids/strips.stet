@@ -151,7 +151,7 @@ internal data Cross {
 }
 
 // How many vectors wide a cross's blocks are.
-internal const cross_vectors = 4
+internal const cross_vectors = 6
 
 fn Cross.matching(start: Size, end: Size, columns: Columns, width: Size) -> Cross? {
   radius = try Radius.of(columns.loads.size / 4)
