@@ -32,30 +32,8 @@ const min_tiled_layers = 4
 
 // `loads` are those that most of the grid's points have.
 internal fn Schedule.new(grid: Grid, loads: [Load]) -> Schedule {
-  (width, layer, layers) = (grid.points(:x), grid.stride(:z), grid.points(:z))
-  layers_read = Set.of(loads.map(load => nearest(load.distance, layer))).keys()
-
-  // Each layer is read again for its neighbors, and tiles keep it in the cache until then. They
-  // need long jobs, so they only pay if whole layers are far from fitting.
-  room = cache_size / (layers_read.size + 1)
-  if layers_read.size > 1 and layer > 4 * room and layers >= min_tiled_jobs * min_tiled_layers {
-    rows_away =
-      loads.map(load => nearest(load.distance - nearest(load.distance, layer) * layer, width).abs())
-    halo = (rows_away.max() else 0) * width
-    tile_rows = max(1, (room - 2 * halo) / width / kernel.rows_at_once) * kernel.rows_at_once
-
-    // A job reads its neighbors' layers too, so it has to be several times as thick as the stencil.
-    jobs = max(min_tiled_jobs, job_count(layers, 3 * layers_read.size))
-    lookahead = max(0, ((layers_read.max() else 0) + 1) * layer - halo)
-    return Schedule {
-      job: layers.ceil_div(jobs) * layer,
-      layer,
-      tile: tile_rows * width,
-      lookahead,
-      margin: 2 * halo,
-    }
-  }
-
+  if tiled(grid, loads) is some(schedule) { return schedule }
+  width = grid.points(:x)
   job = (grid.size / width).ceil_div(job_count(grid.size, min_job)) * width
   farthest = max(0, loads.last()?.distance else 0)
   stays_cached = grid.size <= 2 * cache_size
@@ -67,14 +45,36 @@ internal fn Schedule.new(grid: Grid, loads: [Load]) -> Schedule {
   }
 }
 
+// Each layer of a box is read again for its neighbors, and tiles keep it in the cache until then.
+// They need long jobs, so they only pay if whole layers are far from fitting.
+fn tiled(grid: Grid, loads: [Load]) -> Schedule? {
+  (width, layer, layers) = (grid.points(:x), grid.stride(:z), grid.points(:z))
+  layers_read = Set.of(loads.map(load => nearest(load.distance, layer))).keys()
+  room = cache_size / (layers_read.size + 1)
+  if layers_read.size <= 1 or layer <= 4 * room { return none }
+  if layers < min_tiled_jobs * min_tiled_layers { return none }
+
+  within_layer = loads.map(load => load.distance - nearest(load.distance, layer) * layer)
+  halo = (within_layer.map(distance => nearest(distance, width).abs()).max() else 0) * width
+  tile_rows = max(1, (room - 2 * halo) / width / kernel.rows_at_once) * kernel.rows_at_once
+
+  // A job reads its neighbors' layers too, so it has to be several times as thick as the stencil.
+  jobs = max(min_tiled_jobs, job_count(layers, 3 * layers_read.size))
+  Schedule {
+    job: layers.ceil_div(jobs) * layer,
+    layer,
+    tile: tile_rows * width,
+    lookahead: max(0, ((layers_read.max() else 0) + 1) * layer - halo),
+    margin: 2 * halo,
+  }
+}
+
 // Rounds a distance to a whole number of strides.
 fn nearest(distance: Int, stride: Size) -> Int { (distance + stride / 2).floor_div(stride) }
 
 // Returns a power of two, which most numbers of cores share evenly.
 fn job_count(total: Size, least_in_each: Size) -> Size {
-  var jobs: Size = 1
-  while total / (2 * jobs) >= least_in_each { jobs *= 2 }
-  jobs
+  1 << (u64(max(1, total / least_in_each)).bit_width() - 1)
 }
 
 // Calls `fill` on each tile of `out`, with its place in the grid and the values to prefetch.

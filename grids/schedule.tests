@@ -16,3 +16,10 @@ test "a box is tiled only if the layers that a point reads don't fit in the cach
   expect for_cube(128, 2).tile == for_cube(128, 2).job
   expect for_cube(256, 4).tile == 16 * 256 and for_cube(256, 4).job == 32 * 256 * 256
 }
+
+test job_count {
+  5, 10   => 1
+  19, 10  => 1
+  20, 10  => 2
+  159, 10 => 8
+}
