@@ -1,6 +1,6 @@
 // Runs large requests outside the test runner, where a grid's rows really are shared among cores.
 
-import stencil { Grid, Operator, Plan, Span, Stencil }
+import stencil { CheckOptions, Convergence, Grid, Operator, Plan, Point, Span, Stencil }
 
 // A spacing of 1 keeps all the arithmetic exact, so results can be compared with `==`.
 fn whole(points: Int) -> Span { Span { start: 0.0, end: F64(points - 1), points } }
@@ -9,6 +9,20 @@ fn check_laplacian(grid: Grid) {
   values = grid.sample(p => p.x * p.x * p.y + p.y * p.y * p.y + p.z * p.z * p.z)
   found = Plan(Operator.laplacian(grid.axes(), 2), grid).apply(values)
   if found != grid.sample(p => 8.0 * p.y + 6.0 * p.z) { panic("a Laplacian is wrong") }
+}
+
+// The finer grid takes the checker many batches, and only one of its points has an error.
+fn check_checker(grid: Grid, wrong: Point) {
+  report = Convergence.measure(
+    Operator.laplacian(grid.axes(), 2),
+    grid,
+    p => p.x * p.x * p.y + p.z * p.z * p.z,
+    p => 2.0 * p.y + 6.0 * p.z + (if p == wrong { 3.0 } else { 0.0 }),
+    CheckOptions { refinements: 1 },
+  )
+
+  [coarse, fine] = report.levels else panic("a level is missing")
+  if coarse.error != 0.0 or fine.error != 3.0 or fine.worst != wrong { panic("a report is wrong") }
 }
 
 fn check_long_request(derivative: Int, points: Size) {
@@ -21,6 +35,9 @@ fn main() {
   check_laplacian(Grid.plane(whole(500_003), whole(5)))
   check_laplacian(Grid.plane(whole(4), whole(100_003)))
   check_laplacian(Grid.box(whole(211), whole(199), whole(203)))
+  check_laplacian(Grid.box(whole(301), whole(259), whole(37)))  // This one is tiled.
+  check_checker(Grid.plane(whole(900), whole(700)), Point { x: 0.5, y: 698.5, z: 0.0 })
+  check_checker(Grid.box(whole(70), whole(80), whole(90)), Point { x: 3.5, y: 0.0, z: 60.5 })
   check_long_request(2, 5000)
   check_long_request(250, 500)
 }
