@@ -22,3 +22,4 @@
 - A weight of 0 isn't applied, so a NaN under it doesn't spread.
 - A span may run downward, and its spacing is then negative.
 - The checker measures no order on a grid whose error is less than 10 times its estimate of rounding.
+- `sample` and the checker call each function once for each point, in the list's order. On a large grid the checker takes turns between `f` and `exact`, a batch of rows at a time.
