@@ -190,6 +190,13 @@ test "tiles have no seams" {
   expect have_same_bits(plan.apply(values), apply_in_order(laplacian, grid, values))
 }
 
+// drawn/main.stet relies on this, and can't see a plan's schedule.
+test "a box of 310 x 310 x 32 is tiled if its points read more than one layer" {
+  stencil = each(Stencil.backward(1, 1), Stencil.forward(1, 8), Stencil.central(1, 2))
+  schedule = Plan(Operator.along(:z, stencil), Grid.box(span(310), span(310), span(32))).schedule
+  expect schedule.tile < schedule.layer and schedule.layer < schedule.job
+}
+
 test "a stencil never runs off its row into the next" {
   grid = Grid.box(span(9), span(7), span(7))
   var values = List.filled(grid.size, 1.0)
