@@ -3,8 +3,8 @@
 part of stencils
 
 // Weights on consecutive points grow with their number. The longest run whose weights fit has 71
-// points, by a search of every derivative and position on up to 200. So a request for more than
-// this many is refused at once, and doesn't fill the memory first.
+// points, by the search up to 200 in test/long_runs.stet. So a request for more than this many is
+// refused at once, and doesn't fill the memory first.
 const longest_run_to_try = 128
 
 // Derives the narrowest symmetric stencil of at least this order.
