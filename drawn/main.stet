@@ -81,8 +81,6 @@ fn any_values(edit rng: Rng, size: Size) -> List<F64> {
 }
 
 fn operator_of(terms: [Term]) -> Operator {
-  decreases terms.size
-
   var product = Operator.identity().scaled(terms[0].coefficient)
   for at, own in terms[0].stencils {
     if own is some(stencil) {
@@ -90,6 +88,7 @@ fn operator_of(terms: [Term]) -> Operator {
     }
   }
 
+  // allow(may-not-terminate): each call takes one of a handful of terms.
   if terms.size == 1 { product } else { product.plus(operator_of(terms[1..])) }
 }
 

@@ -7,11 +7,33 @@ import ./grid { Axis }
 pub type Operator { internal terms: List<Term> }
 
 // A coefficient times at most one stencil along each axis.
-internal data Term { coefficient: F64, factors: List<Factor> }
+internal type Term { internal readonly coefficient: F64, internal readonly factors: List<Factor> }
+  claim every later in 0..@factors.size {
+    every earlier in 0..later { @factors[earlier].axis != @factors[later].axis }
+  }
+
 internal data Factor { axis: Axis, stencil: Stencil }
 
 internal fn Term.stencil_along(self, axis: Axis) -> Stencil? {
+  // A plan gets its stencils from here, so it applies just those that the order is promised for.
+  claim every factor in @factors {
+    if factor.axis == axis { result == factor.stencil }
+  }
+
+  claim (result is none) == every factor in @factors { factor.axis != axis }
+
   @factors.first_where(factor => factor.axis == axis)?.stencil
+}
+
+// Whether every one of its stencils has at least this order.
+pub spec fn Operator.has_order(self, order: Int) -> Bool {
+  every term in @terms { term.has_order(order) }
+}
+
+spec fn Term.has_order(self, order: Int) -> Bool {
+  every factor in @factors {
+    factor.stencil.degree >= factor.stencil.derivative + order - 1
+  }
 }
 
 pub data SameAxisTwice { axis: Axis }
@@ -24,6 +46,8 @@ pub SameAxisTwice is Shown {
 
 // Applies a stencil along one axis. Where it doesn't fit, a boundary version takes its place.
 pub fn Operator.along(axis: Axis, take stencil: Stencil) -> Operator {
+  claim every order: Int { result.has_order(order) == (stencil.order() >= order) }
+
   Operator { terms: [Term { coefficient: 1.0, factors: [Factor { axis, stencil }] }] }
 }
 
@@ -34,21 +58,35 @@ pub fn Operator.identity() -> Operator {
 
 // Adds up the central second derivatives along these axes, which are usually `grid.axes()`.
 pub fn Operator.laplacian(axes: [Axis], order: Int) -> Operator fails StencilRefusal {
+  claim if succeeds { result.has_order(order) }
+
   stencil = Stencil.central(2, order)
   Operator { terms: axes.flat_map(axis => Operator.along(axis, copy stencil).terms) }
 }
 
-pub fn Operator.plus(self, other: Operator) -> Operator { Operator { terms: @terms + other.terms } }
+pub fn Operator.plus(self, other: Operator) -> Operator {
+  claim every order: Int {
+    result.has_order(order) == (@has_order(order) and other.has_order(order))
+  }
+
+  Operator { terms: @terms + other.terms }
+}
 
 pub fn Operator.minus(self, other: Operator) -> Operator { @plus(other.scaled(-1.0)) }
 
 pub fn Operator.scaled(self, by: F64) -> Operator {
+  claim every order: Int { result.has_order(order) == @has_order(order) }
+
   Operator { terms: @terms.map(term => Term { ..term, coefficient: term.coefficient * by }) }
 }
 
 // Applies one operator to the other's result, which gives mixed derivatives such as f_xy. They
 // can't share an axis, since a stencil that's applied twice loses order near a boundary.
 pub fn Operator.times(self, other: Operator) -> Operator fails SameAxisTwice {
+  claim every order: Int {
+    if succeeds and @has_order(order) and other.has_order(order) { result.has_order(order) }
+  }
+
   var terms = List<Term>()
   for left in @terms {
     for right in other.terms {
@@ -67,5 +105,8 @@ pub fn Operator.times(self, other: Operator) -> Operator fails SameAxisTwice {
 // Returns the promised order of accuracy, which is the lowest of its stencils'. It's none if there
 // are no stencils, since the operator is then exact.
 pub fn Operator.order(self) -> Int? {
+  claim (result is none) == every term in @terms { term.factors.is_empty() }
+  claim if result is some(order) { @has_order(order) and not @has_order(order + 1) }
+
   @terms.flat_map(term => term.factors.map(factor => factor.stencil.order())).min()
 }
