@@ -54,6 +54,28 @@ pub type Convergence {
 // If an error is this many times the rounding, that moves its order by less than 0.2.
 const rounding_margin = 10.0
 
+// How fast the error fell on the finest grid where it was over 10 times the rounding.
+spec fn seen_order(levels: [Level]) -> F64? {
+  finest = try levels.last()
+  coarser = levels[..levels.size - 1]
+  if not (finest.error > 10.0 * finest.rounding) { return seen_order(coarser) }
+  before = try coarser.last()
+  (before.error / finest.error).log2()
+}
+
+// Whether it says `:reached` just if its own errors fell as fast as was promised.
+pub spec fn Convergence.is_fair(self, tolerance: F64) -> Bool {
+  fell = @promised is some(order) and @observed is some(seen) and seen >= F64(order) - tolerance
+  identical(@observed, seen_order(@levels)) and (@verdict is :reached) == fell
+}
+
+// Whether these are `coarsest` and `count` more, each with half the spacing of the one before.
+pub spec fn are_halvings(grids: [Grid], coarsest: Grid, count: Int) -> Bool {
+  grids.size == count + 1 and every at, grid in grids {
+    if at == 0 { identical(grid, coarsest) } else { grid.halves(grids[at - 1]) }
+  }
+}
+
 // Applies the operator to `f` on `coarsest` and on finer and finer grids, and compares each result
 // with `exact`, which is what the true derivatives give.
 pub fn Convergence.measure(
@@ -63,28 +85,77 @@ pub fn Convergence.measure(
   exact: fn(Point) -> F64,
   options: CheckOptions = CheckOptions {},
 ) -> Convergence fails GridRefusal | PlanRefusal | NotFinite {
-  // Making all the grids first refuses an impossible one before any long work.
-  var grids: List<Grid> = [coarsest]
-  for finer in 1..=options.refinements { grids.push(grids[finer - 1].refined()) }
-
-  var levels = List<Level>()
-  for grid in grids {
-    var level = measure_level(Plan(operator, copy grid), f, exact)
-    if levels.last() is some(coarser) and level.error > rounding_margin * level.rounding {
-      level.order = (coarser.error / level.error).log2()
-    }
-
-    levels.push(level)
+  claim if succeeds { result.promised == operator.order() }
+  claim if succeeds { result.is_fair(options.tolerance) }
+  claim if succeeds {
+    are_halvings(result.levels.map(level => level.grid), coarsest, options.refinements)
   }
 
-  promised = operator.order()
-  orders = levels.filter_map(level => level.order)
-  verdict = judge(promised, orders, options.tolerance)
-  Convergence { levels, promised, observed: orders.last(), verdict }
+  // Making all the grids first refuses an impossible one before any long work.
+  grids = halvings(coarsest, options.refinements)
+  var levels = List<Level>()
+  for at, grid in grids {
+    invariant levels.size == at
+    invariant every done in 0..at { identical(levels[done].grid, grids[done]) }
+
+    levels.push(measure_level(Plan(operator, copy grid), f, exact))
+  }
+
+  conclude(levels, operator.order(), options.tolerance)
+}
+
+fn halvings(coarsest: Grid, count: Int) -> List<Grid> fails GridRefusal {
+  require count >= 1
+
+  claim if succeeds { are_halvings(result, coarsest, count) }
+
+  var grids: List<Grid> = [coarsest]
+  for done in 0..count {
+    invariant are_halvings(grids, coarsest, done)
+
+    grids.push(grids[done].refined())
+  }
+
+  grids
+}
+
+// Gives each level its order, and judges the finest.
+fn conclude(measured: [Level], promised: Int?, tolerance: F64) -> Convergence {
+  claim result.promised == promised and result.is_fair(tolerance)
+  claim result.levels.size == measured.size and every at, level in result.levels {
+    identical(level, Level { ..measured[at], order: level.order })
+  }
+
+  var levels = List<Level>(), orders = List<F64>()
+  for at, level in measured {
+    invariant levels.size == at and every done in 0..at {
+      identical(levels[done], Level { ..measured[done], order: levels[done].order })
+    }
+
+    invariant identical(orders.last(), seen_order(levels))
+
+    var order: F64? = none
+    if levels.last() is some(coarser) and level.error > rounding_margin * level.rounding {
+      order = (coarser.error / level.error).log2()
+    }
+
+    if order is some(seen) { orders.push(seen) }
+    levels.push(Level { ..level, order })
+  }
+
+  Convergence {
+    levels,
+    promised,
+    observed: orders.last(),
+    verdict: judge(promised, orders, tolerance),
+  }
 }
 
 // `orders` has the measured orders, from the coarsest grid to the finest.
 fn judge(promised: Int?, orders: [F64], tolerance: F64) -> Verdict {
+  claim (result is :reached)
+    == (promised is some(order) and orders.last() is some(seen) and seen >= F64(order) - tolerance)
+
   finest = orders.last() else return :lost_in_rounding
 
   // An operator with no order should be exact, so any real error is a miss.
@@ -103,6 +174,8 @@ fn judge(promised: Int?, orders: [F64], tolerance: F64) -> Verdict {
 
 fn measure_level(plan: Plan, f: fn(Point) -> F64, exact: fn(Point) -> F64) -> Level
     fails NotFinite {
+  claim if succeeds { identical(result.grid, plan.grid) }
+
   (grid, found) = (plan.grid, Survey(plan, f, exact))
   if (found.first_bad_value else found.first_bad_error) is some(at) {
     fail NotFinite { at: grid.point_at(at) }

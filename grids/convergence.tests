@@ -90,6 +90,49 @@ test "a function that shows no error proves nothing about the order" {
   expect report.verdict == :lost_in_rounding and report.observed is none
 }
 
+type Halvings = Int where 0 <= it <= 24
+type Order = Int where 1 <= it <= 6
+
+// A constant has estimates of about 0, so `exact` alone sets each grid's error. It's called once
+// for each point, and so its first point starts the next grid.
+fn with_errors(errors: [F64], order: Order, tolerance: F64) -> Convergence {
+  var level = -1
+  Convergence.measure(
+    Operator.along(:x, Stencil.forward(1, order)),
+    strip(9),
+    _ => 1.0,
+    p => {
+      if p.x == 0.0 and p.y == 0.0 { level += 1 }
+      if p.x == 0.5 { errors[level] } else { 0.0 }
+    },
+    CheckOptions { refinements: errors.size - 1, tolerance },
+  )
+}
+
+test "an order is reached just if the last real error is that many halvings below the one before" (
+  drawn: [Halvings?; 4],
+  order: Order,
+) {
+  // A grid with none has only rounding for an error.
+  errors = drawn.map(level => level.map(count => F64(0.5).powi(count)) else 0.0)
+  fell = drawn.find_last_where(level => level is not none) is some(at)
+    and at > 0
+    and drawn[at - 1] is some(before)
+    and drawn[at] is some(after)
+    and after - before >= order
+  expect (with_errors(errors, order, 0.25).verdict is :reached) == fell
+}
+
+test "the tolerance is the caller's own" {
+  errors = [1.0, F64(2).pow(-3.5)]
+  expect with_errors(errors, 4, 0.49).verdict == :missed
+  expect with_errors(errors, 4, 0.51).verdict == :reached
+}
+
+test "an error that stays or grows is a miss, however fast it fell before" {
+  expect with_errors([1.0, 1e-3, 1e-6, each(1e-6, 1e-3, 1e300)], 1, 0.25).verdict == :missed
+}
+
 fn where_it_fails(f: fn(Point) -> F64, exact: fn(Point) -> F64) -> Point? {
   _ = Convergence.measure(along_x(1, 2), strip(5), f, exact) catch NotFinite(e) { return e.at }
   none

@@ -24,6 +24,8 @@ pub GridRefusal is Shown {
 const max_list_size = 1 << 48
 
 pub type Grid { spans: List<Span>, pub readonly size: Size } where 2 <= spans.size <= 3
+  claim every span in @spans { span.points >= 2 }
+  claim @size == @spans[0].points * @spans[1].points * (@spans.get(2)?.points else 1)
 
 pub fn Grid.plane(x: Span, y: Span) -> Grid fails GridRefusal { of_spans([x, y]) }
 
@@ -31,6 +33,8 @@ pub fn Grid.box(x: Span, y: Span, z: Span) -> Grid fails GridRefusal { of_spans(
 
 fn of_spans(take spans: List<Span>) -> Grid fails GridRefusal {
   require 2 <= spans.size <= 3
+
+  claim if succeeds { identical(result.spans, spans) }
 
   var size: Size = 1
   for at, span in spans {
@@ -47,7 +51,19 @@ fn Span.spacing(self) -> F64 { (@end - @start) / (F64(@points) - 1.0) }
 
 // Returns the same region with half the spacing. It still has all of this grid's points.
 pub fn Grid.refined(self) -> Grid fails GridRefusal {
+  claim if succeeds { result.halves(self) }
+
   of_spans(@spans.map(span => Span { ..span, points: 2 * span.points - 1 }))
+}
+
+// Whether this covers the same region as `coarser`, in twice as many steps along each axis.
+pub spec fn Grid.halves(self, coarser: Grid) -> Bool {
+  opaque
+  @spans.size == coarser.spans.size and every at, span in @spans {
+    identical(span.start, coarser.spans[at].start)
+      and identical(span.end, coarser.spans[at].end)
+      and span.points - 1 == 2 * (coarser.spans[at].points - 1)
+  }
 }
 
 pub fn Grid.has(self, axis: Axis) -> Bool { Int(axis) < @spans.size }

@@ -36,6 +36,8 @@ type Slab { end: Size, bands: List<Band> }
 type Band { end: Size, strips: Strips }
 
 pub fn Plan.new(operator: Operator, take grid: Grid) -> Plan fails PlanRefusal {
+  claim if succeeds { identical(result.grid, grid) }
+
   along_x = zones_along(:x, operator, grid)
   along_y = zones_along(:y, operator, grid)
   along_z = zones_along(:z, operator, grid)
