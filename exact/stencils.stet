@@ -45,6 +45,24 @@ pub Stencil is Shown {
 // The order of accuracy: on a smooth function, the error falls as h^order.
 pub fn Stencil.order(self) -> Int { @degree - @derivative + 1 }
 
+// Whether any weights that fit are exact on these offsets, to the degree that their number allows.
+pub spec fn can_fit(derivative: Int, offsets: [Int]) -> Bool {
+  any stencil: Stencil { stencil.is_best_for(derivative, offsets) }
+}
+
+spec fn Stencil.is_best_for(self, derivative: Int, offsets: [Int]) -> Bool {
+  @derivative == derivative
+    and @degree >= offsets.size - 1
+    and @taps.size == offsets.size
+    and every at, tap in @taps { tap.offset == offsets[at] }
+}
+
+pub spec fn are_distinct(offsets: [Int]) -> Bool {
+  every later in 0..offsets.size {
+    every earlier in 0..later { offsets[earlier] != offsets[later] }
+  }
+}
+
 // Derives the most accurate stencil on these offsets, which may be in any order and have gaps. It
 // is refused unless it reaches `order`.
 pub fn Stencil.derive(derivative: Int, offsets: [Int], order: Int = 1) -> Stencil
@@ -56,13 +74,27 @@ pub fn Stencil.derive(derivative: Int, offsets: [Int], order: Int = 1) -> Stenci
 
   // Having enough points is never held against a request.
   claim if fails :too_few_points { offsets.size < derivative + order }
+  claim if fails :overflow { not can_fit(derivative, offsets) }
+
+  // A sound request is only refused as an overflow.
+  claim if derivative >= 0 and 1 <= order <= offsets.size - derivative and are_distinct(offsets) {
+    succeeds or fails :overflow
+  }
 
   check_request(derivative, order)
   if first_repeat(offsets) is some(offset) { fail :repeated_offset(offset) }
   if offsets.size <= derivative { fail :too_few_points }
 
   var taps = List<Tap>()
-  for offset in offsets {
+  for at, offset in offsets {
+    prove every other: Stencil {
+      if other.is_best_for(derivative, offsets) {
+        lagrange.is_weight(other.taps[at].weight, derivative, offsets, offset)
+      }
+    } by {
+      lagrange.no_others_are_exact(other.taps, derivative, offsets, at)
+    }
+
     weight = lagrange.weight(derivative, offsets, offset) else fail :overflow
     taps.push(Tap { offset, weight })
   }
@@ -81,8 +113,13 @@ fn check_request(derivative: Int, order: Int) fails StencilRefusal {
 }
 
 fn first_repeat(offsets: [Int]) -> Int? {
+  claim (result is none) == are_distinct(offsets)
+
   var seen = Set<Int>()
-  for offset in offsets {
+  for at, offset in offsets {
+    invariant are_distinct(offsets[..at])
+      and every other: Int { seen.has(other) == offsets[..at].has(other) }
+
     if seen.has(offset) { return offset }
     seen.add(offset)
   }
