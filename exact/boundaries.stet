@@ -7,9 +7,23 @@ part of stencils
 // refused at once, and doesn't fill the memory first.
 const longest_run_to_try = 128
 
+// Whether `:overflow` is a fair answer for these consecutive points. Past 128, it's only presumed.
+pub spec fn run_overflows(derivative: Int, first: Int, points: Int) -> Bool {
+  points > 128 or not can_fit(derivative, range_list(first, first + points))
+}
+
+// Where a run starts if it's centered, and then slid back into the room that it has.
+pub spec fn centered_start(points: Int, before: Int, after: Int) -> Int {
+  max(-before, min(-((points - 1) / 2), after + 1 - points))
+}
+
 // Derives the narrowest symmetric stencil of at least this order.
 pub fn Stencil.central(derivative: Int, order: Int) -> Stencil fails StencilRefusal {
   claim if succeeds { result.derivative == derivative and result.order() >= order }
+  claim if fails :overflow {
+    half = (derivative + order + order % 2 - 1) / 2
+    run_overflows(derivative, -half, 2 * half + 1)
+  }
 
   check_request(derivative, order)
   if derivative == 0 { return value_itself(order) }
@@ -27,6 +41,10 @@ pub fn Stencil.forward(derivative: Int, order: Int) -> Stencil fails StencilRefu
     every tap in result.taps { tap.offset >= 0 }
   }
 
+  claim if fails and derivative >= 0 and order >= 1 {
+    fails :overflow and run_overflows(derivative, 0, derivative + order)
+  }
+
   derive_in_room(derivative, order, 0, Int.max_value())
 }
 
@@ -35,6 +53,10 @@ pub fn Stencil.backward(derivative: Int, order: Int) -> Stencil fails StencilRef
   claim if succeeds { result.derivative == derivative and result.order() >= order }
   claim if succeeds {
     every tap in result.taps { tap.offset <= 0 }
+  }
+
+  claim if fails and derivative >= 0 and order >= 1 {
+    fails :overflow and run_overflows(derivative, 1 - derivative - order, derivative + order)
   }
 
   derive_in_room(derivative, order, Int.max_value(), 0)
@@ -64,6 +86,10 @@ pub fn Stencil.at(self, index: Size, size: Size) -> Stencil fails StencilRefusal
   claim if succeeds { result.degree >= @degree }
   claim if @fits_at(index, size) { succeeds and identical(result, self) }
   claim if fails :too_few_points { size < @derivative + @order() }
+  claim succeeds or fails :too_few_points or fails :overflow
+  claim if fails :overflow {
+    run_overflows(@derivative, centered_start(@degree + 1, index, size - 1 - index), @degree + 1)
+  }
 
   if @fits_at(index, size) { return self }
   derive_in_room(@derivative, @order(), index, size - 1 - index)
@@ -81,6 +107,10 @@ fn derive_in_room(derivative: Int, order: Int, before: Int, after: Int) -> Stenc
   }
 
   claim if fails :too_few_points { before + after + 1 < derivative + order }
+  claim if fails and derivative >= 0 and order >= 1 { fails :too_few_points or fails :overflow }
+  claim if fails :overflow {
+    run_overflows(derivative, centered_start(derivative + order, before, after), derivative + order)
+  }
 
   check_request(derivative, order)
   if derivative == 0 { return value_itself(order) }
@@ -102,6 +132,8 @@ fn derive_between(derivative: Int, order: Int, first: Int, last: Int) -> Stencil
   }
 
   claim if fails :too_few_points { last - first + 1 < derivative + order }
+  claim if fails and derivative >= 0 and order >= 1 { fails :too_few_points or fails :overflow }
+  claim if fails :overflow { not can_fit(derivative, range_list(first, last + 1)) }
 
   Stencil.derive(derivative, List.filled_by(last - first + 1, step => first + step), order)
 }
