@@ -1,6 +1,6 @@
 // Cuts a row into strips of columns, and lays out each strip's weights as the kernel needs them.
 
-part whole_row
+part strip_check, strip_loads, strip_sums, whole_row
 
 // One value that a point reads: how far away it is in the grid's list, and what it's multiplied by.
 internal data Load { distance: Int, weight: F64 }
@@ -23,7 +23,16 @@ fn Columns.weight_at(self, distance: Int) -> F64? {
 internal const vector_size = 8
 
 // Every column of a row is in a strip. If it's in two, they give it the same result.
-internal data Strips { width: Size, middles: List<Middle>, edges: List<Edge> } where width >= 2
+internal type Strips {
+  internal readonly width: Size,
+  internal readonly middles: List<Middle>,
+  internal readonly edges: List<Edge>,
+  internal readonly row: ProofOnly<List<Columns>>,
+} where width >= 2
+  claim every column in 0..@width { have_column(@middles, @edges, column, @width) }
+  claim every middle in @middles { middle.is_right(@row, @width) }
+  claim every edge in @edges { edge.is_right(@row, @width) }
+
 internal type Middle = run(Run) | cross(Cross) | whole(WholeRow)
 
 // In a shorter row, a cross gains less than its edges cost.
@@ -31,11 +40,18 @@ const min_cross_width = 100
 
 // `row` covers a row's columns, in order.
 internal fn Strips.new(row: [Columns], width: Size) -> Strips {
+  claim identical(result.row, row) and result.width == width
+
+  (middles, edges) = cut(row, width)
+  Strips.checked(row, width, middles, edges) else panic("a row's strips don't match its loads")
+}
+
+fn cut(row: [Columns], width: Size) -> (List<Middle>, List<Edge>) {
   middle = row.first_where(columns => width / 2 < columns.end) else panic("the row is covered")
   is_cross = Cross.matching(middle.start, middle.end, middle, width) is not none
   if not (is_cross and width >= min_cross_width)
       and WholeRow.matching(row, middle, width) is some(whole) {
-    return Strips { width, middles: [:whole(whole)], edges: [] }
+    return ([:whole(whole)], [])
   }
 
   lanes = if width >= vector_size { vector_size } else if width >= 4 { 4 } else { 2 }
@@ -57,7 +73,7 @@ internal fn Strips.new(row: [Columns], width: Size) -> Strips {
     }
   }
 
-  Strips { width, middles, edges }
+  (middles, edges)
 }
 
 // A strip whose columns all have the same loads. A point's window begins `back` places before it,

@@ -1,13 +1,37 @@
 // A row of f_x + f_y, by central differences except in the first and last columns.
-fn slopes(width: Size) -> Strips {
-  row = [(0, 1, 0, 1), (1, width - 1, -1, 1), (width - 1, width, -1, 0)].map(
+fn slope_columns(width: Size) -> List<Columns> {
+  [(0, 1, 0, 1), (1, width - 1, -1, 1), (width - 1, width, -1, 0)].map(
     ((start, end, left, right)) => {
       loads = [-width, left, right, width].map(distance => Load { distance, weight: 1.0 })
       Columns { start, end, loads }
     }
   )
+}
 
-  Strips(row, width)
+fn slopes(width: Size) -> Strips { Strips(slope_columns(width), width) }
+
+test "the check refuses strips that differ from any one load" {
+  width = each(5, 30, 50)
+  strips = slopes(width)
+  var row = slope_columns(width)
+  expect Strips.checked(row, width, strips.middles, strips.edges) is not none
+
+  edit loads = row[each(0..3)].loads
+  at = each(0..4)
+  match each(0..4) {
+    0 => loads[at].weight = 2.0
+    1 => loads[at].distance += 1
+    2 => loads.swap(at, (at + 1) % 4)
+    else => loads.remove_range(at, at + 1)
+  }
+
+  expect Strips.checked(row, width, strips.middles, strips.edges) is none
+}
+
+test "the check refuses strips that leave out a column" {
+  (row, strips) = (slope_columns(30), slopes(30))
+  expect Strips.checked(row, 30, [], strips.edges) is none
+  expect Strips.checked(row, 30, strips.middles, [strips.edges[each(0, 1)]]) is none
 }
 
 test "a short row has an edge at each end, and a run between them if there's room" {
