@@ -6,7 +6,11 @@
 
 part cross_kernel, edge_kernel, row_kernel, run_kernel, vector_math
 
-import ./strips { ClusterWeights, Cross, Edge, Run, Strips, WholeRow, cross_vectors, vector_size }
+import ./lemmas/rows as row_lemmas { columns_of_block, is_in_block, rows_start_rows }
+import ./strips {
+  ClusterWeights, Cross, Edge, Run, Strips, WholeRow, cross_vectors, item, plus_cluster,
+  vector_size,
+}
 
 // The height of the tallest block. Callers do best to pass `sweep` this many rows.
 internal const rows_at_once = 8

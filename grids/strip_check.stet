@@ -2,8 +2,13 @@
 
 part of strips
 
-pub spec fn Run.is_right(self, row: [Columns], width: Int) -> Bool {
-  @start + max(1, @block_vectors) * vector_size <= @end <= width and every column in @start..@end {
+// Whether it's inside the row, and has room for a block.
+internal fn Run.fits(self, width: Size) -> Bool {
+  @start + max(1, @block_vectors) * vector_size <= @end and @end <= width
+}
+
+pub spec fn Run.is_right(self, row: [Columns], width: Size) -> Bool {
+  @fits(width) and every column in @start..@end {
     every values: List<F64>, at: Int {
       identical(weighted_sum(loads_at(row, column), values, at), @sum(values, at, @steps.size))
     }
@@ -13,8 +18,7 @@ pub spec fn Run.is_right(self, row: [Columns], width: Int) -> Bool {
 fn Run.check(self, row: [Columns], width: Size) -> Bool {
   claim if result { @is_right(row, width) }
 
-  @start + max(1, @block_vectors) * vector_size <= @end <= width
-    and all_have(row, @start, @end, @loads())
+  @fits(width) and all_have(row, @start, @end, @loads())
 }
 
 pub spec fn Cross.is_right(self, row: [Columns], width: Int) -> Bool {
@@ -116,7 +120,7 @@ proof fn middle_columns_agree(
   }
 }
 
-pub spec fn Middle.is_right(self, row: [Columns], width: Int) -> Bool {
+pub spec fn Middle.is_right(self, row: [Columns], width: Size) -> Bool {
   match self {
     :run(run) => run.is_right(row, width)
     :cross(cross) => cross.is_right(row, width)

@@ -1,0 +1,39 @@
+// Facts about a list that holds rows of `width` values.
+
+// Whether `at` is in a block of `rows` by `lanes` values, whose first is at `first`.
+pub spec fn is_in_block(at: Int, first: Int, rows: Int, lanes: Int, width: Int) -> Bool {
+  if rows <= 0 { return false }
+  0 <= at - (first + (rows - 1) * width) < lanes or is_in_block(at, first, rows - 1, lanes, width)
+}
+
+pub proof fn columns_of_row(row: Int, width: Int) {
+  require width > 0, row >= 0, row % width == 0
+
+  claim (row + width) % width == 0
+  claim every at in row..row + width { at % width == at - row } by {
+    division_is_unique(at, width, row / width, at - row)
+  }
+}
+
+pub proof fn columns_of_block(row: Int, column: Int, rows: Int, lanes: Int, width: Int) {
+  require width > 0, row >= 0, row % width == 0, rows >= 0, column >= 0, column + lanes <= width
+
+  claim every at: Size {
+    is_in_block(at, row + column, rows, lanes, width)
+      == (row <= at < row + rows * width and column <= at % width < column + lanes)
+  }
+
+  if rows > 0 {
+    columns_of_block(row, column, rows - 1, lanes, width)
+    rows_start_rows(row, rows - 1, width)
+    columns_of_row(row + (rows - 1) * width, width)
+  }
+}
+
+pub proof fn rows_start_rows(row: Int, rows: Int, width: Int) {
+  require width > 0, row >= 0, row % width == 0, rows >= 0
+
+  claim (row + rows * width) % width == 0
+
+  division_is_unique(row + rows * width, width, row / width + rows, 0)
+}
