@@ -2,29 +2,82 @@
 
 part of kernel
 
-simd fn sweep_edge<lanes>(values: [F64], at: Size, width: Size, edge: Edge, edit out: [F64]) {
-  require width > 0, edge.lanes == lanes
-
-  var next = edge.start
-  while next < out.size {
-    source = values[at + next - edge.back..]
-    if next + 7 * width < out.size {
-      fill_edge<8, lanes>(source, width, edge, edit out[next..])
-      next += 8 * width
-    } else if next + 3 * width < out.size {
-      fill_edge<4, lanes>(source, width, edge, edit out[next..])
-      next += 4 * width
-    } else {
-      fill_edge<1, lanes>(source, width, edge, edit out[next..])
-      next += width
-    }
+// Whether the edge's columns have its sums in the rows before `end`, and all else is as it was.
+spec fn has_edge(
+  out: [F64],
+  before: [F64],
+  end: Int,
+  edge: Edge,
+  values: [F64],
+  at: Int,
+  width: Int,
+) -> Bool {
+  width > 0 and every i, found in out {
+    lane = i % width - edge.start
+    is_done = i < end and 0 <= lane < edge.lanes
+    identical(
+      found,
+      if is_done { edge.sum(values, at + i, lane, edge.steps.size) } else { item(before, i) },
+    )
   }
 }
 
-inline fn fill_edge<rows, lanes>(source: [F64], width: Size, edge: Edge, edit out: [F64]) {
-  window = source[..edge.size + (rows - 1) * width]
+simd fn sweep_edge<lanes>(values: [F64], at: Size, width: Size, edge: Edge, edit out: [F64]) {
+  require width > 0, edge.lanes == lanes
+  proved require edge.start + edge.lanes <= width
+  claim has_edge(out, old out, out.size, edge, values, at, width)
+
+  var next = edge.start
+  while next < out.size {
+    invariant next >= edge.start and (next - edge.start) % width == 0
+    invariant has_edge(out, old out, next - edge.start, edge, values, at, width)
+
+    if next + 7 * width < out.size {
+      fill_edge<8, lanes>(values, at, next, width, edge, edit out)
+      proof columns_of_block(next - edge.start, edge.start, 8, lanes, width)
+      next += 8 * width
+    } else if next + 3 * width < out.size {
+      fill_edge<4, lanes>(values, at, next, width, edge, edit out)
+      proof columns_of_block(next - edge.start, edge.start, 4, lanes, width)
+      next += 4 * width
+    } else {
+      fill_edge<1, lanes>(values, at, next, width, edge, edit out)
+      proof columns_of_block(next - edge.start, edge.start, 1, lanes, width)
+      next += width
+    }
+  }
+
+  proof columns_of_row(next - edge.start, width)
+}
+
+inline fn fill_edge<rows, lanes>(
+  values: [F64],
+  at: Size,
+  first: Int,
+  width: Size,
+  edge: Edge,
+  edit out: [F64],
+) {
+  spec top = first - edge.start
+  proved require edge.lanes == lanes, edge.start + lanes <= width, top >= 0, top % width == 0
+  claim every i, found in out {
+    lane = i % width - edge.start
+    is_done = is_in_block(i, first, rows, lanes, width)
+    identical(
+      found,
+      if is_done { edge.sum(values, at + i, lane, edge.steps.size) } else { item(old out, i) },
+    )
+  }
+
+  window = values[at + first - edge.back..][..edge.size + (rows - 1) * width]
   var sums = [[0.0; lanes]; rows]
-  for step in edge.steps {
+  for done, step in edge.steps {
+    invariant every row in 0..rows {
+      every lane in 0..lanes {
+        identical(sums[row][lane], edge.sum(values, at + first + row * width + lane, lane, done))
+      }
+    }
+
     var weights = [0.0; lanes]
     for lane in 0..lanes { weights[lane] = step.weights[lane] }
     if step.is_shared {
@@ -44,8 +97,31 @@ inline fn fill_edge<rows, lanes>(source: [F64], width: Size, edge: Edge, edit ou
     }
   }
 
-  edit results = out[..(rows - 1) * width + lanes]
-  for row in 0..rows {
-    for lane in 0..lanes { results[row * width + lane] = sums[row][lane] }
+  prove every row in 0..rows {
+    every lane in 0..lanes { (first + row * width + lane) % width == edge.start + lane }
+  } by {
+    rows_start_rows(top, row, width)
+    columns_of_row(top + row * width, width)
   }
+
+  edit results = out[first..][..(rows - 1) * width + lanes]
+  spec before = results
+  for row in 0..rows {
+    invariant every i, found in results {
+      lane = (first + i) % width - edge.start
+      sum = edge.sum(values, at + first + i, lane, edge.steps.size)
+      identical(
+        found,
+        if is_in_block(first + i, first, row, lanes, width) { sum } else { item(before, i) },
+      )
+    }
+
+    store_lanes(sums[row], edit results, row * width)
+  }
+}
+
+inline fn store_lanes<lanes>(sums: [F64; lanes], edit out: [F64], at: Int) {
+  claim every i, found in out { identical(found, sums.get(i - at) else item(old out, i)) }
+
+  for lane in 0..lanes { out[at + lane] = sums[lane] }
 }

@@ -6,7 +6,9 @@
 
 part cross_kernel, edge_kernel, row_kernel, run_kernel, vector_math
 
-import ./lemmas/rows as row_lemmas { columns_of_block, is_in_block, rows_start_rows }
+import ./lemmas/rows as row_lemmas {
+  columns_of_block, columns_of_row, is_in_block, rows_start_rows,
+}
 import ./strips {
   ClusterWeights, Cross, Edge, Run, Strips, WholeRow, cross_vectors, item, plus_cluster,
   vector_size,

@@ -18,14 +18,15 @@ pub proof fn columns_of_row(row: Int, width: Int) {
 pub proof fn columns_of_block(row: Int, column: Int, rows: Int, lanes: Int, width: Int) {
   require width > 0, row >= 0, row % width == 0, rows >= 0, column >= 0, column + lanes <= width
 
+  claim (row + rows * width) % width == 0
   claim every at: Size {
     is_in_block(at, row + column, rows, lanes, width)
       == (row <= at < row + rows * width and column <= at % width < column + lanes)
   }
 
+  rows_start_rows(row, rows, width)
   if rows > 0 {
     columns_of_block(row, column, rows - 1, lanes, width)
-    rows_start_rows(row, rows - 1, width)
     columns_of_row(row + (rows - 1) * width, width)
   }
 }
