@@ -11,7 +11,7 @@ import ./lemmas/rows as row_lemmas {
 }
 import ./strips {
   ClusterWeights, Cross, Edge, Run, Strips, WholeRow, cross_vectors, item, plus_cluster,
-  plus_column, vector_size,
+  plus_cluster_or_end, plus_column, plus_end, plus_step, vector_size,
 }
 
 // The height of the tallest block. Callers do best to pass `sweep` this many rows.
