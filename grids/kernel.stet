@@ -10,8 +10,8 @@ import ./lemmas/rows as row_lemmas {
   columns_of_block, columns_of_row, is_in_block, rows_start_rows,
 }
 import ./strips {
-  ClusterWeights, Cross, Edge, Run, Strips, WholeRow, cross_vectors, item, plus_cluster,
-  plus_cluster_or_end, plus_column, plus_end, plus_step, vector_size,
+  ClusterWeights, Cross, Edge, Run, Strips, WholeRow, cross_vectors, have_column, item,
+  plus_cluster, plus_cluster_or_end, plus_column, plus_end, plus_step, vector_size,
 }
 
 // The height of the tallest block. Callers do best to pass `sweep` this many rows.
@@ -20,7 +20,15 @@ internal const rows_at_once = 8
 // Fills `out` with the results for whole rows, from the one that starts at `at`. Meanwhile it
 // brings `upcoming` into the cache, a little at a time.
 internal fn sweep(values: [F64], at: Size, row: Strips, upcoming: [F64], edit out: [F64]) {
-  for middle in row.middles {
+  claim every i, found in out { identical(found, row.result(values, at, i)) }
+
+  for done, middle in row.middles {
+    invariant every i, found in out {
+      if have_column(row.middles[..done], [], i % row.width, row.width) {
+        identical(found, row.result(values, at, i))
+      }
+    }
+
     match middle {
       :run(run) => match run.radius {
         1 => sweep_run<1>(values, at, row.width, run, upcoming, edit out)
@@ -43,7 +51,13 @@ internal fn sweep(values: [F64], at: Size, row: Strips, upcoming: [F64], edit ou
     }
   }
 
-  for edge in row.edges {
+  for done, edge in row.edges {
+    invariant every i, found in out {
+      if have_column(row.middles, row.edges[..done], i % row.width, row.width) {
+        identical(found, row.result(values, at, i))
+      }
+    }
+
     match edge.lanes {
       2 => sweep_edge<2>(values, at, row.width, edge, edit out)
       4 => sweep_edge<4>(values, at, row.width, edge, edit out)

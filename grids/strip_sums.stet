@@ -19,6 +19,11 @@ pub spec fn loads_at(row: [Columns], column: Int) -> [Load] {
   row.first_where(columns => column < columns.end)?.loads else []
 }
 
+// What the plain loop gives `offset` points after the start of the row at `start`.
+pub spec fn Strips.result(self, values: [F64], start: Int, offset: Int) -> F64 {
+  weighted_sum(loads_at(@row, offset % @width), values, start + offset)
+}
+
 // Adds the neighbors from `first` on to `sum`, but for the one that's `skipped`.
 pub spec fn plus_cluster(
   sum: F64,
