@@ -3,9 +3,10 @@
 import ../exact/stencils { Stencil, StencilRefusal }
 import ./grid { Axis, Grid }
 import ./kernel
+import ./lemmas/rows as row_lemmas { columns_of_row, place_in_rows, rows_add_up }
 import ./operator { Operator, Term }
 import ./schedule { Schedule }
-import ./strips { Columns, Load, Strips }
+import ./strips { Columns, Load, Strips, weighted_sum }
 import ./zones { Zone }
 
 pub type PlanRefusal = missing_axis(Axis) | boundary(Axis, StencilRefusal) | weight_out_of_range
@@ -30,10 +31,34 @@ pub type Plan {
   // The farthest that any point reads, in either direction along the list.
   internal reach: Size,
 }
+  claim @schedule.has_whole_rows(@grid.points(:x))
+  claim every slab in @slabs {
+    every band in slab.bands {
+      band.strips.width == @grid.points(:x) and band.end <= @grid.points(:y)
+    }
+  }
 
 // Each of these begins where the one before it ends.
 type Slab { end: Size, bands: List<Band> }
 type Band { end: Size, strips: Strips }
+
+spec fn Plan.row_at(self, j: Int, k: Int) -> [Columns] {
+  slab = @slabs.first_where(slab => k < slab.end) else return []
+  band = slab.bands.first_where(band => j < band.end) else return []
+  band.strips.row
+}
+
+// What the point in column i, row j and layer k reads.
+pub spec fn Plan.loads_at(self, i: Int, j: Int, k: Int) -> [Load] {
+  strips.loads_at(@row_at(j, k), i)
+}
+
+// What a plain loop over its loads gives the point at `index`, if `values` start at `origin`.
+pub spec fn Plan.result_at(self, index: Int, values: [F64], origin: Int) -> F64 {
+  (width, height) = (@grid.points(:x), @grid.points(:y))
+  row = index / width
+  weighted_sum(@loads_at(index % width, row % height, row / height), values, index - origin)
+}
 
 pub fn Plan.new(operator: Operator, take grid: Grid) -> Plan fails PlanRefusal {
   claim if succeeds { identical(result.grid, grid) }
@@ -123,6 +148,9 @@ fn in_range(number: F64) -> F64 fails PlanRefusal {
 pub fn Plan.apply(self, values: [F64]) -> List<F64> {
   require values.size == @grid.size
 
+  claim result.size == values.size
+  claim every index, found in result { identical(found, @result_at(index, values, 0)) }
+
   var out = List.filled(values.size, 0.0)
   @apply_into(values, edit out)
   out
@@ -133,9 +161,52 @@ pub fn Plan.apply(self, values: [F64]) -> List<F64> {
 pub fn Plan.apply_into(self, values: [F64], edit out: [F64]) {
   require values.size == @grid.size, out.size == @grid.size
 
-  @schedule.each_tile(values, edit out, (at, upcoming, edit tile) => {
-    @fill_rows(values, 0, at, upcoming, edit tile)
+  claim every index, found in out { identical(found, @result_at(index, values, 0)) }
+
+  out.parallel_chunks(@schedule.job, (start, edit job) => {
+    invariant start % @grid.points(:x) == 0
+    invariant every index in 0..min(start, out.size) {
+      identical(out[index], @result_at(index, values, 0))
+    }
+
+    proof rows_add_up(start, @schedule.job, @grid.points(:x))
+    @fill_job(values, start, edit job)
   })
+}
+
+// Does the first tile of each of the job's layers, then the second of each, and so on.
+fn Plan.fill_job(self, values: [F64], job_start: Size, edit job: [F64]) {
+  spec width = @grid.points(:x)
+  proved require job_start % width == 0, job.size % width == 0
+  claim every i, found in job { identical(found, @result_at(job_start + i, values, 0)) }
+
+  Schedule { layer, tile, .. } = @schedule
+  for top in 0..layer by tile {
+    invariant top % width == 0 and every i, found in job {
+      i % layer >= top or identical(found, @result_at(job_start + i, values, 0))
+    }
+
+    for start in top..job.size by layer {
+      invariant start % width == 0 and every i, found in job {
+        is_done = i % layer < top or (i % layer < top + tile and i < start)
+        not is_done or identical(found, @result_at(job_start + i, values, 0))
+      }
+
+      proof {
+        columns_of_row(start - top, layer)
+        columns_of_row(start - top + layer, layer)
+        rows_add_up(start, layer, width)
+        rows_add_up(layer, top, width)
+        rows_add_up(job.size, start, width)
+      }
+
+      edit out = job[start..].first_items(min(tile, layer - top))
+      at = job_start + start
+      @fill_rows(values, 0, at, @schedule.upcoming(values, at, out.size), edit out)
+    }
+
+    proof rows_add_up(top, tile, width)
+  }
 }
 
 // Fills `out` with whole rows, from the one that starts at `at`. `values` may be just the rows
@@ -148,12 +219,23 @@ internal fn Plan.fill_rows(
   upcoming: [F64],
   edit out: [F64],
 ) {
+  spec are_whole = at % @grid.points(:x) == 0 and old out.size % @grid.points(:x) == 0
+  claim if are_whole {
+    every i, found in out { identical(found, @result_at(at + i, values, origin)) }
+  }
+
   (width, height) = (@grid.points(:x), @grid.points(:y))
   (first_row, total) = (at / width, out.size / width)
   fetch_per_row = upcoming.size / total
   var done = 0
   while done < total {
     decreases total - done
+    invariant done <= total
+    invariant if are_whole {
+      every i, found in out {
+        i >= done * width or identical(found, @result_at(at + i, values, origin))
+      }
+    }
 
     row = first_row + done
     band = @band_at(row % height, row / height)
@@ -168,12 +250,23 @@ internal fn Plan.fill_rows(
       to_fetch,
       edit out[done * width..][..rows * width],
     )
+    prove every i in 0..rows * width {
+      identical(
+        band.strips.result(values, row * width - origin, i),
+        @result_at(row * width + i, values, origin),
+      )
+    } by {
+      place_in_rows(i, row, rows, width, height)
+    }
+
     done += rows
   }
 }
 
 fn Plan.band_at(self, j: Size, k: Size) -> read Band {
   claim j < result.end
+  claim result.strips.width == @grid.points(:x) and result.end <= @grid.points(:y)
+  claim every later in j..result.end { identical(@row_at(later, k), result.strips.row) }
 
   slab = @slabs.first_where(slab => k < slab.end) else panic("the slabs cover the grid")
   slab.bands.first_where(band => j < band.end) else panic("the bands cover a slab")

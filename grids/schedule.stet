@@ -16,6 +16,10 @@ internal data Schedule {
   margin: Size = 0,
 } where job > 0 and layer > 0 and tile > 0
 
+pub spec fn Schedule.has_whole_rows(self, width: Int) -> Bool {
+  width > 0 and @job % width == 0 and @layer % width == 0 and @tile % width == 0
+}
+
 // About how many values fit in a core's own cache.
 const cache_size = 70_000
 
@@ -32,6 +36,8 @@ const min_tiled_layers = 4
 
 // `loads` are those that most of the grid's points have.
 internal fn Schedule.new(grid: Grid, loads: [Load]) -> Schedule {
+  claim result.has_whole_rows(grid.points(:x))
+
   if tiled(grid, loads) is some(schedule) { return schedule }
   width = grid.points(:x)
   job = (grid.size / width).ceil_div(job_count(grid.size, min_job)) * width
@@ -48,6 +54,8 @@ internal fn Schedule.new(grid: Grid, loads: [Load]) -> Schedule {
 // Each layer of a box is read again for its neighbors, and tiles keep it in the cache until then.
 // They need long jobs, so they only pay if whole layers are far from fitting.
 fn tiled(grid: Grid, loads: [Load]) -> Schedule? {
+  claim if result is some(schedule) { schedule.has_whole_rows(grid.points(:x)) }
+
   (width, layer, layers) = (grid.points(:x), grid.stride(:z), grid.points(:z))
   layers_read = Set.of(loads.map(load => nearest(load.distance, layer))).keys()
   room = cache_size / (layers_read.size + 1)
@@ -77,21 +85,8 @@ fn job_count(total: Size, least_in_each: Size) -> Size {
   1 << (u64(max(1, total / least_in_each)).bit_width() - 1)
 }
 
-// Calls `fill` on each tile of `out`, with its place in the grid and the values to prefetch.
-internal inline fn Schedule.each_tile(
-  self,
-  values: [F64],
-  edit out: [F64],
-  fill: pure fn(Size, [F64], edit [F64]),
-) {
-  out.parallel_chunks(@job, (job_start, edit job) => {
-    for top in 0..@layer by @tile {
-      for start in top..job.size by @layer {
-        edit tile = job[start..].first_items(min(@tile, @layer - top))
-        at = job_start + start
-        from = @lookahead.map(distance => min(at + distance, values.size)) else values.size
-        fill(at, values[from..].first_items(tile.size + @margin), edit tile)
-      }
-    }
-  })
+// Returns the values to prefetch during the tile of `size` points that starts at `at`.
+internal inline fn Schedule.upcoming(self, values: [F64], at: Size, size: Size) -> [F64] {
+  from = @lookahead.map(distance => min(at + distance, values.size)) else values.size
+  values[from..].first_items(size + @margin)
 }

@@ -38,3 +38,29 @@ pub proof fn rows_start_rows(row: Int, rows: Int, width: Int) {
 
   division_is_unique(row + rows * width, width, row / width + rows, 0)
 }
+
+pub proof fn rows_add_up(one: Int, other: Int, width: Int) {
+  require width > 0, one >= 0, other >= 0, one % width == 0, other % width == 0
+
+  claim (one + other) % width == 0
+  claim if one >= other { (one - other) % width == 0 }
+
+  division_is_unique(one + other, width, one / width + other / width, 0)
+  if one >= other {
+    division_is_unique(one - other, width, one / width - other / width, 0)
+  }
+}
+
+// Finds the point that's `offset` into some rows of one layer, which start at row number `first`.
+pub proof fn place_in_rows(offset: Int, first: Int, rows: Int, width: Int, height: Int) {
+  require width > 0, height > 0, first >= 0, 0 <= offset < rows * width
+  require first % height + rows <= height
+
+  spec row = (first * width + offset) / width
+  claim (first * width + offset) % width == offset % width
+  claim row / height == first / height and 0 <= row % height - first % height < rows
+
+  quotient_bound(offset, width, rows)
+  division_is_unique(first * width + offset, width, first + offset / width, offset % width)
+  division_is_unique(row, height, first / height, first % height + offset / width)
+}
