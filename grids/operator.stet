@@ -36,6 +36,10 @@ spec fn Term.has_order(self, order: Int) -> Bool {
   }
 }
 
+internal fn Operator.stencils_along(self, axis: Axis) -> List<Stencil?> {
+  @terms.map(term => term.stencil_along(axis))
+}
+
 pub data SameAxisTwice { axis: Axis }
 
 pub SameAxisTwice is Shown {

@@ -1,5 +1,7 @@
 // Fits an operator to a grid, and applies it. All the exact arithmetic is done once, in `Plan.new`.
 
+part plan_rules, lemmas/plan_layout
+
 import ../exact/stencils { Stencil, StencilRefusal }
 import ./grid { Axis, Grid }
 import ./kernel
@@ -40,54 +42,82 @@ pub type Plan {
 
 // Each of these begins where the one before it ends.
 type Slab { end: Size, bands: List<Band> }
-type Band { end: Size, strips: Strips }
-
-spec fn Plan.row_at(self, j: Int, k: Int) -> [Columns] {
-  slab = @slabs.first_where(slab => k < slab.end) else return []
-  band = slab.bands.first_where(band => j < band.end) else return []
-  band.strips.row
-}
-
-// What the point in column i, row j and layer k reads.
-pub spec fn Plan.loads_at(self, i: Int, j: Int, k: Int) -> [Load] {
-  strips.loads_at(@row_at(j, k), i)
-}
-
-// What a plain loop over its loads gives the point at `index`, if `values` start at `origin`.
-pub spec fn Plan.result_at(self, index: Int, values: [F64], origin: Int) -> F64 {
-  (width, height) = (@grid.points(:x), @grid.points(:y))
-  row = index / width
-  weighted_sum(@loads_at(index % width, row % height, row / height), values, index - origin)
-}
+type Band { end: Size, strips: Strips, gain: F64, reach: Size }
 
 pub fn Plan.new(operator: Operator, take grid: Grid) -> Plan fails PlanRefusal {
   claim if succeeds { identical(result.grid, grid) }
+  claim if succeeds { result.follows(operator) }
+  claim if fails :boundary(axis, :too_few_points) {
+    not zones.is_long_enough(grid.points(axis), operator.stencils_along(axis))
+  }
 
   along_x = zones_along(:x, operator, grid)
   along_y = zones_along(:y, operator, grid)
   along_z = zones_along(:z, operator, grid)
+  slabs = slabs_of(along_x, along_y, along_z, operator, grid)
   var gain = 0.0, reach: Size = 0
-  slabs = along_z.map(z => {
-    bands = along_y.map(y => {
-      row = along_x.map(x => Columns {
-        start: x.start,
-        end: x.end,
-        loads: loads_in(x, y, z, operator, grid),
-      })
-
-      for columns in row {
-        gain = max(gain, columns.gain())
-        for load in columns.loads { reach = max(reach, load.distance.abs()) }
-      }
-
-      Band { end: y.end, strips: Strips(row, grid.points(:x)) }
-    })
-
-    Slab { end: z.end, bands }
-  })
+  for slab in slabs {
+    for band in slab.bands {
+      (gain, reach) = (max(gain, band.gain), max(reach, band.reach))
+    }
+  }
 
   usual_loads = loads_in(longest(along_x), longest(along_y), longest(along_z), operator, grid)
-  Plan { schedule: Schedule(grid, usual_loads), grid, slabs, gain, reach }
+  plan = Plan { schedule: Schedule(grid, usual_loads), grid, slabs, gain, reach }
+  proof slabs_follow_zones(plan, along_x, along_y, along_z, operator)
+  plan
+}
+
+fn slabs_of(
+  along_x: [Zone],
+  along_y: [Zone],
+  along_z: [Zone],
+  operator: Operator,
+  grid: Grid,
+) -> List<Slab> fails PlanRefusal {
+  claim if succeeds {
+    are_slabs_for(result, along_x, along_y, along_z, operator, grid)
+  } else {
+    fails :weight_out_of_range
+  }
+
+  along_z.map(z => Slab(along_x, along_y, z, operator, grid))
+}
+
+fn Slab.new(along_x: [Zone], along_y: [Zone], z: Zone, operator: Operator, grid: Grid) -> Slab
+    fails PlanRefusal {
+  claim if succeeds {
+    result.is_for(along_x, along_y, z, operator, grid)
+  } else {
+    fails :weight_out_of_range
+  }
+
+  Slab { end: z.end, bands: along_y.map(y => Band(along_x, y, z, operator, grid)) }
+}
+
+fn Band.new(along_x: [Zone], y: Zone, z: Zone, operator: Operator, grid: Grid) -> Band
+    fails PlanRefusal {
+  claim if succeeds {
+    result.is_for(along_x, y, z, operator, grid)
+  } else {
+    fails :weight_out_of_range
+  }
+
+  row = along_x.map(x => Columns {
+    start: x.start,
+    end: x.end,
+    loads: loads_in(x, y, z, operator, grid),
+  })
+
+  prove every at, x in along_x { are_loads_in(row[at].loads, x, y, z, operator, grid) }
+
+  var gain = 0.0, reach: Size = 0
+  for columns in row {
+    gain = max(gain, columns.gain())
+    for load in columns.loads { reach = max(reach, load.distance.abs()) }
+  }
+
+  Band { end: y.end, strips: Strips(row, grid.points(:x)), gain, reach }
 }
 
 fn longest(along_axis: [Zone]) -> read Zone {
@@ -95,7 +125,12 @@ fn longest(along_axis: [Zone]) -> read Zone {
 }
 
 fn zones_along(axis: Axis, operator: Operator, grid: Grid) -> List<Zone> fails PlanRefusal {
-  wanted = operator.terms.map(term => term.stencil_along(axis))
+  claim if succeeds { serve_axis(result, axis, operator, grid) }
+  claim if fails :boundary(short, :too_few_points) {
+    short == axis and not zones.is_long_enough(grid.points(axis), operator.stencils_along(axis))
+  }
+
+  wanted = operator.stencils_along(axis)
   if not grid.has(axis) and wanted.any(own => own is not none) { fail :missing_axis(axis) }
   zones.divide(wanted, grid.points(axis)) catch reason { fail :boundary(axis, reason) }
 }
@@ -103,13 +138,18 @@ fn zones_along(axis: Axis, operator: Operator, grid: Grid) -> List<Zone> fails P
 // Multiplies out each term where three zones meet. A value that several terms read gets one load.
 fn loads_in(x: Zone, y: Zone, z: Zone, operator: Operator, grid: Grid) -> List<Load>
     fails PlanRefusal {
+  claim if succeeds {
+    every load in result { is_a_tap(load.distance, x, y, z, grid) }
+  }
+
+  claim succeeds or fails :weight_out_of_range
+
   var weights = Map<Int, F64>()
   for at, term in operator.terms {
+    invariant every distance, _ in weights { is_a_tap(distance, x, y, z, grid) }
+
     if term.coefficient == 0.0 { continue }
-    var loads: List<Load> = [Load { distance: 0, weight: in_range(term.coefficient) }]
-    if x.stencils[at] is some(stencil) { loads = spread(loads, stencil, :x, grid) }
-    if y.stencils[at] is some(stencil) { loads = spread(loads, stencil, :y, grid) }
-    if z.stencils[at] is some(stencil) { loads = spread(loads, stencil, :z, grid) }
+    loads = term_loads(at, term.coefficient, x, y, z, grid)
     for load in loads { weights.get_or_insert(load.distance, 0.0) += load.weight }
   }
 
@@ -122,11 +162,45 @@ fn loads_in(x: Zone, y: Zone, z: Zone, operator: Operator, grid: Grid) -> List<L
   merged
 }
 
-// Replaces each load with one for each of the stencil's taps.
-fn spread(loads: [Load], stencil: Stencil, axis: Axis, grid: Grid) -> List<Load> fails PlanRefusal {
+fn term_loads(term: Size, coefficient: F64, x: Zone, y: Zone, z: Zone, grid: Grid) -> List<Load>
+    fails PlanRefusal {
+  claim if succeeds {
+    every load in result { is_a_tap(load.distance, x, y, z, grid) }
+  }
+
+  claim succeeds or fails :weight_out_of_range
+
+  own = [Load { distance: 0, weight: in_range(coefficient) }]
+  in_row = spread(own, x, term, :x, grid)
+  prove every load in in_row { x.reads(term, load.distance) }
+  in_layer = spread(in_row, y, term, :y, grid)
+  spread(in_layer, z, term, :z, grid)
+}
+
+// Replaces each load with one for each tap of the term's stencil, if it has one along this axis.
+fn spread(loads: [Load], zone: Zone, term: Size, axis: Axis, grid: Grid) -> List<Load>
+    fails PlanRefusal {
+  claim if succeeds {
+    every made in result {
+      any load in loads {
+        any offset: Int {
+          zone.reads(term, offset) and made.distance == load.distance + offset * grid.stride(axis)
+        }
+      }
+    }
+  }
+
+  claim succeeds or fails :weight_out_of_range
+
+  stencil = zone.stencils[term] else {
+    prove zone.reads(term, 0)
+    return loads
+  }
+
   scale = in_range(grid.spacing(axis).powi(stencil.derivative))
   var spread_out = List<Load>()
   for tap in stencil.taps {
+    prove zone.reads(term, tap.offset)
     if tap.weight.numerator == 0 { continue }
     weight = in_range(tap.weight.to_float() / scale)
     for load in loads {
@@ -266,7 +340,7 @@ internal fn Plan.fill_rows(
 fn Plan.band_at(self, j: Size, k: Size) -> read Band {
   claim j < result.end
   claim result.strips.width == @grid.points(:x) and result.end <= @grid.points(:y)
-  claim every later in j..result.end { identical(@row_at(later, k), result.strips.row) }
+  claim every later in j..result.end { identical(row_at(@slabs, later, k), result.strips.row) }
 
   slab = @slabs.first_where(slab => k < slab.end) else panic("the slabs cover the grid")
   slab.bands.first_where(band => j < band.end) else panic("the bands cover a slab")

@@ -7,6 +7,16 @@ import ../exact/stencils { Stencil, StencilRefusal }
 // this axis.
 internal data Zone { start: Size, end: Size, stencils: List<Stencil?> }
 
+// Whether a term reads the point at this offset. With no stencil, it only reads its own.
+pub spec fn Zone.reads(self, term: Int, offset: Int) -> Bool {
+  own = @stencils.get(term) else return false
+  if own is some(stencil) {
+    any tap in stencil.taps { tap.offset == offset }
+  } else {
+    offset == 0
+  }
+}
+
 // Whether the zones follow each other from 0 up to `size`, with no gaps or overlaps.
 pub spec fn cover(zones: [Zone], size: Int) -> Bool {
   (zones.last()?.end else 0) == size and every at, zone in zones {

@@ -1,0 +1,68 @@
+// The words for a plan's claims: what each point reads, and what its result has to be.
+
+part of plan
+
+spec fn row_at(slabs: [Slab], j: Int, k: Int) -> [Columns] {
+  slab = slabs.first_where(slab => k < slab.end) else return []
+  band = slab.bands.first_where(band => j < band.end) else return []
+  band.strips.row
+}
+
+// What the point in column i, row j and layer k reads.
+pub spec fn Plan.loads_at(self, i: Int, j: Int, k: Int) -> [Load] {
+  strips.loads_at(row_at(@slabs, j, k), i)
+}
+
+// What a plain loop over its loads gives the point at `index`, if `values` start at `origin`.
+pub spec fn Plan.result_at(self, index: Int, values: [F64], origin: Int) -> F64 {
+  (width, height) = (@grid.points(:x), @grid.points(:y))
+  row = index / width
+  weighted_sum(@loads_at(index % width, row % height, row / height), values, index - origin)
+}
+
+pub spec fn Plan.follows(self, operator: Operator) -> Bool {
+  every k in 0..@grid.points(:z) {
+    every j in 0..@grid.points(:y) {
+      every i in 0..@grid.points(:x) { @follows_at(operator, i, j, k) }
+    }
+  }
+}
+
+// Whether the point's loads are made from stencils that stay on the grid there and keep the order.
+pub spec fn Plan.follows_at(self, operator: Operator, i: Size, j: Size, k: Size) -> Bool {
+  any x: Zone, y: Zone, z: Zone {
+    serves(x, :x, i, operator, @grid)
+      and serves(y, :y, j, operator, @grid)
+      and serves(z, :z, k, operator, @grid)
+      and are_loads_in(@loads_at(i, j, k), x, y, z, operator, @grid)
+  }
+}
+
+pub spec fn serves(zone: Zone, axis: Axis, index: Size, operator: Operator, grid: Grid) -> Bool {
+  opaque
+  zone.serves(operator.stencils_along(axis), index, grid.points(axis))
+}
+
+pub spec fn are_loads_in(
+  loads: [Load],
+  x: Zone,
+  y: Zone,
+  z: Zone,
+  operator: Operator,
+  grid: Grid,
+) -> Bool {
+  opaque
+  loads_in(x, y, z, operator, grid) returns made
+    and identical(loads, made)
+    and every load in loads { is_a_tap(load.distance, x, y, z, grid) }
+}
+
+// Whether some term has a tap along each axis, whose offsets together make this distance.
+pub spec fn is_a_tap(distance: Int, x: Zone, y: Zone, z: Zone, grid: Grid) -> Bool {
+  any term: Size, dx: Int, dy: Int, dz: Int {
+    x.reads(term, dx)
+      and y.reads(term, dy)
+      and z.reads(term, dz)
+      and distance == dx + dy * grid.stride(:y) + dz * grid.stride(:z)
+  }
+}
