@@ -25,6 +25,7 @@ const max_list_size = 1 << 48
 
 pub type Grid { spans: List<Span>, pub readonly size: Size } where 2 <= spans.size <= 3
   claim every span in @spans { span.points >= 2 }
+  claim @size <= max_list_size
   claim @size == @spans[0].points * @spans[1].points * (@spans.get(2)?.points else 1)
 
 pub fn Grid.plane(x: Span, y: Span) -> Grid fails GridRefusal { of_spans([x, y]) }

@@ -1,6 +1,6 @@
 // Fits an operator to a grid, and applies it. All the exact arithmetic is done once, in `Plan.new`.
 
-part plan_rules, lemmas/plan_layout
+part plan_laws, plan_rules, lemmas/plan_layout
 
 import ../exact/stencils { Stencil, StencilRefusal }
 import ./grid { Axis, Grid }
