@@ -90,6 +90,13 @@ test "a function that shows no error proves nothing about the order" {
   expect report.verdict == :lost_in_rounding and report.observed is none
 }
 
+test "the rounding is the largest sum of weights, times the noise in a sample and its coordinates" {
+  // The end stencil's weights add up to 4 / h, the largest sample is 6, and x reaches 2 with
+  // slope 3.
+  report = Convergence.measure(along_x(1, 2), strip(5, 1.0), p => 3.0 * p.x, _ => 3.0)
+  expect report.levels[0].rounding == 16.0 * (6.0 + 2.0 * 3.0) * F64.epsilon()
+}
+
 type Halvings = Int where 0 <= it <= 24
 type Order = Int where 1 <= it <= 6
 

@@ -73,6 +73,19 @@ fn Survey.add(edit self, later: Survey) {
 
 // Surveys the rows that start at `start`, and whose true results are `expected`.
 fn of_rows(plan: Plan, values: [F64], origin: Size, start: Size, expected: [F64]) -> Survey {
+  spec width = plan.grid.points(:x)
+
+  // Unless it reports a value that isn't finite, its error is the largest, and none is NaN.
+  claim if start % width == 0
+      and expected.size % width == 0
+      and (result.first_bad_value else result.first_bad_error) is none {
+    (every at, truth in expected {
+      (plan.result_at(start + at, values, origin) - truth).abs() <= result.error
+    })
+      and expected.get(result.worst - start) is some(truth)
+      and (plan.result_at(result.worst, values, origin) - truth).abs() == result.error
+  }
+
   own = values[start - origin..][..expected.size]
   largest_value = largest_magnitude(own)
   if not largest_value.is_finite() {
@@ -115,10 +128,19 @@ fn of_rows(plan: Plan, values: [F64], origin: Size, start: Size, expected: [F64]
 simd fn subtract(edit values: [F64], others: [F64]) {
   require values.size == others.size
 
+  claim every at, value in values { identical(value, (old values)[at] - others[at]) }
+
   for at in 0..values.size { values[at] -= others[at] }
 }
 
-simd fn largest_magnitude(values: [F64]) -> F64 { largest_of(values.size, at => values[at]) }
+simd fn largest_magnitude(values: [F64]) -> F64 {
+  claim result.is_finite() == every value in values { value.is_finite() }
+  claim if result.is_finite() {
+    every value in values { value.abs() <= result }
+  }
+
+  largest_of(values.size, at => values[at])
+}
 
 simd fn largest_difference(values: [F64], others: [F64]) -> F64 {
   require values.size == others.size
@@ -128,6 +150,9 @@ simd fn largest_difference(values: [F64], others: [F64]) -> F64 {
 
 // Magnitudes are in the same order as their bits, where a NaN comes last and so can't be missed.
 inline fn largest_of(count: Size, value_at: fn(Size) -> F64) -> F64 {
+  claim every at in 0..count { value_at(at).abs().bits() <= result.bits() }
+  claim result.bits() == 0 or any at in 0..count { value_at(at).abs().bits() == result.bits() }
+
   var lanes = [u64(0); 8], done: Size = 0
   while done + 8 <= count {
     for lane in 0..8 {

@@ -56,6 +56,33 @@ test "batches of any size find what the plain version does" (
   expect Survey(plan, _ => for_f.float() - 0.5, _ => for_exact.float(), batching) == plain
 }
 
+test "a batch keeps all the samples that a far-reaching stencil reads" {
+  grid = Grid.box(whole(5), whole(12), whole(130))
+  stencil = Stencil.derive(1, each([-11, 0], [0, 11], [-3, 7]))
+  along_y = Operator.along(:y, Stencil.backward(1, 3))
+  plan = Plan(each(along_y, Operator.along(:z, stencil).times(along_y)), copy grid)
+  plain = plain_survey(plan, grid.sample(ripple), grid.sample(p => p.x))
+  expect Survey(plan, ripple, p => p.x, Batching { batch: 35, job: 10 }) == plain
+}
+
+fn ripple(p: Point) -> F64 { (p.x + 0.3 * p.y * p.z).sin() }
+
+test "a lone error or bad value is found at any point" {
+  grid = Grid.box(whole(7), whole(4), whole(5))
+  plan = Plan(Operator.laplacian(grid.axes(), 2), copy grid)
+  batching = Batching { batch: 49, job: 21 }
+  bad = each(F64.nan(), F64.infinity(), -F64.infinity())
+  for at in 0..grid.size {
+    here = grid.point_at(at)
+    wrong = Survey(plan, _ => 0.0, p => if p == here { 3.0 } else { 1.0 }, batching)
+    expect wrong.error == 3.0 and wrong.worst == at
+    bad_sample = Survey(plan, p => if p == here { bad } else { 0.0 }, _ => 0.0, batching)
+    expect bad_sample.first_bad_value == at
+    bad_truth = Survey(plan, _ => 0.0, p => if p == here { bad } else { 0.0 }, batching)
+    expect bad_truth.first_bad_value is none and bad_truth.first_bad_error == at
+  }
+}
+
 test "of several equal errors or bad values, the first is reported" {
   plan = Plan(Operator.identity(), Grid.plane(whole(4), whole(20)))
   small = Batching { batch: 8, job: 4 }
