@@ -51,7 +51,6 @@ internal fn weight(derivative: Size, offsets: [Int], own: Int) -> Fraction? {
 
     if other == own { continue }
     for power in reverse 1..top.size {
-      invariant top.size == derivative + 1
       invariant every n in 0..power { top[n].value() == coefficient(offsets[..at], own, n) }
       invariant every n in power..top.size {
         top[n].value() == coefficient(offsets[..at + 1], own, n)

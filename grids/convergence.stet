@@ -110,11 +110,7 @@ fn halvings(coarsest: Grid, count: Int) -> List<Grid> fails GridRefusal {
   claim if succeeds { are_halvings(result, coarsest, count) }
 
   var grids: List<Grid> = [coarsest]
-  for done in 0..count {
-    invariant are_halvings(grids, coarsest, done)
-
-    grids.push(grids[done].refined())
-  }
+  for done in 0..count { grids.push(grids[done].refined()) }
 
   grids
 }
@@ -127,11 +123,7 @@ fn conclude(measured: [Level], promised: Int?, tolerance: F64) -> Convergence {
   }
 
   var levels = List<Level>(), orders = List<F64>()
-  for at, level in measured {
-    invariant levels.size == at and every done in 0..at {
-      identical(levels[done], Level { ..measured[done], order: levels[done].order })
-    }
-
+  for level in measured {
     invariant identical(orders.last(), seen_order(levels))
 
     var order: F64? = none

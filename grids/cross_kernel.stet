@@ -39,6 +39,7 @@ simd fn sweep_cross<radius>(
 
   lanes = cross_vectors * vector_size
   for row in 0..out.size by width {
+    // The rows before this one are done.
     invariant has_cross(out, old out, row, cross, values, at, width)
 
     spec before = out
@@ -77,16 +78,6 @@ simd fn sweep_cross<radius>(
 
       store(sums, edit block, 0)
       next += lanes
-    }
-
-    prove every i in row..row + width {
-      is_sum = identical(item(out, i), cross.sum(values, at + i, width))
-      if cross.start <= i % width < cross.end {
-        is_sum
-      } else {
-        identical(item(out, i), item(before, i))
-          or (is_sum and cross.room_start <= i % width < cross.room_end)
-      }
     }
 
     prove every i, found in out { row <= i < row + width or identical(found, item(before, i)) }
@@ -147,7 +138,5 @@ proof fn cross_reads_its_window(cross: Cross, values: [F64], start: Int, column:
   claim identical(
     cross.sum(values[start..][..size], center, width),
     cross.sum(values, start + center, width),
-  ) by {
-    cases cross.radius
-  }
+  )
 }

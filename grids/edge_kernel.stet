@@ -29,7 +29,6 @@ simd fn sweep_edge<lanes>(values: [F64], at: Size, width: Size, edge: Edge, edit
 
   var next = edge.start
   while next < out.size {
-    invariant next >= edge.start and (next - edge.start) % width == 0
     invariant has_edge(out, old out, next - edge.start, edge, values, at, width)
 
     if next + 7 * width < out.size {
@@ -38,16 +37,12 @@ simd fn sweep_edge<lanes>(values: [F64], at: Size, width: Size, edge: Edge, edit
       next += 8 * width
     } else if next + 3 * width < out.size {
       fill_edge<4, lanes>(values, at, next, width, edge, edit out)
-      proof columns_of_block(next - edge.start, edge.start, 4, lanes, width)
       next += 4 * width
     } else {
       fill_edge<1, lanes>(values, at, next, width, edge, edit out)
-      proof columns_of_block(next - edge.start, edge.start, 1, lanes, width)
       next += width
     }
   }
-
-  proof columns_of_row(next - edge.start, width)
 }
 
 inline fn fill_edge<rows, lanes>(
@@ -97,27 +92,8 @@ inline fn fill_edge<rows, lanes>(
     }
   }
 
-  prove every row in 0..rows {
-    every lane in 0..lanes { (first + row * width + lane) % width == edge.start + lane }
-  } by {
-    rows_start_rows(top, row, width)
-    columns_of_row(top + row * width, width)
-  }
-
   edit results = out[first..][..(rows - 1) * width + lanes]
-  spec before = results
-  for row in 0..rows {
-    invariant every i, found in results {
-      lane = (first + i) % width - edge.start
-      sum = edge.sum(values, at + first + i, lane, edge.steps.size)
-      identical(
-        found,
-        if is_in_block(first + i, first, row, lanes, width) { sum } else { item(before, i) },
-      )
-    }
-
-    store_lanes(sums[row], edit results, row * width)
-  }
+  for row in 0..rows { store_lanes(sums[row], edit results, row * width) }
 }
 
 inline fn store_lanes<lanes>(sums: [F64; lanes], edit out: [F64], at: Int) {

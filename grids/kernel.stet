@@ -6,9 +6,7 @@
 
 part cross_kernel, edge_kernel, row_kernel, run_kernel, vector_math
 
-import ./lemmas/rows as row_lemmas {
-  columns_of_block, columns_of_row, is_in_block, rows_start_rows,
-}
+import ./lemmas/rows as row_lemmas { columns_of_block, columns_of_row, is_in_block }
 import ./strips {
   ClusterWeights, Cross, Edge, Run, Strips, WholeRow, cross_vectors, have_column, item,
   plus_cluster, plus_cluster_or_end, plus_column, plus_end, plus_step, vector_size,

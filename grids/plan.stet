@@ -109,8 +109,6 @@ fn Band.new(along_x: [Zone], y: Zone, z: Zone, operator: Operator, grid: Grid) -
     loads: loads_in(x, y, z, operator, grid),
   })
 
-  prove every at, x in along_x { are_loads_in(row[at].loads, x, y, z, operator, grid) }
-
   var gain = 0.0, reach: Size = 0
   for columns in row {
     gain = max(gain, columns.gain())
@@ -146,8 +144,6 @@ fn loads_in(x: Zone, y: Zone, z: Zone, operator: Operator, grid: Grid) -> List<L
 
   var weights = Map<Int, F64>()
   for at, term in operator.terms {
-    invariant every distance, _ in weights { is_a_tap(distance, x, y, z, grid) }
-
     if term.coefficient == 0.0 { continue }
     loads = term_loads(at, term.coefficient, x, y, z, grid)
     for load in loads { weights.get_or_insert(load.distance, 0.0) += load.weight }
@@ -172,7 +168,6 @@ fn term_loads(term: Size, coefficient: F64, x: Zone, y: Zone, z: Zone, grid: Gri
 
   own = [Load { distance: 0, weight: in_range(coefficient) }]
   in_row = spread(own, x, term, :x, grid)
-  prove every load in in_row { x.reads(term, load.distance) }
   in_layer = spread(in_row, y, term, :y, grid)
   spread(in_layer, z, term, :z, grid)
 }
@@ -192,10 +187,7 @@ fn spread(loads: [Load], zone: Zone, term: Size, axis: Axis, grid: Grid) -> List
 
   claim succeeds or fails :weight_out_of_range
 
-  stencil = zone.stencils[term] else {
-    prove zone.reads(term, 0)
-    return loads
-  }
+  stencil = zone.stencils[term] else return loads
 
   scale = in_range(grid.spacing(axis).powi(stencil.derivative))
   var spread_out = List<Load>()
@@ -238,12 +230,10 @@ pub fn Plan.apply_into(self, values: [F64], edit out: [F64]) {
   claim every index, found in out { identical(found, @result_at(index, values, 0)) }
 
   out.parallel_chunks(@schedule.job, (start, edit job) => {
-    invariant start % @grid.points(:x) == 0
     invariant every index in 0..min(start, out.size) {
       identical(out[index], @result_at(index, values, 0))
     }
 
-    proof rows_add_up(start, @schedule.job, @grid.points(:x))
     @fill_job(values, start, edit job)
   })
 }
@@ -269,7 +259,6 @@ fn Plan.fill_job(self, values: [F64], job_start: Size, edit job: [F64]) {
       proof {
         columns_of_row(start - top, layer)
         columns_of_row(start - top + layer, layer)
-        rows_add_up(start, layer, width)
         rows_add_up(layer, top, width)
         rows_add_up(job.size, start, width)
       }
@@ -304,7 +293,6 @@ internal fn Plan.fill_rows(
   var done = 0
   while done < total {
     decreases total - done
-    invariant done <= total
     invariant if are_whole {
       every i, found in out {
         i >= done * width or identical(found, @result_at(at + i, values, origin))

@@ -56,5 +56,4 @@ pub proof fn applies_its_loads(plan: Plan, values: [F64], i: Size, j: Size, k: S
   }
 
   index_splits(k, j, grid.points(:y))
-  index_splits(k * grid.points(:y) + j, i, grid.points(:x))
 }

@@ -53,6 +53,7 @@ simd fn fill_whole<radius, vectors>(
   blocks = out.size / width * width.ceil_div(lanes)
   var prefetcher = Prefetcher(upcoming, blocks * whole.steps.size)
   for row in 0..out.size by width {
+    // The rows before this one are done.
     invariant has_whole(out, row, whole, values, at, width)
 
     spec before = out
@@ -88,10 +89,6 @@ simd fn fill_whole<radius, vectors>(
       }
 
       store(sums, edit results, column)
-    }
-
-    prove every i in row..row + width {
-      identical(item(out, i), whole.sum(values, at + i, i % width, width, whole.steps.size))
     }
 
     prove every i in 0..row { identical(item(out, i), item(before, i)) }
@@ -195,7 +192,5 @@ proof fn reads_only_its_line(
       plus_cluster_or_end(sum, step, radius, ends, line, 0, column, width),
       plus_cluster_or_end(sum, step, radius, ends, values, start, column, width),
     )
-  } by {
-    cases radius
   }
 }

@@ -86,7 +86,6 @@ simd fn fill_run<radius, rows, vectors>(
       next += lanes
     }
 
-    proof rows_start_rows(row, height, width)
     row += if is_full_height { rows * width } else { width }
   }
 }

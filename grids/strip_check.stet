@@ -76,6 +76,8 @@ fn WholeRow.check(self, row: [Columns], width: Size) -> Bool {
 
   var next: Size = 0
   while next < width {
+    // The columns near an end are checked one by one, and the first of the rest stands for them
+    // all.
     invariant @is_right_before(next, row, width)
 
     end = if next < @radius { next + 1 } else { max(next + 1, width - @radius) }
@@ -146,8 +148,6 @@ fn all_have(row: [Columns], start: Int, end: Int, loads: [Load]) -> Bool {
 
   var next = start
   while next < end {
-    invariant every column in start..next { identical(loads_at(row, column), loads) }
-
     found = row.first_where(columns => next < columns.end) else return false
     if not are_same(found.loads, loads) { return false }
     next = found.end
@@ -197,8 +197,6 @@ fn cover_row(middles: [Middle], edges: [Edge], width: Size) -> Bool {
 
   var next = 0
   while next < width {
-    invariant every column in 0..next { have_column(middles, edges, column, width) }
-
     next = end_of_strip(middles, edges, next, width) else return false
   }
 

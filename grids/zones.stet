@@ -68,13 +68,8 @@ internal fn divide(wanted: [Stencil?], size: Size) -> List<Zone> fails StencilRe
 
   var zones = List<Zone>(), was_interior = false
   for index in 0..size {
-    invariant cover(zones, index)
     invariant if was_interior {
       zones.last() is some(zone) and identical(zone.stencils, wanted)
-    }
-
-    invariant every zone in zones {
-      every done in zone.start..zone.end { zone.serves(wanted, done, size) }
     }
 
     is_interior = wanted.all(own => own?.fits_at(index, size) else true)
@@ -85,7 +80,6 @@ internal fn divide(wanted: [Stencil?], size: Size) -> List<Zone> fails StencilRe
       }
     }
 
-    prove zones[zones.size - 1].serves(wanted, index, size)
     zones[zones.size - 1].end = index + 1
     was_interior = is_interior
   }

@@ -52,12 +52,11 @@ proof fn nothing_is_lower(lowest: LowestTerms, top: Int, bottom: Int, other: Fra
   claim lowest.is_within(other)
 
   (n, d) = (other.numerator, other.denominator)
-  prove (n * lowest.bottom - d * lowest.top) * lowest.factor == 0
   prove n * lowest.bottom == d * lowest.top
+
+  // `u` and `v` say which multiple it is.
   times = lowest.u * n + lowest.v * d
-  prove d == times * lowest.bottom
-  prove n == times * lowest.top
-  prove times >= 1
+  prove n == times * lowest.top and d == times * lowest.bottom  // So `times` is at least 1.
 }
 
 spec fn is_quotient(number: Int, divisor: Int, found: Int) -> Bool {

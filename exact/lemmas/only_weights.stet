@@ -15,7 +15,6 @@ pub proof fn no_others_are_exact(taps: [Tap], derivative: Int, offsets: [Int], a
 
   (own, weight) = (offsets[at], taps[at].weight)
   product = expanded(offsets, own, offsets.size)
-  own_is_not_counted(offsets, at)
   prove every tap in taps {
     value_at(product, tap.offset) == product_at(offsets, own, tap.offset)
   } by {
@@ -29,7 +28,6 @@ pub proof fn no_others_are_exact(taps: [Tap], derivative: Int, offsets: [Int], a
   only_one_tap_counts(taps, product, at)
   polynomials.exact_powers_add_up(taps, derivative, product)
   top = factorial(derivative) * coefficient(offsets, own, derivative)
-  prove estimate(taps, product) == common_denominator(taps) * top
   cancels(
     common_denominator(taps),
     weight.numerator * product_at(offsets, own, own),
@@ -53,12 +51,6 @@ spec fn expanded(offsets: [Int], own: Int, size: Int) -> [Int] {
   } else {
     expanded(offsets, own, size - 1) + [coefficient(offsets, own, size - 1)]
   }
-}
-
-proof fn own_is_not_counted(offsets: [Int], at: Int) {
-  require 0 <= at < offsets.size
-
-  claim offsets.count_of(offsets[at]) >= 1
 }
 
 proof fn expanding_keeps_value(offsets: [Int], own: Int, size: Int, x: Int) {
@@ -93,7 +85,6 @@ proof fn last_factor_splits_off(offsets: [Int], own: Int, size: Int, x: Int) {
     last_factor_splits_off(offsets, own, size - 1, x)
     last_power_splits_off(offsets, own, size, x)
     last_power_splits_off(rest, own, size, x)
-    last_power_splits_off(rest, own, size - 1, x)
   }
 }
 

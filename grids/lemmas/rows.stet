@@ -10,9 +10,7 @@ pub proof fn columns_of_row(row: Int, width: Int) {
   require width > 0, row >= 0, row % width == 0
 
   claim (row + width) % width == 0
-  claim every at in row..row + width { at % width == at - row } by {
-    division_is_unique(at, width, row / width, at - row)
-  }
+  claim every at in row..row + width { at % width == at - row }
 }
 
 pub proof fn columns_of_block(row: Int, column: Int, rows: Int, lanes: Int, width: Int) {
@@ -24,19 +22,7 @@ pub proof fn columns_of_block(row: Int, column: Int, rows: Int, lanes: Int, widt
       == (row <= at < row + rows * width and column <= at % width < column + lanes)
   }
 
-  rows_start_rows(row, rows, width)
-  if rows > 0 {
-    columns_of_block(row, column, rows - 1, lanes, width)
-    columns_of_row(row + (rows - 1) * width, width)
-  }
-}
-
-pub proof fn rows_start_rows(row: Int, rows: Int, width: Int) {
-  require width > 0, row >= 0, row % width == 0, rows >= 0
-
-  claim (row + rows * width) % width == 0
-
-  division_is_unique(row + rows * width, width, row / width + rows, 0)
+  if rows > 0 { columns_of_block(row, column, rows - 1, lanes, width) }
 }
 
 pub proof fn rows_add_up(one: Int, other: Int, width: Int) {
@@ -44,11 +30,6 @@ pub proof fn rows_add_up(one: Int, other: Int, width: Int) {
 
   claim (one + other) % width == 0
   claim if one >= other { (one - other) % width == 0 }
-
-  division_is_unique(one + other, width, one / width + other / width, 0)
-  if one >= other {
-    division_is_unique(one - other, width, one / width - other / width, 0)
-  }
 }
 
 // Finds the point that's `offset` into some rows of one layer, which start at row number `first`.
@@ -59,8 +40,4 @@ pub proof fn place_in_rows(offset: Int, first: Int, rows: Int, width: Int, heigh
   spec row = (first * width + offset) / width
   claim (first * width + offset) % width == offset % width
   claim row / height == first / height and 0 <= row % height - first % height < rows
-
-  quotient_bound(offset, width, rows)
-  division_is_unique(first * width + offset, width, first + offset / width, offset % width)
-  division_is_unique(row, height, first / height, first % height + offset / width)
 }
