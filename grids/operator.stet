@@ -15,7 +15,6 @@ internal type Term { internal readonly coefficient: F64, internal readonly facto
 internal data Factor { axis: Axis, stencil: Stencil }
 
 internal fn Term.stencil_along(self, axis: Axis) -> Stencil? {
-  // A plan gets its stencils from here, so it applies just those that the order is promised for.
   claim every factor in @factors {
     if factor.axis == axis { result == factor.stencil }
   }
@@ -37,6 +36,13 @@ spec fn Term.has_order(self, order: Int) -> Bool {
 }
 
 internal fn Operator.stencils_along(self, axis: Axis) -> List<Stencil?> {
+  // A plan and its claims both start from this, so it mustn't lose a stencil or add one.
+  claim result.size == @terms.size and every at, term in @terms {
+    every stencil: Stencil {
+      (result[at] == stencil) == term.factors.has(Factor { axis, stencil })
+    }
+  }
+
   @terms.map(term => term.stencil_along(axis))
 }
 
