@@ -133,13 +133,7 @@ fn factor(axis: Axis, drawn: DrawnStencil?) -> Operator {
   })
 }
 
-test "any operator agrees with the plain version" (
-  terms: DrawnTerms,
-  is_box: Bool,
-  width: Width,
-  extra_rows: Small,
-  seed: u64,
-) {
+fn drawn_operator(terms: [DrawnTerm], is_box: Bool) -> Operator {
   var operator = Operator.identity()
   for term in terms {
     product = factor(:x, term.x)
@@ -148,9 +142,37 @@ test "any operator agrees with the plain version" (
     operator = operator.plus(product.scaled(F64(term.coefficient)))
   }
 
+  operator
+}
+
+test "any operator agrees with the plain version" (
+  terms: DrawnTerms,
+  is_box: Bool,
+  width: Width,
+  extra_rows: Small,
+  seed: u64,
+) {
+  operator = drawn_operator(terms, is_box)
   (x, y) = (span(width, 0.5), span(7 + 4 * extra_rows, -1.5))
   grid = if is_box { Grid.box(x, y, span(7, 0.75)) } else { Grid.plane(x, y) }
   expect agrees_with_plain(operator, grid, seed)
+}
+
+test "any operator gives a plain loop's bits around values that aren't finite" (
+  terms: DrawnTerms,
+  width: Width,
+  places: [u16; 3],
+) {
+  (operator, grid) = (drawn_operator(terms, false), Grid.plane(span(width), span(13)))
+  var values = noise(grid.size, 1)
+  for at, bad in [F64.nan(), F64.infinity(), -F64.infinity()] {
+    values[Int(places[at]) % grid.size] = bad
+  }
+
+  expect have_same_bits(
+    Plan(operator, copy grid).apply(values),
+    apply_in_order(operator, grid, values),
+  )
 }
 
 test "central stencils give a plain loop's bits in every shape of whole row" {
