@@ -15,11 +15,12 @@
 ## Other rules
 - Offsets are whole numbers. For a staggered stencil, derive one on odd offsets, such as -1 and 1, and take h as half a cell.
 - Derivative 0 is allowed, and interpolates. If `derive` is given offset 0 for it, the stencil is exact for everything, but states only the degree that was checked, which is its number of points.
-- A request for more than 128 consecutive points is refused as an overflow without being worked out. A search of every derivative and position on up to 200 points found none past 71 that fits. That no longer one fits isn't proved. `derive` has no such shortcut.
+- A request for more than 128 consecutive points is refused as an overflow without being worked out. `derive` has no such shortcut.
 - A stencil promises the order that it really has, which may be more than was asked for. Its boundary versions keep that higher order.
 - A boundary version takes derivative + order consecutive points, as nearly centered as fits, even if the caller's stencil has gaps or leans to one side.
 - A plan is refused if a weight, once scaled by its coefficient and spacing, is too large or too small for a normal F64.
 - A weight of 0 isn't applied, so a NaN under it doesn't spread.
 - A span may run downward, and its spacing is then negative.
 - The checker measures no order on a grid whose error is less than 10 times its estimate of rounding.
+- The checker takes any tolerance of 0 or more. With one as large as the promised order, an error that doesn't fall at all counts as reached.
 - `sample` and the checker call each function once for each point, in the list's order. On a large grid the checker takes turns between `f` and `exact`, a batch of rows at a time.
