@@ -264,3 +264,12 @@ test "a weight that an F64 can't hold is refused" {
   coefficient = each(F64.max_value(), F64.infinity(), 0.0 / 0.0)
   expect Plan(operator.scaled(coefficient), Grid.plane(span(5), span(2))) fails :weight_out_of_range
 }
+
+test "a coefficient that underflows is refused, and not taken for 0 or for a nearby number" {
+  // These coefficients are h^2, so the true weights are 1, -2 and 4.
+  undivided = central(:x, 2, 2).scaled(1e-170).times(central(:y, 2, 2).scaled(1e-170))
+  expect Plan(undivided, Grid.plane(span(5, 1e-85), span(5, 1e-85))) fails :weight_out_of_range
+
+  restored = central(:x, 1, 2).scaled(1e-162).scaled(7e-162).scaled(1e300)
+  expect Plan(restored, Grid.plane(span(5), span(2))) fails :weight_out_of_range
+}
