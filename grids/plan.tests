@@ -273,3 +273,32 @@ test "a coefficient that underflows is refused, and not taken for 0 or for a nea
   restored = central(:x, 1, 2).scaled(1e-162).scaled(7e-162).scaled(1e300)
   expect Plan(restored, Grid.plane(span(5), span(2))) fails :weight_out_of_range
 }
+
+// Products of powers of two are exact unless they leave an F64's range.
+type Exponent = Int where -1000 <= it <= 1000
+
+test "however a term is scaled, it's either applied exactly or refused" (
+  steps: [(Exponent, Bool); 3],
+) {
+  var operator = central(:x, 1, 2), total = 0, stayed_in_range = true
+  for (exponent, is_product) in steps {
+    by = F64(2).powi(exponent)
+    operator = if is_product {
+      operator.times(Operator.identity().scaled(by))
+    } else {
+      operator.scaled(by)
+    }
+
+    total += exponent
+    if total.abs() > 1010 { stayed_in_range = false }
+  }
+
+  grid = Grid.plane(span(3), span(2))
+  plan = Plan(operator, copy grid) catch :weight_out_of_range {
+    expect not stayed_in_range
+    return
+  }
+
+  slopes = plan.apply(grid.sample(p => p.x - 1.0))
+  expect slopes.all(slope => slope.log2() == F64(total))
+}
