@@ -18,7 +18,7 @@
 - A request for more than 128 consecutive points is refused as an overflow without being worked out. `derive` has no such shortcut.
 - A stencil promises the order that it really has, which may be more than was asked for. Its boundary versions keep that higher order.
 - A boundary version takes derivative + order consecutive points, as nearly centered as fits, even if the caller's stencil has gaps or leans to one side.
-- A plan is refused if a weight, once scaled by its coefficient and spacing, is too large or too small for a normal F64.
+- A plan is refused if a weight, once scaled by its coefficient and spacing, is too large or too small for a normal F64. So is one where a step on the way was, such as a power of the spacing or a product in `scaled` or `times`.
 - A weight of 0 isn't applied, so a NaN under it doesn't spread.
 - A span may run downward, and its spacing is then negative.
 - The checker measures no order on a grid whose error is less than 10 times its estimate of rounding.

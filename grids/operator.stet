@@ -87,7 +87,9 @@ pub fn Operator.minus(self, other: Operator) -> Operator { @plus(other.scaled(-1
 pub fn Operator.scaled(self, by: F64) -> Operator {
   claim every order: Int { result.has_order(order) == @has_order(order) }
 
-  Operator { terms: @terms.map(term => Term { ..term, coefficient: term.coefficient * by }) }
+  Operator {
+    terms: @terms.map(term => Term { ..term, coefficient: product(term.coefficient, by) }),
+  }
 }
 
 // Applies one operator to the other's result, which gives mixed derivatives such as f_xy. They
@@ -104,12 +106,19 @@ pub fn Operator.times(self, other: Operator) -> Operator fails SameAxisTwice {
         if left.stencil_along(factor.axis) is not none { fail SameAxisTwice { axis: factor.axis } }
       }
 
-      coefficient = left.coefficient * right.coefficient
+      coefficient = product(left.coefficient, right.coefficient)
       terms.push(Term { coefficient, factors: left.factors + right.factors })
     }
   }
 
   Operator { terms }
+}
+
+// Multiplies two coefficients. An underflow would pass for a true 0, or hide its lost digits if it
+// were scaled up again. So it gives NaN, which a plan refuses as it does an overflow's infinity.
+fn product(one: F64, other: F64) -> F64 {
+  underflows = one != 0.0 and other != 0.0 and (one * other).abs() < F64.smallest_normal()
+  if underflows { F64.nan() } else { one * other }
 }
 
 // Returns the promised order of accuracy, which is the lowest of its stencils'. It's none if there
