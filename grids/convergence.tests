@@ -1,3 +1,4 @@
+import math { pi }
 import ../exact/stencils { Stencil }
 import ./grid { Span }
 
@@ -138,6 +139,19 @@ test "the tolerance is the caller's own" {
 
 test "an error that stays or grows is a miss, however fast it fell before" {
   expect with_errors([1.0, 1e-3, 1e-6, each(1e-6, 1e-3, 1e300)], 1, 0.25).verdict == :missed
+}
+
+test "a wrong derivative misses, even if its error has only just appeared" {
+  // This wave is 0 at each point of the first two grids.
+  rate = 8.0 * pi
+  report = Convergence.measure(
+    along_x(2, 2),
+    strip(5),
+    p => (rate * p.x).sin(),
+    p => -20.0 * rate * rate * (rate * p.x).sin(),
+  )
+  expect is_near(report.observed, 0.0)
+  expect report.verdict == :missed
 }
 
 fn where_it_fails(f: fn(Point) -> F64, exact: fn(Point) -> F64) -> Point? {
