@@ -148,6 +148,13 @@ fn judge(promised: Int?, orders: [F64], tolerance: F64) -> Verdict {
   claim (result is :reached)
     == (promised is some(order) and orders.last() is some(seen) and seen >= F64(order) - tolerance)
 
+  // An error that hardly falls is never excused: its order has to be halfway to what's needed.
+  claim if result is :still_rising {
+    promised is some(order)
+      and orders.last() is some(seen)
+      and seen + seen >= F64(order) - tolerance
+  }
+
   finest = orders.last() else return :lost_in_rounding
 
   // An operator with no order should be exact, so any real error is a miss.
