@@ -162,9 +162,9 @@ fn judge(promised: Int?, orders: [F64], tolerance: F64) -> Verdict {
   if finest >= needed { return :reached }
 
   // A sound stencil's shortfall halves with the spacing, so it has as far to climb as it just did.
+  // Only a climb above 0 counts, since an error that stops growing needn't go on to fall.
   if orders.get(orders.size - 2) is some(before)
-      and finest > 0.0
-      and finest + (finest - before) >= needed {
+      and finest + (finest - max(before, 0.0)) >= needed {
     return :still_rising
   }
 
