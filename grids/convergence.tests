@@ -91,6 +91,32 @@ test "a function that shows no error proves nothing about the order" {
   expect report.verdict == :lost_in_rounding and report.observed is none
 }
 
+test "rounding isn't blamed on the stencil in the far tail of a bell curve" {
+  report = Convergence.measure(
+    along_x(2, 4),
+    Grid.plane(Span { start: 27.0, end: 27.1, points: 17 }, unit(2)),
+    p => (-p.x * p.x).exp(),
+    p => (4.0 * p.x * p.x - 2.0) * (-p.x * p.x).exp(),
+  )
+  expect report.verdict == :lost_in_rounding
+}
+
+test "rounding isn't blamed on the stencil when terms cancel" {
+  curvature = along_x(2, 4)
+  nothing = curvature.scaled(0.1).plus(curvature.scaled(0.2)).minus(curvature.scaled(0.3))
+  expect Convergence.measure(nothing, strip(17), growth, _ => 0.0).verdict == :lost_in_rounding
+}
+
+test "a real error isn't taken for rounding when the values are huge" {
+  report = Convergence.measure(
+    along_x(1, 2),
+    strip(17, 1000.0),
+    p => 1e306 * (p.x - 1000.0).sin(),
+    p => 1e306 * (p.x - 1000.0).cos(),
+  )
+  expect report.verdict == :reached
+}
+
 test "the rounding is the largest sum of weights, times the noise in a sample and its coordinates" {
   // The end stencil's weights add up to 4 / h, the largest sample is 6, and x reaches 2 with
   // slope 3.
