@@ -127,6 +127,46 @@ test "the rounding is the largest sum of weights, times the noise in a sample an
 type Halvings = Int where 0 <= it <= 24
 type Order = Int where 1 <= it <= 6
 
+type Derivative = Int where 1 <= it <= 3
+type Shrinking = Int where 0 <= it <= 600
+type Exponent = Int where -900 <= it <= 1014
+
+test "where the stencils are exact, the estimate of rounding covers the whole error" (
+  derivative: Derivative,
+  order: Order,
+  tenths: [i8; 2],
+  shrinking: Shrinking,
+) {
+  // Two terms cancel but for `left` tenths, and the values or the results may be subnormal.
+  (left, extra) = (F64(tenths[0]), F64(tenths[1]))
+  scale = each(F64(0.5).powi(shrinking), F64(2).powi(shrinking))
+  size = each(0.7, 1e-200, 1e-315)
+  term = along_x(derivative, order).scaled(scale)
+  report = Convergence.measure(
+    term.scaled((left + extra) / 10.0).minus(term.scaled(0.1).scaled(extra)),
+    strip(10),
+    p => size * p.x.powi(derivative),
+    _ => size * scale * (left / 10.0 * [1.0, 2.0, 6.0][derivative - 1]),
+    CheckOptions { refinements: 1 },
+  )
+  expect report.levels.all(level => level.error <= level.rounding)
+}
+
+fn order_of_wave(size: F64) -> F64? {
+  report = Convergence.measure(
+    along_x(1, 2),
+    strip(9, 1e4),
+    p => size * (p.x - 1e4).sin(),
+    p => size * (p.x - 1e4).cos(),
+  )
+  report.observed
+}
+
+test "a function's units don't change what's measured" (exponent: Exponent) {
+  order = order_of_wave(F64(2).powi(exponent))
+  expect is_near(order, 2.0) and order == order_of_wave(1.0)
+}
+
 // A constant has estimates of about 0, so `exact` alone sets each grid's error. It's called once
 // for each point, and so its first point starts the next grid.
 fn with_errors(errors: [F64], order: Order, tolerance: F64) -> Convergence {
