@@ -21,6 +21,6 @@
 - A plan is refused if a weight, once scaled by its coefficient and spacing, is too large or too small for a normal F64. So is one where a step on the way was, such as a power of the spacing or a product in `scaled` or `times`.
 - A weight of 0 isn't applied, so a NaN under it doesn't spread.
 - A span may run downward, and its spacing is then negative.
-- The checker measures no order on a grid whose error is less than 10 times its estimate of rounding.
+- The checker measures no order on a grid whose error is less than 10 times its estimate of rounding. That estimate counts terms even if they cancel, and is never below the smallest normal F64.
 - The checker takes any tolerance of 0 or more. With one as large as the promised order, an error that doesn't fall at all counts as reached.
 - `sample` and the checker call each function once for each point, in the list's order. On a large grid the checker takes turns between `f` and `exact`, a batch of rows at a time.

@@ -180,19 +180,21 @@ fn measure_level(plan: Plan, f: fn(Point) -> F64, exact: fn(Point) -> F64) -> Le
     fail NotFinite { at: grid.point_at(at) }
   }
 
-  rounding = plan.gain * noise_in(found, grid)
+  // Sums below the smallest normal number lose digits, however accurate the samples are.
+  rounding = max(plan.gain * noise_in(found, grid), F64.smallest_normal())
   Level { grid, error: found.error, worst: grid.point_at(found.worst), rounding }
 }
 
 // Estimates how far rounding has moved any one sample. The sample itself is rounded, and so are its
 // coordinates, which matters more on a region that is far from the origin.
 fn noise_in(found: Survey, grid: Grid) -> F64 {
-  var scale = found.largest_value
+  var noise = F64.epsilon() * max(found.largest_value, F64.smallest_normal())
   for axis in grid.axes() {
-    scale += found.largest_steps[Int(axis)] * (grid.farthest(axis) / grid.spacing(axis).abs())
+    part_of_step = F64.epsilon() * (grid.farthest(axis) / grid.spacing(axis).abs())
+    noise += found.largest_steps[Int(axis)] * part_of_step
   }
 
-  F64.epsilon() * scale
+  noise
 }
 
 // A table with a row for each grid, and then the verdict.

@@ -28,7 +28,7 @@ pub type Plan {
   // The grid is cut along z, each slab along y, and each band along x.
   slabs: List<Slab>,
   schedule: Schedule,
-  // The most that a result can change if each value changes by at most 1.
+  // The most that the terms' results can change, in all, if each value changes by at most 1.
   internal gain: F64,
   // The farthest that any point reads, in either direction along the list.
   internal reach: Size,
@@ -42,7 +42,7 @@ pub type Plan {
 
 // Each of these begins where the one before it ends.
 type Slab { end: Size, bands: List<Band> }
-type Band { end: Size, strips: Strips, gain: F64, reach: Size }
+type Band { end: Size, strips: Strips, reach: Size }
 
 pub fn Plan.new(operator: Operator, take grid: Grid) -> Plan fails PlanRefusal {
   claim if succeeds { identical(result.grid, grid) }
@@ -55,13 +55,12 @@ pub fn Plan.new(operator: Operator, take grid: Grid) -> Plan fails PlanRefusal {
   along_y = zones_along(:y, operator, grid)
   along_z = zones_along(:z, operator, grid)
   slabs = slabs_of(along_x, along_y, along_z, operator, grid)
-  var gain = 0.0, reach: Size = 0
+  var reach: Size = 0
   for slab in slabs {
-    for band in slab.bands {
-      (gain, reach) = (max(gain, band.gain), max(reach, band.reach))
-    }
+    for band in slab.bands { reach = max(reach, band.reach) }
   }
 
+  gain = gain_of(along_x, along_y, along_z, operator, grid)
   usual_loads = loads_in(longest(along_x), longest(along_y), longest(along_z), operator, grid)
   plan = Plan { schedule: Schedule(grid, usual_loads), grid, slabs, gain, reach }
   proof slabs_follow_zones(plan, along_x, along_y, along_z, operator)
@@ -109,13 +108,43 @@ fn Band.new(along_x: [Zone], y: Zone, z: Zone, operator: Operator, grid: Grid) -
     loads: loads_in(x, y, z, operator, grid),
   })
 
-  var gain = 0.0, reach: Size = 0
+  var reach: Size = 0
   for columns in row {
-    gain = max(gain, columns.gain())
     for load in columns.loads { reach = max(reach, load.distance.abs()) }
   }
 
-  Band { end: y.end, strips: Strips(row, grid.points(:x)), gain, reach }
+  Band { end: y.end, strips: Strips(row, grid.points(:x)), reach }
+}
+
+// The terms are counted apart, since their weights' rounding stays even where the weights cancel.
+fn gain_of(
+  along_x: [Zone],
+  along_y: [Zone],
+  along_z: [Zone],
+  operator: Operator,
+  grid: Grid,
+) -> F64 {
+  var total = 0.0
+  for at, term in operator.terms {
+    if term.coefficient == 0.0 { continue }
+    total += term.coefficient.abs() * gain_along(along_x, at, :x, grid)
+      * gain_along(along_y, at, :y, grid) * gain_along(along_z, at, :z, grid)
+  }
+
+  total
+}
+
+// Returns the largest sum of the weights' magnitudes in any of a term's stencils along an axis.
+fn gain_along(along_axis: [Zone], term: Size, axis: Axis, grid: Grid) -> F64 {
+  var largest = 0.0
+  for zone in along_axis {
+    stencil = zone.stencils[term] else return 1.0
+    var sum = 0.0
+    for tap in stencil.taps { sum += tap.weight.to_float().abs() }
+    largest = max(largest, sum / grid.spacing(axis).abs().powi(stencil.derivative))
+  }
+
+  largest
 }
 
 fn longest(along_axis: [Zone]) -> read Zone {

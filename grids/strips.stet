@@ -8,13 +8,6 @@ internal data Load { distance: Int, weight: F64 }
 // The columns from `start` up to `end` all have these loads, which are sorted by distance.
 internal data Columns { start: Size, end: Size, loads: List<Load> }
 
-// Returns the sum of the weights' magnitudes.
-internal fn Columns.gain(self) -> F64 {
-  var total = 0.0
-  for load in @loads { total += load.weight.abs() }
-  total
-}
-
 fn Columns.weight_at(self, distance: Int) -> F64? {
   @loads.first_where(load => load.distance == distance)?.weight
 }
