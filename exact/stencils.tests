@@ -101,6 +101,11 @@ test "derivative 0 is the value itself, at any order" {
   expect "{Stencil.derive(0, [-1, 1]).at(0, 5)}" == "0: 1"
 }
 
+test "offsets that include the point itself give its value to any order" {
+  expect Stencil.derive(0, [0], order: 4) == Stencil.central(0, order: 4)
+  expect "{Stencil.derive(0, [1, 0, -1], order: Int.max_value())}" == "1: 0, 0: 1, -1: 0"
+}
+
 test "an order that is too high is refused, however high it is" {
   expect Stencil.central(69, 2).taps.size == 71
   order = each(70, longest_run_to_try - 1, longest_run_to_try, Int.max_value())
