@@ -73,6 +73,25 @@ test "any offsets give the derivative of any polynomial" (
   expect top == bottom.mul_int([1, 1, 2, 6, 24, 120][derivative] * coefficients[derivative])
 }
 
+type Near = Int where -3 <= it <= 3
+type Order = Int where 1 <= it <= 10
+
+test "an order is refused just if the weights miss a power that it needs" (
+  derivative: Derivative,
+  drawn: List<Near>,
+  order: Order,
+) {
+  offsets: List<Int> = Set.of(drawn).keys().map(offset => Int(offset))
+  needed = derivative + order
+  if offsets.size > derivative
+      and exactness.count_exact_powers(Stencil.derive(derivative, offsets).taps, derivative, needed)
+        == needed {
+    expect Stencil.derive(derivative, offsets, order).order() >= order
+  } else {
+    expect Stencil.derive(derivative, offsets, order) fails :too_few_points
+  }
+}
+
 test "offsets of any size are derived or refused" (derivative: Derivative, offsets: [Int; 4]) {
   stencil = Stencil.derive(derivative, offsets) catch _ { return }
   expect stencil.degree >= 3
