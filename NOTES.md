@@ -14,7 +14,7 @@
 
 ## Other rules
 - Offsets are whole numbers. For a staggered stencil, derive one on odd offsets, such as -1 and 1, and take h as half a cell.
-- Derivative 0 is allowed, and interpolates. If `derive` is given offset 0 for it, the stencil is exact for everything, but states only the degree that was checked, which is its number of points.
+- Derivative 0 is allowed, and interpolates. If `derive` is given offset 0 for it, the stencil is exact for everything, so no order is refused. It states the order that was asked for, or one more than its number of points if that's higher.
 - A request for more than 128 consecutive points is refused as an overflow without being worked out. `derive` has no such shortcut.
 - A stencil promises the order that it really has, which may be more than was asked for. Its boundary versions keep that higher order.
 - A boundary version takes derivative + order consecutive points, as nearly centered as fits, even if the caller's stencil has gaps or leans to one side.

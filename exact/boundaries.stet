@@ -26,7 +26,7 @@ pub fn Stencil.central(derivative: Int, order: Int) -> Stencil fails StencilRefu
   }
 
   check_request(derivative, order)
-  if derivative == 0 { return value_itself(order) }
+  if derivative == 0 { return value_itself([0], order) }
   if order > longest_run_to_try - derivative { fail :overflow }
 
   // Symmetry makes the order even, and saves a point if the derivative is even too.
@@ -113,7 +113,7 @@ fn derive_in_room(derivative: Int, order: Int, before: Int, after: Int) -> Stenc
   }
 
   check_request(derivative, order)
-  if derivative == 0 { return value_itself(order) }
+  if derivative == 0 { return value_itself([0], order) }
   if order > longest_run_to_try - derivative { fail :overflow }
 
   neighbors = derivative + order - 1
@@ -136,14 +136,4 @@ fn derive_between(derivative: Int, order: Int, first: Int, last: Int) -> Stencil
   claim if fails :overflow { not can_fit(derivative, range_list(first, last + 1)) }
 
   Stencil.derive(derivative, List.filled_by(last - first + 1, step => first + step), order)
-}
-
-// Derivative 0 is the point's own value, which is exact to any order.
-fn value_itself(order: Int) -> Stencil {
-  require order >= 1
-
-  claim result.derivative == 0 and result.order() == order
-  claim every tap in result.taps { tap.offset == 0 }
-
-  Stencil { derivative: 0, degree: order - 1, taps: [Tap { offset: 0, weight: fraction.one() }] }
 }

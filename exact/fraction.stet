@@ -15,7 +15,7 @@ pub Fraction is Shown {
   }
 }
 
-internal fn one() -> Fraction { Fraction { numerator: 1, denominator: 1 } }
+internal fn whole(number: Int) -> Fraction { Fraction { numerator: number, denominator: 1 } }
 
 pub spec fn Fraction.is_ratio(self, top: Int, bottom: Int) -> Bool {
   @numerator * bottom == @denominator * top

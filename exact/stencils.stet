@@ -84,6 +84,9 @@ pub fn Stencil.derive(derivative: Int, offsets: [Int], order: Int = 1) -> Stenci
   check_request(derivative, order)
   if first_repeat(offsets) is some(offset) { fail :repeated_offset(offset) }
   if offsets.size <= derivative { fail :too_few_points }
+  if derivative == 0 and offsets.has(0) {
+    return value_itself(offsets, max(order, offsets.size + 1))
+  }
 
   var taps = List<Tap>()
   for at, offset in offsets {
@@ -105,6 +108,40 @@ pub fn Stencil.derive(derivative: Int, offsets: [Int], order: Int = 1) -> Stenci
   if exact_powers < offsets.size { panic("the derived weights aren't exact") }
   if exact_powers - derivative < order { fail :too_few_points }
   Stencil { derivative, degree: exact_powers - 1, taps }
+}
+
+// Derivative 0 is the point's own value, which is exact to any order.
+fn value_itself(offsets: [Int], order: Int) -> Stencil {
+  require order >= 1
+
+  proved require offsets.has(0), are_distinct(offsets)
+  claim result.derivative == 0 and result.order() == order
+  claim result.taps.size == offsets.size
+    and every at, tap in result.taps { tap.offset == offsets[at] }
+
+  taps =
+    offsets.map(offset => Tap { offset, weight: fraction.whole(if offset == 0 { 1 } else { 0 }) })
+  prove every power in 0..order { exactness.is_exact_for(taps, 0, power) } by {
+    only_own_point_counts(taps, offsets, power)
+  }
+
+  Stencil { derivative: 0, degree: order - 1, taps }
+}
+
+proof fn only_own_point_counts(taps: [Tap], offsets: [Int], power: Int) {
+  require power >= 0, are_distinct(offsets), taps.size == offsets.size
+  require every at, tap in taps {
+    tap.offset == offsets[at]
+      and tap.weight.denominator == 1
+      and tap.weight.numerator == (if tap.offset == 0 { 1 } else { 0 })
+  }
+
+  claim exactness.common_denominator(taps) == 1
+  claim exactness.moment(taps, power) == if power == 0 and offsets.has(0) { 1 } else { 0 }
+
+  if taps.size > 0 {
+    only_own_point_counts(taps[..taps.size - 1], offsets[..taps.size - 1], power)
+  }
 }
 
 fn check_request(derivative: Int, order: Int) fails StencilRefusal {
