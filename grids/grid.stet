@@ -28,9 +28,28 @@ pub type Grid { spans: List<Span>, pub readonly size: Size } where 2 <= spans.si
   claim @size <= max_list_size
   claim @size == @spans[0].points * @spans[1].points * (@spans.get(2)?.points else 1)
 
-pub fn Grid.plane(x: Span, y: Span) -> Grid fails GridRefusal { of_spans([x, y]) }
+pub fn Grid.plane(x: Span, y: Span) -> Grid fails GridRefusal {
+  claim if succeeds { result.has_shape(x.points, y.points, 1) }
 
-pub fn Grid.box(x: Span, y: Span, z: Span) -> Grid fails GridRefusal { of_spans([x, y, z]) }
+  of_spans([x, y])
+}
+
+pub fn Grid.box(x: Span, y: Span, z: Span) -> Grid fails GridRefusal {
+  claim if succeeds { result.has_shape(x.points, y.points, z.points) }
+
+  of_spans([x, y, z])
+}
+
+// A plan and its claims both find the grid's edges by `points` and `stride`. This ties those to the
+// caller's own spans.
+pub spec fn Grid.has_shape(self, columns: Int, rows: Int, layers: Int) -> Bool {
+  @points(:x) == columns
+    and @points(:y) == rows
+    and @points(:z) == layers
+    and @stride(:x) == 1
+    and @stride(:y) == columns
+    and @stride(:z) == columns * rows
+}
 
 fn of_spans(take spans: List<Span>) -> Grid fails GridRefusal {
   require 2 <= spans.size <= 3

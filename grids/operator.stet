@@ -35,6 +35,12 @@ spec fn Term.has_order(self, order: Int) -> Bool {
   }
 }
 
+pub spec fn Operator.acts_along(self, axis: Axis) -> Bool {
+  any term in @terms {
+    any factor in term.factors { factor.axis == axis }
+  }
+}
+
 internal fn Operator.stencils_along(self, axis: Axis) -> List<Stencil?> {
   // A plan and its claims both start from this, so it mustn't lose a stencil or add one.
   claim result.size == @terms.size and every at, term in @terms {
@@ -98,6 +104,9 @@ pub fn Operator.times(self, other: Operator) -> Operator fails SameAxisTwice {
   claim every order: Int {
     if succeeds and @has_order(order) and other.has_order(order) { result.has_order(order) }
   }
+
+  claim fails == any axis: Axis { @acts_along(axis) and other.acts_along(axis) }
+  claim if succeeds { result.terms.size == @terms.size * other.terms.size }
 
   var terms = List<Term>()
   for left in @terms {

@@ -79,7 +79,21 @@ fn check_against_derive(offsets: [Int]) {
   }
 }
 
+// No claim says that symmetry gains the order that `central` counts on, so this tries every request
+// that can fit.
+fn check_central() {
+  for derivative in 1..longest_that_fits {
+    for order in 1..=longest_that_fits + 1 - derivative {
+      stencil = Stencil.central(derivative, order) catch :overflow { continue }
+      if stencil.order() != order.round_up(2) {
+        panic("central({derivative}, {order}) has order {stencil.order()}")
+      }
+    }
+  }
+}
+
 fn main() {
+  check_central()
   for points in [9, 30, 45, 60, 67, longest_that_fits] {
     for before in [0, points / 3, points / 2] { check_against_derive(run(before, points)) }
   }
