@@ -322,6 +322,8 @@ internal fn Plan.fill_rows(
   var done = 0
   while done < total {
     decreases total - done
+
+    // The rows that are done have their results.
     invariant if are_whole {
       every i, found in out {
         i >= done * width or identical(found, @result_at(at + i, values, origin))

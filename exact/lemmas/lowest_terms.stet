@@ -52,7 +52,6 @@ proof fn nothing_is_lower(lowest: LowestTerms, top: Int, bottom: Int, other: Fra
   claim lowest.is_within(other)
 
   (n, d) = (other.numerator, other.denominator)
-  prove n * lowest.bottom == d * lowest.top
 
   // `u` and `v` say which multiple it is.
   times = lowest.u * n + lowest.v * d

@@ -84,7 +84,6 @@ proof fn last_factor_splits_off(offsets: [Int], own: Int, size: Int, x: Int) {
   if size > 0 {
     last_factor_splits_off(offsets, own, size - 1, x)
     last_power_splits_off(offsets, own, size, x)
-    last_power_splits_off(rest, own, size, x)
   }
 }
 
