@@ -3,6 +3,10 @@
 ## Open questions
 - The spec doesn't say when a fraction overflows. Here a weight overflows if, in lowest terms, its numerator or denominator doesn't fit in a signed 64-bit integer. The numbers on the way to it may be any size.
 - The spec doesn't say what lies past a grid's edge. Here nothing does: there are no periodic grids and no ghost cells, and every point gets an answer from points inside the grid.
+- Should `:missed` need more evidence? Here it means that the last measured order fell short, and that happens to sound stencils on coarse grids. On random sines from 17 points, it was said of 3% at order 2, 9% at order 4 and 21% at order 8. The alternative is an "unsettled" verdict until two orders in a row agree, which would also soften some true misses.
+- Should a grid that gives no order be able to undo `:reached`? Here it can't, so an error of up to 10 times the estimate of rounding is passed over, even if it grew. Counting those would catch a slightly wrong `exact`, but would blame the stencil more often for an `f` that loses digits, such as 1 - cos x near 0.
+- Should a tolerance have an upper limit? Here it's any number from 0 up. With one as large as the promised order, an error that doesn't fall at all counts as reached. The alternative is to refuse one above, say, half the order.
+- Should a grid be refused if F64s can't place its points, as with 101 points from 1e9 to 1e9 + 1e-6, or a subnormal spacing? Here it isn't, since a plan needs only the spacing. But `sample` then calls `f` at the wrong places, and derivatives of those samples mean nothing.
 
 ## Rules that must always hold
 1. A stencil's weights give the exact derivative of every polynomial up to the degree that it states.
@@ -22,5 +26,6 @@
 - A weight of 0 isn't applied, so a NaN under it doesn't spread.
 - A span may run downward, and its spacing is then negative.
 - The checker measures no order on a grid whose error is less than 10 times its estimate of rounding. That estimate counts terms even if they cancel, and is never below the smallest normal F64.
-- The checker takes any tolerance of 0 or more. With one as large as the promised order, an error that doesn't fall at all counts as reached.
+- Every stencil counts toward an operator's promised order, even one for derivative 0 or with a coefficient of 0.
+- `laplacian` adds a term for each item of its list, so an axis that's listed twice counts twice.
 - `sample` and the checker call each function once for each point, in the list's order. On a large grid the checker takes turns between `f` and `exact`, a batch of rows at a time.
