@@ -16,6 +16,10 @@ fn is_near(observed: F64?, order: F64) -> Bool {
   observed is some(seen) and (seen - order).abs() < 0.25
 }
 
+fn shown_orders(report: Convergence) -> List<Text> {
+  report.levels.filter_map(level => level.order).map(order => order.to_fixed(2))
+}
+
 test "a Laplacian reaches its order on a plane, boundaries included" {
   order = each(2, 4, 6)
   grid = Grid.plane(unit(17), unit(15))
@@ -33,6 +37,21 @@ test "an order that is still climbing when rounding takes over is neither reache
   report =
     Convergence.measure(Operator.laplacian(grid.axes(), 6), grid, growth, p => 13.0 * growth(p))
   expect report.verdict == :still_rising and is_near(report.observed, 5.5)
+}
+
+test "a sound stencil whose order dips on these grids is unsettled, and finer ones settle it" {
+  (rate, phase) = (19.81, 2.44)
+  (refinements, last_order, verdict) = each((3, "1.47", "unsettled"), (6, "1.96", "reached"))
+  report = Convergence.measure(
+    along_x(2, 2),
+    strip(17),
+    p => (rate * p.x + phase).sin(),
+    p => -rate * rate * (rate * p.x + phase).sin(),
+    CheckOptions { refinements },
+  )
+  expect shown_orders(report)[..3] == ["2.91", "2.13", "1.47"]
+  expect shown_orders(report)[refinements - 1] == last_order
+  expect "{report}".ends_with("\npromised order 2: {verdict}")
 }
 
 test "a mixed derivative in a box reaches the lower of its orders" {
