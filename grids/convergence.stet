@@ -54,19 +54,30 @@ pub type Convergence {
 // If an error is this many times the rounding, that moves its order by less than 0.2.
 const rounding_margin = 10.0
 
-// How fast the error fell on the finest grid where it was over 10 times the rounding.
-spec fn seen_order(levels: [Level]) -> F64? {
-  finest = try levels.last()
+// How fast the error fell on each refined grid where it was over 10 times the rounding.
+spec fn seen_orders(levels: [Level]) -> List<F64> {
+  finest = levels.last() else return []
   coarser = levels[..levels.size - 1]
-  if not (finest.error > 10.0 * finest.rounding) { return seen_order(coarser) }
-  before = try coarser.last()
-  (before.error / finest.error).log2()
+  if not (finest.error > 10.0 * finest.rounding) { return seen_orders(coarser) }
+  before = coarser.last() else return []
+  seen_orders(coarser) + [(before.error / finest.error).log2()]
 }
 
 // Whether it says `:reached` just if its own errors fell as fast as was promised.
 pub spec fn Convergence.is_fair(self, tolerance: F64) -> Bool {
   fell = @promised is some(order) and @observed is some(seen) and seen >= F64(order) - tolerance
-  identical(@observed, seen_order(@levels)) and (@verdict is :reached) == fell
+  identical(@observed, seen_orders(@levels).last()) and (@verdict is :reached) == fell
+}
+
+// Whether it says that an order was missed only on good evidence. That's two measurements that fall
+// short, or a last one that isn't even half of what's needed.
+pub spec fn Convergence.blames_fairly(self, tolerance: F64) -> Bool {
+  order = @promised else return true
+  (needed, orders) = (F64(order) - tolerance, seen_orders(@levels))
+  if @verdict is :missed {
+    orders.count(seen => not (seen >= needed)) >= 2
+      or (orders.last() is some(seen) and not (seen >= needed / 2.0))
+  }
 }
 
 // Whether these are `coarsest` and `count` more, each with half the spacing of the one before.
@@ -87,6 +98,7 @@ pub fn Convergence.measure(
 ) -> Convergence fails GridRefusal | PlanRefusal | NotFinite {
   claim if succeeds { result.promised == operator.order() }
   claim if succeeds { result.is_fair(options.tolerance) }
+  claim if succeeds { result.blames_fairly(options.tolerance) }
   claim if succeeds {
     are_halvings(result.levels.map(level => level.grid), coarsest, options.refinements)
   }
@@ -118,13 +130,14 @@ fn halvings(coarsest: Grid, count: Int) -> List<Grid> fails GridRefusal {
 // Gives each level its order, and judges the finest.
 fn conclude(measured: [Level], promised: Int?, tolerance: F64) -> Convergence {
   claim result.promised == promised and result.is_fair(tolerance)
+  claim result.blames_fairly(tolerance)
   claim result.levels.size == measured.size and every at, level in result.levels {
     identical(level, Level { ..measured[at], order: level.order })
   }
 
   var levels = List<Level>(), orders = List<F64>()
   for level in measured {
-    invariant identical(orders.last(), seen_order(levels))
+    invariant identical(orders, seen_orders(levels))
 
     var order: F64? = none
     if levels.last() is some(coarser) and level.error > rounding_margin * level.rounding {
