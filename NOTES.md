@@ -3,7 +3,6 @@
 ## Open questions
 - The spec doesn't say when a fraction overflows. Here a weight overflows if, in lowest terms, its numerator or denominator doesn't fit in a signed 64-bit integer. The numbers on the way to it may be any size.
 - The spec doesn't say what lies past a grid's edge. Here nothing does: there are no periodic grids and no ghost cells, and every point gets an answer from points inside the grid.
-- Should `:missed` need more evidence? Here it means that the last measured order fell short, and that happens to sound stencils on coarse grids. On random sines from 17 points, it was said of 3% at order 2, 9% at order 4 and 21% at order 8. The alternative is an "unsettled" verdict until two orders in a row agree, which would also soften some true misses.
 - Should a grid that gives no order be able to undo `:reached`? Here it can't, so an error of up to 10 times the estimate of rounding is passed over, even if it grew. Counting those would catch a slightly wrong `exact`, but would blame the stencil more often for an `f` that loses digits, such as 1 - cos x near 0.
 - Should a tolerance have an upper limit? Here it's any number from 0 up. With one as large as the promised order, an error that doesn't fall at all counts as reached. The alternative is to refuse one above, say, half the order.
 - Should a grid be refused if F64s can't place its points, as with 101 points from 1e9 to 1e9 + 1e-6, or a subnormal spacing? Here it isn't, since a plan needs only the spacing. But `sample` then calls `f` at the wrong places, and derivatives of those samples mean nothing.
@@ -15,6 +14,8 @@
 4. A point at the boundary gets at least the order that I was promised. If the grid is too small for that, I'm refused.
 5. The fast code gives what the weights say at every point, up to floating-point rounding.
 6. The checker never says that an order was reached unless it saw the error fall that fast, within my tolerance.
+7. I'm never told that an order was missed on one measurement alone, unless that one is under half of what's needed, which is the promised order less my tolerance.
+8. An error that doesn't fall is never called unsettled.
 
 ## Other rules
 - Offsets are whole numbers. For a staggered stencil, derive one on odd offsets, such as -1 and 1, and take h as half a cell.

@@ -29,6 +29,9 @@ pub type Verdict =
   // No refined grid had an error that stood out from rounding. Use coarser grids, or a function for
   // which the stencils aren't exact.
   | lost_in_rounding
+  // Only the last order falls short, and it's at least half of what's needed. A sound stencil's can
+  // dip like that before it settles. Use more refinements.
+  | unsettled
 
 // What was measured on one grid.
 pub data Level {
@@ -76,8 +79,13 @@ pub spec fn Convergence.blames_fairly(self, tolerance: F64) -> Bool {
   (needed, orders) = (F64(order) - tolerance, seen_orders(@levels))
   if @verdict is :missed {
     orders.count(seen => not (seen >= needed)) >= 2
-      or (orders.last() is some(seen) and not (seen >= needed / 2.0))
+      or (orders.last() is some(seen) and not (seen + seen >= needed))
   }
+}
+
+// Whether it says `:unsettled` only of an error that fell, whatever the tolerance.
+pub spec fn Convergence.excuses_fairly(self) -> Bool {
+  if @verdict is :unsettled { seen_orders(@levels).last() is some(seen) and seen > 0.0 }
 }
 
 // Whether these are `coarsest` and `count` more, each with half the spacing of the one before.
@@ -98,7 +106,10 @@ pub fn Convergence.measure(
 ) -> Convergence fails GridRefusal | PlanRefusal | NotFinite {
   claim if succeeds { result.promised == operator.order() }
   claim if succeeds { result.is_fair(options.tolerance) }
-  claim if succeeds { result.blames_fairly(options.tolerance) }
+  claim if succeeds {
+    result.blames_fairly(options.tolerance) and result.excuses_fairly()
+  }
+
   claim if succeeds {
     are_halvings(result.levels.map(level => level.grid), coarsest, options.refinements)
   }
@@ -130,7 +141,7 @@ fn halvings(coarsest: Grid, count: Int) -> List<Grid> fails GridRefusal {
 // Gives each level its order, and judges the finest.
 fn conclude(measured: [Level], promised: Int?, tolerance: F64) -> Convergence {
   claim result.promised == promised and result.is_fair(tolerance)
-  claim result.blames_fairly(tolerance)
+  claim result.blames_fairly(tolerance) and result.excuses_fairly()
   claim result.levels.size == measured.size and every at, level in result.levels {
     identical(level, Level { ..measured[at], order: level.order })
   }
@@ -168,6 +179,19 @@ fn judge(promised: Int?, orders: [F64], tolerance: F64) -> Verdict {
       and seen + seen >= F64(order) - tolerance
   }
 
+  // Nor is one that doesn't fall at all, even if a large tolerance means that little is needed.
+  claim if result is :unsettled { orders.last() is some(seen) and seen > 0.0 }
+
+  // What would be a miss is unsettled just if the last order is halfway there, and the one before
+  // it, if there is one, was enough.
+  claim if result is :missed | :unsettled {
+    (result is :unsettled)
+      == (promised is some(order)
+        and orders.last() is some(seen)
+        and seen + seen >= F64(order) - tolerance
+        and (orders.size == 1 or orders[orders.size - 2] >= F64(order) - tolerance))
+  }
+
   finest = orders.last() else return :lost_in_rounding
 
   // An operator with no order should be exact, so any real error is a miss.
@@ -176,12 +200,14 @@ fn judge(promised: Int?, orders: [F64], tolerance: F64) -> Verdict {
 
   // A sound stencil's shortfall halves with the spacing, so it has as far to climb as it just did.
   // Only a climb above 0 counts, since an error that stops growing needn't go on to fall.
-  if orders.get(orders.size - 2) is some(before)
-      and finest + (finest - max(before, 0.0)) >= needed {
+  previous = orders.get(orders.size - 2)
+  if previous is some(before) and finest + (finest - max(before, 0.0)) >= needed {
     return :still_rising
   }
 
-  :missed
+  // A sound stencil's order can dip on one grid, but seldom far, or on two in a row.
+  is_first_shortfall = previous.map(before => before >= needed) else true
+  if is_first_shortfall and finest + finest >= needed { :unsettled } else { :missed }
 }
 
 fn measure_level(plan: Plan, f: fn(Point) -> F64, exact: fn(Point) -> F64) -> Level

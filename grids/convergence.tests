@@ -54,6 +54,17 @@ test "a sound stencil whose order dips on these grids is unsettled, and finer on
   expect "{report}".ends_with("\npromised order 2: {verdict}")
 }
 
+test "a sound stencil of a high order is unsettled if only its last order dips" {
+  (rate, phase) = (14.95, 0.09)
+  report = Convergence.measure(
+    along_x(1, 8),
+    strip(17),
+    p => (rate * p.x + phase).sin(),
+    p => rate * (rate * p.x + phase).cos(),
+  )
+  expect shown_orders(report) == ["8.12", "8.15", "7.43"] and report.verdict == :unsettled
+}
+
 test "a mixed derivative in a box reaches the lower of its orders" {
   operator = along_x(1, 4).times(Operator.along(:z, Stencil.forward(1, 2)))
   grid = Grid.box(unit(6), unit(2), unit(6))
@@ -65,6 +76,29 @@ test "a function that isn't smooth enough misses, and the report shows where" {
   report = Convergence.measure(along_x(1, 4), strip(9), p => p.x.pow(2.5), p => 2.5 * p.x.pow(1.5))
   expect report.verdict == :missed and is_near(report.observed, 1.5)
   expect report.levels[3].worst.x == 0.0
+}
+
+test "a real fault is unsettled on one measurement, and misses on more" {
+  (refinements, verdict) = each((1, Verdict.unsettled), (2, Verdict.missed), (3, Verdict.missed))
+  report = Convergence.measure(
+    along_x(2, 4),
+    strip(17),
+    p => p.x.pow(4.5),
+    p => 4.5 * 3.5 * p.x.pow(2.5),
+    CheckOptions { refinements },
+  )
+  expect shown_orders(report).join(" ") == "2.50 ".repeat(refinements).trim()
+  expect report.verdict == verdict
+}
+
+test "a derivative that is 1% off misses" {
+  report = Convergence.measure(
+    along_x(1, 4),
+    strip(17),
+    p => (3.0 * p.x).sin(),
+    p => 3.03 * (3.0 * p.x).cos(),
+  )
+  expect shown_orders(report) == ["0.03", "0.00", "0.00"] and report.verdict == :missed
 }
 
 test "a wrong derivative misses, even if coarse grids hide it" {
@@ -218,12 +252,40 @@ test "an order is reached just if the last real error is that many halvings belo
 
 test "the tolerance is the caller's own" {
   errors = [1.0, F64(2).pow(-3.5)]
-  expect with_errors(errors, 4, 0.49).verdict == :missed
+  expect with_errors(errors, 4, 0.49).verdict == :unsettled
   expect with_errors(errors, 4, 0.51).verdict == :reached
 }
 
 test "an error that stays or grows is a miss, however fast it fell before" {
   expect with_errors([1.0, 1e-3, 1e-6, each(1e-6, 1e-3, 1e300)], 1, 0.25).verdict == :missed
+}
+
+test "an error that doesn't fall is never unsettled, whatever the tolerance" (
+  drawn: [Halvings; 3],
+  order: Order,
+) {
+  errors = drawn.map(count => F64(0.5).powi(count))
+  last = errors[2] * each(1.0, 1.5, 1e6)
+  tolerance = each(0.0, 0.25, F64(order) - 0.01, F64(order), F64(order) + 1.0)
+  expect with_errors([errors[0], errors[1], errors[2], last], order, tolerance).verdict
+    != :unsettled
+}
+
+test "a grid that gives no order is skipped in looking for the order before" {
+  // The third grid's error is too small to give an order, but the fourth's is measured from it.
+  (first, verdict) = each((4.0, Verdict.unsettled), (3.5, Verdict.missed))
+  fallen = F64(2).pow(-first)
+  levels = [(1.0, 0.0), (fallen, 0.0), (fallen / 16.0, 1.0), (fallen / 128.0, 0.0)].map(
+    ((error, rounding)) => Level {
+      grid: strip(2),
+      error,
+      worst: Point { x: 0.0, y: 0.0, z: 0.0 },
+      rounding,
+    }
+  )
+  report = conclude(levels, 4, 0.25)
+  expect report.levels[2].order is none and report.observed == 3.0
+  expect report.verdict == verdict
 }
 
 test "a wrong derivative misses, even if its error has only just appeared" {
@@ -267,15 +329,27 @@ test "a grid that is too small or too large is refused" {
 }
 
 test judge {
-  4, [3.75], 0.25      => :reached
-  4, [3.74], 0.25      => :missed
-  4, [1.0, 5.0], 0.0   => :reached
-  4, [4.0, 3.0], 0.25  => :missed
-  4, [3.0, 3.5], 0.25  => :still_rising
-  4, [2.0, 2.5], 0.25  => :missed
-  4, [-9.0, 0.0], 0.25 => :missed
-  4, [], 0.25          => :lost_in_rounding
-  none, [9.0], 0.25    => :missed
+  4, [3.75], 0.25          => :reached
+  4, [3.74], 0.25          => :unsettled
+  4, [1.875], 0.25         => :unsettled
+  4, [1.874], 0.25         => :missed
+  4, [1.0], 0.25           => :missed
+  4, [1.0, 4.0], 0.25      => :reached
+  4, [1.0, 5.0], 0.0       => :reached
+  4, [4.0, 3.0], 0.25      => :unsettled
+  4, [4.0, 2.0], 0.25      => :unsettled
+  4, [4.0, 1.0], 0.25      => :missed
+  4, [3.75, 3.0], 0.25     => :unsettled
+  4, [3.74, 3.0], 0.25     => :missed
+  4, [3.5, 3.0], 0.25      => :missed
+  4, [3.0, 4.0, 3.0], 0.25 => :unsettled
+  4, [3.0, 3.5], 0.25      => :still_rising
+  4, [2.0, 2.5], 0.25      => :missed
+  4, [-9.0, 0.0], 0.25     => :missed
+  4, [], 0.25              => :lost_in_rounding
+  1, [-0.5], 1.0           => :missed
+  1, [-1.5], 2.0           => :missed
+  none, [9.0], 0.25        => :missed
 }
 
 test scientific {
