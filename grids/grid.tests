@@ -34,3 +34,10 @@ test "a grid that makes no sense is refused" {
   expect Grid.box(unit(1 << 20), unit(1 << 20), unit(each(257, Int.max_value()))) fails :too_large
   expect Grid.plane(unit(1 << 24), unit(1 << 24)).refined() fails :too_large
 }
+
+test "a grid whose points run together is refused" {
+  (near, far) = (1e9, 1e9 + 1e-6)
+  (start, end) = each((near, far), (far, near), (-near, -far), (-far, -near))
+  expect Grid.plane(Span { start, end, points: 101 }, unit(2)) fails :bad_spacing(:x)
+  expect Grid.plane(Span { start: near, end: 1e9 + 1e-3, points: 101 }, unit(2)) succeeds
+}
