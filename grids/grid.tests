@@ -41,3 +41,57 @@ test "a grid whose points run together is refused" {
   expect Grid.plane(Span { start, end, points: 101 }, unit(2)) fails :bad_spacing(:x)
   expect Grid.plane(Span { start: near, end: 1e9 + 1e-3, points: 101 }, unit(2)) succeeds
 }
+
+// Whether each point lies beyond the one before, in the span's direction. On a long axis, this
+// looks at the points near each end.
+fn Grid.advances(self, axis: Axis, span: Span) -> Bool {
+  steps = @points(axis) - 1
+  for count in 0..min(steps, 64) {
+    for step in [count, steps - 1 - count] {
+      (before, after) = (@place(axis, step), @place(axis, step + 1))
+      if not (if span.end > span.start { after > before } else { after < before }) { return false }
+    }
+  }
+
+  true
+}
+
+fn Grid.place(self, axis: Axis, step: Size) -> F64 {
+  point = @point_at(step * @stride(axis))
+  [point.x, point.y, point.z][Int(axis)]
+}
+
+fn box_along(axis: Axis, span: Span) -> Grid fails GridRefusal {
+  spans = Axis.all.map(other => if other == axis { span } else { unit(2) })
+  Grid.box(spans[0], spans[1], spans[2])
+}
+
+type BiasedExponent = u64 where it <= 2046
+type Steps = Int where 1 <= it <= 60
+
+// A step's length, in eighths of the gap between two F64s.
+type Eighths = Int where 1 <= it <= 160
+
+test "on any grid that's given, refined or not, neighbors are apart and in the span's direction" (
+  exponent: BiasedExponent,
+  fraction: u8,
+  few: Steps,
+  eighths: Eighths,
+  axis: Axis,
+) {
+  // The span may be subnormal or huge, or cross a power of two, where that gap doubles.
+  steps = few * each(1, (1 << 37) - 1)
+  (start_bits, gaps) = ((exponent << 52) | (u64(fraction) << 44), u64(steps * eighths / 8))
+  end_bits = each(start_bits + gaps, start_bits.saturating_sub(gaps))
+  sign = each(1.0, -1.0)
+  span = Span {
+    start: sign * F64.from_bits(start_bits),
+    end: sign * F64.from_bits(end_bits),
+    points: steps + 1,
+  }
+
+  grid = box_along(axis, span) catch :bad_spacing(_) { return }
+  expect grid.advances(axis, span)
+  fine = grid.refined() catch :bad_spacing(_) { return }
+  expect fine.advances(axis, span)
+}
