@@ -5,7 +5,6 @@
 - The spec doesn't say what lies past a grid's edge. Here nothing does: there are no periodic grids and no ghost cells, and every point gets an answer from points inside the grid.
 - Should a grid that gives no order be able to undo `:reached`? Here it can't, so an error of up to 10 times the estimate of rounding is passed over, even if it grew. Counting those would catch a slightly wrong `exact`, but would blame the stencil more often for an `f` that loses digits, such as 1 - cos x near 0.
 - Should a tolerance have an upper limit? Here it's any number from 0 up. With one as large as the promised order, an error that doesn't fall at all counts as reached. The alternative is to refuse one above, say, half the order.
-- Should a grid be refused if F64s can't place its points, as with 101 points from 1e9 to 1e9 + 1e-6, or a subnormal spacing? Here it isn't, since a plan needs only the spacing. But `sample` then calls `f` at the wrong places, and derivatives of those samples mean nothing.
 
 ## Rules that must always hold
 1. A stencil's weights give the exact derivative of every polynomial up to the degree that it states.
@@ -16,6 +15,7 @@
 6. The checker never says that an order was reached unless it saw the error fall that fast, within my tolerance.
 7. I'm never told that an order was missed on one measurement alone, unless that one is under half of what's needed, which is the promised order less my tolerance.
 8. An error that doesn't fall is never called unsettled.
+9. On any grid that I'm given, neighboring points have different coordinates, in the span's direction.
 
 ## Other rules
 - Offsets are whole numbers. For a staggered stencil, derive one on odd offsets, such as -1 and 1, and take h as half a cell.
@@ -26,6 +26,8 @@
 - A plan is refused if a weight, once scaled by its coefficient and spacing, is too large or too small for a normal F64. So is one where a step on the way was, such as a power of the spacing or a product in `scaled` or `times`.
 - A weight of 0 isn't applied, so a NaN under it doesn't spread.
 - A span may run downward, and its spacing is then negative.
+- A grid is refused for a spacing that's too small only if it has no other fault along any axis. The refusal names the first such axis.
+- If several of the checker's grids would be refused, it gives the coarsest one's refusal, and does so before it makes any plan.
 - The checker measures no order on a grid whose error is less than 10 times its estimate of rounding. That estimate counts terms even if they cancel, and is never below the smallest normal F64.
 - Every stencil counts toward an operator's promised order, even one for derivative 0 or with a coefficient of 0.
 - `laplacian` adds a term for each item of its list, so an axis that's listed twice counts twice.

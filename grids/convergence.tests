@@ -328,6 +328,20 @@ test "a grid that is too small or too large is refused" {
   ) fails GridRefusal.too_large
 }
 
+test "a check whose finest grid's points would run together is refused before any call" {
+  grid = Grid.plane(Span { start: 1e9, end: 1e9 + 1e-4, points: 17 }, unit(2))
+  options = CheckOptions { refinements: 2 }
+  report = Convergence.measure(along_x(1, 2), grid, p => p.x - 1e9, _ => 1.0, options)
+  expect report.verdict == :lost_in_rounding
+
+  expect Convergence.measure(
+    along_x(1, 2),
+    grid,
+    _ => panic("f was called"),
+    _ => panic("exact was called"),
+  ) fails GridRefusal.bad_spacing(:x)
+}
+
 test judge {
   4, [3.75], 0.25          => :reached
   4, [3.74], 0.25          => :unsettled

@@ -15,13 +15,18 @@ pub GridRefusal is Shown {
   fn text(self) -> Text {
     match self {
       :too_few_points(axis) => "a grid needs at least 2 points along {axis.name}"
-      :bad_spacing(axis) => "the spacing along {axis.name} is 0 or isn't finite"
+      :bad_spacing(axis) =>
+        "the spacing along {axis.name} is 0, isn't finite or is too small to tell the points apart"
       :too_large => "the grid has more points than a list can hold"
     }
   }
 }
 
 const max_list_size = 1 << 48
+
+// The least spacing, as a part of a span's largest coordinate. It's over 4 of an F64's steps there,
+// which is more than rounding can take from the distance between two neighbors.
+const least_relative_spacing = 1e-15
 
 pub type Grid { spans: List<Span>, pub readonly size: Size } where 2 <= spans.size <= 3
   claim every span in @spans { span.points >= 2 }
@@ -64,10 +69,23 @@ fn of_spans(take spans: List<Span>) -> Grid fails GridRefusal {
     size *= span.points
   }
 
+  // This comes last, so that any other fault, along any axis, is the one that's reported.
+  for at, span in spans {
+    if span.is_too_fine() { fail :bad_spacing(Axis.all[at]) }
+  }
+
   Grid { spans, size }
 }
 
 fn Span.spacing(self) -> F64 { (@end - @start) / (F64(@points) - 1.0) }
+fn Span.farthest(self) -> F64 { max(@start.abs(), @end.abs()) }
+
+// Whether neighbors could run together. A subnormal spacing has lost digits, and that error adds up
+// along the span.
+fn Span.is_too_fine(self) -> Bool {
+  step = @spacing().abs()
+  step < least_relative_spacing * @farthest() or step < F64.smallest_normal()
+}
 
 // Returns the same region with half the spacing. It still has all of this grid's points.
 pub fn Grid.refined(self) -> Grid fails GridRefusal {
@@ -107,7 +125,7 @@ pub fn Grid.spacing(self, axis: Axis) -> F64 {
 internal fn Grid.farthest(self, axis: Axis) -> F64 {
   require @has(axis)
 
-  max(@spans[Int(axis)].start.abs(), @spans[Int(axis)].end.abs())
+  @spans[Int(axis)].farthest()
 }
 
 // Returns how far apart two neighbors along an axis are in the list of values.

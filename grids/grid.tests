@@ -42,6 +42,48 @@ test "a grid whose points run together is refused" {
   expect Grid.plane(Span { start: near, end: 1e9 + 1e-3, points: 101 }, unit(2)) succeeds
 }
 
+test "a subnormal spacing is refused" {
+  expect box_along(:z, Span { start: 0.0, end: 1e-310, points: 3 }) fails :bad_spacing(:z)
+  expect box_along(:z, Span { start: 0.0, end: 1e-300, points: 3 }) succeeds
+}
+
+test "a subnormal spacing is refused even if it's many F64s long, since its error adds up" {
+  (bits, steps) = ((u64(5) << 52) | (u64(253) << 44), 28 * ((1 << 37) - 1))
+  (start, end) = (F64.from_bits(bits), F64.from_bits(bits + u64(steps * 110 / 8)))
+  expect (end - start) / F64(steps) > 1e-15 * end
+  expect box_along(:x, Span { start, end, points: steps + 1 }) fails :bad_spacing(:x)
+}
+
+test "a spacing at either limit is accepted, and one just under it isn't" {
+  (axis, sign) = (each(Axis.all), each(1.0, -1.0))
+
+  // The spacing is 1, so the limit is passed once the farther end is past 1e15.
+  (near, far) = (sign * (1e15 - 8.0), sign * 1e15)
+  (start, end) = each((near, far), (far, near))
+  expect box_along(axis, Span { start, end, points: 9 }) succeeds
+  past = Span { start: start + sign, end: end + sign, points: 9 }
+  expect box_along(axis, past) fails :bad_spacing(axis)
+
+  least = sign * F64.smallest_normal()
+  expect box_along(axis, Span { start: 0.0, end: least, points: 2 }) succeeds
+  under = Span { start: 0.0, end: least - sign * 5e-324, points: 2 }
+  expect box_along(axis, under) fails :bad_spacing(axis)
+}
+
+test "a grid with another fault is refused for that, even along a later axis" {
+  crowded = Span { start: 1e9, end: 1e9 + 1e-6, points: 101 }
+  expect Grid.plane(crowded, unit(1)) fails :too_few_points(:y)
+  expect Grid.plane(crowded, Span { start: 1.0, end: 1.0, points: 2 }) fails :bad_spacing(:y)
+  expect Grid.box(crowded, unit(1 << 24), unit(1 << 24)) fails :too_large
+  expect Grid.plane(unit(1 << 60), unit(2)) fails :too_large
+  expect Grid.box(unit(2), crowded, crowded) fails :bad_spacing(:y)
+}
+
+test "a refusal's message covers points that run together" {
+  expect "{GridRefusal.bad_spacing(:y)}"
+    == "the spacing along y is 0, isn't finite or is too small to tell the points apart"
+}
+
 // Whether each point lies beyond the one before, in the span's direction. On a long axis, this
 // looks at the points near each end.
 fn Grid.advances(self, axis: Axis, span: Span) -> Bool {
