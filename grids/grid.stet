@@ -1,6 +1,8 @@
 // Where the points of a grid are. The values at them stay in the caller's own list of F64s, one row
 // after another, so x changes fastest and z slowest.
 
+import ./lemmas/neighbors { points_fall, points_rise }
+
 pub type Axis = x | y | z
 
 // Evenly spaced points along one axis. The first is at `start` and the last is at `end`.
@@ -30,6 +32,7 @@ const least_relative_spacing = 1e-15
 
 pub type Grid { spans: List<Span>, pub readonly size: Size } where 2 <= spans.size <= 3
   claim every span in @spans { span.points >= 2 }
+  claim every span in @spans { span.points <= max_list_size and not span.is_too_fine() }
   claim @size <= max_list_size
   claim @size == @spans[0].points * @spans[1].points * (@spans.get(2)?.points else 1)
 
@@ -161,6 +164,29 @@ fn Grid.coordinate(self, axis: Axis, step: Size) -> F64 {
 
   // Rounding mustn't put the last point past the end, where a function may not be defined.
   if step == span.points - 1 { span.end } else { span.start + F64(step) * span.spacing() }
+}
+
+// Each point lies beyond the one before, in the span's direction.
+pub proof fn neighbors_are_apart(grid: Grid, axis: Axis, step: Size) {
+  require grid.has(axis), step + 1 < grid.points(axis)
+
+  spec span = grid.spans[Int(axis)]
+
+  require span.start.abs() <= 1e40, span.end.abs() <= 1e40, span.farthest() >= 1e-40
+
+  claim if span.start < span.end {
+    grid.coordinate(axis, step) < grid.coordinate(axis, step + 1)
+  } else {
+    grid.coordinate(axis, step) > grid.coordinate(axis, step + 1)
+  }
+
+  (start, end, far, steps) = (span.start, span.end, span.farthest(), span.points - 1)
+  prove F64(span.points) - 1.0 == F64(steps)
+  if start < end {
+    points_rise(start, end, far, steps, step, end - start, span.spacing())
+  } else {
+    points_fall(start, end, far, steps, step, end - start, span.spacing())
+  }
 }
 
 // Returns the value of `f` at each point.
