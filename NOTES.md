@@ -1,10 +1,7 @@
 # Notes
 
 ## Open questions
-- The spec doesn't say when a fraction overflows. Here a weight overflows if, in lowest terms, its numerator or denominator doesn't fit in a signed 64-bit integer. The numbers on the way to it may be any size.
-- The spec doesn't say what lies past a grid's edge. Here nothing does: there are no periodic grids and no ghost cells, and every point gets an answer from points inside the grid.
-- Should a grid that gives no order be able to undo `:reached`? Here it can't, so an error of up to 10 times the estimate of rounding is passed over, even if it grew. Counting those would catch a slightly wrong `exact`, but would blame the stencil more often for an `f` that loses digits, such as 1 - cos x near 0.
-- Should a tolerance have an upper limit? Here it's any number from 0 up. With one as large as the promised order, an error that doesn't fall at all counts as reached. The alternative is to refuse one above, say, half the order.
+None.
 
 ## Rules that must always hold
 1. A stencil's weights give the exact derivative of every polynomial up to the degree that it states.
@@ -18,6 +15,13 @@
 9. On any grid that I'm given, neighboring points have different coordinates, in the span's direction.
 
 ## Other rules
+The owner has decided these four:
+- A weight overflows if, in lowest terms, its numerator or denominator doesn't fit in a signed 64-bit integer. The numbers on the way to it may be any size.
+- A grid that gives no order doesn't undo `:reached`, even if its error grew.
+- The tolerance has no upper limit, since it's the caller's choice. With one as large as the promised order, an error that doesn't fall counts as reached.
+- For now, nothing lies past a grid's edge. There are no periodic grids and no ghost cells, and every point gets an answer from points inside the grid.
+
+The rest:
 - Offsets are whole numbers. For a staggered stencil, derive one on odd offsets, such as -1 and 1, and take h as half a cell.
 - Derivative 0 is allowed, and interpolates. If `derive` is given offset 0 for it, the stencil is exact for everything, so no order is refused. It states the order that was asked for, or one more than its number of points if that's higher.
 - A request for more than 128 consecutive points is refused as an overflow without being worked out. `derive` has no such shortcut.
