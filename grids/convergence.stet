@@ -83,9 +83,20 @@ pub spec fn Convergence.blames_fairly(self, tolerance: F64) -> Bool {
   }
 }
 
-// Whether it says `:unsettled` only of an error that fell, whatever the tolerance.
-pub spec fn Convergence.excuses_fairly(self) -> Bool {
-  if @verdict is :unsettled { seen_orders(@levels).last() is some(seen) and seen > 0.0 }
+// Whether what would be a miss is `:unsettled` just if the last order is halfway there, and the one
+// before it, if any, was enough. Whatever the tolerance, that's never said unless the error fell.
+pub spec fn Convergence.excuses_fairly(self, tolerance: F64) -> Bool {
+  orders = seen_orders(@levels)
+  only_dipped = @promised is some(order)
+    and orders.last() is some(seen)
+    and seen + seen >= F64(order) - tolerance
+    and (orders.size == 1 or orders[orders.size - 2] >= F64(order) - tolerance)
+
+  match @verdict {
+    :unsettled => only_dipped and orders.last() is some(last) and last > 0.0
+    :missed => not only_dipped
+    else => true
+  }
 }
 
 // Whether these are `coarsest` and `count` more, each with half the spacing of the one before.
@@ -107,7 +118,7 @@ pub fn Convergence.measure(
   claim if succeeds { result.promised == operator.order() }
   claim if succeeds { result.is_fair(options.tolerance) }
   claim if succeeds {
-    result.blames_fairly(options.tolerance) and result.excuses_fairly()
+    result.blames_fairly(options.tolerance) and result.excuses_fairly(options.tolerance)
   }
 
   claim if succeeds {
@@ -141,7 +152,7 @@ fn halvings(coarsest: Grid, count: Int) -> List<Grid> fails GridRefusal {
 // Gives each level its order, and judges the finest.
 fn conclude(measured: [Level], promised: Int?, tolerance: F64) -> Convergence {
   claim result.promised == promised and result.is_fair(tolerance)
-  claim result.blames_fairly(tolerance) and result.excuses_fairly()
+  claim result.blames_fairly(tolerance) and result.excuses_fairly(tolerance)
   claim result.levels.size == measured.size and every at, level in result.levels {
     identical(level, Level { ..measured[at], order: level.order })
   }
@@ -181,16 +192,6 @@ fn judge(promised: Int?, orders: [F64], tolerance: F64) -> Verdict {
 
   // Nor is one that doesn't fall at all, even if a large tolerance means that little is needed.
   claim if result is :unsettled { orders.last() is some(seen) and seen > 0.0 }
-
-  // What would be a miss is unsettled just if the last order is halfway there, and the one before
-  // it, if there is one, was enough.
-  claim if result is :missed | :unsettled {
-    (result is :unsettled)
-      == (promised is some(order)
-        and orders.last() is some(seen)
-        and seen + seen >= F64(order) - tolerance
-        and (orders.size == 1 or orders[orders.size - 2] >= F64(order) - tolerance))
-  }
 
   finest = orders.last() else return :lost_in_rounding
 
