@@ -29,8 +29,8 @@ pub type Verdict =
   // No refined grid had an error that stood out from rounding. Use coarser grids, or a function for
   // which the stencils aren't exact.
   | lost_in_rounding
-  // Only the last order falls short, and it's at least half of what's needed. A sound stencil's can
-  // dip like that before it settles. Use more refinements.
+  // The last order falls short, but is at least half of what's needed, and the one before it, if
+  // any, was enough. A sound stencil's can dip like that before it settles. Use more refinements.
   | unsettled
 
 // What was measured on one grid.
