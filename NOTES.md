@@ -13,13 +13,18 @@ None.
 7. I'm never told that an order was missed on one measurement alone, unless that one is under half of what's needed, which is the promised order less my tolerance.
 8. An error that doesn't fall is never called unsettled.
 9. On any grid that I'm given, neighboring points have different coordinates, in the span's direction.
+10. Unless it reaches past an open end, every point gets what my own stencil gives on the continued values, up to rounding.
+11. Wrapping and mirroring never read outside my grid, and never leave the line that they started on.
 
 ## Other rules
-The owner has decided these four:
+The owner has decided these:
 - A weight overflows if, in lowest terms, its numerator or denominator doesn't fit in a signed 64-bit integer. The numbers on the way to it may be any size.
 - A grid that gives no order doesn't undo `:reached`, even if its error grew.
 - The tolerance has no upper limit, since it's the caller's choice. With one as large as the promised order, an error that doesn't fall counts as reached.
-- For now, nothing lies past a grid's edge. There are no periodic grids and no ghost cells, and every point gets an answer from points inside the grid.
+- Each axis is periodic, or each end of its span is open, even or odd. Open is the default. Those rules say how my values continue past the ends, and repeat as often as needed, so an axis with no open end is never too short. My list has no ghost cells.
+- If any of a stencil's offsets lands past an open end, at once or after mirroring, that point gets the boundary version, made from real points alone.
+- Where a stencil's exact weights on one real point add up to 0, that point isn't read.
+- A periodic axis doesn't store its span's end, so n points have a spacing of (end - start) / n, and refining makes them 2n.
 
 The rest:
 - Offsets are whole numbers. For a staggered stencil, derive one on odd offsets, such as -1 and 1, and take h as half a cell.
@@ -27,12 +32,15 @@ The rest:
 - A request for more than 128 consecutive points is refused as an overflow without being worked out. `derive` has no such shortcut.
 - A stencil promises the order that it really has, which may be more than was asked for. Its boundary versions keep that higher order.
 - A boundary version takes derivative + order consecutive points, as nearly centered as fits, even if the caller's stencil has gaps or leans to one side.
+- An offset whose weight is 0 still counts as landing past an open end. Each of an operator's stencils is judged by itself, so at one point some may be mirrored while others take their boundary versions.
+- Weights that wrapping or mirroring puts on one point are added up exactly, at any size, and then rounded to an F64 once. That sum is never refused as an overflow.
 - A plan is refused if a weight, once scaled by its coefficient and spacing, is too large or too small for a normal F64. So is one where a step on the way was, such as a power of the spacing or a product in `scaled` or `times`.
 - A weight of 0 isn't applied, so a NaN under it doesn't spread.
 - A span may run downward, and its spacing is then negative.
 - A grid is refused for a spacing that's too small only if it has no other fault along any axis. The refusal names the first such axis.
+- The limit on a periodic axis's spacing goes by both ends of its span, though no point is at its end.
 - If several of the checker's grids would be refused, it gives the coarsest one's refusal, and does so before it makes any plan.
 - The checker measures no order on a grid whose error is less than 10 times its estimate of rounding. That estimate counts terms even if they cancel, and is never below the smallest normal F64.
 - Every stencil counts toward an operator's promised order, even one for derivative 0 or with a coefficient of 0.
 - `laplacian` adds a term for each item of its list, so an axis that's listed twice counts twice.
-- `sample` and the checker call each function once for each point, in the list's order. On a large grid the checker takes turns between `f` and `exact`, a batch of rows at a time.
+- `sample` and the checker call each function once for each point, in the list's order. On a large grid the checker takes turns between `f` and `exact`, a batch of rows at a time. If the operator wraps around the grid's last axis, it samples all of `f` first.
