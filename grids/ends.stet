@@ -1,0 +1,58 @@
+// What lies past the ends of an axis, and which real points a value out there comes from.
+
+pub type End =
+  // Nothing lies past it, so a stencil that would reach there gives way to a boundary version.
+  | open
+  // An insulated wall. The value k steps past it is the value k steps inside.
+  | even
+  // A wall that's held at the end point's value. The value k steps past it is twice that value,
+  // less the value k steps inside.
+  | odd
+
+// `start` and `end` are the span's own, also when it runs downward.
+pub type Ends = periodic | bounded(start: End, end: End)
+
+internal const open_ends: Ends = :bounded(:open, :open)
+
+// The points along one axis. The real ones are at the positions from 0 up to `points`.
+internal data Line { points: Size, ends: Ends = open_ends }
+
+// A value anywhere along a line is `sign` times the one at `point`, plus some multiples of the
+// first and the last.
+internal data Source { point: Size, sign: Int = 1, firsts: i128 = 0, lasts: i128 = 0 }
+
+// Returns none if the position is past an open end, at once or after mirroring. A stencil's offset
+// may be any Int, so this counts the mirrorings, and doesn't follow them one by one.
+internal fn Line.source(self, position: i128) -> Source? {
+  if 0 <= position < @points { return Source { point: Int(position) } }
+  :bounded(start, end) = @ends else return Source { point: Int(position.floor_mod(@points)) }
+
+  last = @points - 1
+  if position < 0 { return past_start(-position, last, start, end) }
+
+  // Past the end, it's the same with the line turned around.
+  turned = try past_start(position - last, last, end, start)
+  Source { ..turned, point: last - turned.point, firsts: turned.lasts, lasts: turned.firsts }
+}
+
+// Finds the value that's `distance` steps before the first point. It's mirrored at the start, then
+// at the end, and so on in turn, until it lands between them.
+fn past_start(distance: i128, last: Size, start: End, end: End) -> Source? {
+  require distance > 0
+
+  if start is :open or (end is :open and distance > last) { return none }
+
+  mirrorings = (distance - 1) / last + 1
+  inward = Int(distance - (mirrorings - 1) * last)
+  point = if mirrorings % 2 == 1 { inward } else { last - inward }
+  (at_start, at_end) = ((mirrorings + 1) / 2, mirrorings / 2)
+  if start is :odd and end is :odd {
+    sign = if mirrorings % 2 == 1 { -1 } else { 1 }
+    return Source { point, sign, firsts: 2 * at_start, lasts: -2 * at_end }
+  }
+
+  // If only one wall is odd, every second mirroring there undoes the one before.
+  if start is :odd and at_start % 2 == 1 { return Source { point, sign: -1, firsts: 2 } }
+  if end is :odd and at_end % 2 == 1 { return Source { point, sign: -1, lasts: 2 } }
+  Source { point }
+}
