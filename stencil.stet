@@ -7,6 +7,7 @@ import ./exact/exactness
 import ./exact/fraction
 import ./exact/stencils
 import ./grids/convergence
+import ./grids/ends
 import ./grids/grid
 import ./grids/operator
 import ./grids/plan
@@ -18,6 +19,8 @@ pub type StencilRefusal = stencils.StencilRefusal
 
 pub type Axis = grid.Axis
 pub type Span = grid.Span
+pub type End = ends.End
+pub type Ends = ends.Ends
 pub type Point = grid.Point
 pub type Grid = grid.Grid
 pub type GridRefusal = grid.GridRefusal

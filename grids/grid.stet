@@ -1,12 +1,21 @@
 // Where the points of a grid are. The values at them stay in the caller's own list of F64s, one row
 // after another, so x changes fastest and z slowest.
 
+import ./ends { Ends, Line, open_ends }
 import ./lemmas/neighbors { points_fall, points_rise }
 
 pub type Axis = x | y | z
 
-// Evenly spaced points along one axis. The first is at `start` and the last is at `end`.
+// Evenly spaced points along one axis. The first is at `start` and the last is at `end`, or one
+// step short of it on a periodic axis.
 pub data Span { start: F64, end: F64, points: Int }
+
+// A span and its rules. They aren't a field of Span, since that would break a caller's pattern.
+data RuledSpan { start: F64, end: F64, points: Int, ends: Ends }
+
+fn Span.ruled(self, ends: Ends) -> RuledSpan {
+  RuledSpan { start: @start, end: @end, points: @points, ends }
+}
 
 // On a plane, z is 0.
 pub data Point { x: F64, y: F64, z: F64 }
@@ -30,22 +39,34 @@ const max_list_size = 1 << 48
 // which is more than rounding can take from the distance between two neighbors.
 const least_relative_spacing = 1e-15
 
-pub type Grid { spans: List<Span>, pub readonly size: Size } where 2 <= spans.size <= 3
+pub type Grid { spans: List<RuledSpan>, pub readonly size: Size } where 2 <= spans.size <= 3
   claim every span in @spans { span.points >= 2 }
   claim every span in @spans { span.points <= max_list_size and not span.is_too_fine() }
   claim @size <= max_list_size
   claim @size == @spans[0].points * @spans[1].points * (@spans.get(2)?.points else 1)
 
-pub fn Grid.plane(x: Span, y: Span) -> Grid fails GridRefusal {
+pub fn Grid.plane(x: Span, y: Span, x_ends: Ends = open_ends, y_ends: Ends = open_ends) -> Grid
+    fails GridRefusal {
   claim if succeeds { result.has_shape(x.points, y.points, 1) }
+  claim if succeeds { result.ends(:x) == x_ends and result.ends(:y) == y_ends }
 
-  of_spans([x, y])
+  of_spans([x.ruled(x_ends), y.ruled(y_ends)])
 }
 
-pub fn Grid.box(x: Span, y: Span, z: Span) -> Grid fails GridRefusal {
+pub fn Grid.box(
+  x: Span,
+  y: Span,
+  z: Span,
+  x_ends: Ends = open_ends,
+  y_ends: Ends = open_ends,
+  z_ends: Ends = open_ends,
+) -> Grid fails GridRefusal {
   claim if succeeds { result.has_shape(x.points, y.points, z.points) }
+  claim if succeeds {
+    result.ends(:x) == x_ends and result.ends(:y) == y_ends and result.ends(:z) == z_ends
+  }
 
-  of_spans([x, y, z])
+  of_spans([x.ruled(x_ends), y.ruled(y_ends), z.ruled(z_ends)])
 }
 
 // A plan and its claims both find the grid's edges by `points` and `stride`. This ties those to the
@@ -59,7 +80,7 @@ pub spec fn Grid.has_shape(self, columns: Int, rows: Int, layers: Int) -> Bool {
     and @stride(:z) == columns * rows
 }
 
-fn of_spans(take spans: List<Span>) -> Grid fails GridRefusal {
+fn of_spans(take spans: List<RuledSpan>) -> Grid fails GridRefusal {
   require 2 <= spans.size <= 3
 
   claim if succeeds { identical(result.spans, spans) }
@@ -80,30 +101,37 @@ fn of_spans(take spans: List<Span>) -> Grid fails GridRefusal {
   Grid { spans, size }
 }
 
-fn Span.spacing(self) -> F64 { (@end - @start) / (F64(@points) - 1.0) }
-fn Span.farthest(self) -> F64 { max(@start.abs(), @end.abs()) }
+// A periodic span's end is the same place as its start, so it has no point of its own.
+fn RuledSpan.steps(self) -> Int {
+  if @ends is :periodic { @points } else { @points - 1 }
+}
+
+fn RuledSpan.spacing(self) -> F64 { (@end - @start) / F64(@steps()) }
+fn RuledSpan.farthest(self) -> F64 { max(@start.abs(), @end.abs()) }
 
 // Whether neighbors could run together. A subnormal spacing has lost digits, and that error adds up
 // along the span.
-fn Span.is_too_fine(self) -> Bool {
+fn RuledSpan.is_too_fine(self) -> Bool {
   step = @spacing().abs()
   step < least_relative_spacing * @farthest() or step < F64.smallest_normal()
 }
 
-// Returns the same region with half the spacing. It still has all of this grid's points.
+// Returns the same region and rules with half the spacing. It still has all of this grid's points.
 pub fn Grid.refined(self) -> Grid fails GridRefusal {
   claim if succeeds { result.halves(self) }
 
-  of_spans(@spans.map(span => Span { ..span, points: 2 * span.points - 1 }))
+  of_spans(@spans.map(span => RuledSpan { ..span, points: span.points + span.steps() }))
 }
 
-// Whether this covers the same region as `coarser`, in twice as many steps along each axis.
+// Whether this covers the same region as `coarser`, by the same rules, in twice as many steps along
+// each axis.
 pub spec fn Grid.halves(self, coarser: Grid) -> Bool {
   opaque
   @spans.size == coarser.spans.size and every at, span in @spans {
     identical(span.start, coarser.spans[at].start)
       and identical(span.end, coarser.spans[at].end)
-      and span.points - 1 == 2 * (coarser.spans[at].points - 1)
+      and span.ends == coarser.spans[at].ends
+      and span.points == 2 * coarser.spans[at].points - (if span.ends is :periodic { 0 } else { 1 })
   }
 }
 
@@ -115,6 +143,15 @@ pub fn Grid.axes(self) -> List<Axis> { Axis.all.filter(axis => @has(axis)) }
 // Returns the number of points along an axis. A plane has 1 along z.
 pub fn Grid.points(self, axis: Axis) -> Size {
   if @has(axis) { @spans[Int(axis)].points } else { 1 }
+}
+
+// Returns what lies past the ends of an axis. Nothing does along a plane's z, which is open.
+pub fn Grid.ends(self, axis: Axis) -> Ends {
+  if @has(axis) { @spans[Int(axis)].ends } else { open_ends }
+}
+
+internal fn Grid.line(self, axis: Axis) -> Line {
+  Line { points: @points(axis), ends: @ends(axis) }
 }
 
 // Returns the step from one point to the next. It's negative if the span runs downward.
@@ -163,7 +200,7 @@ fn Grid.coordinate(self, axis: Axis, step: Size) -> F64 {
   span = @spans[Int(axis)]
 
   // Rounding mustn't put the last point past the end, where a function may not be defined.
-  if step == span.points - 1 { span.end } else { span.start + F64(step) * span.spacing() }
+  if step == span.steps() { span.end } else { span.start + F64(step) * span.spacing() }
 }
 
 // Each point lies beyond the one before, in the span's direction.
@@ -180,8 +217,7 @@ pub proof fn neighbors_are_apart(grid: Grid, axis: Axis, step: Size) {
     grid.coordinate(axis, step) > grid.coordinate(axis, step + 1)
   }
 
-  (start, end, far, steps) = (span.start, span.end, span.farthest(), span.points - 1)
-  prove F64(span.points) - 1.0 == F64(steps)
+  (start, end, far, steps) = (span.start, span.end, span.farthest(), span.steps())
   if start < end {
     points_rise(start, end, far, steps, step, end - start, span.spacing())
   } else {

@@ -27,6 +27,48 @@ test "refining halves the spacing" {
   expect fine.axes().map(axis => fine.spacing(axis)) == [0.25, 0.125, 0.5]
 }
 
+test "each axis has the rules that it was given, also once refined, and is open by default" {
+  walls = Ends.bounded(each(:open, :even, :odd), each(:open, :even, :odd))
+  box = Grid.box(unit(3), unit(5), unit(2), x_ends: walls, z_ends: :periodic)
+  plane = Grid.plane(unit(3), unit(5), y_ends: walls)
+  for grid in [box.refined(), box] {
+    expect Axis.all.map(axis => grid.ends(axis)) == [walls, :bounded(:open, :open), :periodic]
+  }
+
+  expect plane.ends(:x) == :bounded(:open, :open) and plane.refined().ends(:y) == walls
+  expect plane.spacing(:y) == 0.25 and plane.refined().points(:y) == 9
+}
+
+fn first_row(grid: Grid) -> List<F64> { grid.sample(p => p.x)[..grid.points(:x)] }
+
+test "a periodic axis stops one step short of its end" {
+  grid = Grid.plane(Span { start: 0.0, end: 4.0, points: 4 }, unit(2), x_ends: :periodic)
+  expect first_row(grid) == [0.0, 1.0, 2.0, 3.0] and grid.point_at(3).x == 3.0
+  expect first_row(grid.refined()) == [0.0, 0.5, 1.0, 1.5, 2.0, 2.5, 3.0, 3.5]
+
+  downward = Grid.plane(Span { start: 4.0, end: 0.0, points: 4 }, unit(2), x_ends: :periodic)
+  expect first_row(downward) == [4.0, 3.0, 2.0, 1.0] and downward.spacing(:x) == -1.0
+}
+
+test "refining a periodic axis keeps every point, to the bit" (start: i16, end: i16, steps: Steps) {
+  if start == end { return }
+  span = Span { start: F64(start) / 7.0, end: F64(end) / 7.0, points: steps + 1 }
+  grid = Grid.plane(span, unit(2), x_ends: :periodic)
+  expect first_row(grid.refined()).chunks(2).map(pair => pair[0]) == first_row(grid)
+}
+
+test "a periodic axis needs 2 points, and the limits go by its own spacing" {
+  axis = each(Axis.all)
+  expect box_along(axis, unit(each(1, 0, Int.min_value())), :periodic) fails :too_few_points(axis)
+
+  (start, end) = (1e15 - 8.0, 1e15)
+  expect box_along(axis, Span { start, end, points: 8 }, :periodic) succeeds
+  expect box_along(axis, Span { start, end, points: 9 }, :periodic) fails :bad_spacing(axis)
+
+  least = Span { start: 0.0, end: F64.smallest_normal(), points: 2 }
+  expect box_along(axis, least, :periodic) fails :bad_spacing(axis)
+}
+
 test "a grid that makes no sense is refused" {
   expect Grid.plane(unit(2), unit(each(1, 0, Int.min_value()))) fails :too_few_points(:y)
   end = each(0.0, F64.infinity(), 0.0 / 0.0)
@@ -85,7 +127,7 @@ test "a refusal's message covers points that run together" {
 }
 
 // Whether each point lies beyond the one before, in the span's direction. On a long axis, this
-// looks at the points near each end.
+// looks at the points near each end. The last has to be at the end, unless the axis is periodic.
 fn Grid.advances(self, axis: Axis, span: Span) -> Bool {
   steps = @points(axis) - 1
   for count in 0..min(steps, 64) {
@@ -95,7 +137,7 @@ fn Grid.advances(self, axis: Axis, span: Span) -> Bool {
     }
   }
 
-  true
+  (@place(axis, steps) == span.end) == (@ends(axis) is not :periodic)
 }
 
 fn Grid.place(self, axis: Axis, step: Size) -> F64 {
@@ -103,9 +145,9 @@ fn Grid.place(self, axis: Axis, step: Size) -> F64 {
   [point.x, point.y, point.z][Int(axis)]
 }
 
-fn box_along(axis: Axis, span: Span) -> Grid fails GridRefusal {
+fn box_along(axis: Axis, span: Span, ends: Ends = open_ends) -> Grid fails GridRefusal {
   spans = Axis.all.map(other => if other == axis { span } else { unit(2) })
-  Grid.box(spans[0], spans[1], spans[2])
+  Grid.box(spans[0], spans[1], spans[2], ends, ends, ends)
 }
 
 type BiasedExponent = u64 where it <= 2046
@@ -132,7 +174,7 @@ test "on any grid that's given, refined or not, neighbors are apart and in the s
     points: steps + 1,
   }
 
-  grid = box_along(axis, span) catch :bad_spacing(_) { return }
+  grid = box_along(axis, span, each(open_ends, :periodic)) catch :bad_spacing(_) { return }
   expect grid.advances(axis, span)
   fine = grid.refined() catch :bad_spacing(_) { return }
   expect fine.advances(axis, span)
