@@ -34,6 +34,7 @@ fn scaled(shares: [Share], by: Int) -> List<Share> {
 
 // Keeps one share for each point, and none for a point whose weights add up to 0.
 fn add(edit shares: List<Share>, offset: Int, weight: Integer, times: i128) {
+  if times == 0 { return }
   var numerator = weight.mul(Integer.from_i128(times))
   if shares.find_where(share => share.offset == offset) is some(at) {
     numerator = numerator.add(shares.remove(at).numerator)

@@ -60,7 +60,8 @@ pub SameAxisTwice is Shown {
   }
 }
 
-// Applies a stencil along one axis. Where it doesn't fit, a boundary version takes its place.
+// Applies a stencil along one axis. Where it reaches past an open end, a boundary version takes its
+// place.
 pub fn Operator.along(axis: Axis, take stencil: Stencil) -> Operator {
   claim every order: Int { result.has_order(order) == (stencil.order() >= order) }
 

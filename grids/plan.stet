@@ -140,8 +140,8 @@ fn gain_along(along_axis: [Zone], term: Size, axis: Axis, grid: Grid) -> F64 {
   for zone in along_axis {
     stencil = zone.stencils[term] else return 1.0
     var sum = 0.0
-    for tap in stencil.taps { sum += tap.weight.to_float().abs() }
-    largest = max(largest, sum / grid.spacing(axis).abs().powi(stencil.derivative))
+    for tap in stencil.taps() { sum += tap.weight.abs() }
+    largest = max(largest, sum / grid.spacing(axis).abs().powi(stencil.derivative()))
   }
 
   largest
@@ -159,7 +159,7 @@ fn zones_along(axis: Axis, operator: Operator, grid: Grid) -> List<Zone> fails P
 
   wanted = operator.stencils_along(axis)
   if not grid.has(axis) and wanted.any(own => own is not none) { fail :missing_axis(axis) }
-  zones.divide(wanted, grid.points(axis)) catch reason { fail :boundary(axis, reason) }
+  zones.divide(wanted, grid.line(axis)) catch reason { fail :boundary(axis, reason) }
 }
 
 // Multiplies out each term where three zones meet. A value that several terms read gets one load.
@@ -218,12 +218,11 @@ fn spread(loads: [Load], zone: Zone, term: Size, axis: Axis, grid: Grid) -> List
 
   stencil = zone.stencils[term] else return loads
 
-  scale = in_range(grid.spacing(axis).powi(stencil.derivative))
+  scale = in_range(grid.spacing(axis).powi(stencil.derivative()))
   var spread_out = List<Load>()
-  for tap in stencil.taps {
+  for tap in stencil.taps() {
     prove zone.reads(term, tap.offset)
-    if tap.weight.numerator == 0 { continue }
-    weight = in_range(tap.weight.to_float() / scale)
+    weight = in_range(tap.weight / scale)
     for load in loads {
       distance = load.distance + tap.offset * grid.stride(axis)
       spread_out.push(Load { distance, weight: in_range(load.weight * weight) })

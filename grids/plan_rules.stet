@@ -40,7 +40,7 @@ pub spec fn Plan.follows_at(self, operator: Operator, i: Size, j: Size, k: Size)
 
 pub spec fn serves(zone: Zone, axis: Axis, index: Size, operator: Operator, grid: Grid) -> Bool {
   opaque
-  zone.serves(operator.stencils_along(axis), index, grid.points(axis))
+  zone.serves(operator.stencils_along(axis), grid.line(axis), index)
 }
 
 pub spec fn are_loads_in(

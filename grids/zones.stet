@@ -2,19 +2,17 @@
 // long zone in the middle, and one for each point that is near a boundary.
 
 import ../exact/stencils { Stencil, StencilRefusal }
+import ./ends { Line }
+import ./fitting { Fitted, fit }
 
 // `stencils` has an item for each term of an operator, which is none if the term doesn't act along
 // this axis.
-internal data Zone { start: Size, end: Size, stencils: List<Stencil?> }
+internal data Zone { start: Size, end: Size, stencils: List<Fitted?> }
 
 // Whether a term reads the point at this offset. With no stencil, it only reads its own.
 pub spec fn Zone.reads(self, term: Int, offset: Int) -> Bool {
   own = @stencils.get(term) else return false
-  if own is some(stencil) {
-    any tap in stencil.taps { tap.offset == offset }
-  } else {
-    offset == 0
-  }
+  if own is some(stencil) { stencil.reads(offset) } else { offset == 0 }
 }
 
 // Whether the zones follow each other from 0 up to `size`, with no gaps or overlaps.
@@ -26,26 +24,39 @@ pub spec fn cover(zones: [Zone], size: Int) -> Bool {
 
 // Whether each wanted stencil has one in `used` that stays on the line at `index`, and is as
 // accurate.
-pub spec fn are_safe_at(used: [Stencil?], wanted: [Stencil?], index: Int, size: Int) -> Bool {
-  used.size == wanted.size and every term, own in wanted { stands_in(used[term], own, index, size) }
+pub spec fn are_safe_at(used: [Fitted?], wanted: [Stencil?], line: Line, index: Int) -> Bool {
+  used.size == wanted.size and every term, own in wanted { stands_in(used[term], own, line, index) }
 }
 
-spec fn stands_in(used: Stencil?, wanted: Stencil?, index: Int, size: Int) -> Bool {
+spec fn stands_in(used: Fitted?, wanted: Stencil?, line: Line, index: Int) -> Bool {
   own = wanted else return used is none
-  used is some(stencil)
-    and stencil.derivative == own.derivative
-    and stencil.degree >= own.degree
-    and every tap in stencil.taps { 0 <= index + tap.offset < size }
+  used is some(fitted) and fitted.stands_in(own, line, index)
 }
 
-// Whether `used` is just what `Stencil.at` gives there.
-spec fn are_chosen_at(used: [Stencil?], wanted: [Stencil?], index: Size, size: Size) -> Bool {
-  if wanted.all(own => own?.fits_at(index, size) else true) { return identical(used, wanted) }
-  index < size and stencils_at(wanted, index, size) returns chosen and identical(used, chosen)
+// Whether `used` is the wanted stencils themselves.
+spec fn are_unchanged(used: [Fitted?], wanted: [Stencil?]) -> Bool {
+  used.size == wanted.size and every term, own in wanted {
+    if own is some(stencil) {
+      identical(used[term], Fitted.inside(stencil))
+    } else {
+      used[term] is none
+    }
+  }
 }
 
-pub spec fn Zone.serves(self, wanted: [Stencil?], index: Size, size: Size) -> Bool {
-  are_safe_at(@stencils, wanted, index, size) and are_chosen_at(@stencils, wanted, index, size)
+// Whether `used` is just what `fit` gives there.
+spec fn are_chosen_at(used: [Fitted?], wanted: [Stencil?], line: Line, index: Size) -> Bool {
+  if wanted.all(own => own?.fits_at(index, line.points) else true) {
+    return are_unchanged(used, wanted)
+  }
+
+  index < line.points
+    and stencils_at(wanted, line, index) returns chosen
+    and identical(used, chosen)
+}
+
+pub spec fn Zone.serves(self, wanted: [Stencil?], line: Line, index: Size) -> Bool {
+  are_safe_at(@stencils, wanted, line, index) and are_chosen_at(@stencils, wanted, line, index)
 }
 
 // A boundary stencil takes one more point than its degree.
@@ -55,26 +66,26 @@ pub spec fn is_long_enough(size: Int, wanted: [Stencil?]) -> Bool {
   }
 }
 
-// Covers a line of `size` points with zones, in order. `wanted` has each term's own stencil.
-internal fn divide(wanted: [Stencil?], size: Size) -> List<Zone> fails StencilRefusal {
-  claim if succeeds { cover(result, size) }
+// Covers a line with zones, in order. `wanted` has each term's own stencil.
+internal fn divide(wanted: [Stencil?], line: Line) -> List<Zone> fails StencilRefusal {
+  claim if succeeds { cover(result, line.points) }
   claim if succeeds {
     every zone in result {
-      every index in zone.start..zone.end { zone.serves(wanted, index, size) }
+      every index in zone.start..zone.end { zone.serves(wanted, line, index) }
     }
   }
 
-  claim if fails :too_few_points { not is_long_enough(size, wanted) }
+  claim if fails :too_few_points { not is_long_enough(line.points, wanted) }
 
   var zones = List<Zone>(), was_interior = false
-  for index in 0..size {
+  for index in 0..line.points {
     invariant if was_interior {
-      zones.last() is some(zone) and identical(zone.stencils, wanted)
+      zones.last() is some(zone) and are_unchanged(zone.stencils, wanted)
     }
 
-    is_interior = wanted.all(own => own?.fits_at(index, size) else true)
+    is_interior = wanted.all(own => own?.fits_at(index, line.points) else true)
     if not (is_interior and was_interior) {
-      stencils = stencils_at(wanted, index, size)
+      stencils = stencils_at(wanted, line, index)
       if zones.is_empty() or zones[zones.size - 1].stencils != stencils {
         zones.push(Zone { start: index, end: index, stencils })
       }
@@ -87,15 +98,15 @@ internal fn divide(wanted: [Stencil?], size: Size) -> List<Zone> fails StencilRe
   zones
 }
 
-fn stencils_at(wanted: [Stencil?], index: Size, size: Size) -> List<Stencil?> fails StencilRefusal {
-  require index < size
+fn stencils_at(wanted: [Stencil?], line: Line, index: Size) -> List<Fitted?> fails StencilRefusal {
+  require index < line.points
 
-  claim if succeeds { are_safe_at(result, wanted, index, size) }
-  claim if wanted.all(own => own?.fits_at(index, size) else true) {
-    succeeds and identical(result, wanted)
+  claim if succeeds { are_safe_at(result, wanted, line, index) }
+  claim if wanted.all(own => own?.fits_at(index, line.points) else true) {
+    succeeds and are_unchanged(result, wanted)
   }
 
-  claim if fails :too_few_points { not is_long_enough(size, wanted) }
+  claim if fails :too_few_points { not is_long_enough(line.points, wanted) }
 
-  wanted.map(own => (try own).at(index, size))
+  wanted.map(own => fit(try own, line, index))
 }

@@ -1,5 +1,7 @@
-fn bounds(wanted: [Stencil?], size: Size) -> List<(Int, Int)> {
-  divide(wanted, size).map(zone => (zone.start, zone.end))
+import ./ends { Ends, open_ends }
+
+fn bounds(wanted: [Stencil?], points: Size, ends: Ends = open_ends) -> List<(Int, Int)> {
+  divide(wanted, Line { points, ends }).map(zone => (zone.start, zone.end))
 }
 
 test "the widest stencil decides where the middle zone is" {
@@ -11,14 +13,15 @@ test "the widest stencil decides where the middle zone is" {
 test "a stencil with a long reach doesn't take a zone for each point" {
   wanted: List<Stencil?> = [Stencil.derive(1, [-30, 30])]
   expect bounds(wanted, 100) == [(0, 1), (1, 30), (30, 70), (70, 99), (99, 100)]
+  expect bounds(wanted, 100, :periodic) == [(0, 30), (30, 70), (70, 100)]
 }
 
 test "each point's zone has the stencil for that point" {
   stencil = each(Stencil.central(2, 4), Stencil.backward(1, 3), Stencil.derive(1, [-4, 2, 7]))
   size = each(6..16)
-  zones = divide([stencil], size)
+  zones = divide([stencil], Line { points: size })
   for index in 0..size {
     [zone] = zones.filter(zone => zone.start <= index < zone.end) else panic("no single zone")
-    expect zone.stencils[0] == stencil.at(index, size)
+    expect zone.stencils[0] == Fitted.inside(stencil.at(index, size))
   }
 }

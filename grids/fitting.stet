@@ -1,0 +1,56 @@
+// Chooses what one point of a line does with a stencil, by the rules at the line's ends.
+
+import ../exact/stencils { Stencil, StencilRefusal }
+import ./ends { Line }
+import ./folding { Folded, fold }
+
+// A stencil that's `inside` reads only real points. It's the caller's own, or a boundary version.
+internal type Fitted = inside(Stencil) | folded(Folded)
+
+// A real point whose exact weight isn't 0, and the nearest F64 to that weight at a spacing of 1.
+internal data RoundedTap { offset: Int, weight: F64 }
+
+pub spec fn Fitted.reads(self, offset: Int) -> Bool {
+  match self {
+    :inside(stencil) => any tap in stencil.taps { tap.offset == offset }
+    :folded(folded) => any share in folded.shares { share.offset == offset }
+  }
+}
+
+// Whether it stays on the line at `index`, and is as accurate as `own`.
+pub spec fn Fitted.stands_in(self, own: Stencil, line: Line, index: Int) -> Bool {
+  match self {
+    :inside(stencil) => stencil.derivative == own.derivative
+      and stencil.degree >= own.degree
+      and every tap in stencil.taps { 0 <= index + tap.offset < line.points }
+    :folded(folded) => folded.derivative == own.derivative
+      and every share in folded.shares { 0 <= index + share.offset < line.points }
+  }
+}
+
+internal fn fit(own: Stencil, line: Line, index: Size) -> Fitted fails StencilRefusal {
+  require index < line.points
+
+  if own.fits_at(index, line.points) { return :inside(own) }
+  if fold(own, line, index) is some(folded) { return :folded(folded) }
+  :inside(own.at(index, line.points))
+}
+
+internal fn Fitted.derivative(self) -> Size {
+  match self {
+    :inside(stencil) => stencil.derivative
+    :folded(folded) => folded.derivative
+  }
+}
+
+internal fn Fitted.taps(self) -> List<RoundedTap> {
+  claim every tap in result { @reads(tap.offset) }
+
+  match self {
+    :inside(stencil) => stencil.taps
+      .filter(tap => tap.weight.numerator != 0)
+      .map(tap => RoundedTap { offset: tap.offset, weight: tap.weight.to_float() })
+    :folded(folded) =>
+      folded.shares.map(share => RoundedTap { offset: share.offset, weight: folded.weight(share) })
+  }
+}
