@@ -1,8 +1,9 @@
 // Applies drawn operators to drawn grids, with real vectors and cores, and expects the model's bits
-// at every point. Most grids have some values that aren't finite. A seed repeats its case.
+// at every point. Most grids have some values that aren't finite. A seed repeats its case, which is
+// tried with open ends and then with drawn ones.
 
 import random { Rng }
-import stencil { Axis, Grid, Operator, Plan, Span, Stencil }
+import stencil { Axis, End, Ends, Grid, Operator, Plan, Span, Stencil }
 import ./model { Term }
 
 const small_cases = 12_000
@@ -73,6 +74,18 @@ fn any_grid(edit rng: Rng) -> Grid {
   }
 }
 
+fn any_ends(edit rng: Rng) -> Ends {
+  if rng.below(3) == 0 { :periodic } else { :bounded(End.all[rng.below(3)], End.all[rng.below(3)]) }
+}
+
+// Returns a grid with the same numbers of points, but with drawn spans and rules.
+fn with_any_ends(edit rng: Rng, grid: Grid) -> Grid {
+  spans = grid.axes().map(axis => any_span(edit rng, grid.points(axis), grid.points(axis)))
+  (x_ends, y_ends, z_ends) = (any_ends(edit rng), any_ends(edit rng), any_ends(edit rng))
+  if not grid.has(:z) { return Grid.plane(spans[0], spans[1], x_ends, y_ends) }
+  Grid.box(spans[0], spans[1], spans[2], x_ends, y_ends, z_ends)
+}
+
 fn any_values(edit rng: Rng, size: Size) -> List<F64> {
   odd = [F64.nan(), F64.infinity(), -F64.infinity(), F64.max_value(), -0.0, 5e-324]
   var values = List.filled_by(size, _ => rng.float() - 0.5)
@@ -113,33 +126,40 @@ fn compare(name: Str, terms: [Term], grid: Grid, values: [F64]) -> Bool {
   true
 }
 
-fn compare_small(seed: Size) -> Bool {
+// Compares on an open grid, and then with drawn ends. Returns how many of the two weren't refused.
+fn compare_both(name: Str, edit rng: Rng, terms: [Term], open: Grid) -> Int {
+  values = any_values(edit rng, open.size)
+  ruled = with_any_ends(edit rng, open)
+  [compare(name, terms, open, values), compare("{name} with ends", terms, ruled, values)].count(
+    was_applied => was_applied
+  )
+}
+
+fn compare_small(seed: Size) -> Int {
   var rng = random.new(u64(seed))
   grid = any_grid(edit rng)
   terms = any_terms(edit rng, grid.axes())
-  compare("small case {seed}", terms, grid, any_values(edit rng, grid.size))
+  compare_both("small case {seed}", edit rng, terms, grid)
 }
 
 // plan.tests checks that a box this large is tiled if its points read more than one layer.
-fn compare_tiled(seed: Size) -> Bool {
+fn compare_tiled(seed: Size) -> Int {
   var rng = random.new(u64(seed))
   (x, y) = (any_span(edit rng, 310, 340), any_span(edit rng, 310, 340))
   grid = Grid.box(x, y, any_span(edit rng, 32, 41))
   order = between(edit rng, 1, 8)
   slopes = [Stencil.central(1, order), Stencil.forward(1, order), Stencil.backward(1, order)]
   terms = any_terms(edit rng, grid.axes()) + [term_along(:z, slopes[seed % 3], 1.0)]
-  compare("tiled case {seed}", terms, grid, any_values(edit rng, grid.size))
+  compare_both("tiled case {seed}", edit rng, terms, grid)
 }
 
 fn main() {
   var applied = 0
-  for seed in 0..small_cases {
-    if compare_small(seed) { applied += 1 }
-  }
+  for seed in 0..small_cases { applied += compare_small(seed) }
 
-  Console.print("{applied} of {small_cases} small cases were applied, and the rest refused")
-  if not (small_cases / 2 < applied < small_cases) { panic("the cases are too one-sided") }
+  Console.print("{applied} of {2 * small_cases} small cases were applied, and the rest refused")
+  if not (small_cases < applied < 2 * small_cases) { panic("the cases are too one-sided") }
   for seed in 0..tiled_cases {
-    if not compare_tiled(seed) { panic("tiled case {seed} was refused") }
+    if compare_tiled(seed) != 2 { panic("tiled case {seed} was refused") }
   }
 }

@@ -1,7 +1,9 @@
-// A slow model of a plan, which knows nothing of zones, strips or schedules. It asks `Stencil.at`
-// for each point's stencils, and finds each neighbor by its column, row and layer.
+// A slow model of a plan, which knows nothing of zones, strips or schedules. It follows each offset
+// past the ends one mirroring at a time, asks `Stencil.at` where that meets an open end, and finds
+// each neighbor by its column, row and layer.
 
-import stencil { Axis, Grid, Stencil, StencilRefusal }
+import big { Integer }
+import stencil { Axis, Ends, Grid, Stencil, StencilRefusal }
 
 // A coefficient, and the stencil along each of x, y and z.
 pub data Term { coefficient: F64, stencils: List<Stencil?> }
@@ -42,8 +44,49 @@ fn line(axis: Axis, terms: [Term], grid: Grid) -> List<List<Taps>> fails Stencil
 fn taps_at(axis: Axis, index: Size, term: Term, grid: Grid) -> Taps fails StencilRefusal {
   own = term.stencils[Int(axis)] else return [(0, 1.0)]
   scale = grid.spacing(axis).powi(own.derivative)
+  if continued_taps(own, index, grid.points(axis), grid.ends(axis)) is some(continued) {
+    return continued.map(((offset, weight)) => (offset, weight / scale))
+  }
+
   taps = own.at(index, grid.points(axis)).taps.filter(tap => tap.weight.numerator != 0)
   taps.map(tap => (tap.offset, tap.weight.to_float() / scale))
+}
+
+// Adds up the exact weights on each real point. Returns none if an offset is past an open end.
+fn continued_taps(own: Stencil, index: Size, points: Size, ends: Ends) -> Taps? {
+  var bottom = Integer.from_int(1), tops = Map<Int, Integer>()
+  for tap in own.taps { bottom = bottom.mul_int(tap.weight.denominator) }
+  for tap in own.taps {
+    rest = bottom.div_rem_floor(Integer.from_int(tap.weight.denominator)) else panic("it isn't 0")
+    for (point, times) in try made_of(index + tap.offset, points, ends) {
+      edit top = tops.get_or_insert(point, Integer.from_int(0))
+      top = top.add(rest.quotient.mul_int(tap.weight.numerator).mul_int(times))
+    }
+  }
+
+  tops.retain((_, top) => not top.is_zero())
+  tops.map((point, top) => (point - index, top.divide_to_float(bottom) else panic("it's finite")))
+}
+
+// Lists the real points that the value at a position is made of, and how many times each counts.
+fn made_of(position: Int, points: Size, ends: Ends) -> List<(Int, Int)>? {
+  :bounded(start, end) = ends else return [(position.floor_mod(points), 1)]
+  var parts = List<(Int, Int)>(), at = position, sign = 1
+  while not (0 <= at < points) {
+    (rule, wall) = if at < 0 { (start, 0) } else { (end, points - 1) }
+    match rule {
+      :open => return none
+      :even => {}
+      :odd => {
+        parts.push((wall, 2 * sign))
+        sign = -sign
+      }
+    }
+
+    at = 2 * wall - at
+  }
+
+  parts + [(at, sign)]
 }
 
 fn neighbors_in_row(terms: [Term], xs: [List<Taps>], y: [Taps], z: [Taps]) -> List<List<Neighbor>> {

@@ -1,4 +1,5 @@
 import random
+import ./ends { Ends, open_ends }
 import ./grid { Span }
 
 fn span(points: Int, spacing: F64 = 1.0) -> Span {
@@ -15,43 +16,62 @@ fn noise(size: Size, seed: u64) -> List<F64> {
 }
 
 // The plain version. It takes one term and one axis at a time, and chooses a stencil for each
-// point.
+// point. It divides last, so that on values with few digits, all that should cancel does.
 fn plain_apply(operator: Operator, grid: Grid, values: [F64]) -> List<F64> {
   var total = List.filled(values.size, 0.0)
   for term in operator.terms {
-    var field = copy values
+    var field = copy values, divisor = 1.0
     for factor in term.factors {
-      field = plain_along(factor.axis, factor.stencil, grid, field)
+      divisor *= plain_along(factor.axis, factor.stencil, grid, edit field)
     }
 
-    for at, value in field { total[at] += term.coefficient * value }
+    for at, value in field { total[at] += term.coefficient * value / divisor }
   }
 
   total
 }
 
-fn plain_along(axis: Axis, stencil: Stencil, grid: Grid, values: [F64]) -> List<F64> {
-  line = List.filled_by(grid.points(axis), step => stencil.at(step, grid.points(axis)))
-  var out = List<F64>()
-  for k in 0..grid.points(:z) {
-    for j in 0..grid.points(:y) {
-      for i in 0..grid.points(:x) {
-        var sum = 0.0
-        for tap in line[[i, j, k][Int(axis)]].taps {
-          var neighbor: [Int; 3] = [i, j, k]
-          neighbor[Int(axis)] += tap.offset
+// Applies whole-number weights, and returns what the results still have to be divided by.
+fn plain_along(axis: Axis, own: Stencil, grid: Grid, edit values: [F64]) -> F64 {
+  (points, stride, ends) = (grid.points(axis), grid.stride(axis), grid.ends(axis))
+  zeros = List.filled(points, 0.0)
+  stencils = List.filled_by(points, step => {
+    is_past_open = own.taps.any(tap => continued(zeros, ends, step + tap.offset) is none)
+    if is_past_open { own.at(step, points) } else { own }
+  })
 
-          // `index` panics if the neighbor is off the grid along any axis.
-          value = values[grid.index(neighbor[0], neighbor[1], neighbor[2])]
-          sum += value * F64(tap.weight.numerator) / F64(tap.weight.denominator)
-        }
+  var multiple = 1
+  for tap in stencils.flat_map(stencil => stencil.taps) {
+    multiple *= tap.weight.denominator / multiple.gcd(tap.weight.denominator)
+  }
 
-        out.push(sum / grid.spacing(axis).powi(stencil.derivative))
+  for first in 0..values.size {
+    if first / stride % points != 0 { continue }
+    line = List.filled_by(points, step => values[first + step * stride])
+    for step, stencil in stencils {
+      var sum = 0.0
+      for tap in stencil.taps {
+        value = continued(line, ends, step + tap.offset) else panic("it's past an open end")
+        sum += value * F64(multiple / tap.weight.denominator * tap.weight.numerator)
       }
+
+      values[first + step * stride] = sum
     }
   }
 
-  out
+  F64(multiple) * grid.spacing(axis).powi(own.derivative)
+}
+
+// The value at any position along a line, found one wrap or mirroring at a time.
+fn continued(line: [F64], ends: Ends, at: Int) -> F64? {
+  if 0 <= at < line.size { return line[at] }
+  :bounded(start, end) = ends else return line[at.floor_mod(line.size)]
+  (rule, wall) = if at < 0 { (start, 0) } else { (end, line.size - 1) }
+  match rule {
+    :open => none
+    :even => continued(line, ends, 2 * wall - at)
+    :odd => 2.0 * line[wall] - (try continued(line, ends, 2 * wall - at))
+  }
 }
 
 // The plain version that fixes the rounding too. Each point adds up its loads in order, with fused
@@ -92,8 +112,10 @@ fn agree(found: [F64], expected: [F64]) -> Bool {
 }
 
 fn agrees_with_plain(operator: Operator, grid: Grid, seed: u64 = 1) -> Bool {
-  values = noise(grid.size, seed)
+  agrees_on(noise(grid.size, seed), operator, grid)
+}
 
+fn agrees_on(values: [F64], operator: Operator, grid: Grid) -> Bool {
   // A point that's skipped, or added to and not overwritten, stays NaN.
   var out = List.filled(grid.size, 0.0 / 0.0)
   Plan(operator, grid).apply_into(values, edit out)
@@ -158,12 +180,42 @@ test "any operator agrees with the plain version" (
   expect agrees_with_plain(operator, grid, seed)
 }
 
+// An axis with an open end needs room for the boundary versions, and any other may be tiny.
+fn span_for(ends: Ends, extra: Int, spacing: F64) -> Span {
+  has_open_end = ends is :bounded(:open, _) | :bounded(_, :open)
+  span(extra + (if has_open_end { 7 } else { 2 }), spacing)
+}
+
+test "any operator agrees with the plain version, whatever lies past the ends" (
+  terms: DrawnTerms,
+  is_box: Bool,
+  rules: [Ends; 3],
+  extra: [Small; 3],
+  is_wide: Bool,
+  seed: u64,
+) {
+  operator = drawn_operator(terms, is_box)
+  x = span_for(rules[0], extra[0] * (if is_wide { 37 } else { 1 }), 0.5)
+  (y, z) = (span_for(rules[1], 3 * extra[1], -1.5), span_for(rules[2], extra[2], 0.75))
+  grid = if is_box {
+    Grid.box(x, y, z, rules[0], rules[1], rules[2])
+  } else {
+    Grid.plane(x, y, rules[0], rules[1])
+  }
+
+  // A whole term may cancel here, which would leave just the plain version's rounding.
+  expect agrees_on(noise(grid.size, seed).map(value => (64.0 * value).round()), operator, grid)
+}
+
 test "any operator gives a plain loop's bits around values that aren't finite" (
   terms: DrawnTerms,
   width: Width,
   places: [u16; 3],
+  rules: [Ends; 2],
 ) {
-  (operator, grid) = (drawn_operator(terms, false), Grid.plane(span(width), span(13)))
+  (x_ends, y_ends) = each((open_ends, open_ends), (rules[0], rules[1]))
+  (operator, grid) =
+    (drawn_operator(terms, false), Grid.plane(span(width), span(13), x_ends, y_ends))
   var values = noise(grid.size, 1)
   for at, bad in [F64.nan(), F64.infinity(), -F64.infinity()] {
     values[Int(places[at]) % grid.size] = bad
@@ -224,6 +276,17 @@ test "a stencil never runs off its row into the next" {
   var values = List.filled(grid.size, 1.0)
   for i in 0..9 { values[grid.index(i, 3, 3)] = 0.0 / 0.0 }
   expect Plan(central(:x, 2, 4), grid).apply(values).count(value => value.is_nan()) == 9
+}
+
+test "wrapping and mirroring never leave the line that they started on" {
+  ends = each(Ends.periodic, Ends.bounded(:even, :odd), Ends.bounded(:odd, :odd))
+  stencil = Stencil.derive(1, each([-1, 0, 2], [-23, 1, 40], [0, Int.max_value()]))
+  (grid, axis) = (Grid.box(span(5), span(4), span(3), ends, ends, ends), each(Axis.all))
+  var values = List.filled(grid.size, F64.nan())
+  (first, stride) = (grid.index(1, 1, 1) - grid.stride(axis), grid.stride(axis))
+  for step in 0..grid.points(axis) { values[first + step * stride] = 1.0 }
+  found = Plan(Operator.along(axis, stencil), copy grid).apply(values)
+  for step in 0..grid.points(axis) { expect found[first + step * stride].abs() < 1e-14 }
 }
 
 test "a value that isn't finite reaches only the points that give it a weight" {
