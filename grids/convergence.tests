@@ -72,6 +72,46 @@ test "a mixed derivative in a box reaches the lower of its orders" {
   expect report.verdict == :reached and is_near(report.observed, 2.0)
 }
 
+fn ring(points: Int) -> Grid { Grid.plane(unit(points), unit(2), x_ends: :periodic) }
+
+fn shown_errors(report: Convergence) -> List<Text> {
+  report.levels.map(level => scientific(level.error))
+}
+
+test "a periodic wave reaches its order, and is never sampled at the span's end" {
+  var farthest = 0.0
+  report = Convergence.measure(
+    along_x(2, 4),
+    ring(16),
+    p => {
+      farthest = max(farthest, p.x)
+      (2.0 * pi * p.x + 0.7).sin()
+    },
+    p => if p.x < 1.0 { -4.0 * pi * pi * (2.0 * pi * p.x + 0.7).sin() } else { F64.nan() },
+  )
+  expect report.levels.map(level => (level.grid.points(:x), level.grid.points(:y)))
+    == [(16, 2), (32, 3), (64, 5), (128, 9)]
+  expect shown_errors(report) == ["1.03e-2", "6.47e-4", "4.07e-5", "2.55e-6"]
+  expect report.verdict == :reached and farthest == 127.0 / 128.0
+}
+
+test "a function that isn't periodic misses on a periodic axis" {
+  report = Convergence.measure(along_x(1, 2), ring(16), p => p.x, _ => 1.0)
+  expect report.levels.map(level => level.error) == [8.0, 16.0, 32.0, 64.0]
+  expect report.verdict == :missed
+}
+
+test "a function that continues smoothly past both walls reaches its order" {
+  report = Convergence.measure(
+    along_x(2, 4),
+    Grid.plane(unit(17), unit(2), x_ends: :bounded(:odd, :even)),
+    p => 5.0 + (1.5 * pi * p.x).sin(),
+    p => -2.25 * pi * pi * (1.5 * pi * p.x).sin(),
+  )
+  expect shown_errors(report) == ["1.84e-3", "1.16e-4", "7.25e-6", "4.53e-7"]
+  expect report.verdict == :reached
+}
+
 test "a function that isn't smooth enough misses, and the report shows where" {
   report = Convergence.measure(along_x(1, 4), strip(9), p => p.x.pow(2.5), p => 2.5 * p.x.pow(1.5))
   expect report.verdict == :missed and is_near(report.observed, 1.5)

@@ -1,5 +1,6 @@
 // Compares a plan's results with the true ones, for the checker. It samples a batch of rows at a
-// time, and so never holds the whole of a large grid.
+// time, and so only holds the whole of a large grid if the plan reads across it, as it does where
+// the last axis is periodic.
 
 import parallel
 import ./grid { Grid, Point }

@@ -1,5 +1,6 @@
 import random
 import ../exact/stencils { Stencil }
+import ./ends { Ends, open_ends }
 import ./grid { Span }
 import ./operator { Operator }
 
@@ -37,11 +38,13 @@ test "batches of any size find what the plain version does" (
   batch: u8,
   job: u8,
   seed: u64,
+  drawn: [Ends; 3],
 ) {
+  rules = each([open_ends; 3], drawn)
   grid = if z is some(layers) {
-    Grid.box(whole(x), whole(y), whole(layers))
+    Grid.box(whole(x), whole(y), whole(layers), rules[0], rules[1], rules[2])
   } else {
-    Grid.plane(whole(x), whole(y))
+    Grid.plane(whole(x), whole(y), rules[0], rules[1])
   }
 
   operator = each(Operator.laplacian(grid.axes(), 2), Operator.along(:x, Stencil.forward(1, 1)))
@@ -57,12 +60,20 @@ test "batches of any size find what the plain version does" (
 }
 
 test "a batch keeps all the samples that a far-reaching stencil reads" {
-  grid = Grid.box(whole(5), whole(12), whole(130))
+  ends = each(open_ends, :periodic, :bounded(:odd, :even))
+  grid = Grid.box(whole(5), whole(12), whole(130), ends, ends, ends)
   stencil = Stencil.derive(1, each([-11, 0], [0, 11], [-3, 7]))
   along_y = Operator.along(:y, Stencil.backward(1, 3))
   plan = Plan(each(along_y, Operator.along(:z, stencil).times(along_y)), copy grid)
   plain = plain_survey(plan, grid.sample(ripple), grid.sample(p => p.x))
   expect Survey(plan, ripple, p => p.x, Batching { batch: 35, job: 10 }) == plain
+}
+
+test "only a plan that wraps around the last axis needs all the samples at once" {
+  (laplacian, side) = (Operator.laplacian([:x, :y, :z], 4), whole(20))
+  walled = Grid.box(side, side, side, :periodic, :periodic, :bounded(:even, :odd))
+  expect Plan(laplacian, walled).reach == 2 * 400
+  expect Plan(laplacian, Grid.box(side, side, side, z_ends: :periodic)).reach == 19 * 400
 }
 
 fn ripple(p: Point) -> F64 { (p.x + 0.3 * p.y * p.z).sin() }

@@ -1,6 +1,7 @@
 // Runs large requests outside the test runner, where a grid's rows really are shared among cores.
 
-import stencil { CheckOptions, Convergence, Grid, Operator, Plan, Point, Span, Stencil }
+import math { pi }
+import stencil { CheckOptions, Convergence, Ends, Grid, Operator, Plan, Point, Span, Stencil }
 
 // A spacing of 1 keeps all the arithmetic exact, so results can be compared with `==`.
 fn whole(points: Int) -> Span { Span { start: 0.0, end: F64(points - 1), points } }
@@ -25,6 +26,28 @@ fn check_checker(grid: Grid, wrong: Point) {
   if coarse.error != 0.0 or fine.error != 3.0 or fine.worst != wrong { panic("a report is wrong") }
 }
 
+// This continues smoothly around a periodic axis, past an even start and past an odd end.
+fn ripple(at: F64, ends: Ends) -> F64 { (rate(ends) * at).cos() }
+
+fn rate(ends: Ends) -> F64 {
+  if ends is :periodic { 2.0 * pi } else { 1.5 * pi }
+}
+
+// The finer grid takes the checker many batches, and its first may read the values of its last.
+fn check_ends(x: Ends, y: Ends, z: Ends) {
+  side = Span { start: 0.0, end: 1.0, points: 70 }
+  squared_rate = rate(x).powi(2) + rate(y).powi(2) + rate(z).powi(2)
+  report = Convergence.measure(
+    Operator.laplacian([:x, :y, :z], 4),
+    Grid.box(side, side, side, x, y, z),
+    p => ripple(p.x, x) * ripple(p.y, y) * ripple(p.z, z),
+    p => -squared_rate * ripple(p.x, x) * ripple(p.y, y) * ripple(p.z, z),
+    CheckOptions { refinements: 1, tolerance: 0.01 },
+  )
+
+  if report.verdict is not :reached { panic("the order wasn't reached with {x}, {y} and {z}") }
+}
+
 fn check_long_request(derivative: Int, points: Size) {
   _ = Stencil.derive(derivative, List.filled_by(points, step => step)) catch :overflow { return }
   panic("a long request wasn't refused")
@@ -38,6 +61,9 @@ fn main() {
   check_laplacian(Grid.box(whole(301), whole(259), whole(37)))  // This one is tiled.
   check_checker(Grid.plane(whole(900), whole(700)), Point { x: 0.5, y: 698.5, z: 0.0 })
   check_checker(Grid.box(whole(70), whole(80), whole(90)), Point { x: 3.5, y: 0.0, z: 60.5 })
+  check_ends(:periodic, :periodic, :periodic)
+  check_ends(:periodic, :periodic, :bounded(:even, :odd))
+  check_ends(:bounded(:even, :odd), :bounded(:even, :odd), :periodic)
   check_long_request(2, 5000)
   check_long_request(250, 500)
 }
