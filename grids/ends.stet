@@ -24,6 +24,8 @@ internal data Source { point: Size, sign: Int = 1, firsts: i128 = 0, lasts: i128
 // Returns none if the position is past an open end, at once or after mirroring. A stencil's offset
 // may be any Int, so this counts the mirrorings, and doesn't follow them one by one.
 internal fn Line.source(self, position: i128) -> Source? {
+  claim if result is some(found) { found.point < @points }
+
   if 0 <= position < @points { return Source { point: Int(position) } }
   :bounded(start, end) = @ends else return Source { point: Int(position.floor_mod(@points)) }
 
@@ -39,6 +41,8 @@ internal fn Line.source(self, position: i128) -> Source? {
 // at the end, and so on in turn, until it lands between them.
 fn past_start(distance: i128, last: Size, start: End, end: End) -> Source? {
   require distance > 0
+
+  claim if result is some(found) { found.point <= last }
 
   if start is :open or (end is :open and distance > last) { return none }
 

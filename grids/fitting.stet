@@ -2,7 +2,7 @@
 
 import ../exact/stencils { Stencil, StencilRefusal }
 import ./ends { Line }
-import ./folding { Folded, fold }
+import ./folding { Folded, fold, stay_on }
 
 // A stencil that's `inside` reads only real points. It's the caller's own, or a boundary version.
 internal type Fitted = inside(Stencil) | folded(Folded)
@@ -23,13 +23,16 @@ pub spec fn Fitted.stands_in(self, own: Stencil, line: Line, index: Int) -> Bool
     :inside(stencil) => stencil.derivative == own.derivative
       and stencil.degree >= own.degree
       and every tap in stencil.taps { 0 <= index + tap.offset < line.points }
-    :folded(folded) => folded.derivative == own.derivative
-      and every share in folded.shares { 0 <= index + share.offset < line.points }
+    :folded(folded) => folded.derivative == own.derivative and stay_on(line, folded.shares, index)
   }
 }
 
 internal fn fit(own: Stencil, line: Line, index: Size) -> Fitted fails StencilRefusal {
   require index < line.points
+
+  claim if succeeds { result.stands_in(own, line, index) }
+  claim if own.fits_at(index, line.points) { succeeds and identical(result, Fitted.inside(own)) }
+  claim if fails :too_few_points { line.points <= own.degree }
 
   if own.fits_at(index, line.points) { return :inside(own) }
   if fold(own, line, index) is some(folded) { return :folded(folded) }

@@ -10,12 +10,22 @@ import ./ends { Line }
 internal data Folded { derivative: Size, shares: List<Share>, denominator: Integer }
 internal data Share { offset: Int, numerator: Integer }
 
+pub spec fn stay_on(line: Line, shares: [Share], index: Int) -> Bool {
+  every share in shares { 0 <= index + share.offset < line.points }
+}
+
 // Returns none if any of the stencil's offsets from `index` lands past an open end.
 internal fn fold(stencil: Stencil, line: Line, index: Size) -> Folded? {
   require index < line.points
 
+  claim if result is some(folded) {
+    folded.derivative == stencil.derivative and stay_on(line, folded.shares, index)
+  }
+
   var shares = List<Share>(), denominator = Integer.from_int(1)
   for tap in stencil.taps {
+    invariant stay_on(line, shares, index)
+
     source = try line.source(i128(index) + tap.offset)
     weight = denominator.mul_int(tap.weight.numerator)
     denominator = denominator.mul_int(tap.weight.denominator)
