@@ -18,7 +18,7 @@ test around {
   :bounded(:odd, :even)  => "2 4 2 1 0 -2 0 1 2 4 2 1 0 -2 0 1 2"
 }
 
-fn mirrored(end: End, on_wall: Int, inside: i128?) -> i128? {
+fn past_wall(end: End, on_wall: Int, inside: i128?) -> i128? {
   match end {
     :open => none
     :even => inside
@@ -37,9 +37,9 @@ test "any number of steps past an end, the value follows that end's rule" (
   (values, ends) = (drawn.map(value => Int(value)), Ends.bounded(start, end))
   last = values.size - 1
   for k in [i128(1), 2, last, last + 1, 2 * last + 1, 3 * last, i128(far) + 1, i128(1) << 63] {
-    expect value_at(values, ends, -k) == mirrored(start, values[0], value_at(values, ends, k))
+    expect value_at(values, ends, -k) == past_wall(start, values[0], value_at(values, ends, k))
     expect value_at(values, ends, last + k)
-      == mirrored(end, values[last], value_at(values, ends, last - k))
+      == past_wall(end, values[last], value_at(values, ends, last - k))
     expect value_at(values, :periodic, -k) == value_at(values, :periodic, values.size - k)
   }
 }
