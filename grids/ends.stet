@@ -34,6 +34,7 @@ internal fn Line.source(self, position: i128) -> Source? {
   require @points >= 2
 
   claim (result is none) == @is_past_open_end(position)
+  claim @has_open_end() or result is not none
   claim if result is some(found) { found.point < @points }
   claim every values: List<Int> {
     if values.size == @points and result is some(found) {

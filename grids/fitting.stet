@@ -2,7 +2,7 @@
 
 import ../exact/stencils { Stencil, StencilRefusal }
 import ./ends { Line }
-import ./folding { Folded, fold, stay_on }
+import ./folding { Folded, fold, reaches_past_open_end, stay_on }
 
 // A stencil that's `inside` reads only real points. It's the caller's own, or a boundary version.
 internal type Fitted = inside(Stencil) | folded(Folded)
@@ -27,10 +27,30 @@ pub spec fn Fitted.stands_in(self, own: Stencil, line: Line, index: Int) -> Bool
   }
 }
 
+// Whether it's `own` on the continued values, or else, past an open end, `own`'s boundary version.
+pub spec fn Fitted.keeps_the_rules(self, own: Stencil, line: Line, index: Size) -> Bool {
+  opaque
+  if reaches_past_open_end(own, line, index) {
+    return index < line.points
+      and own.at(index, line.points) returns version
+      and identical(self, Fitted.inside(version))
+  }
+
+  match self {
+    :inside(stencil) => identical(stencil, own) and own.fits_at(index, line.points)
+    :folded(folded) => folded.does_the_work_of(own, line, index)
+  }
+}
+
 internal fn fit(own: Stencil, line: Line, index: Size) -> Fitted fails StencilRefusal {
   require index < line.points
 
   claim if succeeds { result.stands_in(own, line, index) }
+  claim if succeeds { result.keeps_the_rules(own, line, index) }
+  claim if fails {
+    line.has_open_end() and reaches_past_open_end(own, line, index)
+  }
+
   claim if own.fits_at(index, line.points) { succeeds and identical(result, Fitted.inside(own)) }
   claim if fails :too_few_points { line.points <= own.degree }
 

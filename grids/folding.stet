@@ -2,8 +2,9 @@
 // needs no ghost cells. The sums are exact, so weights that cancel leave nothing behind.
 
 import big { Integer }
+import ../exact/exactness { Tap, common_denominator }
 import ../exact/stencils { Stencil }
-import ./ends { Line }
+import ./ends { Ends, Line, continued }
 
 // Each real point's weight is its share's numerator over the one denominator. These may be too long
 // for a `Fraction`, though the stencil's own weights fit.
@@ -14,17 +15,65 @@ pub spec fn stay_on(line: Line, shares: [Share], index: Int) -> Bool {
   every share in shares { 0 <= index + share.offset < line.points }
 }
 
+// Whether each point has at most one share, and none of them is 0.
+pub spec fn are_merged(shares: [Share]) -> Bool {
+  every at, share in shares {
+    share.numerator.value() != 0
+      and every earlier in 0..at { shares[earlier].offset != share.offset }
+  }
+}
+
+// The sum of numerator * value, over the real points.
+pub spec fn total(shares: [Share], values: [Int], index: Int) -> Int {
+  shares.sum(share => share.numerator.value() * (values.get(index + share.offset) else 0))
+}
+
+// The sum of weight * continued value, times the common denominator.
+pub spec fn continued_total(taps: [Tap], values: [Int], ends: Ends, index: Int) -> Int {
+  last = taps.last() else return 0
+  rest = taps[..taps.size - 1]
+  continued_total(rest, values, ends, index) * last.weight.denominator
+    + continued(values, ends, index + last.offset) * last.weight.numerator
+      * common_denominator(rest)
+}
+
+// Whether, on any values, its exact weights give what `own` gives on the continued ones.
+pub spec fn Folded.does_the_work_of(self, own: Stencil, line: Line, index: Int) -> Bool {
+  opaque
+  are_merged(@shares)
+    and @denominator.value() == common_denominator(own.taps)
+    and every values: List<Int> {
+      if values.size == line.points {
+        total(@shares, values, index) == continued_total(own.taps, values, line.ends, index)
+      }
+    }
+}
+
+pub spec fn reaches_past_open_end(stencil: Stencil, line: Line, index: Int) -> Bool {
+  any tap in stencil.taps { line.is_past_open_end(index + tap.offset) }
+}
+
 // Returns none if any of the stencil's offsets from `index` lands past an open end.
 internal fn fold(stencil: Stencil, line: Line, index: Size) -> Folded? {
   require index < line.points
 
+  claim (result is none) == reaches_past_open_end(stencil, line, index)
+  claim line.has_open_end() or result is not none
+  claim if result is some(folded) { folded.does_the_work_of(stencil, line, index) }
   claim if result is some(folded) {
     folded.derivative == stencil.derivative and stay_on(line, folded.shares, index)
   }
 
   var shares = List<Share>(), denominator = Integer.from_int(1)
-  for tap in stencil.taps {
-    invariant stay_on(line, shares, index)
+  for at, tap in stencil.taps {
+    invariant stay_on(line, shares, index) and are_merged(shares)
+    invariant denominator.value() == common_denominator(stencil.taps[..at])
+    invariant every values: List<Int> {
+      if values.size == line.points {
+        total(shares, values, index)
+          == continued_total(stencil.taps[..at], values, line.ends, index)
+      }
+    }
 
     source = try line.source(i128(index) + tap.offset)
     weight = denominator.mul_int(tap.weight.numerator)
@@ -39,11 +88,28 @@ internal fn fold(stencil: Stencil, line: Line, index: Size) -> Folded? {
 }
 
 fn scaled(shares: [Share], by: Int) -> List<Share> {
+  claim every values: List<Int>, index: Int {
+    total(result, values, index) == total(shares, values, index) * by
+  }
+
   shares.map(share => Share { offset: share.offset, numerator: share.numerator.mul_int(by) })
 }
 
 // Keeps one share for each point, and none for a point whose weights add up to 0.
 fn add(edit shares: List<Share>, offset: Int, weight: Integer, times: i128) {
+  claim if are_merged(old shares) { are_merged(shares) }
+  claim every line: Line, index: Int {
+    if stay_on(line, old shares, index) and 0 <= index + offset < line.points {
+      stay_on(line, shares, index)
+    }
+  }
+
+  claim every values: List<Int>, index: Int {
+    total(shares, values, index)
+      == total(old shares, values, index)
+        + weight.value() * times * (values.get(index + offset) else 0)
+  }
+
   if times == 0 { return }
   var numerator = weight.mul(Integer.from_i128(times))
   if shares.find_where(share => share.offset == offset) is some(at) {

@@ -151,6 +151,9 @@ pub fn Grid.ends(self, axis: Axis) -> Ends {
 }
 
 internal fn Grid.line(self, axis: Axis) -> Line {
+  // A plan and its claims both get the rules from this.
+  claim result.points == @points(axis) and result.ends == @ends(axis)
+
   Line { points: @points(axis), ends: @ends(axis) }
 }
 

@@ -51,6 +51,8 @@ pub fn Plan.new(operator: Operator, take grid: Grid) -> Plan fails PlanRefusal {
     not zones.is_long_enough(grid.points(axis), operator.stencils_along(axis))
   }
 
+  claim if fails :boundary(axis, _) { grid.line(axis).has_open_end() }
+
   along_x = zones_along(:x, operator, grid)
   along_y = zones_along(:y, operator, grid)
   along_z = zones_along(:z, operator, grid)
@@ -156,6 +158,8 @@ fn zones_along(axis: Axis, operator: Operator, grid: Grid) -> List<Zone> fails P
   claim if fails :boundary(short, :too_few_points) {
     short == axis and not zones.is_long_enough(grid.points(axis), operator.stencils_along(axis))
   }
+
+  claim if fails :boundary(refused, _) { refused == axis and grid.line(axis).has_open_end() }
 
   wanted = operator.stencils_along(axis)
   if not grid.has(axis) and wanted.any(own => own is not none) { fail :missing_axis(axis) }

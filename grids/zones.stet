@@ -22,15 +22,17 @@ pub spec fn cover(zones: [Zone], size: Int) -> Bool {
   }
 }
 
-// Whether each wanted stencil has one in `used` that stays on the line at `index`, and is as
-// accurate.
-pub spec fn are_safe_at(used: [Fitted?], wanted: [Stencil?], line: Line, index: Int) -> Bool {
+// Whether each wanted stencil has one in `used` that stays on the line at `index`, is as accurate
+// and keeps the rules at the ends.
+pub spec fn are_safe_at(used: [Fitted?], wanted: [Stencil?], line: Line, index: Size) -> Bool {
   used.size == wanted.size and every term, own in wanted { stands_in(used[term], own, line, index) }
 }
 
-spec fn stands_in(used: Fitted?, wanted: Stencil?, line: Line, index: Int) -> Bool {
+spec fn stands_in(used: Fitted?, wanted: Stencil?, line: Line, index: Size) -> Bool {
   own = wanted else return used is none
-  used is some(fitted) and fitted.stands_in(own, line, index)
+  used is some(fitted)
+    and fitted.stands_in(own, line, index)
+    and fitted.keeps_the_rules(own, line, index)
 }
 
 // Whether `used` is the wanted stencils themselves.
@@ -76,6 +78,7 @@ internal fn divide(wanted: [Stencil?], line: Line) -> List<Zone> fails StencilRe
   }
 
   claim if fails :too_few_points { not is_long_enough(line.points, wanted) }
+  claim succeeds or line.has_open_end()
 
   var zones = List<Zone>(), was_interior = false
   for index in 0..line.points {
@@ -107,6 +110,7 @@ fn stencils_at(wanted: [Stencil?], line: Line, index: Size) -> List<Fitted?> fai
   }
 
   claim if fails :too_few_points { not is_long_enough(line.points, wanted) }
+  claim succeeds or line.has_open_end()
 
   wanted.map(own => fit(try own, line, index))
 }
