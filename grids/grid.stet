@@ -206,9 +206,11 @@ fn Grid.coordinate(self, axis: Axis, step: Size) -> F64 {
   if step == span.steps() { span.end } else { span.start + F64(step) * span.spacing() }
 }
 
-// Each point lies beyond the one before, in the span's direction.
+// Each point lies beyond the one before, in the span's direction. On a periodic axis, the span's
+// end lies beyond the last point in the same way.
 pub proof fn neighbors_are_apart(grid: Grid, axis: Axis, step: Size) {
-  require grid.has(axis), step + 1 < grid.points(axis)
+  require grid.has(axis),
+    step + (if grid.ends(axis) is :periodic { 0 } else { 1 }) < grid.points(axis)
 
   spec span = grid.spans[Int(axis)]
 
@@ -219,6 +221,8 @@ pub proof fn neighbors_are_apart(grid: Grid, axis: Axis, step: Size) {
   } else {
     grid.coordinate(axis, step) > grid.coordinate(axis, step + 1)
   }
+
+  claim if step + 1 == span.points { identical(grid.coordinate(axis, step + 1), span.end) }
 
   (start, end, far, steps) = (span.start, span.end, span.farthest(), span.steps())
   if start < end {
