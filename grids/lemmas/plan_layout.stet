@@ -70,6 +70,7 @@ proof fn slabs_follow_zones(
 
   claim plan.follows(operator)
 
+  // Each lookup finds the same place as the point's zone along that axis, which serves the point.
   prove every i: Size, j: Size, k: Size {
     if i < grid.points(:x) and j < grid.points(:y) and k < grid.points(:z) {
       plan.follows_at(operator, i, j, k)
