@@ -7,7 +7,7 @@ None.
 1. A stencil's weights give the exact derivative of every polynomial up to the degree that it states.
 2. A request with too few points, or whose fractions overflow, is refused. I never get rounded or wrapped weights.
 3. No stencil reads outside my grid, or runs off one row into the next.
-4. A point at the boundary gets at least the order that I was promised. If the grid is too small for that, I'm refused.
+4. A point at the boundary gets at least the order that I was promised. If the grid is too small for that, I'm refused. At a wall or a seam, that's for a function that continues smoothly by its rule.
 5. The fast code gives what the weights say at every point, up to floating-point rounding.
 6. The checker never says that an order was reached unless it saw the error fall that fast, within my tolerance.
 7. I'm never told that an order was missed on one measurement alone, unless that one is under half of what's needed, which is the promised order less my tolerance.
