@@ -15,6 +15,7 @@ None.
 9. On any grid that I'm given, neighboring points have different coordinates, in the span's direction.
 10. Unless it reaches past an open end, every point gets what my own stencil gives on the continued values, up to rounding.
 11. Wrapping and mirroring never read outside my grid, and never leave the line that they started on.
+12. Away from the ends of the axes, and everywhere on a grid whose axes are all periodic, a product gives what applying one operator and then the other gives, up to rounding.
 
 ## Other rules
 The owner has decided these:
@@ -25,6 +26,7 @@ The owner has decided these:
 - If any of a stencil's offsets lands past an open end, at once or after mirroring, that point gets the boundary version, made from real points alone.
 - Where a stencil's exact weights on one real point add up to 0, that point isn't read.
 - A periodic axis doesn't store its span's end, so n points have a spacing of (end - start) / n, and refining makes them 2n.
+- Any two operators can be multiplied. The product is built from the stencils that I gave, and promises at least the lower of the two orders.
 
 The rest:
 - Offsets are whole numbers. For a staggered stencil, derive one on odd offsets, such as -1 and 1, and take h as half a cell.
@@ -33,8 +35,10 @@ The rest:
 - A stencil promises the order that it really has, which may be more than was asked for. Its boundary versions keep that higher order.
 - A boundary version takes derivative + order consecutive points, as nearly centered as fits, even if the caller's stencil has gaps or leans to one side.
 - An offset whose weight is 0 still counts as landing past an open end. Each of an operator's stencils is judged by itself, so at one point some may be mirrored while others take their boundary versions.
+- In each term of a product, the stencils that share an axis become one stencil, and the rules for ends apply to that one. Its offsets are all the sums of theirs, and its order is the lowest of theirs, even if it happens to do better. So near an end a product may differ from two plans in a row, which can lose order there (rule 4).
+- A product's weights along an axis are exact, at any size, and are never refused as an overflow. Its boundary version is an ordinary stencil, so a plan can still be refused if that overflows.
 - Weights that wrapping or mirroring puts on one point are added up exactly, at any size, and then rounded to an F64 once. That sum is never refused as an overflow.
-- A plan is refused if a weight, once scaled by its coefficient and spacing, is too large or too small for a normal F64. So is one where a step on the way was, such as a power of the spacing or a product in `scaled` or `times`.
+- A plan is refused if a weight, once scaled by its coefficient and spacing, is too large or too small for a normal F64. So is one where a step on the way was, such as a power of the spacing, a product's weight at a spacing of 1, or a coefficient in `scaled` or `times`.
 - A weight of 0 isn't applied, so a NaN under it doesn't spread.
 - A span may run downward, and its spacing is then negative.
 - A grid is refused for a spacing that's too small only if it has no other fault along any axis. The refusal names the first such axis.
