@@ -92,7 +92,16 @@ pub fn Stencil.at(self, index: Size, size: Size) -> Stencil fails StencilRefusal
   }
 
   if @fits_at(index, size) { return self }
-  derive_in_room(@derivative, @order(), index, size - 1 - index)
+  boundary_version(@derivative, @order(), index, size)
+}
+
+// Derives the stencil on consecutive points that's most nearly centered on `index`, on a line of
+// `size` points.
+pub fn boundary_version(derivative: Size, order: Int, index: Size, size: Size) -> Stencil
+    fails StencilRefusal {
+  require index < size
+
+  derive_in_room(derivative, order, index, size - 1 - index)
 }
 
 // Derives the most nearly centered stencil that reads at most `before` points on one side and

@@ -1,11 +1,12 @@
 // Chooses what one point of a line does with a stencil, by the rules at the line's ends.
 
 import ../exact/stencils { Stencil, StencilRefusal }
+import ./compound { Compound }
 import ./ends { Line }
 import ./folding { Folded, fold, reaches_past_open_end, stay_on }
 
-// A stencil that's `inside` reads only real points. It's the caller's own, or a boundary version.
-internal type Fitted = inside(Stencil) | folded(Folded)
+// A stencil that's `inside` is the caller's own, where that reads only real points.
+internal type Fitted = inside(Compound) | folded(Folded) | boundary(Stencil)
 
 // A real point whose exact weight isn't 0, and the nearest F64 to that weight at a spacing of 1.
 internal data RoundedTap { offset: Int, weight: F64 }
@@ -14,35 +15,40 @@ pub spec fn Fitted.reads(self, offset: Int) -> Bool {
   match self {
     :inside(stencil) => any tap in stencil.taps { tap.offset == offset }
     :folded(folded) => any share in folded.shares { share.offset == offset }
+    :boundary(version) => any tap in version.taps { tap.offset == offset }
   }
 }
 
 // Whether it stays on the line at `index`, and is as accurate as `own`.
-pub spec fn Fitted.stands_in(self, own: Stencil, line: Line, index: Int) -> Bool {
+pub spec fn Fitted.stands_in(self, own: Compound, line: Line, index: Int) -> Bool {
   match self {
     :inside(stencil) => stencil.derivative == own.derivative
       and stencil.degree >= own.degree
       and every tap in stencil.taps { 0 <= index + tap.offset < line.points }
     :folded(folded) => folded.derivative == own.derivative and stay_on(line, folded.shares, index)
+    :boundary(version) => version.derivative == own.derivative
+      and version.degree >= own.degree
+      and every tap in version.taps { 0 <= index + tap.offset < line.points }
   }
 }
 
 // Whether it's `own` on the continued values, or else, past an open end, `own`'s boundary version.
-pub spec fn Fitted.keeps_the_rules(self, own: Stencil, line: Line, index: Size) -> Bool {
+pub spec fn Fitted.keeps_the_rules(self, own: Compound, line: Line, index: Size) -> Bool {
   opaque
   if reaches_past_open_end(own, line, index) {
     return index < line.points
-      and own.at(index, line.points) returns version
-      and identical(self, Fitted.inside(version))
+      and own.boundary_version(index, line.points) returns version
+      and identical(self, Fitted.boundary(version))
   }
 
   match self {
     :inside(stencil) => identical(stencil, own) and own.fits_at(index, line.points)
     :folded(folded) => folded.does_the_work_of(own, line, index)
+    :boundary(_) => false
   }
 }
 
-internal fn fit(own: Stencil, line: Line, index: Size) -> Fitted fails StencilRefusal {
+internal fn fit(own: Compound, line: Line, index: Size) -> Fitted fails StencilRefusal {
   require index < line.points
 
   claim if succeeds { result.stands_in(own, line, index) }
@@ -56,13 +62,14 @@ internal fn fit(own: Stencil, line: Line, index: Size) -> Fitted fails StencilRe
 
   if own.fits_at(index, line.points) { return :inside(own) }
   if fold(own, line, index) is some(folded) { return :folded(folded) }
-  :inside(own.at(index, line.points))
+  :boundary(own.boundary_version(index, line.points))
 }
 
 internal fn Fitted.derivative(self) -> Size {
   match self {
     :inside(stencil) => stencil.derivative
     :folded(folded) => folded.derivative
+    :boundary(version) => version.derivative
   }
 }
 
@@ -71,9 +78,12 @@ internal fn Fitted.taps(self) -> List<RoundedTap> {
 
   match self {
     :inside(stencil) => stencil.taps
-      .filter(tap => tap.weight.numerator != 0)
-      .map(tap => RoundedTap { offset: tap.offset, weight: tap.weight.to_float() })
+      .filter(tap => not tap.numerator.is_zero())
+      .map(tap => RoundedTap { offset: Int(tap.offset), weight: stencil.weight(tap) })
     :folded(folded) =>
       folded.shares.map(share => RoundedTap { offset: share.offset, weight: folded.weight(share) })
+    :boundary(version) => version.taps
+      .filter(tap => tap.weight.numerator != 0)
+      .map(tap => RoundedTap { offset: tap.offset, weight: tap.weight.to_float() })
   }
 }

@@ -2,12 +2,10 @@
 // needs no ghost cells. The sums are exact, so weights that cancel leave nothing behind.
 
 import big { Integer }
-import ../exact/exactness { Tap, common_denominator }
-import ../exact/stencils { Stencil }
-import ./ends { Ends, Line, continued }
+import ./compound { Compound, applied }
+import ./ends { Line }
 
-// Each real point's weight is its share's numerator over the one denominator. These may be too long
-// for a `Fraction`, though the stencil's own weights fit.
+// Each real point's weight is its share's numerator over the one denominator.
 internal data Folded { derivative: Size, shares: List<Share>, denominator: Integer }
 internal data Share { offset: Int, numerator: Integer }
 
@@ -28,33 +26,24 @@ pub spec fn total(shares: [Share], values: [Int], index: Int) -> Int {
   shares.sum(share => share.numerator.value() * (values.get(index + share.offset) else 0))
 }
 
-// The sum of weight * continued value, times the common denominator.
-pub spec fn continued_total(taps: [Tap], values: [Int], ends: Ends, index: Int) -> Int {
-  last = taps.last() else return 0
-  rest = taps[..taps.size - 1]
-  continued_total(rest, values, ends, index) * last.weight.denominator
-    + continued(values, ends, index + last.offset) * last.weight.numerator
-      * common_denominator(rest)
-}
-
 // Whether, on any values, its exact weights give what `own` gives on the continued ones.
-pub spec fn Folded.does_the_work_of(self, own: Stencil, line: Line, index: Int) -> Bool {
+pub spec fn Folded.does_the_work_of(self, own: Compound, line: Line, index: Int) -> Bool {
   opaque
   are_merged(@shares)
-    and @denominator.value() == common_denominator(own.taps)
+    and @denominator.value() == own.denominator.value()
     and every values: List<Int> {
       if values.size == line.points {
-        total(@shares, values, index) == continued_total(own.taps, values, line.ends, index)
+        total(@shares, values, index) == applied(own.taps, values, line.ends, index)
       }
     }
 }
 
-pub spec fn reaches_past_open_end(stencil: Stencil, line: Line, index: Int) -> Bool {
+pub spec fn reaches_past_open_end(stencil: Compound, line: Line, index: Int) -> Bool {
   any tap in stencil.taps { line.is_past_open_end(index + tap.offset) }
 }
 
 // Returns none if any of the stencil's offsets from `index` lands past an open end.
-internal fn fold(stencil: Stencil, line: Line, index: Size) -> Folded? {
+internal fn fold(stencil: Compound, line: Line, index: Size) -> Folded? {
   require index < line.points
 
   claim (result is none) == reaches_past_open_end(stencil, line, index)
@@ -64,35 +53,22 @@ internal fn fold(stencil: Stencil, line: Line, index: Size) -> Folded? {
     folded.derivative == stencil.derivative and stay_on(line, folded.shares, index)
   }
 
-  var shares = List<Share>(), denominator = Integer.from_int(1)
+  var shares = List<Share>()
   for at, tap in stencil.taps {
     invariant stay_on(line, shares, index) and are_merged(shares)
-    invariant denominator.value() == common_denominator(stencil.taps[..at])
     invariant every values: List<Int> {
       if values.size == line.points {
-        total(shares, values, index)
-          == continued_total(stencil.taps[..at], values, line.ends, index)
+        total(shares, values, index) == applied(stencil.taps[..at], values, line.ends, index)
       }
     }
 
     source = try line.source(i128(index) + tap.offset)
-    weight = denominator.mul_int(tap.weight.numerator)
-    denominator = denominator.mul_int(tap.weight.denominator)
-    shares = scaled(shares, tap.weight.denominator)
-    add(edit shares, source.point - index, weight, source.sign)
-    add(edit shares, -index, weight, source.firsts)
-    add(edit shares, line.points - 1 - index, weight, source.lasts)
+    add(edit shares, source.point - index, tap.numerator, source.sign)
+    add(edit shares, -index, tap.numerator, source.firsts)
+    add(edit shares, line.points - 1 - index, tap.numerator, source.lasts)
   }
 
-  Folded { derivative: stencil.derivative, shares, denominator }
-}
-
-fn scaled(shares: [Share], by: Int) -> List<Share> {
-  claim every values: List<Int>, index: Int {
-    total(result, values, index) == total(shares, values, index) * by
-  }
-
-  shares.map(share => Share { offset: share.offset, numerator: share.numerator.mul_int(by) })
+  Folded { derivative: stencil.derivative, shares, denominator: stencil.denominator }
 }
 
 // Keeps one share for each point, and none for a point whose weights add up to 0.

@@ -1,8 +1,9 @@
+import ../exact/stencils { Stencil }
 import ./ends { Ends }
 
 // Lists the weights by real point, as in "0: -2, 1: 2".
 fn folded(stencil: Stencil, points: Size, ends: Ends, index: Size) -> Text? {
-  found = try fold(stencil, Line { points, ends }, index)
+  found = try fold(Compound.of(stencil), Line { points, ends }, index)
   shares = found.shares.sorted_by(share => share.offset)
   shares.map(share => "{index + share.offset}: {found.weight(share)}").join(", ")
 }
@@ -38,7 +39,8 @@ test "the farthest offsets that there are can be folded" {
 test "a sum that's too long for a fraction still gets its nearest F64" {
   // The even offsets' weights add up to -7364915597898620/10779456355854705351.
   stencil = Stencil.derive(1, [-976, -914, 283, 517, 885])
-  found = fold(stencil, Line { points: 2, ends: :periodic }, 0) else panic("no end is open")
+  found =
+    fold(Compound.of(stencil), Line { points: 2, ends: :periodic }, 0) else panic("no end is open")
   expect found.shares.map(share => (share.offset, found.weight(share)))
     == [(0, -0.0006832362741464669), (1, 0.0006832362741464669)]
 }

@@ -1,6 +1,7 @@
 // Combines stencils into differential operators, which don't yet belong to any grid.
 
 import ../exact/stencils { Stencil, StencilRefusal }
+import ./compound { Compound }
 import ./grid { Axis }
 
 // A sum of terms, such as f_xx + f_yy - 0.5 f_xy.
@@ -12,9 +13,9 @@ internal type Term { internal readonly coefficient: F64, internal readonly facto
     every earlier in 0..later { @factors[earlier].axis != @factors[later].axis }
   }
 
-internal data Factor { axis: Axis, stencil: Stencil }
+internal data Factor { axis: Axis, stencil: Compound }
 
-internal fn Term.stencil_along(self, axis: Axis) -> Stencil? {
+internal fn Term.stencil_along(self, axis: Axis) -> Compound? {
   claim every factor in @factors {
     if factor.axis == axis { result == factor.stencil }
   }
@@ -41,10 +42,10 @@ pub spec fn Operator.acts_along(self, axis: Axis) -> Bool {
   }
 }
 
-internal fn Operator.stencils_along(self, axis: Axis) -> List<Stencil?> {
+internal fn Operator.stencils_along(self, axis: Axis) -> List<Compound?> {
   // A plan and its claims both start from this, so it mustn't lose a stencil or add one.
   claim result.size == @terms.size and every at, term in @terms {
-    every stencil: Stencil {
+    every stencil: Compound {
       (result[at] == stencil) == term.factors.has(Factor { axis, stencil })
     }
   }
@@ -62,10 +63,11 @@ pub SameAxisTwice is Shown {
 
 // Applies a stencil along one axis. Where it reaches past an open end, a boundary version takes its
 // place.
-pub fn Operator.along(axis: Axis, take stencil: Stencil) -> Operator {
+pub fn Operator.along(axis: Axis, stencil: Stencil) -> Operator {
   claim every order: Int { result.has_order(order) == (stencil.order() >= order) }
 
-  Operator { terms: [Term { coefficient: 1.0, factors: [Factor { axis, stencil }] }] }
+  factor = Factor { axis, stencil: Compound.of(stencil) }
+  Operator { terms: [Term { coefficient: 1.0, factors: [factor] }] }
 }
 
 // Leaves each value as it is. It's the f in a sum such as f + dt * f_xx.
@@ -78,7 +80,7 @@ pub fn Operator.laplacian(axes: [Axis], order: Int) -> Operator fails StencilRef
   claim if succeeds { result.has_order(order) }
 
   stencil = Stencil.central(2, order)
-  Operator { terms: axes.flat_map(axis => Operator.along(axis, copy stencil).terms) }
+  Operator { terms: axes.flat_map(axis => Operator.along(axis, stencil).terms) }
 }
 
 pub fn Operator.plus(self, other: Operator) -> Operator {

@@ -2,7 +2,7 @@
 
 part plan_laws, plan_rules, lemmas/plan_layout
 
-import ../exact/stencils { Stencil, StencilRefusal }
+import ../exact/stencils { StencilRefusal }
 import ./grid { Axis, Grid }
 import ./kernel
 import ./lemmas/rows as row_lemmas { columns_of_row, place_in_rows, rows_add_up }

@@ -1,6 +1,8 @@
 import random
+import ../exact/stencils { Stencil }
 import ./ends { Ends, open_ends }
 import ./grid { Span }
+import ./operator { Factor }
 
 fn span(points: Int, spacing: F64 = 1.0) -> Span {
   Span { start: 0.0, end: spacing * F64(points - 1), points }
@@ -21,8 +23,10 @@ fn plain_apply(operator: Operator, grid: Grid, values: [F64]) -> List<F64> {
   var total = List.filled(values.size, 0.0)
   for term in operator.terms {
     var field = copy values, divisor = 1.0
-    for factor in term.factors {
-      divisor *= plain_along(factor.axis, factor.stencil, grid, edit field)
+    for Factor { axis, stencil } in term.factors {
+      // No operator here has two stencils on one axis of a term, so the offsets say which it was.
+      own = Stencil.derive(stencil.derivative, stencil.taps.map(tap => Int(tap.offset)))
+      divisor *= plain_along(axis, own, grid, edit field)
     }
 
     for at, value in field { total[at] += term.coefficient * value / divisor }

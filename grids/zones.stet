@@ -1,7 +1,8 @@
 // Divides an axis into zones, within which all points use the same stencils. There's usually one
 // long zone in the middle, and one for each point that is near a boundary.
 
-import ../exact/stencils { Stencil, StencilRefusal }
+import ../exact/stencils { StencilRefusal }
+import ./compound { Compound }
 import ./ends { Line }
 import ./fitting { Fitted, fit }
 
@@ -24,11 +25,11 @@ pub spec fn cover(zones: [Zone], size: Int) -> Bool {
 
 // Whether each wanted stencil has one in `used` that stays on the line at `index`, is as accurate
 // and keeps the rules at the ends.
-pub spec fn are_safe_at(used: [Fitted?], wanted: [Stencil?], line: Line, index: Size) -> Bool {
+pub spec fn are_safe_at(used: [Fitted?], wanted: [Compound?], line: Line, index: Size) -> Bool {
   used.size == wanted.size and every term, own in wanted { stands_in(used[term], own, line, index) }
 }
 
-spec fn stands_in(used: Fitted?, wanted: Stencil?, line: Line, index: Size) -> Bool {
+spec fn stands_in(used: Fitted?, wanted: Compound?, line: Line, index: Size) -> Bool {
   own = wanted else return used is none
   used is some(fitted)
     and fitted.stands_in(own, line, index)
@@ -36,7 +37,7 @@ spec fn stands_in(used: Fitted?, wanted: Stencil?, line: Line, index: Size) -> B
 }
 
 // Whether `used` is the wanted stencils themselves.
-spec fn are_unchanged(used: [Fitted?], wanted: [Stencil?]) -> Bool {
+spec fn are_unchanged(used: [Fitted?], wanted: [Compound?]) -> Bool {
   used.size == wanted.size and every term, own in wanted {
     if own is some(stencil) {
       identical(used[term], Fitted.inside(stencil))
@@ -47,7 +48,7 @@ spec fn are_unchanged(used: [Fitted?], wanted: [Stencil?]) -> Bool {
 }
 
 // Whether `used` is just what `fit` gives there.
-spec fn are_chosen_at(used: [Fitted?], wanted: [Stencil?], line: Line, index: Size) -> Bool {
+spec fn are_chosen_at(used: [Fitted?], wanted: [Compound?], line: Line, index: Size) -> Bool {
   if wanted.all(own => own?.fits_at(index, line.points) else true) {
     return are_unchanged(used, wanted)
   }
@@ -57,19 +58,19 @@ spec fn are_chosen_at(used: [Fitted?], wanted: [Stencil?], line: Line, index: Si
     and identical(used, chosen)
 }
 
-pub spec fn Zone.serves(self, wanted: [Stencil?], line: Line, index: Size) -> Bool {
+pub spec fn Zone.serves(self, wanted: [Compound?], line: Line, index: Size) -> Bool {
   are_safe_at(@stencils, wanted, line, index) and are_chosen_at(@stencils, wanted, line, index)
 }
 
 // A boundary stencil takes one more point than its degree.
-pub spec fn is_long_enough(size: Int, wanted: [Stencil?]) -> Bool {
+pub spec fn is_long_enough(size: Int, wanted: [Compound?]) -> Bool {
   every own in wanted {
     if own is some(stencil) { size > stencil.degree }
   }
 }
 
 // Covers a line with zones, in order. `wanted` has each term's own stencil.
-internal fn divide(wanted: [Stencil?], line: Line) -> List<Zone> fails StencilRefusal {
+internal fn divide(wanted: [Compound?], line: Line) -> List<Zone> fails StencilRefusal {
   claim if succeeds { cover(result, line.points) }
   claim if succeeds {
     every zone in result {
@@ -101,7 +102,7 @@ internal fn divide(wanted: [Stencil?], line: Line) -> List<Zone> fails StencilRe
   zones
 }
 
-fn stencils_at(wanted: [Stencil?], line: Line, index: Size) -> List<Fitted?> fails StencilRefusal {
+fn stencils_at(wanted: [Compound?], line: Line, index: Size) -> List<Fitted?> fails StencilRefusal {
   require index < line.points
 
   claim if succeeds { are_safe_at(result, wanted, line, index) }

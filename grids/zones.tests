@@ -1,7 +1,9 @@
+import ../exact/stencils { Stencil }
 import ./ends { Ends, open_ends }
 
 fn bounds(wanted: [Stencil?], points: Size, ends: Ends = open_ends) -> List<(Int, Int)> {
-  divide(wanted, Line { points, ends }).map(zone => (zone.start, zone.end))
+  compounds = wanted.map(own => own.map(stencil => Compound.of(stencil)))
+  divide(compounds, Line { points, ends }).map(zone => (zone.start, zone.end))
 }
 
 test "the widest stencil decides where the middle zone is" {
@@ -19,9 +21,14 @@ test "a stencil with a long reach doesn't take a zone for each point" {
 test "each point's zone has the stencil for that point" {
   stencil = each(Stencil.central(2, 4), Stencil.backward(1, 3), Stencil.derive(1, [-4, 2, 7]))
   size = each(6..16)
-  zones = divide([stencil], Line { points: size })
+  zones = divide([Compound.of(stencil)], Line { points: size })
   for index in 0..size {
     [zone] = zones.filter(zone => zone.start <= index < zone.end) else panic("no single zone")
-    expect zone.stencils[0] == Fitted.inside(stencil.at(index, size))
+    expect zone.stencils[0]
+      == if stencil.fits_at(index, size) {
+        Fitted.inside(Compound.of(stencil))
+      } else {
+        Fitted.boundary(stencil.at(index, size))
+      }
   }
 }

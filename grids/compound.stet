@@ -1,0 +1,84 @@
+// All that one term of an operator does along one axis, as a single stencil.
+
+import big { Integer }
+import ../exact/exactness { Tap, common_denominator, factorial }
+import ../exact/stencils { Stencil, StencilRefusal, boundary_version }
+import ./ends { Ends, continued }
+
+// It's like a `Stencil`, but its numbers may be too long for one. Each weight is its tap's
+// numerator over the one denominator.
+internal type Compound {
+  internal readonly derivative: Size,
+  internal readonly degree: Int,
+  internal readonly taps: List<WideTap>,
+  internal readonly denominator: Integer,
+} where derivative <= degree < Int.max_value()
+
+Compound is Equal
+
+internal data WideTap { offset: i128, numerator: Integer }
+
+// The sum of numerator * continued value.
+pub spec fn applied(taps: [WideTap], values: [Int], ends: Ends, index: Int) -> Int {
+  taps.sum(tap => tap.numerator.value() * continued(values, ends, index + tap.offset))
+}
+
+// The sum of weight * continued value, times the common denominator.
+pub spec fn continued_total(taps: [Tap], values: [Int], ends: Ends, index: Int) -> Int {
+  last = taps.last() else return 0
+  rest = taps[..taps.size - 1]
+  continued_total(rest, values, ends, index) * last.weight.denominator
+    + continued(values, ends, index + last.offset) * last.weight.numerator
+      * common_denominator(rest)
+}
+
+// Whether it has the stencil's offsets and accuracy, and gives just what that does on any values.
+pub spec fn Compound.is_just(self, stencil: Stencil) -> Bool {
+  @derivative == stencil.derivative
+    and @degree == stencil.degree
+    and @taps.size == stencil.taps.size
+    and (every at, tap in @taps { tap.offset == stencil.taps[at].offset })
+    and @denominator.value() == common_denominator(stencil.taps)
+    and every values: List<Int>, ends: Ends, index: Int {
+      applied(@taps, values, ends, index) == continued_total(stencil.taps, values, ends, index)
+    }
+}
+
+internal fn Compound.of(stencil: Stencil) -> Compound {
+  claim result.is_just(stencil)
+
+  var taps = List<WideTap>(), denominator = Integer.from_int(1)
+  for Tap { offset, weight } in stencil.taps {
+    taps = scaled(taps, weight.denominator)
+    taps.push(WideTap { offset, numerator: denominator.mul_int(weight.numerator) })
+    denominator = denominator.mul_int(weight.denominator)
+  }
+
+  Compound { derivative: stencil.derivative, degree: stencil.degree, taps, denominator }
+}
+
+fn scaled(taps: [WideTap], by: Int) -> List<WideTap> {
+  taps.map(tap => WideTap { offset: tap.offset, numerator: tap.numerator.mul_int(by) })
+}
+
+internal fn Compound.order(self) -> Int { @degree - @derivative + 1 }
+
+// Whether every point that it reads from `index` is on a line of `size` points.
+internal fn Compound.fits_at(self, index: Size, size: Size) -> Bool {
+  claim result == every tap in @taps { 0 <= index + tap.offset < size }
+
+  @taps.all(tap => -index <= tap.offset < size - index)
+}
+
+// Returns what takes its place at `index`, if it reaches past an open end from there.
+internal fn Compound.boundary_version(self, index: Size, size: Size) -> Stencil
+    fails StencilRefusal {
+  require index < size
+
+  boundary_version(@derivative, @order(), index, size)
+}
+
+// Returns the nearest F64 to a tap's weight.
+internal fn Compound.weight(self, tap: WideTap) -> F64 {
+  tap.numerator.divide_to_float(@denominator) else panic("a stencil's weight is finite")
+}
