@@ -1,4 +1,5 @@
-// All that one term of an operator does along one axis, as a single stencil.
+// All that one term of an operator does along one axis, as a single stencil. That's one of the
+// caller's, or the product of several.
 
 import big { Integer }
 import ../exact/exactness { Tap, common_denominator, factorial }
@@ -59,6 +60,31 @@ internal fn Compound.of(stencil: Stencil) -> Compound {
 
 fn scaled(taps: [WideTap], by: Int) -> List<WideTap> {
   taps.map(tap => WideTap { offset: tap.offset, numerator: tap.numerator.mul_int(by) })
+}
+
+// Applies one to the other's result, on a line with no ends. Its offsets are all the sums of
+// theirs, in rising order, even those whose weight comes to 0.
+internal fn Compound.times(self, other: Compound) -> Compound {
+  var taps = List<WideTap>()
+  for outer in @taps {
+    for inner in other.taps {
+      add(edit taps, outer.offset + inner.offset, outer.numerator.mul(inner.numerator))
+    }
+  }
+
+  derivative = @derivative + other.derivative
+  degree = derivative + min(@order(), other.order()) - 1
+  Compound { derivative, degree, taps, denominator: @denominator.mul(other.denominator) }
+}
+
+// Keeps one tap for each offset, in rising order.
+fn add(edit taps: List<WideTap>, offset: i128, take numerator: Integer) {
+  at = taps.partition_point(tap => tap.offset < offset)
+  if at < taps.size and taps[at].offset == offset {
+    taps[at].numerator = taps[at].numerator.add(numerator)
+  } else {
+    taps.insert(at, WideTap { offset, numerator })
+  }
 }
 
 internal fn Compound.order(self) -> Int { @degree - @derivative + 1 }
