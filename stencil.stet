@@ -26,7 +26,6 @@ pub type Grid = grid.Grid
 pub type GridRefusal = grid.GridRefusal
 
 pub type Operator = operator.Operator
-pub type SameAxisTwice = operator.SameAxisTwice
 pub type Plan = plan.Plan
 pub type PlanRefusal = plan.PlanRefusal
 

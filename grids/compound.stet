@@ -104,7 +104,7 @@ internal fn Compound.boundary_version(self, index: Size, size: Size) -> Stencil
   boundary_version(@derivative, @order(), index, size)
 }
 
-// Returns the nearest F64 to a tap's weight.
-internal fn Compound.weight(self, tap: WideTap) -> F64 {
-  tap.numerator.divide_to_float(@denominator) else panic("a stencil's weight is finite")
+// Returns the nearest F64 to a weight. A long product's may be infinite, which a plan refuses.
+internal fn rounded(numerator: Integer, denominator: Integer) -> F64 {
+  numerator.divide_to_float(denominator) else F64(numerator.sign()) * F64.infinity()
 }

@@ -1,5 +1,7 @@
 // Lists the taps as a `Stencil` does, but with rounded weights.
-fn Compound.outline(self) -> Text { @taps.map(tap => "{tap.offset}: {@weight(tap)}").join(", ") }
+fn Compound.outline(self) -> Text {
+  @taps.map(tap => "{tap.offset}: {rounded(tap.numerator, @denominator)}").join(", ")
+}
 
 test "a stencil by itself keeps its weights and its order" {
   stencil = each(Stencil.central(2, 30), Stencil.derive(1, [517, -976, 283]), Stencil.central(0, 9))

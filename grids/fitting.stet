@@ -1,7 +1,7 @@
 // Chooses what one point of a line does with a stencil, by the rules at the line's ends.
 
 import ../exact/stencils { Stencil, StencilRefusal }
-import ./compound { Compound }
+import ./compound { Compound, rounded }
 import ./ends { Line }
 import ./folding { Folded, fold, reaches_past_open_end, stay_on }
 
@@ -79,7 +79,10 @@ internal fn Fitted.taps(self) -> List<RoundedTap> {
   match self {
     :inside(stencil) => stencil.taps
       .filter(tap => not tap.numerator.is_zero())
-      .map(tap => RoundedTap { offset: Int(tap.offset), weight: stencil.weight(tap) })
+      .map(tap => RoundedTap {
+        offset: Int(tap.offset),
+        weight: rounded(tap.numerator, stencil.denominator),
+      })
     :folded(folded) =>
       folded.shares.map(share => RoundedTap { offset: share.offset, weight: folded.weight(share) })
     :boundary(version) => version.taps

@@ -2,7 +2,7 @@
 // needs no ghost cells. The sums are exact, so weights that cancel leave nothing behind.
 
 import big { Integer }
-import ./compound { Compound, applied }
+import ./compound { Compound, applied, rounded }
 import ./ends { Line }
 
 // Each real point's weight is its share's numerator over the one denominator.
@@ -96,6 +96,4 @@ fn add(edit shares: List<Share>, offset: Int, weight: Integer, times: i128) {
 }
 
 // Returns the nearest F64 to a share's weight.
-internal fn Folded.weight(self, share: Share) -> F64 {
-  share.numerator.divide_to_float(@denominator) else panic("a folded weight is finite")
-}
+internal fn Folded.weight(self, share: Share) -> F64 { rounded(share.numerator, @denominator) }

@@ -53,14 +53,6 @@ internal fn Operator.stencils_along(self, axis: Axis) -> List<Compound?> {
   @terms.map(term => term.stencil_along(axis))
 }
 
-pub data SameAxisTwice { axis: Axis }
-
-pub SameAxisTwice is Shown {
-  fn text(self) -> Text {
-    "both operators act along {@axis.name}, so derive one stencil for the higher derivative"
-  }
-}
-
 // Applies a stencil along one axis. Where it reaches past an open end, a boundary version takes its
 // place.
 pub fn Operator.along(axis: Axis, stencil: Stencil) -> Operator {
@@ -101,29 +93,37 @@ pub fn Operator.scaled(self, by: F64) -> Operator {
   }
 }
 
-// Applies one operator to the other's result, which gives mixed derivatives such as f_xy. They
-// can't share an axis, since a stencil that's applied twice loses order near a boundary.
-pub fn Operator.times(self, other: Operator) -> Operator fails SameAxisTwice {
+// Applies one operator to the other's result, as in f_xy or the biharmonic. Stencils that share an
+// axis become one, with a boundary version of its own, since one that's applied twice loses order
+// near a boundary.
+pub fn Operator.times(self, other: Operator) -> Operator {
   claim every order: Int {
-    if succeeds and @has_order(order) and other.has_order(order) { result.has_order(order) }
+    if @has_order(order) and other.has_order(order) { result.has_order(order) }
   }
 
-  claim fails == any axis: Axis { @acts_along(axis) and other.acts_along(axis) }
-  claim if succeeds { result.terms.size == @terms.size * other.terms.size }
+  claim result.terms.size == @terms.size * other.terms.size
 
   var terms = List<Term>()
   for left in @terms {
-    for right in other.terms {
-      for factor in right.factors {
-        if left.stencil_along(factor.axis) is not none { fail SameAxisTwice { axis: factor.axis } }
-      }
-
-      coefficient = product(left.coefficient, right.coefficient)
-      terms.push(Term { coefficient, factors: left.factors + right.factors })
-    }
+    for right in other.terms { terms.push(left.times(right)) }
   }
 
   Operator { terms }
+}
+
+fn Term.times(self, other: Term) -> Term {
+  var factors = List<Factor>()
+  for axis in Axis.all {
+    if both(@stencil_along(axis), other.stencil_along(axis)) is some(stencil) {
+      factors.push(Factor { axis, stencil })
+    }
+  }
+
+  Term { coefficient: product(@coefficient, other.coefficient), factors }
+}
+
+fn both(left: Compound?, right: Compound?) -> Compound? {
+  if left is some(one) and right is some(other) { one.times(other) } else { left else right }
 }
 
 // Multiplies two coefficients. An underflow would pass for a true 0, or hide its lost digits if it

@@ -1,3 +1,9 @@
+import math { pi }
+import ./convergence { Convergence }
+import ./ends { Ends }
+import ./grid { Grid, Point, Span }
+import ./plan { Plan }
+
 fn slope(axis: Axis, order: Int) -> Operator { Operator.along(axis, Stencil.central(1, order)) }
 
 fn Operator.outline(self) -> List<Text> {
@@ -17,6 +23,86 @@ test "an operator promises the lowest order of its stencils" {
   expect Operator.identity().order() is none
 }
 
-test "a product can't use an axis twice" {
-  expect Operator.laplacian([:x, :y], 2).times(slope(:y, 2)) fails SameAxisTwice { axis: :y }
+fn along_x(stencil: Stencil) -> Operator { Operator.along(:x, stencil) }
+fn laplacian(order: Int) -> Operator { Operator.laplacian([:x, :y], order) }
+fn squared(operator: Operator) -> Operator { operator.times(operator) }
+fn span(end: F64, points: Int) -> Span { Span { start: 0.0, end, points } }
+fn torus(side: Span) -> Grid { Grid.plane(side, side, :periodic, :periodic) }
+
+fn are_near(found: [F64], expected: [F64]) -> Bool {
+  found.size == expected.size
+    and every at in 0..found.size { (found[at] - expected[at]).abs() < 1e-12 }
+}
+
+// Whether a single 1 on a torus spreads to these values: at its own point, one step away, one step
+// along each axis, and two steps away.
+fn spreads_as(operator: Operator, rings: [F64; 4]) -> Bool {
+  grid = torus(span(8.0, 8))
+  places: List<List<(Int, Int)>> = [
+    [(0, 0)],
+    [(1, 0), (7, 0), (0, 1), (0, 7)],
+    [(1, 1), (7, 1), (1, 7), (7, 7)],
+    [(2, 0), (6, 0), (0, 2), (0, 6)],
+  ]
+
+  var expected = List.filled(64, 0.0)
+  for ring, value in rings {
+    for (i, j) in places[ring] { expected[grid.index(i, j)] = value }
+  }
+
+  are_near(Plan(operator, grid).apply([1.0] + List.filled(63, 0.0)), expected)
+}
+
+test "the Laplacian times itself is the biharmonic" {
+  biharmonic = squared(laplacian(2))
+  expect biharmonic.order() == 2 and spreads_as(biharmonic, [20.0, -8.0, 2.0, 1.0])
+
+  grid = Grid.plane(span(8.0, 9), span(8.0, 9))
+  values = grid.sample(p => p.x.powi(4) + (p.x * p.y).powi(2))
+  expect are_near(Plan(biharmonic, grid).apply(values), List.filled(81, 32.0))
+}
+
+test "a heat step times itself takes two steps" {
+  step = Operator.identity().plus(laplacian(2).scaled(0.1))
+  expect spreads_as(squared(step), [0.4, 0.12, 0.02, 0.01])
+}
+
+// Whether it gives this on two rows that are the same, where x runs from 0 to 4.
+fn gives(operator: Operator, ends: Ends, row: [F64], expected: [F64]) -> Bool {
+  grid = Grid.plane(span(4.0, row.size), span(1.0, 2), ends)
+  are_near(Plan(operator, grid).apply(row + row), expected + expected)
+}
+
+test "a product is built from the stencils that were given" {
+  (forward, backward) = (along_x(Stencil.forward(1, 1)), along_x(Stencil.backward(1, 1)))
+  row = [1.0, 2.0, 4.0, 8.0]
+  expect gives(forward.times(backward), :periodic, row, [8.0, 1.0, 2.0, -11.0])
+  expect gives(backward.times(forward), :periodic, row, [8.0, 1.0, 2.0, -11.0])
+  expect gives(squared(forward), :periodic, row, [1.0, 2.0, -11.0, 8.0])
+  expect gives(squared(slope(:x, 2)), :periodic, row, [1.5, 3.0, -1.5, -3.0])
+}
+
+test "a product can be multiplied again" {
+  curvature = along_x(Stencil.central(2, 2))
+  expect gives(
+    squared(curvature).times(curvature),
+    :periodic,
+    [0.0, 0.0, 0.0, 1.0, 0.0, 0.0, 0.0, 0.0],
+    [64.0, -384.0, 960.0, -1280.0, 960.0, -384.0, 64.0, 0.0],
+  )
+}
+
+fn ripple(p: Point) -> F64 { (2.0 * pi * p.x + 0.7).sin() * (2.0 * pi * p.y).cos() }
+
+test "a product reaches the lower of its two orders" {
+  (order, errors) = each((4, [3.24, 0.204, 0.0129, 0.0008]), (2, [81.0, 20.0, 5.01, 1.25]))
+  report = Convergence.measure(
+    laplacian(4).times(laplacian(order)),
+    torus(span(1.0, 16)),
+    ripple,
+    p => 64.0 * pi.powi(4) * ripple(p),
+  )
+
+  expect report.promised == order and report.verdict == :reached
+  for at, level in report.levels { expect (level.error / errors[at] - 1.0).abs() < 0.03 }
 }

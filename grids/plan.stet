@@ -225,7 +225,7 @@ fn spread(loads: [Load], zone: Zone, term: Size, axis: Axis, grid: Grid) -> List
   scale = in_range(grid.spacing(axis).powi(stencil.derivative()))
   var spread_out = List<Load>()
   for tap in stencil.taps() {
-    weight = in_range(tap.weight / scale)
+    weight = in_range(in_range(tap.weight) / scale)
     for load in loads {
       distance = load.distance + tap.offset * grid.stride(axis)
       spread_out.push(Load { distance, weight: in_range(load.weight * weight) })
