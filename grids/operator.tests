@@ -106,3 +106,79 @@ test "a product reaches the lower of its two orders" {
   expect report.promised == order and report.verdict == :reached
   for at, level in report.levels { expect (level.error / errors[at] - 1.0).abs() < 0.03 }
 }
+
+fn growth(p: Point) -> F64 { (3.0 * p.x - 2.0 * p.y).exp() }
+
+// Two plans in a row wouldn't: the second divides the first's error at an end by the spacing.
+test "a product keeps its order at open ends" {
+  (operator, factor) = each(
+    (squared(laplacian(2)), 169.0),
+    (squared(slope(:x, 2)), 9.0),
+    (slope(:x, 4).times(laplacian(4)), 39.0),
+    (along_x(Stencil.forward(1, 3)).times(along_x(Stencil.derive(1, [-3, -1, 0]))), 9.0),
+  )
+
+  grid = Grid.plane(span(1.0, 13), span(1.0, 13))
+  report = Convergence.measure(operator, grid, growth, p => factor * growth(p))
+  expect report.verdict == :reached
+}
+
+// This continues smoothly past an even start and an odd end.
+fn bend(p: Point) -> F64 { (1.5 * pi * p.x).cos() * (1.5 * pi * p.y).cos() }
+
+test "a product keeps its order at walls" {
+  (order, rate) = (each(2, 4), (1.5 * pi).powi(2))
+  (operator, factor) =
+    each((squared(laplacian(order)), 4.0 * rate * rate), (squared(slope(:x, order)), -rate))
+  grid = Grid.plane(span(1.0, 9), span(1.0, 9), :bounded(:even, :odd), :bounded(:even, :odd))
+  expect Convergence.measure(operator, grid, bend, p => factor * bend(p)).verdict == :reached
+}
+
+test "at an end, the rules apply to the whole product" {
+  // The values continue as 4, 2, then 1, 2, 4, 8, 16, and then 24, 28.
+  row = [1.0, 2.0, 4.0, 8.0, 16.0]
+  expect gives(squared(slope(:x, 2)), :bounded(:even, :odd), row, [1.5, 1.5, 2.25, 2.5, 0.0])
+
+  // All but the middle point get the second derivative at order 2, on four points in a row.
+  expect gives(squared(slope(:x, 2)), :bounded(:open, :open), row, [0.0, 1.0, 2.25, 4.0, 6.0])
+}
+
+test "a grid that can't keep a product's order is refused, though each factor fits" {
+  expect Plan(squared(laplacian(2)), Grid.plane(span(1.0, 6), span(1.0, 6))) succeeds
+  expect Plan(squared(laplacian(2)), Grid.plane(span(1.0, 6), span(1.0, 5))) fails :boundary(
+    :y, :too_few_points,
+  )
+}
+
+test "a NaN doesn't spread to a point where a product's weights on it cancel" {
+  // These two have weights at -1 and 1, and so each path from 0 back to 0 cancels the other.
+  operator = slope(:x, 2).times(along_x(Stencil.derive(0, [-1, 1])))
+  grid = Grid.plane(span(8.0, 8), span(1.0, 2), :periodic)
+  var values = List.filled(16, 0.0)
+  values[4] = F64.nan()
+  expect "{Plan(operator, grid).apply(values)[..8]}" == "[0, 0, NaN, 0, 0, 0, NaN, 0]"
+}
+
+test "a product whose fractions or offsets don't fit in 64 bits is still applied" {
+  wide = along_x(each(Stencil.central(2, 40), Stencil.derive(1, [0, Int.max_value()])))
+  grid = Grid.plane(span(9.0, 9), span(1.0, 2), :periodic)
+  (plan, values) = (Plan(wide, copy grid), grid.sample(p => (p.x * p.x).sin()))
+  twice = plan.apply(plan.apply(values))
+  found = Plan(squared(wide), grid).apply(values)
+  for at, value in twice { expect (found[at] - value).abs() < 1e-12 * value.abs() }
+}
+
+fn power(operator: Operator, count: Int) -> Operator {
+  var result = Operator.identity()
+  for _ in 0..count { result = result.times(operator) }
+  result
+}
+
+test "a product's weight that an F64 can't hold is refused" {
+  // The weights are about 2^1200, and then about 2^-1054, which the spacing would scale back up.
+  far = 1 << 60
+  (stencil, count, end) =
+    each((Stencil.derive(0, [far, far + 1]), 20, 1.0), (Stencil.derive(1, [0, 4 * far]), 17, 1e-9))
+  grid = Grid.plane(span(end, 101), span(1.0, 2), :periodic)
+  expect Plan(power(along_x(stencil), count), grid) fails :weight_out_of_range
+}

@@ -211,6 +211,40 @@ test "any operator agrees with the plain version, whatever lies past the ends" (
   expect agrees_on(noise(grid.size, seed).map(value => (64.0 * value).round()), operator, grid)
 }
 
+// A drawn stencil reads at most 6 steps away, so a product's reads at most 12.
+test "away from the ends, any product gives what one operator and then the other does" (
+  first: DrawnTerms,
+  second: DrawnTerms,
+  is_box: Bool,
+  rules: [Ends; 2],
+  extra: Small,
+  seed: u64,
+) {
+  set_time_limit(120s)
+
+  (inner, outer) = (drawn_operator(first, is_box), drawn_operator(second, is_box))
+  x = span(extra + (if rules[0] is :periodic { 2 } else { 25 }), 0.5)
+  y = span(if rules[1] is :periodic { 5 } else { 25 }, -1.5)
+  grid = if is_box {
+    Grid.box(x, y, span(2, 0.75), rules[0], rules[1], :periodic)
+  } else {
+    Grid.plane(x, y, rules[0], rules[1])
+  }
+
+  values = noise(grid.size, seed)
+  (before, after) = (Plan(inner, copy grid), Plan(outer, copy grid))
+  expected = after.apply(before.apply(values))
+  found = Plan(outer.times(inner), copy grid).apply(values)
+  for at, value in found {
+    (i, j) = (at % x.points, at / x.points % y.points)
+    is_away = (rules[0] is :periodic or 12 <= i < x.points - 12)
+      and (rules[1] is :periodic or 12 <= j < y.points - 12)
+    if is_away {
+      expect (value - expected[at]).abs() <= 1e-14 * before.gain * after.gain
+    }
+  }
+}
+
 test "any operator gives a plain loop's bits around values that aren't finite" (
   terms: DrawnTerms,
   width: Width,
