@@ -1,12 +1,14 @@
 // Applies drawn operators to drawn grids, with real vectors and cores, and expects the model's bits
 // at every point. Most grids have some values that aren't finite. A seed repeats its case, which is
-// tried with open ends and then with drawn ones.
+// tried with open ends and then with drawn ones. With the argument `products`, it draws terms that
+// have several stencils along one axis.
 
 import random { Rng }
 import stencil { Axis, End, Ends, Grid, Operator, Plan, Span, Stencil }
 import ./model { Term }
 
 const small_cases = 12_000
+const product_cases = 1500
 const tiled_cases = 9
 
 fn between(edit rng: Rng, low: Int, high: Int) -> Int { low + rng.below(high - low + 1) }
@@ -27,16 +29,16 @@ fn any_stencil(edit rng: Rng, max_order: Int) -> Stencil {
 }
 
 fn term_along(axis: Axis, take stencil: Stencil, coefficient: F64) -> Term {
-  var stencils: List<Stencil?> = [none, none, none]
-  stencils[Int(axis)] = stencil
+  var stencils: List<List<Stencil>> = [[], [], []]
+  stencils[Int(axis)].push(stencil)
   Term { coefficient, stencils }
 }
 
 fn any_term(edit rng: Rng, axes: [Axis]) -> Term {
-  var stencils: List<Stencil?> = [none, none, none], max_order = 10
+  var stencils: List<List<Stencil>> = [[], [], []], max_order = 10
   for axis in axes {
     if rng.below(2) == 0 { continue }
-    stencils[Int(axis)] = any_stencil(edit rng, max_order)
+    stencils[Int(axis)].push(any_stencil(edit rng, max_order))
     max_order /= 2
   }
 
@@ -96,7 +98,7 @@ fn any_values(edit rng: Rng, size: Size) -> List<F64> {
 fn operator_of(terms: [Term]) -> Operator {
   var product = Operator.identity().scaled(terms[0].coefficient)
   for at, own in terms[0].stencils {
-    if own is some(stencil) {
+    for stencil in own {
       product = product.times(Operator.along(Axis.all[at], stencil))
     }
   }
@@ -142,6 +144,19 @@ fn compare_small(seed: Size) -> Int {
   compare_both("small case {seed}", edit rng, terms, grid)
 }
 
+// Each term gets one or two more stencils along a drawn axis, which often has one already.
+fn compare_product(seed: Size) -> Int {
+  var rng = random.new(u64(seed))
+  grid = any_grid(edit rng)
+  var terms = any_terms(edit rng, grid.axes())
+  for edit term in terms {
+    axis = rng.below(grid.axes().size)
+    for _ in 0..=rng.below(2) { term.stencils[axis].push(any_stencil(edit rng, 4)) }
+  }
+
+  compare_both("product case {seed}", edit rng, terms, grid)
+}
+
 // plan.tests checks that a box this large is tiled if its points read more than one layer.
 fn compare_tiled(seed: Size) -> Int {
   var rng = random.new(u64(seed))
@@ -153,12 +168,21 @@ fn compare_tiled(seed: Size) -> Int {
   compare_both("tiled case {seed}", edit rng, terms, grid)
 }
 
-fn main() {
+fn compare_all<E>(kind: Str, cases: Size, compare_one: fn(Size) -> Int fails E) fails E {
   var applied = 0
-  for seed in 0..small_cases { applied += compare_small(seed) }
+  for seed in 0..cases { applied += compare_one(seed) }
 
-  Console.print("{applied} of {2 * small_cases} small cases were applied, and the rest refused")
-  if not (small_cases < applied < 2 * small_cases) { panic("the cases are too one-sided") }
+  Console.print("{applied} of {2 * cases} {kind} cases were applied, and the rest refused")
+  if not (cases < applied < 2 * cases) { panic("the {kind} cases are too one-sided") }
+}
+
+fn main() {
+  if Env.args().any(arg => arg == "products") {
+    compare_all("product", product_cases, compare_product)
+    return
+  }
+
+  compare_all("small", small_cases, compare_small)
   for seed in 0..tiled_cases {
     if compare_tiled(seed) != 2 { panic("tiled case {seed} was refused") }
   }

@@ -1,12 +1,12 @@
 // A slow model of a plan, which knows nothing of zones, strips or schedules. It follows each offset
-// past the ends one mirroring at a time, asks `Stencil.at` where that meets an open end, and finds
-// each neighbor by its column, row and layer.
+// past the ends one mirroring at a time, takes a boundary version where that meets an open end, and
+// finds each neighbor by its column, row and layer.
 
 import big { Integer }
-import stencil { Axis, Ends, Grid, Stencil, StencilRefusal }
+import stencil { Axis, Ends, Grid, Stencil, StencilRefusal, Tap }
 
-// A coefficient, and the stencil along each of x, y and z.
-pub data Term { coefficient: F64, stencils: List<Stencil?> }
+// A coefficient, and the stencils along each of x, y and z.
+pub data Term { coefficient: F64, stencils: List<List<Stencil>> }
 
 // Offsets are along z, y and x, so that they sort as the grid's list does.
 data Neighbor { offsets: (Int, Int, Int), weight: F64 }
@@ -42,25 +42,52 @@ fn line(axis: Axis, terms: [Term], grid: Grid) -> List<List<Taps>> fails Stencil
 }
 
 fn taps_at(axis: Axis, index: Size, term: Term, grid: Grid) -> Taps fails StencilRefusal {
-  own = term.stencils[Int(axis)] else return [(0, 1.0)]
-  scale = grid.spacing(axis).powi(own.derivative)
+  own = term.stencils[Int(axis)]
+  if own.is_empty() { return [(0, 1.0)] }
+  scale = grid.spacing(axis).powi(own.sum(stencil => stencil.derivative))
   if continued_taps(own, index, grid.points(axis), grid.ends(axis)) is some(continued) {
     return continued.map(((offset, weight)) => (offset, weight / scale))
   }
 
-  taps = own.at(index, grid.points(axis)).taps.filter(tap => tap.weight.numerator != 0)
+  version = boundary_version(own, index, grid.points(axis))
+  taps = version.taps.filter(tap => tap.weight.numerator != 0)
   taps.map(tap => (tap.offset, tap.weight.to_float() / scale))
 }
 
-// Adds up the exact weights on each real point. Returns none if an offset is past an open end.
-fn continued_taps(own: Stencil, index: Size, points: Size, ends: Ends) -> Taps? {
-  var bottom = Integer.from_int(1), tops = Map<Int, Integer>()
-  for tap in own.taps { bottom = bottom.mul_int(tap.weight.denominator) }
-  for tap in own.taps {
-    rest = bottom.div_rem_floor(Integer.from_int(tap.weight.denominator)) else panic("it isn't 0")
-    for (point, times) in try made_of(index + tap.offset, points, ends) {
+// A product's is for all its derivatives at once, at its lowest order, and as centered as fits.
+fn boundary_version(own: [Stencil], index: Size, points: Size) -> Stencil fails StencilRefusal {
+  if own is [only] { return only.at(index, points) }
+
+  derivative = own.sum(stencil => stencil.derivative)
+  order = own.map(stencil => stencil.order()).min() else panic("it has stencils")
+  count = if derivative == 0 { 1 } else { derivative + order }
+  if count > points { fail StencilRefusal.too_few_points }
+  first = (index - (count - 1) / 2).clamp(0, points - count)
+  Stencil.derive(derivative, List.filled_by(count, step => first + step - index))
+}
+
+// Takes one tap of each stencil in every way, and adds up the exact weights on each real point.
+// Returns none if any of those paths ends past an open end.
+fn continued_taps(own: [Stencil], index: Size, points: Size, ends: Ends) -> Taps? {
+  var paths: List<(Int, Integer)> = [(index, Integer.from_int(1))], bottom = Integer.from_int(1)
+  for stencil in own {
+    var common = Integer.from_int(1), longer = List<(Int, Integer)>()
+    for tap in stencil.taps { common = common.mul_int(tap.weight.denominator) }
+    for Tap { offset, weight } in stencil.taps {
+      rest = common.div_rem_floor(Integer.from_int(weight.denominator)) else panic("it isn't 0")
+      for (position, top) in paths {
+        longer.push((position + offset, top.mul(rest.quotient).mul_int(weight.numerator)))
+      }
+    }
+
+    (paths, bottom) = (longer, bottom.mul(common))
+  }
+
+  var tops = Map<Int, Integer>()
+  for (position, weight) in paths {
+    for (point, times) in try made_of(position, points, ends) {
       edit top = tops.get_or_insert(point, Integer.from_int(0))
-      top = top.add(rest.quotient.mul_int(tap.weight.numerator).mul_int(times))
+      top = top.add(weight.mul_int(times))
     }
   }
 
