@@ -37,6 +37,7 @@ The rest:
 - An offset whose weight is 0 still counts as landing past an open end. Each of an operator's stencils is judged by itself, so at one point some may be mirrored while others take their boundary versions.
 - In each term of a product, the stencils that share an axis become one stencil, and the rules for ends apply to that one. Its offsets are all the sums of theirs, and its order is the lowest of theirs, even if it happens to do better. So near an end a product may differ from two plans in a row, which can lose order there (rule 4).
 - A product's weights along an axis are exact, at any size, and are never refused as an overflow. Its boundary version is an ordinary stencil, so a plan can still be refused if that overflows.
+- If two operators share an axis, their product adds up the coefficients of terms that have the same stencils and the same sign.
 - Weights that wrapping or mirroring puts on one point are added up exactly, at any size, and then rounded to an F64 once. That sum is never refused as an overflow.
 - A plan is refused if a weight, once scaled by its coefficient and spacing, is too large or too small for a normal F64. So is one where a step on the way was, such as a power of the spacing, a product's weight at a spacing of 1, or a coefficient in `scaled` or `times`.
 - A weight of 0 isn't applied, so a NaN under it doesn't spread.

@@ -101,14 +101,40 @@ pub fn Operator.times(self, other: Operator) -> Operator {
     if @has_order(order) and other.has_order(order) { result.has_order(order) }
   }
 
-  claim result.terms.size == @terms.size * other.terms.size
+  claim if not @shares_axis(other) { result.terms.size == @terms.size * other.terms.size }
 
+  // Like terms are collected, or ten heat steps would have 3^10. Across different axes there's
+  // little to collect, and it would change the last bits of results that callers already have.
+  collects = @shares_axis(other)
   var terms = List<Term>()
   for left in @terms {
-    for right in other.terms { terms.push(left.times(right)) }
+    for right in other.terms {
+      term = left.times(right)
+      if collects and terms.find_where(earlier => earlier.is_like(term)) is some(at) {
+        terms[at].coefficient += term.coefficient
+      } else {
+        terms.push(term)
+      }
+    }
   }
 
   Operator { terms }
+}
+
+fn Operator.shares_axis(self, other: Operator) -> Bool {
+  claim result == any axis: Axis { @acts_along(axis) and other.acts_along(axis) }
+
+  Axis.all.any(axis => @has_stencil_along(axis) and other.has_stencil_along(axis))
+}
+
+fn Operator.has_stencil_along(self, axis: Axis) -> Bool {
+  @terms.any(term => term.stencil_along(axis) is not none)
+}
+
+// Terms with opposite signs stay apart. If they canceled here, the checker wouldn't know how much
+// rounding was left behind.
+fn Term.is_like(self, other: Term) -> Bool {
+  (@coefficient < 0.0) == (other.coefficient < 0.0) and @factors == other.factors
 }
 
 fn Term.times(self, other: Term) -> Term {

@@ -182,3 +182,35 @@ test "a product's weight that an F64 can't hold is refused" {
   grid = Grid.plane(span(end, 101), span(1.0, 2), :periodic)
   expect Plan(power(along_x(stencil), count), grid) fails :weight_out_of_range
 }
+
+test "a product collects its like terms, so that many steps in one stay cheap" {
+  expect squared(laplacian(2)).outline() == ["1x", "2xy", "1y"]
+
+  (step, grid) = (Operator.identity().plus(laplacian(2).scaled(0.1)), torus(span(6.0, 6)))
+  expect power(step, 10).terms.size == 66
+
+  values = grid.sample(p => (p.x * p.x + p.y).sin())
+  var expected = copy values
+  for _ in 0..10 { expected = Plan(step, copy grid).apply(expected) }
+  expect are_near(Plan(power(step, 10), grid).apply(values), expected)
+}
+
+test "terms that differ in a stencil or an order aren't collected, nor any across different axes" {
+  (forward, backward) = (along_x(Stencil.forward(1, 2)), along_x(Stencil.backward(1, 2)))
+  expect forward.plus(backward).times(forward).outline() == ["1x", "1x"]
+  expect along_x(Stencil.central(0, 8)).plus(along_x(Stencil.central(0, 1))).times(forward).order()
+    == 1
+  expect forward.plus(forward).times(slope(:y, 2)).outline() == ["1xy", "1xy"]
+}
+
+test "what's left of a product's terms that cancel is taken for rounding" {
+  nothing = slope(:x, 2).scaled(0.1).plus(slope(:x, 2).scaled(0.2)).minus(slope(:x, 2).scaled(0.3))
+  report = Convergence.measure(nothing.times(slope(:x, 2)), torus(span(1.0, 8)), ripple, _ => 0.0)
+  expect report.verdict == :lost_in_rounding
+}
+
+test "a coefficient that underflows is refused, though it's collected with a sound one" {
+  tiny = slope(:x, 2).scaled(1e-170)
+  sum = each(tiny.plus(slope(:x, 2)), slope(:x, 2).plus(tiny))
+  expect Plan(sum.times(tiny), torus(span(1.0, 8))) fails :weight_out_of_range
+}
