@@ -49,7 +49,12 @@ internal fn Compound.of(stencil: Stencil) -> Compound {
   claim result.is_just(stencil)
 
   var taps = List<WideTap>(), denominator = Integer.from_int(1)
-  for Tap { offset, weight } in stencil.taps {
+  for at, Tap { offset, weight } in stencil.taps {
+    invariant denominator.value() == common_denominator(stencil.taps[..at])
+    invariant every values: List<Int>, ends: Ends, index: Int {
+      applied(taps, values, ends, index) == continued_total(stencil.taps[..at], values, ends, index)
+    }
+
     taps = scaled(taps, weight.denominator)
     taps.push(WideTap { offset, numerator: denominator.mul_int(weight.numerator) })
     denominator = denominator.mul_int(weight.denominator)
@@ -59,6 +64,10 @@ internal fn Compound.of(stencil: Stencil) -> Compound {
 }
 
 fn scaled(taps: [WideTap], by: Int) -> List<WideTap> {
+  claim every values: List<Int>, ends: Ends, index: Int {
+    applied(result, values, ends, index) == applied(taps, values, ends, index) * by
+  }
+
   taps.map(tap => WideTap { offset: tap.offset, numerator: tap.numerator.mul_int(by) })
 }
 
@@ -102,6 +111,15 @@ internal fn Compound.boundary_version(self, index: Size, size: Size) -> Stencil
   require index < size
 
   boundary_version(@derivative, @order(), index, size)
+}
+
+// A stencil by itself gets the boundary version that a caller gets from `Stencil.at`.
+pub proof fn agrees_with_at(compound: Compound, stencil: Stencil, index: Size, size: Size) {
+  require compound.is_just(stencil), index < size, not compound.fits_at(index, size)
+
+  claim if compound.boundary_version(index, size) returns version {
+    stencil.at(index, size) returns same and identical(version, same)
+  }
 }
 
 // Returns the nearest F64 to a weight. A long product's may be infinite, which a plan refuses.

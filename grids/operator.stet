@@ -57,6 +57,10 @@ internal fn Operator.stencils_along(self, axis: Axis) -> List<Compound?> {
 // place.
 pub fn Operator.along(axis: Axis, stencil: Stencil) -> Operator {
   claim every order: Int { result.has_order(order) == (stencil.order() >= order) }
+  claim result.terms is [term]
+    and term.factors is [only]
+    and only.axis == axis
+    and only.stencil.is_just(stencil)
 
   factor = Factor { axis, stencil: Compound.of(stencil) }
   Operator { terms: [Term { coefficient: 1.0, factors: [factor] }] }
@@ -138,6 +142,10 @@ fn Term.is_like(self, other: Term) -> Bool {
 }
 
 fn Term.times(self, other: Term) -> Term {
+  claim every order: Int {
+    result.has_order(order) == (@has_order(order) and other.has_order(order))
+  }
+
   var factors = List<Factor>()
   for axis in Axis.all {
     if both(@stencil_along(axis), other.stencil_along(axis)) is some(stencil) {
