@@ -71,14 +71,60 @@ fn scaled(taps: [WideTap], by: Int) -> List<WideTap> {
   taps.map(tap => WideTap { offset: tap.offset, numerator: tap.numerator.mul_int(by) })
 }
 
+// What `outer` gives on the results of `inner`, which it also takes past the ends.
+pub spec fn applied_in_turn(
+  outer: [WideTap],
+  inner: [WideTap],
+  values: [Int],
+  ends: Ends,
+  index: Int,
+) -> Int {
+  outer.sum(tap => tap.numerator.value() * applied(inner, values, ends, index + tap.offset))
+}
+
+pub spec fn has_offset(taps: [WideTap], offset: Int) -> Bool {
+  any tap in taps { tap.offset == offset }
+}
+
+pub spec fn are_rising(taps: [WideTap]) -> Bool {
+  every later in 0..taps.size {
+    every earlier in 0..later { taps[earlier].offset < taps[later].offset }
+  }
+}
+
+// Whether, on any values, it gives just what `inner` and then `outer` do, and reaches no farther.
+pub spec fn Compound.is_product_of(self, outer: Compound, inner: Compound) -> Bool {
+  @derivative == outer.derivative + inner.derivative
+    and @order() == min(outer.order(), inner.order())
+    and @denominator.value() == outer.denominator.value() * inner.denominator.value()
+    and are_rising(@taps)
+    and (every tap in @taps {
+      any step in outer.taps { has_offset(inner.taps, tap.offset - step.offset) }
+    })
+    and every values: List<Int>, ends: Ends, index: Int {
+      applied(@taps, values, ends, index)
+        == applied_in_turn(outer.taps, inner.taps, values, ends, index)
+    }
+}
+
 // Applies one to the other's result, on a line with no ends. Its offsets are all the sums of
 // theirs, in rising order, even those whose weight comes to 0.
 internal fn Compound.times(self, other: Compound) -> Compound {
+  claim result.is_product_of(self, other)
+
   var taps = List<WideTap>()
-  for outer in @taps {
-    for inner in other.taps {
-      add(edit taps, outer.offset + inner.offset, outer.numerator.mul(inner.numerator))
+  for at, step in @taps {
+    invariant are_rising(taps)
+    invariant every tap in taps {
+      any done in @taps { has_offset(other.taps, tap.offset - done.offset) }
     }
+
+    invariant every values: List<Int>, ends: Ends, index: Int {
+      applied(taps, values, ends, index)
+        == applied_in_turn(@taps[..at], other.taps, values, ends, index)
+    }
+
+    add_shifted(edit taps, other.taps, step)
   }
 
   derivative = @derivative + other.derivative
@@ -86,8 +132,36 @@ internal fn Compound.times(self, other: Compound) -> Compound {
   Compound { derivative, degree, taps, denominator: @denominator.mul(other.denominator) }
 }
 
-// Keeps one tap for each offset, in rising order.
+// Adds `inner`, moved to the offset of `step` and multiplied by its numerator.
+fn add_shifted(edit taps: List<WideTap>, inner: [WideTap], step: WideTap) {
+  proved require are_rising(taps)
+  claim are_rising(taps)
+  claim every tap in taps {
+    has_offset(old taps, tap.offset) or has_offset(inner, tap.offset - step.offset)
+  }
+
+  claim every values: List<Int>, ends: Ends, index: Int {
+    applied(taps, values, ends, index)
+      == applied(old taps, values, ends, index)
+        + step.numerator.value() * applied(inner, values, ends, index + step.offset)
+  }
+
+  for tap in inner {
+    add(edit taps, step.offset + tap.offset, step.numerator.mul(tap.numerator))
+  }
+}
+
+// Keeps one tap for each offset.
 fn add(edit taps: List<WideTap>, offset: i128, take numerator: Integer) {
+  proved require are_rising(taps)
+  claim are_rising(taps)
+  claim every tap in taps { has_offset(old taps, tap.offset) or tap.offset == offset }
+  claim every values: List<Int>, ends: Ends, index: Int {
+    applied(taps, values, ends, index)
+      == applied(old taps, values, ends, index)
+        + numerator.value() * continued(values, ends, index + offset)
+  }
+
   at = taps.partition_point(tap => tap.offset < offset)
   if at < taps.size and taps[at].offset == offset {
     taps[at].numerator = taps[at].numerator.add(numerator)

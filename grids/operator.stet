@@ -105,6 +105,19 @@ pub fn Operator.times(self, other: Operator) -> Operator {
     if @has_order(order) and other.has_order(order) { result.has_order(order) }
   }
 
+  // It has a term for each pair of theirs, and no others.
+  claim every left in @terms {
+    every right in other.terms {
+      any term in result.terms { are_product(term.factors, left, right) }
+    }
+  }
+
+  claim every term in result.terms {
+    any left in @terms {
+      any right in other.terms { are_product(term.factors, left, right) }
+    }
+  }
+
   claim if not @shares_axis(other) { result.terms.size == @terms.size * other.terms.size }
 
   // Like terms are collected, or ten heat steps would have 3^10. Across different axes there's
@@ -141,7 +154,20 @@ fn Term.is_like(self, other: Term) -> Bool {
   (@coefficient < 0.0) == (other.coefficient < 0.0) and @factors == other.factors
 }
 
+// Whether these have, along each axis, the product of two terms' stencils, or else the only one.
+pub spec fn are_product(factors: [Factor], left: Term, right: Term) -> Bool {
+  opaque
+  every axis: Axis {
+    made = factors.first_where(factor => factor.axis == axis)?.stencil
+    match (left.stencil_along(axis), right.stencil_along(axis)) {
+      (some(outer), some(inner)) => made is some(stencil) and stencil.is_product_of(outer, inner)
+      (outer, inner) => made == (outer else inner)
+    }
+  }
+}
+
 fn Term.times(self, other: Term) -> Term {
+  claim are_product(result.factors, self, other)
   claim every order: Int {
     result.has_order(order) == (@has_order(order) and other.has_order(order))
   }
