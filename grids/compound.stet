@@ -1,8 +1,10 @@
 // All that one term of an operator does along one axis, as a single stencil. That's one of the
 // caller's, or the product of several.
 
+part lemmas/product_order
+
 import big { Integer }
-import ../exact/exactness { Tap, common_denominator, factorial }
+import ../exact/exactness { Tap, common_denominator, factorial, moment }
 import ../exact/stencils { Stencil, StencilRefusal, boundary_version }
 import ./ends { Ends, continued }
 
@@ -14,10 +16,24 @@ internal type Compound {
   internal readonly taps: List<WideTap>,
   internal readonly denominator: Integer,
 } where derivative <= degree < Int.max_value()
+  claim @denominator.value() > 0
+  claim are_exact(@taps, @derivative, @degree, @denominator.value() * factorial(@derivative))
 
 Compound is Equal
 
 internal data WideTap { offset: i128, numerator: Integer }
+
+// What the numerators give on x^power, at x = `place`.
+pub spec fn on_power(taps: [WideTap], power: Int, place: Int) -> Int {
+  taps.sum(tap => tap.numerator.value() * big.power(place + tap.offset, power))
+}
+
+// Whether, at 0, they give `scale` on x^derivative, and 0 on each other power up to `degree`.
+pub spec fn are_exact(taps: [WideTap], derivative: Int, degree: Int, scale: Int) -> Bool {
+  every power in 0..=degree {
+    on_power(taps, power, 0) == if power == derivative { scale } else { 0 }
+  }
+}
 
 // The sum of numerator * continued value.
 pub spec fn applied(taps: [WideTap], values: [Int], ends: Ends, index: Int) -> Int {
@@ -51,6 +67,10 @@ internal fn Compound.of(stencil: Stencil) -> Compound {
   var taps = List<WideTap>(), denominator = Integer.from_int(1)
   for at, Tap { offset, weight } in stencil.taps {
     invariant denominator.value() == common_denominator(stencil.taps[..at])
+    invariant every power: Int {
+      on_power(taps, power, 0) == moment(stencil.taps[..at], power)
+    }
+
     invariant every values: List<Int>, ends: Ends, index: Int {
       applied(taps, values, ends, index) == continued_total(stencil.taps[..at], values, ends, index)
     }
@@ -64,6 +84,7 @@ internal fn Compound.of(stencil: Stencil) -> Compound {
 }
 
 fn scaled(taps: [WideTap], by: Int) -> List<WideTap> {
+  claim every power: Int { on_power(result, power, 0) == on_power(taps, power, 0) * by }
   claim every values: List<Int>, ends: Ends, index: Int {
     applied(result, values, ends, index) == applied(taps, values, ends, index) * by
   }
@@ -124,11 +145,26 @@ internal fn Compound.times(self, other: Compound) -> Compound {
         == applied_in_turn(@taps[..at], other.taps, values, ends, index)
     }
 
+    invariant every power: Int {
+      on_power(taps, power, 0) == on_power_in_turn(@taps[..at], other.taps, power)
+    }
+
     add_shifted(edit taps, other.taps, step)
   }
 
   derivative = @derivative + other.derivative
   degree = derivative + min(@order(), other.order()) - 1
+  prove every power in 0..=degree {
+    on_power(taps, power, 0)
+      == if power == derivative {
+        @denominator.value() * other.denominator.value() * factorial(derivative)
+      } else {
+        0
+      }
+  } by {
+    product_is_exact(self, other, power)
+  }
+
   Compound { derivative, degree, taps, denominator: @denominator.mul(other.denominator) }
 }
 
@@ -146,6 +182,11 @@ fn add_shifted(edit taps: List<WideTap>, inner: [WideTap], step: WideTap) {
         + step.numerator.value() * applied(inner, values, ends, index + step.offset)
   }
 
+  claim every power: Int {
+    on_power(taps, power, 0)
+      == on_power(old taps, power, 0) + step.numerator.value() * on_power(inner, power, step.offset)
+  }
+
   for tap in inner {
     add(edit taps, step.offset + tap.offset, step.numerator.mul(tap.numerator))
   }
@@ -160,6 +201,11 @@ fn add(edit taps: List<WideTap>, offset: i128, take numerator: Integer) {
     applied(taps, values, ends, index)
       == applied(old taps, values, ends, index)
         + numerator.value() * continued(values, ends, index + offset)
+  }
+
+  claim every power: Int {
+    on_power(taps, power, 0)
+      == on_power(old taps, power, 0) + numerator.value() * big.power(offset, power)
   }
 
   at = taps.partition_point(tap => tap.offset < offset)
