@@ -12,6 +12,15 @@ fn check_laplacian(grid: Grid) {
   if found != grid.sample(p => 8.0 * p.y + 6.0 * p.z) { panic("a Laplacian is wrong") }
 }
 
+fn check_biharmonic(grid: Grid) {
+  laplacian = Operator.laplacian(grid.axes(), 2)
+  values = grid.sample(p => p.x.powi(4) + (p.x * p.y).powi(2) + p.y * p.z.powi(4))
+  found = Plan(laplacian.times(laplacian), grid).apply(values)
+  if found != grid.sample(p => 32.0 + (if grid.has(:z) { 24.0 * p.y } else { 0.0 })) {
+    panic("a biharmonic is wrong")
+  }
+}
+
 // The finer grid takes the checker many batches, and only one of its points has an error.
 fn check_checker(grid: Grid, wrong: Point) {
   report = Convergence.measure(
@@ -59,6 +68,8 @@ fn main() {
   check_laplacian(Grid.plane(whole(4), whole(100_003)))
   check_laplacian(Grid.box(whole(211), whole(199), whole(203)))
   check_laplacian(Grid.box(whole(301), whole(259), whole(37)))  // This one is tiled.
+  check_biharmonic(Grid.plane(whole(1201), whole(1199)))
+  check_biharmonic(Grid.box(whole(301), whole(259), whole(37)))
   check_checker(Grid.plane(whole(900), whole(700)), Point { x: 0.5, y: 698.5, z: 0.0 })
   check_checker(Grid.box(whole(70), whole(80), whole(90)), Point { x: 3.5, y: 0.0, z: 60.5 })
   check_ends(:periodic, :periodic, :periodic)
