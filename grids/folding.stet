@@ -63,9 +63,16 @@ internal fn fold(stencil: Compound, line: Line, index: Size) -> Folded? {
     }
 
     source = try line.source(i128(index) + tap.offset)
+    spec before = shares
     add(edit shares, source.point - index, tap.numerator, source.sign)
     add(edit shares, -index, tap.numerator, source.firsts)
     add(edit shares, line.points - 1 - index, tap.numerator, source.lasts)
+    prove every values: List<Int> {
+      if values.size == line.points {
+        total(shares, values, index)
+          == total(before, values, index) + tap.numerator.value() * source.value_in(values)
+      }
+    }
   }
 
   Folded { derivative: stencil.derivative, shares, denominator: stencil.denominator }
