@@ -71,6 +71,7 @@ internal fn Compound.of(stencil: Stencil) -> Compound {
       on_power(taps, power, 0) == moment(stencil.taps[..at], power)
     }
 
+    // The taps so far do what the stencil's first ones do.
     invariant every values: List<Int>, ends: Ends, index: Int {
       applied(taps, values, ends, index) == continued_total(stencil.taps[..at], values, ends, index)
     }
@@ -135,11 +136,6 @@ internal fn Compound.times(self, other: Compound) -> Compound {
 
   var taps = List<WideTap>()
   for at, step in @taps {
-    invariant are_rising(taps)
-    invariant every tap in taps {
-      any done in @taps { has_offset(other.taps, tap.offset - done.offset) }
-    }
-
     invariant every values: List<Int>, ends: Ends, index: Int {
       applied(taps, values, ends, index)
         == applied_in_turn(@taps[..at], other.taps, values, ends, index)

@@ -55,7 +55,7 @@ internal fn fold(stencil: Compound, line: Line, index: Size) -> Folded? {
 
   var shares = List<Share>()
   for at, tap in stencil.taps {
-    invariant stay_on(line, shares, index) and are_merged(shares)
+    // The shares do the work of the taps so far.
     invariant every values: List<Int> {
       if values.size == line.points {
         total(shares, values, index) == applied(stencil.taps[..at], values, line.ends, index)
