@@ -24,8 +24,12 @@ pub fn apply(terms: [Term], grid: Grid, values: [F64]) -> List<F64> fails Stenci
       for i, neighbors in row {
         var sum = 0.0
         for Neighbor { offsets: (dz, dy, dx), weight } in neighbors {
-          // `index` panics if the neighbor is off the grid along any axis.
-          sum = values[grid.index(i + dx, j + dy, k + dz)].mul_add(weight, sum)
+          (column, row_number, layer) = (i + dx, j + dy, k + dz)
+          if not (0 <= column < xs.size and 0 <= row_number < ys.size and 0 <= layer < zs.size) {
+            panic("a neighbor is off the grid")
+          }
+
+          sum = values[column + xs.size * (row_number + ys.size * layer)].mul_add(weight, sum)
         }
 
         out.push(sum)
