@@ -40,3 +40,37 @@ README.md, NOTES.md or the last closing note allows each of these.
 - The ticket's cases, by their tests, and the checker on biharmonics of orders 2 to 8. It never said `:reached` of a wrong `exact`, or `:missed` of a right one.
 - 6,547 spans outside the proved range, most of them at or near the least spacing. Neighbors were apart, and `sample` agreed with `point_at`.
 - `derive` on 257 consecutive points overflows for derivatives 1, 2, 100, 200 and 255, as the shortcut past 128 presumes.
+
+## 2027-01-08, a second look, at 28f16e8
+No new bug. The code hasn't changed, so the three above are still open. This review looked at time loops, the checker, odd shapes of grid and extreme offsets.
+
+### Gaps, for the owner to decide
+In each of these the package keeps its written rules, but a user could be hurt. The worst is first.
+
+**1. From order 6, a wave blows up at open ends that the caller holds.** README.md offers `:open` for "an edge whose condition you impose yourself", and says nothing of stability.
+- Input: a string. x is open, with 41 points from 0 to 40, and y is open, with 2 points from 0 to 1. Run README.md's wave loop with `Operator.laplacian([:x], order).scaled(0.09)`, from sin(πx / 40). Set both ends to 0 after each of its 500 steps.
+- The largest magnitude should then be 0.716, as it is with `:odd` walls. It was:
+
+  | Order | Open ends | Odd walls |
+  |-|-|-|
+  | 4 | 0.716 | 0.716 |
+  | 6 | **2.2e8** | 0.716 |
+  | 8 | **1.8e22** | 0.716 |
+
+- The checker says `:reached` of all three operators on that open grid, and a smaller step, 0.01 for 0.09, only delays it. My own 80-digit model of NOTES.md's boundary versions blows up alike, so it comes from that rule, and not from rounding or a slip.
+
+**2. A staggered stencil reads the wrong points near an open end.** NOTES.md says to derive it on odd offsets, but its boundary version takes consecutive points, where a staggered field has no values. On 9 open points from 0 to 4, put f = x at the even indexes and 0 between them. At the odd indexes, `Stencil.derive(1, [-3, -1, 1, 3])` gives 3.33, 1, 1 and -7.33, where the slope is 1.
+
+**3. The checker can blame a sound stencil for the rounding in `f`.** Check `Stencil.central(2, 4)` on 1 - cos x, with the right `exact`, from 17 open points between 0 and 0.1. It's `:missed`, on a single order of -3.59 and an error of 3e-9. The same function written as 2 sin²(x / 2) is `:lost_in_rounding`. README.md's last paragraph allows this, but its table doesn't list it among the causes of a miss.
+
+**4. An odd wall that isn't at 0 drifts in a very long run.** Run README.md's wave loop, which never sets the walls, from a constant 300. The wall is off by 8e-10 after 500 steps. It's 299.98 after a million, and 298.35 after ten million.
+
+**5. A very long axis takes 1.8 times as long to plan as before the last ticket,** which asked that every operator keep its speed. `Stencil.central(2, 8)` along 5,000,000 points took 22 ms at 88c985a, and takes 40 ms now, by the best of 50 runs. On grids of 256² and 64³, five other operators plan within about a tenth of their old time.
+
+### What I tried, and found right
+- 20,000 requests to `derive`, with offsets out to both limits of an Int, against a linear solver in exact fractions. The 6,336 stencils had the right weights, orders and `to_float` bits, and the rest had the right refusal. A second derivative on 100,001 points is refused in 4 s.
+- 400 drawn operators on long, thin grids of up to 9 million points, with drawn ends and NaNs, half with AVX-512 and half without. Sides ran from 2 to 300,000. 339 gave the bits of drawn/model.stet, and both refused the rest.
+- Each of those plans gave the same bits to four parallel callers, on unaligned slices, and left the values beside each slice alone. For 256 of them, the checker's errors and worst points matched a plain pass.
+- The checker on 20,000 waves, with a stencil or a product of two, and every pair of rules at the ends. It said `:reached` of 19,178, and `:missed` of 59, which is README.md's "now and then". With an `exact` that was 1% off, it said `:reached` only at orders 1 and 2, where the stencil's own error can hide that much.
+- Short products at order 8 on a periodic 64³ box. The biharmonic plans in 0.1 s, and the Laplacian cubed in 1.5 s. The slowest was a whole Runge-Kutta step of advection, at 10 s and 1.9 GB.
+- README.md's first example, from another project after `stet add`, prints what README.md shows.
