@@ -1,0 +1,54 @@
+// Many steps in one, as a caller builds them.
+
+fn span(end: F64, points: Int) -> Span { Span { start: 0.0, end, points } }
+
+// Steps along x alone leave its two rows the same.
+fn ring(length: F64 = 256.0) -> Grid { Grid.plane(span(length, 256), span(1.0, 2), :periodic) }
+
+fn heat_step(by: F64, axes: [Axis]) -> Operator {
+  Operator.identity().plus(Operator.laplacian(axes, 2).scaled(by))
+}
+
+fn in_one(count: Int, step: Operator) -> Operator {
+  var product = copy step
+  for _ in 1..count { product = product.times(step) }
+  product
+}
+
+fn squared(operator: Operator) -> Operator { operator.times(operator) }
+
+fn on_ones(operator: Operator, grid: Grid) -> List<F64> {
+  Plan(operator, grid).apply(grid.sample(_ => 1.0))
+}
+
+fn on_spike(operator: Operator, grid: Grid) -> List<F64> {
+  Plan(operator, grid).apply(grid.sample(p => if p.x == 0.0 { 1.0 } else { 0.0 }))
+}
+
+fn has_values(found: [F64], expected: [(Int, F64)]) -> Bool {
+  expected.all(((at, value)) => found[at].is_near(value, 1e-12))
+}
+
+test "many heat steps in one keep their digits, a factor at a time or as two halves" {
+  (count, own, next, far) = each(
+    (40, 0.0701385926952, 0.0690743857378, 0.0149475595385),
+    (64, 0.0555634861474, 0.0550307807947, 0.0211150442441),
+  )
+
+  step = heat_step(0.4, [:x])
+  product = each(in_one(count, step), squared(in_one(count / 2, step)))
+  for value in on_ones(product, ring()) { expect value.is_near(1.0, 1e-12) }
+  expect has_values(on_spike(product, ring()), [(0, own), (1, next), (10, far), (246, far)])
+}
+
+test "a long product keeps its digits when it's scaled and added to" {
+  operator = in_one(64, heat_step(0.4, [:x])).scaled(3.0).plus(Operator.identity())
+  for value in on_ones(operator, ring()) { expect value.is_near(4.0, 1e-12) }
+}
+
+test "a long product keeps its digits between walls" {
+  grid = Grid.plane(span(10.0, 11), span(1.0, 2), :bounded(:odd, :even))
+  values = grid.sample(p => 1.0 + p.x * p.x / 100.0)
+  found = Plan(in_one(40, heat_step(0.4, [:x])), grid).apply(values)
+  expect has_values(found, [(0, 1.0), (5, 1.277872330675), (10, 1.404506687973)])
+}
