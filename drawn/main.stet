@@ -1,15 +1,20 @@
 // Applies drawn operators to drawn grids, with real vectors and cores, and expects the model's bits
 // at every point. Most grids have some values that aren't finite. A seed repeats its case, which is
 // tried with open ends and then with drawn ones. With the argument `products`, it draws terms that
-// have several stencils along one axis.
+// have several stencils along one axis, and with `nests`, sums and products of sums and products.
 
 import random { Rng }
-import stencil { Axis, End, Ends, Grid, Operator, Plan, Span, Stencil }
-import ./model { Term }
+import stencil { Axis, End, Ends, Grid, Operator, Plan, Span, Stencil, StencilRefusal }
+import ./model { OutOfRange, Sum, Term }
+import ./ratio { Ratio }
 
 const small_cases = 12_000
 const product_cases = 1500
+const nest_cases = 1500
 const tiled_cases = 9
+
+// An operator, and the model's version of it.
+data Drawn { operator: Operator, sum: Sum }
 
 fn between(edit rng: Rng, low: Int, high: Int) -> Int { low + rng.below(high - low + 1) }
 
@@ -31,7 +36,7 @@ fn any_stencil(edit rng: Rng, max_order: Int) -> Stencil {
 fn term_along(axis: Axis, take stencil: Stencil, coefficient: F64) -> Term {
   var stencils: List<List<Stencil>> = [[], [], []]
   stencils[Int(axis)].push(stencil)
-  Term { coefficient, stencils }
+  Term { coefficient: Ratio.of(coefficient), stencils }
 }
 
 fn any_term(edit rng: Rng, axes: [Axis]) -> Term {
@@ -42,7 +47,7 @@ fn any_term(edit rng: Rng, axes: [Axis]) -> Term {
     max_order /= 2
   }
 
-  Term { coefficient: F64(between(edit rng, -6, 6)) / 3.0, stencils }
+  Term { coefficient: Ratio.of(F64(between(edit rng, -6, 6)) / 3.0), stencils }
 }
 
 // Half of the operators start from a Laplacian, since the fastest loops only take such shapes.
@@ -95,23 +100,75 @@ fn any_values(edit rng: Rng, size: Size) -> List<F64> {
   values
 }
 
-fn operator_of(terms: [Term]) -> Operator {
-  var product = Operator.identity().scaled(terms[0].coefficient)
-  for at, own in terms[0].stencils {
-    for stencil in own {
-      product = product.times(Operator.along(Axis.all[at], stencil))
-    }
-  }
+// This only calls `times` for a term that has several stencils.
+fn Drawn.of(terms: [Term]) -> Drawn {
+  Term { coefficient, stencils } = terms[0]
+  factors = Axis.all.flat_map(axis => stencils[Int(axis)].map(own => Operator.along(axis, own)))
+  var operator = (factors.first() else Operator.identity()).scaled(coefficient.rounded())
+  for at in 1..factors.size { operator = operator.times(factors[at]) }
+  first = Drawn { operator, sum: Sum { terms: terms[..1], has_product: factors.size > 1 } }
 
   // allow(may-not-terminate): each call takes one of a handful of terms.
-  if terms.size == 1 { product } else { product.plus(operator_of(terms[1..])) }
+  if terms.size == 1 { first } else { first.plus(Drawn.of(terms[1..])) }
 }
 
-// Panics unless a plan does what the model does. Returns false if both refuse the grid.
-fn compare(name: Str, terms: [Term], grid: Grid, values: [F64]) -> Bool {
-  operator = operator_of(terms)
-  expected = model.apply(terms, grid, values) catch _ {
-    _ = Plan(operator, copy grid) catch :boundary(_, :too_few_points) { return false }
+fn Drawn.plus(self, other: Drawn) -> Drawn {
+  has_product = @sum.has_product or other.sum.has_product
+  Drawn {
+    operator: @operator.plus(other.operator),
+    sum: Sum { terms: @sum.terms + other.sum.terms, has_product },
+  }
+}
+
+fn Drawn.scaled(self, by: F64) -> Drawn {
+  terms = @sum.terms.map(term => Term { ..term, coefficient: term.coefficient.times(Ratio.of(by)) })
+  Drawn { operator: @operator.scaled(by), sum: Sum { ..@sum, terms } }
+}
+
+fn Drawn.times(self, other: Drawn) -> Drawn {
+  terms = @sum.terms.flat_map(left => other.sum.terms.map(right => Term {
+    coefficient: left.coefficient.times(right.coefficient),
+    stencils: List.filled_by(3, axis => left.stencils[axis] + right.stencils[axis]),
+  }))
+
+  Drawn { operator: @operator.times(other.operator), sum: Sum { terms, has_product: true } }
+}
+
+fn any_nest(edit rng: Rng, axes: [Axis], depth: Size) -> Drawn {
+  if depth == 0 {
+    if rng.below(4) == 0 {
+      return Drawn.of([Term { coefficient: Ratio.of(1.0), stencils: [[], [], []] }])
+    }
+
+    axis = axes[rng.below(axes.size)]
+    return Drawn.of([term_along(axis, any_stencil(edit rng, 2), 1.0)])
+  }
+
+  // allow(may-not-terminate): the depth starts at 2 or less.
+  (one, other) = (any_nest(edit rng, axes, depth - 1), any_nest(edit rng, axes, depth - 1))
+  match rng.below(5) {
+    0 => one.scaled(rng.float() - 0.5)
+    1 => one.plus(one.scaled([-1.0, -0.9, -0.999_999_999][rng.below(3)]))
+    2 => one.plus(other)
+    3 => one.plus(other.times(one))
+    else => one.times(other)
+  }
+}
+
+// Panics unless a plan does what the model does. Returns false if both refuse it.
+fn compare(name: Str, drawn: Drawn, grid: Grid, values: [F64]) -> Bool {
+  operator = drawn.operator
+  expected = model.apply(drawn.sum, grid, values) catch fault {
+    _ = Plan(operator, copy grid) catch reason {
+      is_right = match fault {
+        StencilRefusal(_) => reason is :boundary(_, :too_few_points)
+        OutOfRange(_) => reason is :weight_out_of_range
+      }
+
+      if not is_right { panic("{name} was refused for the wrong reason: {reason}") }
+      return false
+    }
+
     panic("{name} should have been refused")
   }
 
@@ -129,10 +186,10 @@ fn compare(name: Str, terms: [Term], grid: Grid, values: [F64]) -> Bool {
 }
 
 // Compares on an open grid, and then with drawn ends. Returns how many of the two weren't refused.
-fn compare_both(name: Str, edit rng: Rng, terms: [Term], open: Grid) -> Int {
+fn compare_both(name: Str, edit rng: Rng, drawn: Drawn, open: Grid) -> Int {
   values = any_values(edit rng, open.size)
   ruled = with_any_ends(edit rng, open)
-  [compare(name, terms, open, values), compare("{name} with ends", terms, ruled, values)].count(
+  [compare(name, drawn, open, values), compare("{name} with ends", drawn, ruled, values)].count(
     was_applied => was_applied
   )
 }
@@ -141,7 +198,7 @@ fn compare_small(seed: Size) -> Int {
   var rng = random.new(u64(seed))
   grid = any_grid(edit rng)
   terms = any_terms(edit rng, grid.axes())
-  compare_both("small case {seed}", edit rng, terms, grid)
+  compare_both("small case {seed}", edit rng, Drawn.of(terms), grid)
 }
 
 // Each term gets one or two more stencils along a drawn axis, which often has one already.
@@ -154,7 +211,16 @@ fn compare_product(seed: Size) -> Int {
     for _ in 0..=rng.below(2) { term.stencils[axis].push(any_stencil(edit rng, 4)) }
   }
 
-  compare_both("product case {seed}", edit rng, terms, grid)
+  compare_both("product case {seed}", edit rng, Drawn.of(terms), grid)
+}
+
+fn compare_nest(seed: Size) -> Int {
+  var rng = random.new(u64(seed))
+  (x, y, z) = (any_span(edit rng, 2, 24), any_span(edit rng, 2, 14), any_span(edit rng, 2, 7))
+  grid = if rng.below(4) == 0 { Grid.box(x, y, z) } else { Grid.plane(x, y) }
+  product = any_nest(edit rng, grid.axes(), 2).times(any_nest(edit rng, grid.axes(), 1))
+  drawn = product.scaled(rng.float()).plus(any_nest(edit rng, grid.axes(), 1))
+  compare_both("nest {seed}", edit rng, drawn, grid)
 }
 
 // plan.tests checks that a box this large is tiled if its points read more than one layer.
@@ -165,7 +231,7 @@ fn compare_tiled(seed: Size) -> Int {
   order = between(edit rng, 1, 8)
   slopes = [Stencil.central(1, order), Stencil.forward(1, order), Stencil.backward(1, order)]
   terms = any_terms(edit rng, grid.axes()) + [term_along(:z, slopes[seed % 3], 1.0)]
-  compare_both("tiled case {seed}", edit rng, terms, grid)
+  compare_both("tiled case {seed}", edit rng, Drawn.of(terms), grid)
 }
 
 fn compare_all<E>(kind: Str, cases: Size, compare_one: fn(Size) -> Int fails E) fails E {
@@ -179,6 +245,11 @@ fn compare_all<E>(kind: Str, cases: Size, compare_one: fn(Size) -> Int fails E) 
 fn main() {
   if Env.args().any(arg => arg == "products") {
     compare_all("product", product_cases, compare_product)
+    return
+  }
+
+  if Env.args().any(arg => arg == "nests") {
+    compare_all("nested", nest_cases, compare_nest)
     return
   }
 

@@ -4,23 +4,36 @@
 
 import big { Integer }
 import stencil { Axis, Ends, Grid, Stencil, StencilRefusal, Tap }
+import ./ratio { Ratio }
+
+// An operator that's multiplied out in full, and whether `times` had any part in making it.
+pub data Sum { terms: List<Term>, has_product: Bool }
 
 // A coefficient, and the stencils along each of x, y and z.
-pub data Term { coefficient: F64, stencils: List<List<Stencil>> }
+pub data Term { coefficient: Ratio, stencils: List<List<Stencil>> }
+
+// A point's weight on one of its neighbors isn't 0, and is too large or too small for a normal F64.
+pub data OutOfRange {}
 
 // Offsets are along z, y and x, so that they sort as the grid's list does.
 data Neighbor { offsets: (Int, Int, Int), weight: F64 }
 
-// One stencil's offsets and scaled weights.
-type Taps = List<(Int, F64)>
+type Row = List<Frozen<List<Neighbor>>>
+
+// One stencil's offsets and scaled weights, both exact and as an operator with no product has them.
+type Taps = List<(Int, Ratio, F64)>
 
 // Rounds as a plan does: each point adds up its neighbors in order, with fused multiply-adds.
-pub fn apply(terms: [Term], grid: Grid, values: [F64]) -> List<F64> fails StencilRefusal {
+pub fn apply(operator: Sum, grid: Grid, values: [F64]) -> List<F64> {
+  terms = operator.terms
   (xs, ys, zs) = (line(:x, terms, grid), line(:y, terms, grid), line(:z, terms, grid))
-  var out = List<F64>(), row = List<List<Neighbor>>()
+  var out = List<F64>(), rows = List<Frozen<Row>>()
   for k, z in zs {
-    for j, y in ys {
-      if j == 0 or y != ys[j - 1] { row = neighbors_in_row(terms, xs, y, z) }
+    if k == 0 or z != zs[k - 1] {
+      rows = at_each(ys, y => at_each(xs, x => neighbors_of(operator, x, y, z)))
+    }
+
+    for j, row in rows {
       for i, neighbors in row {
         var sum = 0.0
         for Neighbor { offsets: (dz, dy, dx), weight } in neighbors {
@@ -47,15 +60,15 @@ fn line(axis: Axis, terms: [Term], grid: Grid) -> List<List<Taps>> fails Stencil
 
 fn taps_at(axis: Axis, index: Size, term: Term, grid: Grid) -> Taps fails StencilRefusal {
   own = term.stencils[Int(axis)]
-  if own.is_empty() { return [(0, 1.0)] }
-  scale = grid.spacing(axis).powi(own.sum(stencil => stencil.derivative))
-  if continued_taps(own, index, grid.points(axis), grid.ends(axis)) is some(continued) {
-    return continued.map(((offset, weight)) => (offset, weight / scale))
-  }
+  if own.is_empty() { return [(0, Ratio.of(1.0), 1.0)] }
+  (points, ends, spacing) = (grid.points(axis), grid.ends(axis), grid.spacing(axis))
+  taps = continued_taps(own, index, points, ends)
+    else continued_taps([boundary_version(own, index, points)], index, points, ends)
+    else panic("a boundary version fits")
 
-  version = boundary_version(own, index, grid.points(axis))
-  taps = version.taps.filter(tap => tap.weight.numerator != 0)
-  taps.map(tap => (tap.offset, tap.weight.to_float() / scale))
+  derivative = own.sum(stencil => stencil.derivative)
+  (inverse, scale) = (Ratio.of(spacing).inverse_power(derivative), spacing.powi(derivative))
+  taps.map(((offset, weight)) => (offset, weight.times(inverse), weight.rounded() / scale))
 }
 
 // A product's is for all its derivatives at once, at its lowest order, and as centered as fits.
@@ -72,7 +85,7 @@ fn boundary_version(own: [Stencil], index: Size, points: Size) -> Stencil fails 
 
 // Takes one tap of each stencil in every way, and adds up the exact weights on each real point.
 // Returns none if any of those paths ends past an open end.
-fn continued_taps(own: [Stencil], index: Size, points: Size, ends: Ends) -> Taps? {
+fn continued_taps(own: [Stencil], index: Size, points: Size, ends: Ends) -> List<(Int, Ratio)>? {
   var paths: List<(Int, Integer)> = [(index, Integer.from_int(1))], bottom = Integer.from_int(1)
   for stencil in own {
     var common = Integer.from_int(1), longer = List<(Int, Integer)>()
@@ -96,7 +109,7 @@ fn continued_taps(own: [Stencil], index: Size, points: Size, ends: Ends) -> Taps
   }
 
   tops.retain((_, top) => not top.is_zero())
-  tops.map((point, top) => (point - index, top.divide_to_float(bottom) else panic("it's finite")))
+  tops.map((point, top) => (point - index, Ratio { top, bottom }))
 }
 
 // Lists the real points that the value at a position is made of, and how many times each counts.
@@ -120,27 +133,67 @@ fn made_of(position: Int, points: Size, ends: Ends) -> List<(Int, Int)>? {
   parts + [(at, sign)]
 }
 
-fn neighbors_in_row(terms: [Term], xs: [List<Taps>], y: [Taps], z: [Taps]) -> List<List<Neighbor>> {
-  var row = List<List<Neighbor>>()
-  for i, x in xs {
-    row.push(if i > 0 and x == xs[i - 1] { copy row[i - 1] } else { neighbors_of(terms, x, y, z) })
+// Calls `work` for each point of an axis, unless the point before it has the same taps.
+fn at_each<T: Owned, E>(points: [List<Taps>], work: fn([Taps]) -> T fails E) -> List<Frozen<T>>
+    fails E {
+  var results = List<Frozen<T>>()
+  for at, taps in points {
+    results.push(
+      if at > 0 and taps == points[at - 1] { copy results[at - 1] } else { Frozen.of(work(taps)) }
+    )
   }
 
-  row
+  results
 }
 
-fn neighbors_of(terms: [Term], x: [Taps], y: [Taps], z: [Taps]) -> List<Neighbor> {
+fn neighbors_of(operator: Sum, x: [Taps], y: [Taps], z: [Taps]) -> List<Neighbor> {
+  neighbors = if operator.has_product {
+    rounded_once(operator.terms, x, y, z)
+  } else {
+    rounded_by_term(operator.terms, x, y, z)
+  }
+
+  for neighbor in neighbors {
+    if not (F64.smallest_normal() <= neighbor.weight.abs() <= F64.max_value()) {
+      fail OutOfRange {}
+    }
+  }
+
+  neighbors.sorted_by(neighbor => neighbor.offsets)
+}
+
+fn rounded_once(terms: [Term], x: [Taps], y: [Taps], z: [Taps]) -> List<Neighbor> {
+  var weights = Map<(Int, Int, Int), Ratio>()
+  for at, term in terms {
+    for (dx, along_x, _) in x[at] {
+      in_row = term.coefficient.times(along_x)
+      for (dy, along_y, _) in y[at] {
+        in_layer = in_row.times(along_y)
+        for (dz, along_z, _) in z[at] {
+          weight = in_layer.times(along_z)
+          weights[(dz, dy, dx)] = weights.get((dz, dy, dx))?.plus(weight) else weight
+        }
+      }
+    }
+  }
+
+  weights.retain((_, weight) => not weight.top.is_zero())
+  weights.map((offsets, weight) => Neighbor { offsets, weight: weight.rounded() })
+}
+
+fn rounded_by_term(terms: [Term], x: [Taps], y: [Taps], z: [Taps]) -> List<Neighbor> {
   var weights = Map<(Int, Int, Int), F64>()
   for at, term in terms {
-    for (dx, along_x) in x[at] {
-      for (dy, along_y) in y[at] {
-        for (dz, along_z) in z[at] {
-          weights.get_or_insert((dz, dy, dx), 0.0) += term.coefficient * along_x * along_y * along_z
+    coefficient = term.coefficient.rounded()
+    for (dx, _, along_x) in x[at] {
+      for (dy, _, along_y) in y[at] {
+        for (dz, _, along_z) in z[at] {
+          weights.get_or_insert((dz, dy, dx), 0.0) += coefficient * along_x * along_y * along_z
         }
       }
     }
   }
 
   weights.retain((_, weight) => weight != 0.0)
-  weights.map((offsets, weight) => Neighbor { offsets, weight }).sorted_by(found => found.offsets)
+  weights.map((offsets, weight) => Neighbor { offsets, weight })
 }

@@ -1,6 +1,7 @@
 // Runs the long products that are too much for the test runner.
 
-import stencil { Axis, Grid, Operator, Plan, Span }
+import random { Rng }
+import stencil { Axis, Grid, Operator, Plan, Span, Stencil }
 
 fn periodic(axes: Int, points: Int) -> Grid {
   side = Span { start: 0.0, end: F64(points), points }
@@ -11,6 +12,8 @@ fn periodic(axes: Int, points: Int) -> Grid {
 fn heat_step(by: F64, axes: [Axis]) -> Operator {
   Operator.identity().plus(Operator.laplacian(axes, 2).scaled(by))
 }
+
+fn decay(by: F64) -> Operator { Operator.identity().minus(Operator.identity().scaled(by)) }
 
 fn in_one(count: Int, step: Operator) -> Operator {
   var product = copy step
@@ -27,11 +30,65 @@ fn check_spike(operator: Operator, grid: Grid, expected: [(Size, Size, Size, F64
 }
 
 fn check_heat_on_a_plane() {
-  check_spike(
-    in_one(20, heat_step(0.24, [:x, :y])),
-    periodic(2, 64),
-    [(0, 0, 0, 0.01899043168), (3, 4, 0, 0.0036848235928)],
-  )
+  check_spike(in_one(20, heat_step(0.24, [:x, :y])), periodic(2, 64), [
+    (0, 0, 0, 0.01899043168),
+    (3, 4, 0, 0.0036848235928),
+  ])
 }
 
-fn main() { check_heat_on_a_plane() }
+// Draws a step that spreads, carries, jumps and decays. Its weights aren't negative, and add up to
+// at most 1.
+fn any_step(edit rng: Rng, grid: Grid, axes: [Axis]) -> Operator {
+  changes = axes.flat_map(axis => {
+    h = grid.spacing(axis)
+    [
+      Operator.along(axis, Stencil.central(2, 2)).scaled(h * h),
+      Operator.along(axis, Stencil.backward(1, 1)).scaled(-h),
+      Operator.along(axis, Stencil.derive(0, [rng.below(41) - 20])).minus(Operator.identity()),
+    ]
+  })
+
+  var sums: List<Operator> = [decay(0.01 * rng.float())]
+  for at, change in changes {
+    sums.push(sums[at].plus(change.scaled(0.24 * rng.float() / F64(axes.size))))
+  }
+
+  sums[changes.size]
+}
+
+fn in_any_groups(edit rng: Rng, steps: [Operator]) -> Operator {
+  if steps is [only] { return only }
+  cut = 1 + rng.below(steps.size - 1)
+
+  // allow(may-not-terminate): each group is smaller.
+  in_any_groups(edit rng, steps[..cut]).times(in_any_groups(edit rng, steps[cut..]))
+}
+
+fn check_drawn_steps(seed: Size) {
+  var rng = random.new(u64(seed))
+  sides =
+    [24, 9, 5].map(most => Span { start: 0.0, end: rng.float() - 0.3, points: 2 + rng.below(most) })
+  grid = if seed % 3 == 0 {
+    Grid.box(sides[0], sides[1], sides[2], :periodic, :periodic, :periodic)
+  } else {
+    Grid.plane(sides[0], sides[1], :periodic, :periodic)
+  }
+
+  axes = Axis.all[..3 - seed % 3]
+  kinds = List.filled_by([1, 2, 64][rng.below(3)], _ => any_step(edit rng, grid, axes))
+  steps = List.filled_by(1 + seed % 64, at => kinds[at % kinds.size])
+  values = List.filled_by(grid.size, _ => 2.0 * rng.float() - 1.0)
+  var expected = copy values
+  for step in steps { expected = Plan(step, copy grid).apply(expected) }
+
+  for at, value in Plan(in_any_groups(edit rng, steps), grid).apply(values) {
+    if not value.is_near(expected[at], 1e-13) {
+      panic("case {seed} has {value} at {at}, not {expected[at]}")
+    }
+  }
+}
+
+fn main() {
+  check_heat_on_a_plane()
+  for seed in 0..192 { check_drawn_steps(seed) }
+}
