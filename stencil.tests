@@ -52,3 +52,39 @@ test "a long product keeps its digits between walls" {
   found = Plan(in_one(40, heat_step(0.4, [:x])), grid).apply(values)
   expect has_values(found, [(0, 1.0), (5, 1.277872330675), (10, 1.404506687973)])
 }
+
+fn decay(by: F64) -> Operator { Operator.identity().minus(Operator.identity().scaled(by)) }
+
+test "many steps of plain decay in one are right to 12 digits" {
+  (by, count, left) =
+    each((0.9, 20, 1e-20), (0.1, 24, 0.07976644307687), (0.1, 200, 7.055079108655e-10))
+  for value in on_ones(in_one(count, decay(by)), ring()) {
+    expect value.is_near(left, 1e-13 * left)
+  }
+}
+
+test "a product works in meters as it does in nanometers" {
+  (by, grid) = each((0.1, ring()), (1e-19, ring(256e-9)))
+  found = on_spike(in_one(17, heat_step(by, [:x])), grid)
+  expect has_values(found, [(0, 0.2203750744059), (1, 0.1879323055948)]) and found[18] == 0.0
+}
+
+test "a product is refused for a final weight that's too large or too small" {
+  curvature = Operator.laplacian([:x], 2)
+  expect Plan(in_one(17, curvature), ring(each(256e-9, 256e10))) fails :weight_out_of_range
+
+  // Only the two outermost weights are too small, at 1e-320.
+  expect Plan(in_one(16, heat_step(1e-20, [:x])), ring()) fails :weight_out_of_range
+}
+
+test "a product is refused for a coefficient that isn't finite, wherever it is" {
+  (by, step) = (each(F64.nan(), F64.infinity(), -F64.infinity()), heat_step(0.4, [:x]))
+  bad = Operator.identity().scaled(by)
+  operator = each(
+    bad.times(step),
+    step.scaled(0.0).times(bad),
+    squared(step).scaled(by),
+    squared(step).plus(bad),
+  )
+  expect Plan(operator, ring()) fails :weight_out_of_range
+}

@@ -36,6 +36,20 @@ fn check_heat_on_a_plane() {
   ])
 }
 
+fn carrying_step() -> Operator {
+  slopes = Axis.all.map(axis => Operator.along(axis, Stencil.central(1, 2)))
+  heat_step(0.1, Axis.all).minus(slopes[0].plus(slopes[1]).plus(slopes[2]).scaled(0.1))
+}
+
+fn check_carrying_in_a_box() {
+  check_spike(in_one(10, carrying_step()), periodic(3, 32), [
+    (0, 0, 0, 0.011051832216),
+    (1, 1, 1, 0.0239050186875),
+    (31, 31, 31, 0.0008853710625),
+    (11, 0, 0, 0.0),
+  ])
+}
+
 // Draws a step that spreads, carries, jumps and decays. Its weights aren't negative, and add up to
 // at most 1.
 fn any_step(edit rng: Rng, grid: Grid, axes: [Axis]) -> Operator {
@@ -89,6 +103,12 @@ fn check_drawn_steps(seed: Size) {
 }
 
 fn main() {
+  start = Clock.monotonic()
+  check_carrying_in_a_box()
+
+  // This leaves room for a slow and busy machine.
+  if Clock.monotonic() - start > 30s { panic("ten steps in one were slow to plan") }
+
   check_heat_on_a_plane()
   for seed in 0..192 { check_drawn_steps(seed) }
 }
