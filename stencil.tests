@@ -88,3 +88,47 @@ test "a product is refused for a coefficient that isn't finite, wherever it is" 
   )
   expect Plan(operator, ring()) fails :weight_out_of_range
 }
+
+// Scaling by a power of two changes no digit.
+type Exponent = Int where -480 <= it <= 480
+type Count = Int where 1 <= it <= 6
+
+test "a product's results don't depend on its units, or on its size on the way" (
+  unit: Exponent,
+  detour: Exponent,
+  count: Count,
+  ends: Ends,
+) {
+  results = [(1.0, 1.0), (F64(2).powi(unit), F64(2).powi(2 * detour))].map(((length, by)) => {
+    step = heat_step(0.1 * length * length, [:x])
+    product =
+      in_one(count, step).times(step.scaled(by).scaled(by)).scaled(1.0 / by).scaled(1.0 / by)
+    on_spike(product, Grid.plane(span(17.0 * length, 16), span(1.0, 2), ends))
+  })
+
+  expect results[0] == results[1]
+}
+
+// Each way of taking one more step uses the product so far more than once.
+type Growth = by_its_change | by_halves | by_two_decays
+
+test "however an operator is built from itself, its cost doesn't double with each step" (
+  ways: [Growth; 4],
+) {
+  grid = Grid.plane(span(5.0, 5), span(1.0, 2), :periodic)
+  var product = Operator.identity(), expected = on_spike(product, grid)
+  for done in 0..60 {
+    product = grown(product, ways[done % 4])
+    expected = Plan(grown(Operator.identity(), ways[done % 4]), copy grid).apply(expected)
+  }
+
+  for at, value in on_spike(product, grid) { expect value.is_near(expected[at], 1e-14) }
+}
+
+fn grown(operator: Operator, way: Growth) -> Operator {
+  match way {
+    :by_its_change => operator.plus(Operator.laplacian([:x], 2).times(operator).scaled(0.03))
+    :by_halves => operator.plus(operator).scaled(0.5).times(heat_step(0.4, [:x]))
+    :by_two_decays => operator.times(decay(0.6)).plus(decay(0.41).times(operator))
+  }
+}
