@@ -1,3 +1,4 @@
+import math { pi }
 import ./ends { End, Ends }
 import ./grid { Axis, Grid, Span }
 import ./operator { Operator }
@@ -109,4 +110,32 @@ test "a wave between odd walls stays bounded, and the walls stay 0 without being
   }
 
   expect now[20].to_fixed(5) == "0.00739"
+}
+
+// Takes 500 steps of README.md's wave loop on a string, sets its ends to 0 after each, and returns
+// the largest magnitude.
+fn held_string(rule: End, order: Int) -> F64 {
+  grid = strip(41, :bounded(rule, rule))
+  spread = Operator.laplacian([:x], order).scaled(0.09)
+  plan = Plan(Operator.identity().scaled(2.0).plus(spread), copy grid)
+  var now = grid.sample(p => (pi * p.x / 40.0).sin()), before = copy now
+  for _ in 0..500 {
+    for at, value in plan.apply(now) {
+      before[at] = if at % 41 is 0 | 40 { 0.0 } else { value - before[at] }
+    }
+
+    swap(edit now, edit before)
+  }
+
+  (now.max_by(value => value.abs()) else panic("a grid has points")).abs()
+}
+
+test "a held string is stable between odd walls, and with open ends at order 4" {
+  (rule, order) = each((End.odd, 6), (End.odd, 8), (End.open, 4))
+  expect held_string(rule, order).to_fixed(3) == "0.716"
+}
+
+test "a held string blows up with open ends at orders 6 and 8, as README.md warns" {
+  expect held_string(:open, 6).is_near(2.2e8, 0.05e8)
+  expect held_string(:open, 8).is_near(1.8e22, 0.05e22)
 }
