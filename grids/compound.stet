@@ -84,6 +84,12 @@ internal fn Compound.of(stencil: Stencil) -> Compound {
   Compound { derivative: stencil.derivative, degree: stencil.degree, taps, denominator }
 }
 
+// Takes the value that's this many steps away.
+internal fn Compound.shift(offset: i128) -> Compound {
+  one = Integer.from_int(1)
+  Compound { derivative: 0, degree: 0, taps: [WideTap { offset, numerator: copy one }], denominator: one }
+}
+
 fn scaled(taps: [WideTap], by: Int) -> List<WideTap> {
   claim every power: Int { on_power(result, power, 0) == on_power(taps, power, 0) * by }
   claim every values: List<Int>, ends: Ends, index: Int {

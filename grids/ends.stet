@@ -19,6 +19,13 @@ internal const open_ends: Ends = :bounded(:open, :open)
 // The points along one axis. The real ones are at the positions from 0 up to `points`.
 internal data Line { points: Size, ends: Ends = open_ends }
 
+internal fn Line.is_closed(self) -> Bool {
+  claim result == not @has_open_end()
+
+  :bounded(start, end) = @ends else return true
+  start is not :open and end is not :open
+}
+
 // A value anywhere along a line is `sign` times the one at `point`, plus some multiples of the
 // first and the last.
 internal data Source { point: Size, sign: Int = 1, firsts: i128 = 0, lasts: i128 = 0 }

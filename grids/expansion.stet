@@ -1,0 +1,140 @@
+// An operator that's multiplied out for one grid, with exact coefficients. A long product's terms
+// are huge and mostly cancel, so nothing here is rounded.
+
+import big { Integer }
+import ./compound { Compound }
+import ./grid { Axis, Grid }
+import ./pieces { Pieces, pieces_of, products }
+
+// A sum of terms, each of which is a coefficient times one piece along each axis.
+internal data Expansion {
+  pieces: [Pieces; 3],
+  // A term's key says where its pieces are in those three sets.
+  numerators: Map<[Int; 3], Integer>,
+  denominator: Integer,
+  // What the numerators' magnitudes would add up to, if the terms of any one factor didn't cancel.
+  bulk: Integer,
+}
+
+// Returns none if the number isn't finite.
+internal fn Expansion.of_number(number: F64) -> Expansion? {
+  (top, bottom) = try as_fraction(number)
+  constant(top, bottom)
+}
+
+internal fn Expansion.identity() -> Expansion { constant(Integer.from_int(1), Integer.from_int(1)) }
+
+internal fn Expansion.empty() -> Expansion {
+  Expansion {
+    pieces: [Pieces(), Pieces(), Pieces()],
+    numerators: Map(),
+    denominator: Integer.from_int(1),
+    bulk: Integer.from_int(0),
+  }
+}
+
+fn constant(top: Integer, bottom: Integer) -> Expansion {
+  nothing = Pieces.of([none])
+  Expansion {
+    pieces: [copy nothing, copy nothing, nothing],
+    numerators: Map.of_pairs([([0, 0, 0], top)]),
+    denominator: bottom,
+    bulk: top.abs(),
+  }
+}
+
+fn as_fraction(number: F64) -> (Integer, Integer)? {
+  (fraction, exponent) = number.frexp()
+  digits = try Integer.from_float(fraction.ldexp(53))
+  zeros = digits.magnitude.trailing_zeros() else 53
+  power = exponent - 53 + zeros
+  (digits.shr(zeros).shl(max(power, 0)), Integer.from_int(1).shl(max(-power, 0)))
+}
+
+internal fn Expansion.along(axis: Axis, stencil: Compound, grid: Grid) -> Expansion {
+  (top, bottom) = as_fraction(grid.spacing(axis)) else panic("a spacing is finite")
+  scale = bottom.mul_int(top.sign()).pow(stencil.derivative)
+  (parts, denominator) = pieces_of(stencil, grid.line(axis))
+
+  var sum = Expansion.empty()
+  sum.denominator = denominator.mul(top.abs().pow(stencil.derivative))
+  for (piece, numerator) in parts {
+    var key = [0; 3]
+    for at, other in Axis.all {
+      key[at] = sum.pieces[at].place_for(if other == axis { piece } else { none })
+    }
+
+    add(edit sum.numerators, key, numerator.mul(scale))
+    sum.bulk = sum.bulk.add(numerator.mul(scale).abs())
+  }
+
+  sum
+}
+
+internal fn Expansion.plus(self, other: Expansion) -> Expansion {
+  var sum = Expansion.empty()
+  sum.denominator = common_multiple(@denominator, other.denominator)
+  sum.add_terms(self)
+  sum.add_terms(other)
+  sum
+}
+
+// The other's denominator has to divide this one's.
+fn Expansion.add_terms(edit self, other: Expansion) {
+  scale = exact_quotient(@denominator, other.denominator)
+  places = List.filled_by(3, at => other.pieces[at].list.map(piece => @pieces[at].place_for(piece)))
+  for [x, y, z], numerator in other.numerators {
+    add(edit @numerators, [places[0][x], places[1][y], places[2][z]], numerator.mul(scale))
+  }
+
+  @bulk = @bulk.add(other.bulk.mul(scale))
+}
+
+internal fn Expansion.times(self, other: Expansion, grid: Grid) -> Expansion {
+  (along_x, xs) = products(@pieces[0], other.pieces[0], grid.line(:x))
+  (along_y, ys) = products(@pieces[1], other.pieces[1], grid.line(:y))
+  (along_z, zs) = products(@pieces[2], other.pieces[2], grid.line(:z))
+  var numerators = Map<[Int; 3], Integer>()
+  for left, one in @numerators {
+    for right, another in other.numerators {
+      key: [Int; 3] = [xs[left[0]][right[0]], ys[left[1]][right[1]], zs[left[2]][right[2]]]
+      add(edit numerators, key, one.mul(another))
+    }
+  }
+
+  (first, second) = (@bulk.mul(other.magnitude()), other.bulk.mul(@magnitude()))
+  Expansion {
+    pieces: [along_x, along_y, along_z],
+    numerators,
+    denominator: @denominator.mul(other.denominator),
+    bulk: if first.compare(second) > 0 { first } else { second },
+  }
+}
+
+fn Expansion.magnitude(self) -> Integer {
+  var total = Integer.from_int(0)
+  for _, numerator in @numerators {
+    total = if numerator.negative { total.sub(numerator) } else { total.add(numerator) }
+  }
+
+  total
+}
+
+internal fn add<K: Key + Plain>(edit numerators: Map<K, Integer>, key: K, take more: Integer) {
+  if edit numerators.get(key) is some(total) {
+    total = total.add(more)
+  } else {
+    numerators[key] = more
+  }
+}
+
+// Both have to be positive.
+internal fn common_multiple(one: Integer, other: Integer) -> Integer {
+  exact_quotient(one, one.magnitude.gcd(other.magnitude).to_integer()).mul(other)
+}
+
+internal fn exact_quotient(number: Integer, factor: Integer) -> Integer {
+  division = number.div_rem_floor(factor) else panic("a denominator isn't 0")
+  if not division.remainder.is_zero() { panic("a denominator divides its multiples") }
+  division.quotient
+}
