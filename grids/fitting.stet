@@ -1,5 +1,6 @@
 // Chooses what one point of a line does with a stencil, by the rules at the line's ends.
 
+import big { Integer }
 import ../exact/stencils { Stencil, StencilRefusal }
 import ./compound { Compound, rounded }
 import ./ends { Line }
@@ -10,6 +11,9 @@ internal type Fitted = inside(Compound) | folded(Folded) | boundary(Stencil)
 
 // A real point whose exact weight isn't 0, and the nearest F64 to that weight at a spacing of 1.
 internal data RoundedTap { offset: Int, weight: F64 }
+
+// A real point, and its exact weight at a spacing of 1.
+internal data ExactTap { offset: Int, numerator: Integer, denominator: Integer }
 
 pub spec fn Fitted.reads(self, offset: Int) -> Bool {
   match self {
@@ -89,4 +93,18 @@ internal fn Fitted.taps(self) -> List<RoundedTap> {
       .filter(tap => tap.weight.numerator != 0)
       .map(tap => RoundedTap { offset: tap.offset, weight: tap.weight.to_float() })
   }
+}
+
+// With no stencil, a point just reads itself.
+internal fn exact_taps(fitted: Fitted?) -> List<ExactTap> {
+  match fitted {
+    none => [ExactTap.of(0, 1, 1)]
+    some(:inside(stencil)) => stencil.taps.map(tap => ExactTap { offset: Int(tap.offset), numerator: tap.numerator, denominator: stencil.denominator })
+    some(:folded(folded)) => folded.shares.map(share => ExactTap { offset: share.offset, numerator: share.numerator, denominator: folded.denominator })
+    some(:boundary(version)) => version.taps.map(tap => ExactTap.of(tap.offset, tap.weight.numerator, tap.weight.denominator))
+  }
+}
+
+fn ExactTap.of(offset: Int, top: Int, bottom: Int) -> ExactTap {
+  ExactTap { offset, numerator: Integer.from_int(top), denominator: Integer.from_int(bottom) }
 }

@@ -1,0 +1,142 @@
+// Works out the weights that each point of a grid gets from an expansion. Each is added up exactly,
+// and rounded once.
+//
+// That's done along z, then y, and then x. The last step would cost the most by far, but points
+// mostly do the same things to the rows that they read, so it's done once for each of those things.
+
+import big { Integer }
+import ./compound { rounded }
+import ./expansion { Expansion, add, common_multiple, exact_quotient }
+import ./fitting { RoundedTap, exact_taps }
+import ./folding { Share }
+import ./grid { Grid }
+import ./strips { Load }
+import ./zones { Zone }
+
+internal type FinalWeights {
+  // The rows that a point reads, in order, by the starts of its zones along y and z.
+  rows: Map<(Size, Size), List<RowRead>>,
+  // Its taps on each kind of row, in order, by the start of its zone along x.
+  taps: Map<Size, List<List<RoundedTap>>>,
+}
+
+data RowRead { dy: Int, dz: Int, kind: Size }
+
+// What's done to one row: the place of each piece along x, and its numerator.
+type RowKind = List<(Int, Integer)>
+
+// Each piece's weights in one zone, over a denominator that the whole axis shares.
+type ZoneShares = List<List<Share>>
+
+// Each zone needs a stencil for each of the expansion's pieces along its axis, in their order.
+internal fn FinalWeights.new(
+  sum: Expansion,
+  along_x: [Zone],
+  along_y: [Zone],
+  along_z: [Zone],
+) -> FinalWeights {
+  (xs, x_denominator) = shares_along(along_x)
+  (ys, y_denominator) = shares_along(along_y)
+  (zs, z_denominator) = shares_along(along_z)
+  denominator = sum.denominator.mul(x_denominator).mul(y_denominator).mul(z_denominator)
+
+  var rows = Map<(Size, Size), List<RowRead>>(), kinds = Map<RowKind, Size>()
+  for k, z in along_z {
+    in_layers = spread(sum.numerators, 2, zs[k])
+    for j, y in along_y {
+      rows[(y.start, z.start)] = rows_read(spread(in_layers, 1, ys[j]), edit kinds)
+    }
+  }
+
+  var taps = Map<Size, List<List<RoundedTap>>>()
+  for i, x in along_x {
+    taps[x.start] = kinds.map((kind, _) => taps_on(kind, xs[i], denominator))
+  }
+
+  FinalWeights { rows, taps }
+}
+
+// Returns each zone's shares, and their denominator.
+fn shares_along(along_axis: [Zone]) -> (List<ZoneShares>, Integer) {
+  exact = along_axis.map(zone => zone.stencils.map(own => exact_taps(own)))
+  var denominators = Set<Integer>(), common = Integer.from_int(1)
+  for stencils in exact {
+    for taps in stencils {
+      for tap in taps {
+        if denominators.add(tap.denominator) { common = common_multiple(common, tap.denominator) }
+      }
+    }
+  }
+
+  shares = exact.map(stencils => stencils.map(taps => taps.map(tap => Share {
+    offset: tap.offset,
+    numerator: tap.numerator.mul(exact_quotient(common, tap.denominator)),
+  })))
+
+  (shares, common)
+}
+
+// In each term's key, replaces its piece along one axis with each offset that the piece reads.
+fn spread(terms: Map<[Int; 3], Integer>, axis: Size, shares: ZoneShares) -> Map<[Int; 3], Integer> {
+  var spread_out = Map<[Int; 3], Integer>()
+  for key, numerator in terms {
+    for share in shares[key[axis]] {
+      var moved = key
+      moved[axis] = share.offset
+      add(edit spread_out, moved, numerator.mul(share.numerator))
+    }
+  }
+
+  spread_out.retain((_, numerator) => not numerator.is_zero())
+  spread_out
+}
+
+// Groups the terms by the row that they read, and numbers any kinds of row that are new.
+fn rows_read(take terms: Map<[Int; 3], Integer>, edit kinds: Map<RowKind, Size>) -> List<RowRead> {
+  var by_row = Map<(Int, Int), RowKind>()
+  for ([piece, dy, dz], numerator) in take terms.into_list() {
+    by_row.get_or_insert((dy, dz), []).push((piece, numerator))
+  }
+
+  var rows = List<RowRead>()
+  for (dy, dz), kind in by_row {
+    rows.push(RowRead { dy, dz, kind: kinds.get_or_insert(kind, kinds.size) })
+  }
+
+  rows.sort_by(row => (row.dz, row.dy))
+  rows
+}
+
+fn taps_on(kind: RowKind, shares: ZoneShares, denominator: Integer) -> List<RoundedTap> {
+  var numerators = Map<Int, Integer>()
+  for (piece, numerator) in kind {
+    for share in shares[piece] {
+      add(edit numerators, share.offset, numerator.mul(share.numerator))
+    }
+  }
+
+  var taps = List<RoundedTap>()
+  for offset, numerator in numerators {
+    if not numerator.is_zero() {
+      taps.push(RoundedTap { offset, weight: rounded(numerator, denominator) })
+    }
+  }
+
+  taps.sort_by_int(tap => tap.offset)
+  taps
+}
+
+// Returns a load for each exact weight that isn't 0, in order. It may have rounded to 0 or
+// infinity.
+internal fn FinalWeights.loads_in(self, x: Zone, y: Zone, z: Zone, grid: Grid) -> List<Load> {
+  taps = @taps[x.start]
+  var loads = List<Load>()
+  for row in @rows[(y.start, z.start)] {
+    for tap in taps[row.kind] {
+      distance = tap.offset + row.dy * grid.stride(:y) + row.dz * grid.stride(:z)
+      loads.push(Load { distance, weight: tap.weight })
+    }
+  }
+
+  loads
+}
