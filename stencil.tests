@@ -132,3 +132,14 @@ fn grown(operator: Operator, way: Growth) -> Operator {
     :by_two_decays => operator.times(decay(0.6)).plus(decay(0.41).times(operator))
   }
 }
+
+test "a product of more than 20,000 factors is refused at once, wherever they are" {
+  most = in_one(200, in_one(100, Operator.identity()))
+  expect on_ones(most.plus(most), ring()).all(value => value == 2.0)
+  expect Plan(most.plus(most).times(decay(0.1)), ring()) fails :weight_out_of_range
+
+  var endless = heat_step(each(0.4, F64.nan()), [:x])
+  for _ in 0..100 { endless = squared(endless).scaled(0.9) }
+  expect endless.order() == 2
+  expect Plan(endless, ring()) fails :weight_out_of_range
+}

@@ -87,7 +87,12 @@ internal fn Compound.of(stencil: Stencil) -> Compound {
 // Takes the value that's this many steps away.
 internal fn Compound.shift(offset: i128) -> Compound {
   one = Integer.from_int(1)
-  Compound { derivative: 0, degree: 0, taps: [WideTap { offset, numerator: copy one }], denominator: one }
+  Compound {
+    derivative: 0,
+    degree: 0,
+    taps: [WideTap { offset, numerator: copy one }],
+    denominator: one,
+  }
 }
 
 fn scaled(taps: [WideTap], by: Int) -> List<WideTap> {

@@ -140,3 +140,14 @@ internal fn FinalWeights.loads_in(self, x: Zone, y: Zone, z: Zone, grid: Grid) -
 
   loads
 }
+
+// Returns the largest sum of the magnitudes of one point's weights.
+internal fn FinalWeights.gain(self) -> F64 {
+  var largest = 0.0
+  for _, by_kind in @taps {
+    sums = by_kind.map(taps => taps.sum(tap => tap.weight.abs()))
+    for _, rows in @rows { largest = max(largest, rows.sum(row => sums[row.kind])) }
+  }
+
+  largest
+}

@@ -99,9 +99,18 @@ internal fn Fitted.taps(self) -> List<RoundedTap> {
 internal fn exact_taps(fitted: Fitted?) -> List<ExactTap> {
   match fitted {
     none => [ExactTap.of(0, 1, 1)]
-    some(:inside(stencil)) => stencil.taps.map(tap => ExactTap { offset: Int(tap.offset), numerator: tap.numerator, denominator: stencil.denominator })
-    some(:folded(folded)) => folded.shares.map(share => ExactTap { offset: share.offset, numerator: share.numerator, denominator: folded.denominator })
-    some(:boundary(version)) => version.taps.map(tap => ExactTap.of(tap.offset, tap.weight.numerator, tap.weight.denominator))
+    some(:inside(stencil)) => stencil.taps.map(tap => ExactTap {
+      offset: Int(tap.offset),
+      numerator: tap.numerator,
+      denominator: stencil.denominator,
+    })
+    some(:folded(folded)) => folded.shares.map(share => ExactTap {
+      offset: share.offset,
+      numerator: share.numerator,
+      denominator: folded.denominator,
+    })
+    some(:boundary(version)) =>
+      version.taps.map(tap => ExactTap.of(tap.offset, tap.weight.numerator, tap.weight.denominator))
   }
 }
 

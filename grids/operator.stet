@@ -1,75 +1,80 @@
 // Combines stencils into differential operators, which don't yet belong to any grid.
 
+part multiplying
+
 import ../exact/stencils { Stencil, StencilRefusal }
 import ./compound { Compound }
-import ./grid { Axis }
+import ./ends { Line }
+import ./expansion { Expansion }
+import ./grid { Axis, Grid }
+import ./pieces { Piece, Pieces, pieces_of, products }
 
 // A sum of terms, such as f_xx + f_yy - 0.5 f_xy.
-pub type Operator { internal terms: List<Term> }
+pub type Operator {
+  internal terms: List<Term>,
+  // The sums that its products multiply, each of which may multiply earlier ones. Equal ones are
+  // kept once, or an operator that's built from itself would double with each step.
+  internal factors: List<List<Term>> = [],
+  // How many factors its longest product has, if those within others are counted. It stops at one
+  // more than `max_length`.
+  length: Size = 1,
+}
 
-// A coefficient times at most one stencil along each axis.
-internal type Term { internal readonly coefficient: F64, internal readonly factors: List<Factor> }
-  claim every later in 0..@factors.size {
-    every earlier in 0..later { @factors[earlier].axis != @factors[later].axis }
-  }
+// A product's exact weights get longer with each factor, so one that's squared 30 times would fill
+// the memory.
+const max_length = 20_000
 
-internal data Factor { axis: Axis, stencil: Compound }
+// The product of some numbers, at most one stencil, and some of the operator's factors.
+internal data Term {
+  // These are the bits of F64s, so that a NaN equals itself.
+  scales: List<u64> = [],
+  along: Along? = none,
+  multiplies: List<Size> = [],
+}
 
-internal fn Term.stencil_along(self, axis: Axis) -> Compound? {
-  claim every factor in @factors {
-    if factor.axis == axis { result == factor.stencil }
-  }
+internal data Along { axis: Axis, stencil: Compound }
 
-  claim (result is none) == every factor in @factors { factor.axis != axis }
-
-  @factors.first_where(factor => factor.axis == axis)?.stencil
+fn Term.stencil_along(self, axis: Axis) -> Compound? {
+  if @along is some(along) and along.axis == axis { along.stencil } else { none }
 }
 
 // Whether every one of its stencils has at least this order.
 pub spec fn Operator.has_order(self, order: Int) -> Bool {
-  every term in @terms { term.has_order(order) }
+  every along: Along {
+    if @has_stencil(along) { along.stencil.degree >= along.stencil.derivative + order - 1 }
+  }
 }
 
-spec fn Term.has_order(self, order: Int) -> Bool {
-  every factor in @factors {
-    factor.stencil.degree >= factor.stencil.derivative + order - 1
-  }
+pub spec fn Operator.has_stencil(self, along: Along) -> Bool {
+  have_stencil(@terms, along) or any terms in @factors { have_stencil(terms, along) }
+}
+
+pub spec fn have_stencil(terms: [Term], along: Along) -> Bool {
+  any term in terms { term.along == along }
 }
 
 pub spec fn Operator.acts_along(self, axis: Axis) -> Bool {
-  any term in @terms {
-    any factor in term.factors { factor.axis == axis }
-  }
+  any along: Along { @has_stencil(along) and along.axis == axis }
 }
 
-internal fn Operator.stencils_along(self, axis: Axis) -> List<Compound?> {
-  // A plan and its claims both start from this, so it mustn't lose a stencil or add one.
-  claim result.size == @terms.size and every at, term in @terms {
-    every stencil: Compound {
-      (result[at] == stencil) == term.factors.has(Factor { axis, stencil })
-    }
-  }
-
-  @terms.map(term => term.stencil_along(axis))
-}
+internal fn Operator.has_product(self) -> Bool { not @factors.is_empty() }
+internal fn Operator.is_too_long(self) -> Bool { @length > max_length }
 
 // Applies a stencil along one axis. Where it reaches past an open end, a boundary version takes its
 // place.
 pub fn Operator.along(axis: Axis, stencil: Stencil) -> Operator {
   claim every order: Int { result.has_order(order) == (stencil.order() >= order) }
   claim result.terms is [term]
-    and term.factors is [only]
+    and term.multiplies.is_empty()
+    and term.along is some(only)
     and only.axis == axis
     and only.stencil.is_just(stencil)
 
-  factor = Factor { axis, stencil: Compound.of(stencil) }
-  Operator { terms: [Term { coefficient: 1.0, factors: [factor] }] }
+  Operator { terms: [Term { along: Along { axis, stencil: Compound.of(stencil) } }] }
 }
 
 // Leaves each value as it is. It's the f in a sum such as f + dt * f_xx.
-pub fn Operator.identity() -> Operator {
-  Operator { terms: [Term { coefficient: 1.0, factors: [] }] }
-}
+pub fn Operator.identity() -> Operator { Operator { terms: [Term {}] } }
 
 // Adds up the central second derivatives along these axes, which are usually `grid.axes()`.
 pub fn Operator.laplacian(axes: [Axis], order: Int) -> Operator fails StencilRefusal {
@@ -84,7 +89,8 @@ pub fn Operator.plus(self, other: Operator) -> Operator {
     result.has_order(order) == (@has_order(order) and other.has_order(order))
   }
 
-  Operator { terms: @terms + other.terms }
+  (factors, others) = @joined(other)
+  Operator { terms: @terms + others, factors, length: max(@length, other.length) }
 }
 
 pub fn Operator.minus(self, other: Operator) -> Operator { @plus(other.scaled(-1.0)) }
@@ -92,9 +98,7 @@ pub fn Operator.minus(self, other: Operator) -> Operator { @plus(other.scaled(-1
 pub fn Operator.scaled(self, by: F64) -> Operator {
   claim every order: Int { result.has_order(order) == @has_order(order) }
 
-  Operator {
-    terms: @terms.map(term => Term { ..term, coefficient: product(term.coefficient, by) }),
-  }
+  Operator { ..self, terms: @terms.map(term => Term { ..term, scales: term.scales + [by.bits()] }) }
 }
 
 // Applies one operator to the other's result, as in f_xy or the biharmonic. Stencils that share an
@@ -105,85 +109,55 @@ pub fn Operator.times(self, other: Operator) -> Operator {
     if @has_order(order) and other.has_order(order) { result.has_order(order) }
   }
 
-  // It has a term for each pair of theirs, and no others.
-  claim every left in @terms {
-    every right in other.terms {
-      any term in result.terms { are_product(term.factors, left, right) }
-    }
-  }
-
-  claim every term in result.terms {
-    any left in @terms {
-      any right in other.terms { are_product(term.factors, left, right) }
-    }
-  }
-
-  claim if not @shares_axis(other) { result.terms.size == @terms.size * other.terms.size }
-
-  // Like terms are collected, or ten heat steps would have 3^10. Across different axes there's
-  // little to collect, and it would change the last bits of results that callers already have.
-  collects = @shares_axis(other)
-  var terms = List<Term>()
-  for left in @terms {
-    for right in other.terms {
-      term = left.times(right)
-      if collects and terms.find_where(earlier => earlier.is_like(term)) is some(at) {
-        terms[at].coefficient += term.coefficient
-      } else {
-        terms.push(term)
-      }
-    }
-  }
-
-  Operator { terms }
-}
-
-fn Operator.shares_axis(self, other: Operator) -> Bool {
-  claim result == any axis: Axis { @acts_along(axis) and other.acts_along(axis) }
-
-  Axis.all.any(axis => @has_stencil_along(axis) and other.has_stencil_along(axis))
-}
-
-fn Operator.has_stencil_along(self, axis: Axis) -> Bool {
-  @terms.any(term => term.stencil_along(axis) is not none)
-}
-
-// Terms with opposite signs stay apart. If they canceled here, the checker wouldn't know how much
-// rounding was left behind.
-fn Term.is_like(self, other: Term) -> Bool {
-  (@coefficient < 0.0) == (other.coefficient < 0.0) and @factors == other.factors
-}
-
-// Whether these have, along each axis, the product of two terms' stencils, or else the only one.
-pub spec fn are_product(factors: [Factor], left: Term, right: Term) -> Bool {
-  opaque
-  every axis: Axis {
-    made = factors.first_where(factor => factor.axis == axis)?.stencil
-    match (left.stencil_along(axis), right.stencil_along(axis)) {
-      (some(outer), some(inner)) => made is some(stencil) and stencil.is_product_of(outer, inner)
-      (outer, inner) => made == (outer else inner)
-    }
+  if @terms.is_empty() or other.terms.is_empty() { return Operator { terms: [] } }
+  var (factors, others) = @joined(other)
+  (left, right) = (as_product(@terms, edit factors), as_product(others, edit factors))
+  Operator {
+    terms: [
+      Term { scales: left.scales + right.scales, multiplies: left.multiplies + right.multiplies },
+    ],
+    factors,
+    length: min(@length + other.length, max_length + 1),
   }
 }
 
-fn Term.times(self, other: Term) -> Term {
-  claim are_product(result.factors, self, other)
-  claim every order: Int {
-    result.has_order(order) == (@has_order(order) and other.has_order(order))
+// Returns a term with no stencil of its own that does what these terms do. A product stays one flat
+// list, since it's much faster to multiply by many short factors than by a long one.
+fn as_product(terms: [Term], edit factors: List<List<Term>>) -> Term {
+  if terms is [only] and not only.multiplies.is_empty() and only.multiplies.size <= max_length {
+    return only
   }
 
-  var factors = List<Factor>()
-  for axis in Axis.all {
-    if both(@stencil_along(axis), other.stencil_along(axis)) is some(stencil) {
-      factors.push(Factor { axis, stencil })
-    }
-  }
-
-  Term { coefficient: product(@coefficient, other.coefficient), factors }
+  Term { multiplies: [place_for(terms, edit factors, factors.size)] }
 }
 
-fn both(left: Compound?, right: Compound?) -> Compound? {
-  if left is some(one) and right is some(other) { one.times(other) } else { left else right }
+// Returns both operators' factors, and the other's terms as they refer to those.
+fn Operator.joined(self, other: Operator) -> (List<List<Term>>, List<Term>) {
+  var factors = copy @factors, places = List<Size>()
+  for terms in other.factors {
+    places.push(place_for(renumbered(terms, places), edit factors, @factors.size))
+  }
+
+  (factors, renumbered(other.terms, places))
+}
+
+fn renumbered(terms: [Term], places: [Size]) -> List<Term> {
+  terms.map(term => Term { ..term, multiplies: term.multiplies.map(place => places[place]) })
+}
+
+// Returns where these terms are among the factors, and adds them unless they're in the first
+// `count`.
+fn place_for(terms: [Term], edit factors: List<List<Term>>, count: Size) -> Size {
+  if factors[..count].find_where(factor => factor == terms) is some(place) { return place }
+  factors.push(terms)
+  factors.size - 1
+}
+
+// Multiplies a term's scales in turn, as is done for an operator with no product.
+internal fn Term.rounded_coefficient(self) -> F64 {
+  var coefficient = 1.0
+  for bits in @scales { coefficient = product(coefficient, F64.from_bits(bits)) }
+  coefficient
 }
 
 // Multiplies two coefficients. An underflow would pass for a true 0, or hide its lost digits if it
@@ -196,8 +170,10 @@ fn product(one: F64, other: F64) -> F64 {
 // Returns the promised order of accuracy, which is the lowest of its stencils'. It's none if there
 // are no stencils, since the operator is then exact.
 pub fn Operator.order(self) -> Int? {
-  claim (result is none) == every term in @terms { term.factors.is_empty() }
+  claim (result is none) == every along: Along { not @has_stencil(along) }
   claim if result is some(order) { @has_order(order) and not @has_order(order + 1) }
 
-  @terms.flat_map(term => term.factors.map(factor => factor.stencil.order())).min()
+  (@factors + [@terms])
+    .flat_map(terms => terms.filter_map(term => term.along?.stencil.order()))
+    .min()
 }

@@ -1,13 +1,19 @@
 import math { pi }
-import ./convergence { Convergence }
+import ./compound { rounded }
+import ./convergence { CheckOptions, Convergence, Verdict }
 import ./ends { Ends }
-import ./grid { Grid, Point, Span }
+import ./grid { Point, Span }
 import ./plan { Plan }
 
 fn slope(axis: Axis, order: Int) -> Operator { Operator.along(axis, Stencil.central(1, order)) }
 
+// Lists the terms that it has on an open box with a spacing of 1.
 fn Operator.outline(self) -> List<Text> {
-  @terms.map(term => "{term.coefficient}{term.factors.map(factor => factor.axis.name).join("")}")
+  sum = @expanded(Grid.box(span(1.0, 2), span(1.0, 2), span(1.0, 2))) else panic("it's finite")
+  sum.numerators.map((key, numerator) => {
+    axes = Axis.all.filter(axis => sum.pieces[Int(axis)].list[key[Int(axis)]] is not none)
+    "{rounded(numerator, sum.denominator)}{axes.map(axis => axis.name).join("")}"
+  })
 }
 
 test "sums and products multiply out" {
@@ -175,19 +181,29 @@ fn power(operator: Operator, count: Int) -> Operator {
 }
 
 test "a product's weight that an F64 can't hold is refused" {
-  // The weights are about 2^1200, and then about 2^-1054, which the spacing would scale back up.
-  far = 1 << 60
-  (stencil, count, end) =
-    each((Stencil.derive(0, [far, far + 1]), 20, 1.0), (Stencil.derive(1, [0, 4 * far]), 17, 1e-9))
-  grid = Grid.plane(span(end, 101), span(1.0, 2), :periodic)
-  expect Plan(power(along_x(stencil), count), grid) fails :weight_out_of_range
+  // The weights are about 2^1200.
+  stencil = Stencil.derive(0, [1 << 60, (1 << 60) + 1])
+  grid = Grid.plane(span(1.0, 101), span(1.0, 2), :periodic)
+  expect Plan(power(along_x(stencil), 20), grid) fails :weight_out_of_range
+}
+
+test "a product's weight is judged once its spacing has scaled it" {
+  // At a spacing of 1, a point's own weight is -2^-1054.
+  product = power(along_x(Stencil.derive(1, [0, 1 << 62])), 17)
+  expect Plan(
+    product,
+    Grid.plane(span(101.0, 101), span(1.0, 2), :periodic),
+  ) fails :weight_out_of_range
+
+  plan = Plan(product, Grid.plane(span(101.0 / 16.0, 101), span(1.0, 2), :periodic))
+  expect plan.apply([1.0] + List.filled(201, 0.0))[0] == -F64(2).powi(-1054 + 4 * 17)
 }
 
 test "a product collects its like terms, so that many steps in one stay cheap" {
   expect squared(laplacian(2)).outline() == ["1x", "2xy", "1y"]
 
   (step, grid) = (Operator.identity().plus(laplacian(2).scaled(0.1)), torus(span(6.0, 6)))
-  expect power(step, 10).terms.size == 66
+  expect power(step, 10).outline().size == 66
 
   values = grid.sample(p => (p.x * p.x + p.y).sin())
   var expected = copy values
@@ -195,12 +211,12 @@ test "a product collects its like terms, so that many steps in one stay cheap" {
   expect are_near(Plan(power(step, 10), grid).apply(values), expected)
 }
 
-test "terms that differ in a stencil or an order aren't collected, nor any across different axes" {
+test "terms that differ in a stencil or an order aren't collected, and all others are" {
   (forward, backward) = (along_x(Stencil.forward(1, 2)), along_x(Stencil.backward(1, 2)))
   expect forward.plus(backward).times(forward).outline() == ["1x", "1x"]
   expect along_x(Stencil.central(0, 8)).plus(along_x(Stencil.central(0, 1))).times(forward).order()
     == 1
-  expect forward.plus(forward).times(slope(:y, 2)).outline() == ["1xy", "1xy"]
+  expect forward.plus(forward).times(slope(:y, 2)).outline() == ["2xy"]
 }
 
 test "what's left of a product's terms that cancel is taken for rounding" {
@@ -209,8 +225,25 @@ test "what's left of a product's terms that cancel is taken for rounding" {
   expect report.verdict == :lost_in_rounding
 }
 
-test "a coefficient that underflows is refused, though it's collected with a sound one" {
-  tiny = slope(:x, 2).scaled(1e-170)
+test "the checker can measure a long product, whose terms would swamp any error" {
+  (grid, by) = (Grid.plane(span(1.0, 16), span(1.0, 2), :periodic), 0.4 / 1024.0)
+  steps = power(Operator.identity().plus(along_x(Stencil.central(2, 2)).scaled(by)), 64)
+  (count, verdict) = each((64, Verdict.reached), (60, Verdict.missed))
+  left = (1.0 - 4.0 * pi * pi * by).powi(count)
+  options = CheckOptions { refinements: 1 }
+  expect Convergence.measure(steps, grid, ripple, p => left * ripple(p), options).verdict == verdict
+}
+
+test "a term that's too small for an F64 is only refused if nothing is added to it" {
+  (tiny, grid) = (slope(:x, 2).scaled(1e-170), torus(span(8.0, 8)))
+  expect Plan(squared(tiny), copy grid) fails :weight_out_of_range
+
   sum = each(tiny.plus(slope(:x, 2)), slope(:x, 2).plus(tiny))
-  expect Plan(sum.times(tiny), torus(span(1.0, 8))) fails :weight_out_of_range
+  expect Plan(sum.times(tiny), grid).apply([1.0] + List.filled(63, 0.0))[0] == -0.5e-170
+}
+
+test "a product with an operator that has no terms has none either" {
+  nothing = Operator.laplacian([], 2)
+  product = each(nothing.times(slope(:z, 2)), slope(:z, 2).times(nothing))
+  expect product.order() is none and gives(product, :periodic, [1.0, 2.0], [0.0, 0.0])
 }

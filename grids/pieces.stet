@@ -32,7 +32,10 @@ internal fn Pieces.place_for(edit self, piece: Piece) -> Size {
 
 // Writes a stencil as a sum of pieces, with their numerators over one denominator.
 internal fn pieces_of(stencil: Compound, line: Line) -> (List<(Piece, Integer)>, Integer) {
-  if not line.is_closed() { return ([(stencil, Integer.from_int(1))], Integer.from_int(1)) }
+  if not line.is_closed() {
+    return ([(stencil, Integer.from_int(1))], Integer.from_int(1))
+  }
+
   (stencil.taps.map(tap => (shift(tap.offset, line), tap.numerator)), stencil.denominator)
 }
 
@@ -45,12 +48,21 @@ internal fn products(lefts: Pieces, rights: Pieces, line: Line) -> (Pieces, List
 
 fn both(left: Piece, right: Piece, line: Line) -> Piece {
   (some(one), some(other)) = (left, right) else return left else right
-  if line.is_closed() { shift(one.taps[0].offset + other.taps[0].offset, line) } else { one.times(other) }
+  if line.is_closed() {
+    shift(one.taps[0].offset + other.taps[0].offset, line)
+  } else {
+    one.times(other)
+  }
 }
 
 // A shift takes the short way around a periodic axis, so there are no more of them than points.
 fn shift(offset: i128, line: Line) -> Piece {
   half = line.points / 2
-  steps = if line.ends is :periodic { (offset + half).floor_mod(line.points) - half } else { offset }
+  steps = if line.ends is :periodic {
+    (offset + half).floor_mod(line.points) - half
+  } else {
+    offset
+  }
+
   if steps == 0 { none } else { Compound.shift(steps) }
 }

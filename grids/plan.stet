@@ -3,10 +3,12 @@
 part plan_laws, plan_rules, lemmas/plan_layout
 
 import ../exact/stencils { StencilRefusal }
+import ./compound { rounded }
+import ./final_weights { FinalWeights }
 import ./grid { Axis, Grid }
 import ./kernel
 import ./lemmas/rows as row_lemmas { columns_of_row, place_in_rows, rows_add_up }
-import ./operator { Operator, Term }
+import ./operator { Operator }
 import ./schedule { Schedule }
 import ./strips { Columns, Load, Strips, weighted_sum }
 import ./zones { Zone }
@@ -44,62 +46,87 @@ pub type Plan {
 type Slab { end: Size, bands: List<Band> }
 type Band { end: Size, strips: Strips, reach: Size }
 
+// What the loads' weights come from.
+type Weights =
+  // With no product, each term is rounded by itself. These are their coefficients.
+  | by_term(List<F64>)
+  | exact(FinalWeights, bulk: F64)
+
 pub fn Plan.new(operator: Operator, take grid: Grid) -> Plan fails PlanRefusal {
   claim if succeeds { identical(result.grid, grid) }
   claim if succeeds { result.follows(operator) }
   claim if fails :boundary(axis, :too_few_points) {
-    not zones.is_long_enough(grid.points(axis), operator.stencils_along(axis))
+    not zones.is_long_enough(grid.points(axis), operator.stencils_along(axis, grid.line(axis)))
   }
 
   claim if fails :boundary(axis, _) { grid.line(axis).has_open_end() }
 
+  if operator.is_too_long() { fail :weight_out_of_range }
   along_x = zones_along(:x, operator, grid)
   along_y = zones_along(:y, operator, grid)
   along_z = zones_along(:z, operator, grid)
-  slabs = slabs_of(along_x, along_y, along_z, operator, grid)
+  weights = weights_of(operator, along_x, along_y, along_z, grid)
+  slabs = slabs_of(along_x, along_y, along_z, weights, grid)
   var reach: Size = 0
   for slab in slabs {
     for band in slab.bands { reach = max(reach, band.reach) }
   }
 
-  gain = gain_of(along_x, along_y, along_z, operator, grid)
-  usual_loads = loads_in(longest(along_x), longest(along_y), longest(along_z), operator, grid)
+  gain = gain_of(along_x, along_y, along_z, weights, grid)
+  usual_loads = loads_in(longest(along_x), longest(along_y), longest(along_z), weights, grid)
   plan = Plan { schedule: Schedule(grid, usual_loads), grid, slabs, gain, reach }
-  proof slabs_follow_zones(plan, along_x, along_y, along_z, operator)
+  proof slabs_follow_zones(plan, along_x, along_y, along_z, operator, weights)
   plan
+}
+
+fn weights_of(
+  operator: Operator,
+  along_x: [Zone],
+  along_y: [Zone],
+  along_z: [Zone],
+  grid: Grid,
+) -> Weights fails PlanRefusal {
+  claim succeeds or fails :weight_out_of_range
+
+  if not operator.has_product() {
+    return :by_term(operator.terms.map(term => term.rounded_coefficient()))
+  }
+
+  sum = operator.expanded(grid) else fail :weight_out_of_range
+  :exact(FinalWeights(sum, along_x, along_y, along_z), rounded(sum.bulk, sum.denominator))
 }
 
 fn slabs_of(
   along_x: [Zone],
   along_y: [Zone],
   along_z: [Zone],
-  operator: Operator,
+  weights: Weights,
   grid: Grid,
 ) -> List<Slab> fails PlanRefusal {
   claim if succeeds {
-    are_slabs_for(result, along_x, along_y, along_z, operator, grid)
+    are_slabs_for(result, along_x, along_y, along_z, weights, grid)
   } else {
     fails :weight_out_of_range
   }
 
-  along_z.map(z => Slab(along_x, along_y, z, operator, grid))
+  along_z.map(z => Slab(along_x, along_y, z, weights, grid))
 }
 
-fn Slab.new(along_x: [Zone], along_y: [Zone], z: Zone, operator: Operator, grid: Grid) -> Slab
+fn Slab.new(along_x: [Zone], along_y: [Zone], z: Zone, weights: Weights, grid: Grid) -> Slab
     fails PlanRefusal {
   claim if succeeds {
-    result.is_for(along_x, along_y, z, operator, grid)
+    result.is_for(along_x, along_y, z, weights, grid)
   } else {
     fails :weight_out_of_range
   }
 
-  Slab { end: z.end, bands: along_y.map(y => Band(along_x, y, z, operator, grid)) }
+  Slab { end: z.end, bands: along_y.map(y => Band(along_x, y, z, weights, grid)) }
 }
 
-fn Band.new(along_x: [Zone], y: Zone, z: Zone, operator: Operator, grid: Grid) -> Band
+fn Band.new(along_x: [Zone], y: Zone, z: Zone, weights: Weights, grid: Grid) -> Band
     fails PlanRefusal {
   claim if succeeds {
-    result.is_for(along_x, y, z, operator, grid)
+    result.is_for(along_x, y, z, weights, grid)
   } else {
     fails :weight_out_of_range
   }
@@ -107,7 +134,7 @@ fn Band.new(along_x: [Zone], y: Zone, z: Zone, operator: Operator, grid: Grid) -
   row = along_x.map(x => Columns {
     start: x.start,
     end: x.end,
-    loads: loads_in(x, y, z, operator, grid),
+    loads: loads_in(x, y, z, weights, grid),
   })
 
   var reach: Size = 0
@@ -118,22 +145,22 @@ fn Band.new(along_x: [Zone], y: Zone, z: Zone, operator: Operator, grid: Grid) -
   Band { end: y.end, strips: Strips(row, grid.points(:x)), reach }
 }
 
-// The terms are counted apart, since their weights' rounding stays even where the weights cancel.
-fn gain_of(
-  along_x: [Zone],
-  along_y: [Zone],
-  along_z: [Zone],
-  operator: Operator,
-  grid: Grid,
-) -> F64 {
-  var total = 0.0
-  for at, term in operator.terms {
-    if term.coefficient == 0.0 { continue }
-    total += term.coefficient.abs() * gain_along(along_x, at, :x, grid)
-      * gain_along(along_y, at, :y, grid) * gain_along(along_z, at, :z, grid)
+// Terms are counted apart, since their rounding stays even where they cancel. In a product, that's
+// only the rounding that was in the caller's coefficients.
+fn gain_of(along_x: [Zone], along_y: [Zone], along_z: [Zone], weights: Weights, grid: Grid) -> F64 {
+  var gain = 0.0
+  match weights {
+    :by_term(coefficients) => {
+      for at, coefficient in coefficients {
+        if coefficient == 0.0 { continue }
+        gain += coefficient.abs() * gain_along(along_x, at, :x, grid)
+          * gain_along(along_y, at, :y, grid) * gain_along(along_z, at, :z, grid)
+      }
+    }
+    :exact(final, bulk) => { gain = max(final.gain(), bulk) }
   }
 
-  total
+  gain
 }
 
 // Returns the largest sum of the weights' magnitudes in any of a term's stencils along an axis.
@@ -156,18 +183,33 @@ fn longest(along_axis: [Zone]) -> read Zone {
 fn zones_along(axis: Axis, operator: Operator, grid: Grid) -> List<Zone> fails PlanRefusal {
   claim if succeeds { serve_axis(result, axis, operator, grid) }
   claim if fails :boundary(short, :too_few_points) {
-    short == axis and not zones.is_long_enough(grid.points(axis), operator.stencils_along(axis))
+    short == axis
+      and not zones.is_long_enough(
+        grid.points(axis),
+        operator.stencils_along(axis, grid.line(axis)),
+      )
   }
 
   claim if fails :boundary(refused, _) { refused == axis and grid.line(axis).has_open_end() }
 
-  wanted = operator.stencils_along(axis)
+  wanted = operator.stencils_along(axis, grid.line(axis))
   if not grid.has(axis) and wanted.any(own => own is not none) { fail :missing_axis(axis) }
   zones.divide(wanted, grid.line(axis)) catch reason { fail :boundary(axis, reason) }
 }
 
-// Multiplies out each term where three zones meet. A value that several terms read gets one load.
-fn loads_in(x: Zone, y: Zone, z: Zone, operator: Operator, grid: Grid) -> List<Load>
+// Returns the loads where three zones meet. A value that several terms read gets one load.
+fn loads_in(x: Zone, y: Zone, z: Zone, weights: Weights, grid: Grid) -> List<Load>
+    fails PlanRefusal {
+  claim succeeds or fails :weight_out_of_range
+
+  match weights {
+    :by_term(coefficients) => summed_loads(x, y, z, coefficients, grid)
+    :exact(final, _) =>
+      final.loads_in(x, y, z, grid).map(load => Load { ..load, weight: in_range(load.weight) })
+  }
+}
+
+fn summed_loads(x: Zone, y: Zone, z: Zone, coefficients: [F64], grid: Grid) -> List<Load>
     fails PlanRefusal {
   claim if succeeds {
     every load in result { is_a_tap(load.distance, x, y, z, grid) }
@@ -176,9 +218,9 @@ fn loads_in(x: Zone, y: Zone, z: Zone, operator: Operator, grid: Grid) -> List<L
   claim succeeds or fails :weight_out_of_range
 
   var weights = Map<Int, F64>()
-  for at, term in operator.terms {
-    if term.coefficient == 0.0 { continue }
-    loads = term_loads(at, term.coefficient, x, y, z, grid)
+  for at, coefficient in coefficients {
+    if coefficient == 0.0 { continue }
+    loads = term_loads(at, coefficient, x, y, z, grid)
     for load in loads { weights.get_or_insert(load.distance, 0.0) += load.weight }
   }
 

@@ -2,7 +2,7 @@ import random
 import ../exact/stencils { Stencil }
 import ./ends { Ends, open_ends }
 import ./grid { Span }
-import ./operator { Factor }
+import ./operator { Along }
 
 fn span(points: Int, spacing: F64 = 1.0) -> Span {
   Span { start: 0.0, end: spacing * F64(points - 1), points }
@@ -22,14 +22,17 @@ fn noise(size: Size, seed: u64) -> List<F64> {
 fn plain_apply(operator: Operator, grid: Grid, values: [F64]) -> List<F64> {
   var total = List.filled(values.size, 0.0)
   for term in operator.terms {
-    var field = copy values, divisor = 1.0
-    for Factor { axis, stencil } in term.factors {
-      // No operator here has two stencils on one axis of a term, so the offsets say which it was.
+    // No operator here multiplies a sum.
+    parts = [term] + term.multiplies.flat_map(place => operator.factors[place])
+    var field = copy values, divisor = 1.0, coefficient = 1.0
+    for part in parts {
+      coefficient *= part.rounded_coefficient()
+      Along { axis, stencil } = part.along else continue
       own = Stencil.derive(stencil.derivative, stencil.taps.map(tap => Int(tap.offset)))
       divisor *= plain_along(axis, own, grid, edit field)
     }
 
-    for at, value in field { total[at] += term.coefficient * value / divisor }
+    for at, value in field { total[at] += coefficient * value / divisor }
   }
 
   total
@@ -82,11 +85,13 @@ fn continued(line: [F64], ends: Ends, at: Int) -> F64? {
 // multiply-adds.
 fn apply_in_order(operator: Operator, grid: Grid, values: [F64]) -> List<F64> {
   (along_x, along_y) = (zones_along(:x, operator, grid), zones_along(:y, operator, grid))
+  along_z = zones_along(:z, operator, grid)
+  weights = weights_of(operator, along_x, along_y, along_z, grid)
   var out = List.filled(grid.size, 0.0)
-  for z in zones_along(:z, operator, grid) {
+  for z in along_z {
     for y in along_y {
       for x in along_x {
-        loads = loads_in(x, y, z, operator, grid)
+        loads = loads_in(x, y, z, weights, grid)
         for k in z.start..z.end {
           for j in y.start..y.end {
             row = grid.index(0, j, k)
@@ -366,10 +371,17 @@ test "a weight that an F64 can't hold is refused" {
   expect Plan(operator.scaled(coefficient), Grid.plane(span(5), span(2))) fails :weight_out_of_range
 }
 
-test "a coefficient that underflows is refused, and not taken for 0 or for a nearby number" {
+test "a product's coefficient may be too small for an F64, if its weights aren't" {
   // These coefficients are h^2, so the true weights are 1, -2 and 4.
   undivided = central(:x, 2, 2).scaled(1e-170).times(central(:y, 2, 2).scaled(1e-170))
-  expect Plan(undivided, Grid.plane(span(5, 1e-85), span(5, 1e-85))) fails :weight_out_of_range
+  values = Grid.plane(span(5), span(5)).sample(p => (p.x * p.y).powi(2))
+  found = Plan(undivided, Grid.plane(span(5, 1e-85), span(5, 1e-85))).apply(values)
+  expect agree(found, List.filled(25, 4.0))
+}
+
+test "a coefficient that underflows is refused, and not taken for 0 or for a nearby number" {
+  lost = central(:x, 2, 2).scaled(1e-170).scaled(1e-170)
+  expect Plan(lost, Grid.plane(span(5, 1e-85), span(2))) fails :weight_out_of_range
 
   restored = central(:x, 1, 2).scaled(1e-162).scaled(7e-162).scaled(1e300)
   expect Plan(restored, Grid.plane(span(5), span(2))) fails :weight_out_of_range

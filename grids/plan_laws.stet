@@ -30,8 +30,7 @@ pub proof fn reads_stay_on_the_grid(plan: Plan, operator: Operator, i: Size, j: 
 }
 
 spec fn may_step(operator: Operator, grid: Grid, axis: Axis, index: Int, offset: Int) -> Bool {
-  0 <= index + offset < grid.points(axis)
-    and (offset == 0 or any term in operator.terms { term.stencil_along(axis) is not none })
+  0 <= index + offset < grid.points(axis) and (offset == 0 or operator.acts_along(axis))
 }
 
 proof fn zones_take_safe_steps(operator: Operator, grid: Grid, axis: Axis, index: Size) {

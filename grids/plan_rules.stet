@@ -30,17 +30,17 @@ pub spec fn Plan.follows(self, operator: Operator) -> Bool {
 
 // Whether the point's loads are made from stencils that stay on the grid there and keep the order.
 pub spec fn Plan.follows_at(self, operator: Operator, i: Size, j: Size, k: Size) -> Bool {
-  any x: Zone, y: Zone, z: Zone {
+  any x: Zone, y: Zone, z: Zone, weights: Weights {
     serves(x, :x, i, operator, @grid)
       and serves(y, :y, j, operator, @grid)
       and serves(z, :z, k, operator, @grid)
-      and are_loads_in(@loads_at(i, j, k), x, y, z, operator, @grid)
+      and are_loads_in(@loads_at(i, j, k), x, y, z, weights, @grid)
   }
 }
 
 pub spec fn serves(zone: Zone, axis: Axis, index: Size, operator: Operator, grid: Grid) -> Bool {
   opaque
-  zone.serves(operator.stencils_along(axis), grid.line(axis), index)
+  zone.serves(operator.stencils_along(axis, grid.line(axis)), grid.line(axis), index)
 }
 
 pub spec fn are_loads_in(
@@ -48,11 +48,11 @@ pub spec fn are_loads_in(
   x: Zone,
   y: Zone,
   z: Zone,
-  operator: Operator,
+  weights: Weights,
   grid: Grid,
 ) -> Bool {
   opaque
-  loads_in(x, y, z, operator, grid) returns made
+  loads_in(x, y, z, weights, grid) returns made
     and identical(loads, made)
     and every load in loads { is_a_tap(load.distance, x, y, z, grid) }
 }

@@ -7,11 +7,11 @@ spec fn are_slabs_for(
   along_x: [Zone],
   along_y: [Zone],
   along_z: [Zone],
-  operator: Operator,
+  weights: Weights,
   grid: Grid,
 ) -> Bool {
   slabs.size == along_z.size
-    and every at, slab in slabs { slab.is_for(along_x, along_y, along_z[at], operator, grid) }
+    and every at, slab in slabs { slab.is_for(along_x, along_y, along_z[at], weights, grid) }
 }
 
 spec fn Slab.is_for(
@@ -19,28 +19,21 @@ spec fn Slab.is_for(
   along_x: [Zone],
   along_y: [Zone],
   z: Zone,
-  operator: Operator,
+  weights: Weights,
   grid: Grid,
 ) -> Bool {
   @end == z.end
     and @bands.size == along_y.size
-    and every at, band in @bands { band.is_for(along_x, along_y[at], z, operator, grid) }
+    and every at, band in @bands { band.is_for(along_x, along_y[at], z, weights, grid) }
 }
 
-spec fn Band.is_for(
-  self,
-  along_x: [Zone],
-  y: Zone,
-  z: Zone,
-  operator: Operator,
-  grid: Grid,
-) -> Bool {
+spec fn Band.is_for(self, along_x: [Zone], y: Zone, z: Zone, weights: Weights, grid: Grid) -> Bool {
   @end == y.end
     and @strips.width == grid.points(:x)
     and @strips.row.size == along_x.size
     and every at, columns in @strips.row {
       columns.end == along_x[at].end
-        and are_loads_in(columns.loads, along_x[at], y, z, operator, grid)
+        and are_loads_in(columns.loads, along_x[at], y, z, weights, grid)
     }
 }
 
@@ -61,12 +54,13 @@ proof fn slabs_follow_zones(
   along_y: [Zone],
   along_z: [Zone],
   operator: Operator,
+  weights: Weights,
 ) {
   spec grid = plan.grid
 
   require serve_axis(along_x, :x, operator, grid), serve_axis(along_y, :y, operator, grid)
   require serve_axis(along_z, :z, operator, grid)
-  require are_slabs_for(plan.slabs, along_x, along_y, along_z, operator, grid)
+  require are_slabs_for(plan.slabs, along_x, along_y, along_z, weights, grid)
 
   claim plan.follows(operator)
 
@@ -84,7 +78,7 @@ proof fn slabs_follow_zones(
       row = plan.slabs[z].bands[y].strips.row
       prove row.find_where(columns => i < columns.end) == x
       prove identical(plan.loads_at(i, j, k), row[x].loads)
-      prove are_loads_in(plan.loads_at(i, j, k), along_x[x], along_y[y], along_z[z], operator, grid)
+      prove are_loads_in(plan.loads_at(i, j, k), along_x[x], along_y[y], along_z[z], weights, grid)
       prove serves(along_x[x], :x, i, operator, grid)
       prove serves(along_y[y], :y, j, operator, grid)
       prove serves(along_z[z], :z, k, operator, grid)
