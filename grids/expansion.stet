@@ -4,17 +4,19 @@
 import big { Integer }
 import ./compound { Compound }
 import ./grid { Axis, Grid }
-import ./pieces { Pieces, pieces_of, products }
+import ./pieces { Pieces, is_product, pieces_of, products }
 
 // A sum of terms, each of which is a coefficient times one piece along each axis.
 internal data Expansion {
   pieces: [Pieces; 3],
   // A term's key says where its pieces are in those three sets.
-  numerators: Map<[Int; 3], Integer>,
+  numerators: Numerators,
   denominator: Integer,
   // What the numerators' magnitudes would add up to, if the terms of any one factor didn't cancel.
   bulk: Integer,
 }
+
+internal type Numerators = Map<[Int; 3], Integer>
 
 // Returns none if the number isn't finite.
 internal fn Expansion.of_number(number: F64) -> Expansion? {
@@ -90,24 +92,120 @@ fn Expansion.add_terms(edit self, other: Expansion) {
   @bulk = @bulk.add(other.bulk.mul(scale))
 }
 
+// Whether, along each axis, the piece of the term at `key` is the product of those of two others.
+pub spec fn Expansion.pairs(
+  self,
+  key: [Int; 3],
+  one: Expansion,
+  left: [Int; 3],
+  other: Expansion,
+  right: [Int; 3],
+  grid: Grid,
+) -> Bool {
+  opaque
+  every axis: Axis {
+    at = Int(axis)
+    @pieces[at].list.get(key[at]) is some(made)
+      and one.pieces[at].list.get(left[at]) is some(outer)
+      and other.pieces[at].list.get(right[at]) is some(inner)
+      and is_product(made, outer, inner, grid.line(axis))
+  }
+}
+
 internal fn Expansion.times(self, other: Expansion, grid: Grid) -> Expansion {
-  (along_x, xs) = products(@pieces[0], other.pieces[0], grid.line(:x))
-  (along_y, ys) = products(@pieces[1], other.pieces[1], grid.line(:y))
-  (along_z, zs) = products(@pieces[2], other.pieces[2], grid.line(:z))
-  var numerators = Map<[Int; 3], Integer>()
-  for left, one in @numerators {
-    for right, another in other.numerators {
-      key: [Int; 3] = [xs[left[0]][right[0]], ys[left[1]][right[1]], zs[left[2]][right[2]]]
-      add(edit numerators, key, one.mul(another))
+  // It has a term for each pair of theirs, and no others.
+  claim every left, _ in @numerators {
+    every right, _ in other.numerators {
+      any key, _ in result.numerators { result.pairs(key, self, left, other, right, grid) }
     }
   }
 
+  claim every key, _ in result.numerators {
+    any left, _ in @numerators {
+      any right, _ in other.numerators { result.pairs(key, self, left, other, right, grid) }
+    }
+  }
+
+  (along_x, xs) = products(@pieces[0], other.pieces[0], grid.line(:x))
+  (along_y, ys) = products(@pieces[1], other.pieces[1], grid.line(:y))
+  (along_z, zs) = products(@pieces[2], other.pieces[2], grid.line(:z))
+  places = [xs, ys, zs]
+  numerators = multiplied(@numerators, other.numerators, places)
   (first, second) = (@bulk.mul(other.magnitude()), other.bulk.mul(@magnitude()))
-  Expansion {
+  product = Expansion {
     pieces: [along_x, along_y, along_z],
     numerators,
     denominator: @denominator.mul(other.denominator),
     bulk: if first.compare(second) > 0 { first } else { second },
+  }
+
+  prove every key: [Int; 3], left: [Int; 3], right: [Int; 3] {
+    if is_key_for(key, left, right, places) { product.pairs(key, self, left, other, right, grid) }
+  } by {
+    unfold product.pairs(key, self, left, other, right, grid)
+  }
+
+  product
+}
+
+// Along each axis, the place of the product of each left piece and each right one.
+type Places = [List<List<Size>>; 3]
+
+spec fn is_key_for(key: [Int; 3], left: [Int; 3], right: [Int; 3], places: Places) -> Bool {
+  every at in 0..3 {
+    0 <= left[at] < places[at].size
+      and 0 <= right[at] < places[at][left[at]].size
+      and key[at] == places[at][left[at]][right[at]]
+  }
+}
+
+fn multiplied(lefts: Numerators, rights: Numerators, places: Places) -> Numerators {
+  claim every left, _ in lefts {
+    every right, _ in rights { has_pair(result, left, right, places) }
+  }
+
+  claim are_pairs(result, lefts, rights, places)
+
+  var made = Numerators()
+  for i in 0..lefts.size {
+    invariant every at in 0..i {
+      every right, _ in rights { has_pair(made, lefts.key_at(at), right, places) }
+    }
+
+    invariant are_pairs(made, lefts, rights, places)
+
+    left = lefts.key_at(i)
+    for right, numerator in rights {
+      invariant every at in 0..i {
+        every other, _ in rights { has_pair(made, lefts.key_at(at), other, places) }
+      }
+
+      invariant every other, _ in rights { _rest.has(other) or has_pair(made, left, other, places) }
+      invariant are_pairs(made, lefts, rights, places)
+
+      key: [Int; 3] = [
+        places[0][left[0]][right[0]],
+        places[1][left[1]][right[1]],
+        places[2][left[2]][right[2]],
+      ]
+      prove is_key_for(key, left, right, places)
+      add(edit made, key, lefts.value_at(i).mul(numerator))
+      prove made.has(key)
+    }
+  }
+
+  made
+}
+
+spec fn has_pair(made: Numerators, left: [Int; 3], right: [Int; 3], places: Places) -> Bool {
+  any key: [Int; 3] { made.has(key) and is_key_for(key, left, right, places) }
+}
+
+spec fn are_pairs(made: Numerators, lefts: Numerators, rights: Numerators, places: Places) -> Bool {
+  every key, _ in made {
+    any left, _ in lefts {
+      any right, _ in rights { is_key_for(key, left, right, places) }
+    }
   }
 }
 
@@ -121,6 +219,10 @@ fn Expansion.magnitude(self) -> Integer {
 }
 
 internal fn add<K: Key + Plain>(edit numerators: Map<K, Integer>, key: K, take more: Integer) {
+  claim every other: K {
+    numerators.has(other) == (other == key or (old numerators).has(other))
+  }
+
   if edit numerators.get(key) is some(total) {
     total = total.add(more)
   } else {

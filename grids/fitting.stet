@@ -97,6 +97,10 @@ internal fn Fitted.taps(self) -> List<RoundedTap> {
 
 // With no stencil, a point just reads itself.
 internal fn exact_taps(fitted: Fitted?) -> List<ExactTap> {
+  claim every tap in result {
+    if fitted is some(stencil) { stencil.reads(tap.offset) } else { tap.offset == 0 }
+  }
+
   match fitted {
     none => [ExactTap.of(0, 1, 1)]
     some(:inside(stencil)) => stencil.taps.map(tap => ExactTap {

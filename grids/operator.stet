@@ -11,14 +11,16 @@ import ./pieces { Piece, Pieces, pieces_of, products }
 
 // A sum of terms, such as f_xx + f_yy - 0.5 f_xy.
 pub type Operator {
-  internal terms: List<Term>,
+  internal readonly terms: List<Term>,
   // The sums that its products multiply, each of which may multiply earlier ones. Equal ones are
   // kept once, or an operator that's built from itself would double with each step.
-  internal factors: List<List<Term>> = [],
+  internal readonly factors: List<List<Term>> = [],
   // How many factors its longest product has, if those within others are counted. It stops at one
   // more than `max_length`.
   length: Size = 1,
 }
+  claim multiply_only(@terms, @factors.size)
+  claim every at, terms in @factors { multiply_only(terms, at) }
 
 // A product's exact weights get longer with each factor, so one that's squared 30 times would fill
 // the memory.
@@ -36,6 +38,13 @@ internal data Along { axis: Axis, stencil: Compound }
 
 fn Term.stencil_along(self, axis: Axis) -> Compound? {
   if @along is some(along) and along.axis == axis { along.stencil } else { none }
+}
+
+// Whether they multiply nothing but the first `count` factors.
+pub spec fn multiply_only(terms: [Term], count: Int) -> Bool {
+  every term in terms {
+    every place in term.multiplies { place < count }
+  }
 }
 
 // Whether every one of its stencils has at least this order.
@@ -65,7 +74,7 @@ internal fn Operator.is_too_long(self) -> Bool { @length > max_length }
 pub fn Operator.along(axis: Axis, stencil: Stencil) -> Operator {
   claim every order: Int { result.has_order(order) == (stencil.order() >= order) }
   claim result.terms is [term]
-    and term.multiplies.is_empty()
+    and not result.has_product()
     and term.along is some(only)
     and only.axis == axis
     and only.stencil.is_just(stencil)
@@ -89,8 +98,12 @@ pub fn Operator.plus(self, other: Operator) -> Operator {
     result.has_order(order) == (@has_order(order) and other.has_order(order))
   }
 
-  (factors, others) = @joined(other)
-  Operator { terms: @terms + others, factors, length: max(@length, other.length) }
+  (factors, places) = @joined(other)
+  Operator {
+    terms: @terms + renumbered(other.terms, places),
+    factors,
+    length: max(@length, other.length),
+  }
 }
 
 pub fn Operator.minus(self, other: Operator) -> Operator { @plus(other.scaled(-1.0)) }
@@ -110,7 +123,8 @@ pub fn Operator.times(self, other: Operator) -> Operator {
   }
 
   if @terms.is_empty() or other.terms.is_empty() { return Operator { terms: [] } }
-  var (factors, others) = @joined(other)
+  var (factors, places) = @joined(other)
+  others = renumbered(other.terms, places)
   (left, right) = (as_product(@terms, edit factors), as_product(others, edit factors))
   Operator {
     terms: [
@@ -131,17 +145,52 @@ fn as_product(terms: [Term], edit factors: List<List<Term>>) -> Term {
   Term { multiplies: [place_for(terms, edit factors, factors.size)] }
 }
 
-// Returns both operators' factors, and the other's terms as they refer to those.
-fn Operator.joined(self, other: Operator) -> (List<List<Term>>, List<Term>) {
+// Returns both operators' factors, and where each of the other's is among them.
+fn Operator.joined(self, other: Operator) -> (List<List<Term>>, List<Size>) {
+  claim are_joined(result.0, result.1, @factors, other.factors)
+
   var factors = copy @factors, places = List<Size>()
-  for terms in other.factors {
+  for done, terms in other.factors {
+    invariant are_joined(factors, places, @factors, other.factors[..done])
+
     places.push(place_for(renumbered(terms, places), edit factors, @factors.size))
   }
 
-  (factors, renumbered(other.terms, places))
+  (factors, places)
+}
+
+spec fn are_joined(
+  all: [List<Term>],
+  places: [Size],
+  own: [List<Term>],
+  others: [List<Term>],
+) -> Bool {
+  all.size >= own.size
+    and (every at, terms in own { all[at] == terms })
+    and places.size == others.size
+    and (every at, place in places {
+      place < all.size and are_renumbered(all[place], others[at], places)
+    })
+    and (every at in own.size..all.size {
+      any place in places { place == at }
+    })
+    and every at, terms in all { multiply_only(terms, at) }
+}
+
+spec fn are_renumbered(made: [Term], terms: [Term], places: [Size]) -> Bool {
+  made.size == terms.size and every at, term in terms {
+    made[at].scales == term.scales
+      and made[at].along == term.along
+      and made[at].multiplies.size == term.multiplies.size
+      and every nth, place in term.multiplies {
+        place < places.size and made[at].multiplies[nth] == places[place]
+      }
+  }
 }
 
 fn renumbered(terms: [Term], places: [Size]) -> List<Term> {
+  claim are_renumbered(result, terms, places)
+
   terms.map(term => Term { ..term, multiplies: term.multiplies.map(place => places[place]) })
 }
 
@@ -173,7 +222,21 @@ pub fn Operator.order(self) -> Int? {
   claim (result is none) == every along: Along { not @has_stencil(along) }
   claim if result is some(order) { @has_order(order) and not @has_order(order + 1) }
 
-  (@factors + [@terms])
-    .flat_map(terms => terms.filter_map(term => term.along?.stencil.order()))
-    .min()
+  @stencils().map(along => along.stencil.order()).min()
+}
+
+fn Operator.stencils(self) -> List<Along> {
+  claim every along: Along { result.has(along) == @has_stencil(along) }
+
+  var all = @terms.filter_map(term => term.along)
+  for done, terms in @factors {
+    invariant every along: Along {
+      all.has(along)
+        == (have_stencil(@terms, along) or any at in 0..done { have_stencil(@factors[at], along) })
+    }
+
+    all.append(terms.filter_map(term => term.along))
+  }
+
+  all
 }

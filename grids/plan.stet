@@ -4,7 +4,7 @@ part plan_laws, plan_rules, lemmas/plan_layout
 
 import ../exact/stencils { StencilRefusal }
 import ./compound { rounded }
-import ./final_weights { FinalWeights }
+import ./final_weights { FinalWeights, is_within_taps }
 import ./grid { Axis, Grid }
 import ./kernel
 import ./lemmas/rows as row_lemmas { columns_of_row, place_in_rows, rows_add_up }
@@ -86,6 +86,8 @@ fn weights_of(
   along_z: [Zone],
   grid: Grid,
 ) -> Weights fails PlanRefusal {
+  proved require zones.start_apart(along_x), zones.start_apart(along_y), zones.start_apart(along_z)
+  claim if succeeds { result.suit_all(operator, along_x, along_y, along_z) }
   claim succeeds or fails :weight_out_of_range
 
   if not operator.has_product() {
@@ -181,7 +183,10 @@ fn longest(along_axis: [Zone]) -> read Zone {
 }
 
 fn zones_along(axis: Axis, operator: Operator, grid: Grid) -> List<Zone> fails PlanRefusal {
-  claim if succeeds { serve_axis(result, axis, operator, grid) }
+  claim if succeeds {
+    serve_axis(result, axis, operator, grid) and zones.start_apart(result)
+  }
+
   claim if fails :boundary(short, :too_few_points) {
     short == axis
       and not zones.is_long_enough(
@@ -200,6 +205,10 @@ fn zones_along(axis: Axis, operator: Operator, grid: Grid) -> List<Zone> fails P
 // Returns the loads where three zones meet. A value that several terms read gets one load.
 fn loads_in(x: Zone, y: Zone, z: Zone, weights: Weights, grid: Grid) -> List<Load>
     fails PlanRefusal {
+  claim if succeeds and weights.suit(x, y, z) {
+    every load in result { weights.may_read(load.distance, x, y, z, grid) }
+  }
+
   claim succeeds or fails :weight_out_of_range
 
   match weights {

@@ -34,6 +34,8 @@ pub spec fn Plan.follows_at(self, operator: Operator, i: Size, j: Size, k: Size)
     serves(x, :x, i, operator, @grid)
       and serves(y, :y, j, operator, @grid)
       and serves(z, :z, k, operator, @grid)
+      and weights.are_from(operator)
+      and weights.suit(x, y, z)
       and are_loads_in(@loads_at(i, j, k), x, y, z, weights, @grid)
   }
 }
@@ -54,7 +56,26 @@ pub spec fn are_loads_in(
   opaque
   loads_in(x, y, z, weights, grid) returns made
     and identical(loads, made)
-    and every load in loads { is_a_tap(load.distance, x, y, z, grid) }
+    and (not weights.suit(x, y, z)
+      or every load in loads { weights.may_read(load.distance, x, y, z, grid) })
+}
+
+spec fn Weights.are_from(self, operator: Operator) -> Bool {
+  :by_term(coefficients) = self else return operator.has_product()
+  not operator.has_product()
+    and coefficients.size == operator.terms.size
+    and every at, term in operator.terms { identical(coefficients[at], term.rounded_coefficient()) }
+}
+
+spec fn Weights.suit(self, x: Zone, y: Zone, z: Zone) -> Bool {
+  if self is :exact(final, _) { final.suit(x, y, z) }
+}
+
+spec fn Weights.may_read(self, distance: Int, x: Zone, y: Zone, z: Zone, grid: Grid) -> Bool {
+  match self {
+    :by_term(_) => is_a_tap(distance, x, y, z, grid)
+    :exact(_, _) => is_within_taps(distance, x, y, z, grid)
+  }
 }
 
 // Whether some term has a tap along each axis, whose offsets together make this distance.

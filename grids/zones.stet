@@ -16,6 +16,16 @@ pub spec fn Zone.reads(self, term: Int, offset: Int) -> Bool {
   if own is some(stencil) { stencil.reads(offset) } else { offset == 0 }
 }
 
+pub spec fn Zone.has_tap(self, offset: Int) -> Bool {
+  any term: Size { @reads(term, offset) }
+}
+
+pub spec fn start_apart(zones: [Zone]) -> Bool {
+  every later, zone in zones {
+    every earlier in 0..later { zones[earlier].start < zone.start }
+  }
+}
+
 // Whether the zones follow each other from 0 up to `size`, with no gaps or overlaps.
 pub spec fn cover(zones: [Zone], size: Int) -> Bool {
   (zones.last()?.end else 0) == size and every at, zone in zones {
@@ -71,7 +81,7 @@ pub spec fn is_long_enough(size: Int, wanted: [Compound?]) -> Bool {
 
 // Covers a line with zones, in order. `wanted` has each term's own stencil.
 internal fn divide(wanted: [Compound?], line: Line) -> List<Zone> fails StencilRefusal {
-  claim if succeeds { cover(result, line.points) }
+  claim if succeeds { cover(result, line.points) and start_apart(result) }
   claim if succeeds {
     every zone in result {
       every index in zone.start..zone.end { zone.serves(wanted, line, index) }

@@ -48,7 +48,7 @@ proof fn lands_inside(values: [Int], start: End, end: End, count: Int, inward: I
   if count > 1 { lands_inside(values, start, end, count - 1, inward) }
 }
 
-proof fn wraps_around(values: [Int], position: Int) {
+pub proof fn wraps_around(values: [Int], position: Int) {
   require values.size >= 2
 
   claim continued(values, :periodic, position) == values[position.floor_mod(values.size)]

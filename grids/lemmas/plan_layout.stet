@@ -48,6 +48,20 @@ spec fn serve_axis(along_axis: [Zone], axis: Axis, operator: Operator, grid: Gri
     }
 }
 
+spec fn Weights.suit_all(
+  self,
+  operator: Operator,
+  along_x: [Zone],
+  along_y: [Zone],
+  along_z: [Zone],
+) -> Bool {
+  @are_from(operator) and every x in along_x {
+    every y in along_y {
+      every z in along_z { @suit(x, y, z) }
+    }
+  }
+}
+
 proof fn slabs_follow_zones(
   plan: Plan,
   along_x: [Zone],
@@ -60,6 +74,7 @@ proof fn slabs_follow_zones(
 
   require serve_axis(along_x, :x, operator, grid), serve_axis(along_y, :y, operator, grid)
   require serve_axis(along_z, :z, operator, grid)
+  require weights.suit_all(operator, along_x, along_y, along_z)
   require are_slabs_for(plan.slabs, along_x, along_y, along_z, weights, grid)
 
   claim plan.follows(operator)
