@@ -1,6 +1,6 @@
 // Combines stencils into differential operators, which don't yet belong to any grid.
 
-part multiplying
+part multiplying, lemmas/algebra
 
 import ../exact/stencils { Stencil, StencilRefusal }
 import ./compound { Compound }
@@ -19,8 +19,7 @@ pub type Operator {
   // more than `max_length`.
   length: Size = 1,
 }
-  claim multiply_only(@terms, @factors.size)
-  claim every at, terms in @factors { multiply_only(terms, at) }
+  claim are_in_order(@factors) and multiply_only(@terms, @factors.size)
 
 // A product's exact weights get longer with each factor, so one that's squared 30 times would fill
 // the memory.
@@ -45,6 +44,10 @@ pub spec fn multiply_only(terms: [Term], count: Int) -> Bool {
   every term in terms {
     every place in term.multiplies { place < count }
   }
+}
+
+pub spec fn are_in_order(factors: [List<Term>]) -> Bool {
+  every at, terms in factors { multiply_only(terms, at) }
 }
 
 // Whether every one of its stencils has at least this order.
@@ -98,12 +101,10 @@ pub fn Operator.plus(self, other: Operator) -> Operator {
     result.has_order(order) == (@has_order(order) and other.has_order(order))
   }
 
-  (factors, places) = @joined(other)
-  Operator {
-    terms: @terms + renumbered(other.terms, places),
-    factors,
-    length: max(@length, other.length),
-  }
+  claim every put: Integers { result.value(put) == @value(put) + other.value(put) }
+
+  (factors, others) = @joined(other)
+  Operator { terms: @terms + others, factors, length: max(@length, other.length) }
 }
 
 pub fn Operator.minus(self, other: Operator) -> Operator { @plus(other.scaled(-1.0)) }
@@ -122,32 +123,70 @@ pub fn Operator.times(self, other: Operator) -> Operator {
     if @has_order(order) and other.has_order(order) { result.has_order(order) }
   }
 
+  // It has a term for each pair of theirs, and no others, once it's multiplied out.
+  claim every put: Integers { result.value(put) == @value(put) * other.value(put) }
+
   if @terms.is_empty() or other.terms.is_empty() { return Operator { terms: [] } }
-  var (factors, places) = @joined(other)
-  others = renumbered(other.terms, places)
-  (left, right) = (as_product(@terms, edit factors), as_product(others, edit factors))
-  Operator {
-    terms: [
-      Term { scales: left.scales + right.scales, multiplies: left.multiplies + right.multiplies },
-    ],
-    factors,
-    length: min(@length + other.length, max_length + 1),
+  var (factors, others) = @joined(other)
+  spec joined = factors
+  left = as_product(@terms, edit factors)
+  spec with_left = factors
+  right = as_product(others, edit factors)
+  term = left.times(right)
+  prove every put: Integers {
+    value_of([term], values_of(factors, put), put) == @value(put) * other.value(put)
+  } by {
+    later_factors_change_nothing(others, with_left, joined, put)
+    later_factors_change_nothing([left], factors, with_left, put)
+    values = values_of(factors, put)
+    prove left.value(values, put) == @value(put) and right.value(values, put) == other.value(put)
+    terms_multiply(term, left, right, values, put)
   }
+
+  Operator { terms: [term], factors, length: min(@length + other.length, max_length + 1) }
+}
+
+// Neither may have a stencil of its own.
+fn Term.times(self, other: Term) -> Term {
+  Term { scales: @scales + other.scales, multiplies: @multiplies + other.multiplies }
 }
 
 // Returns a term with no stencil of its own that does what these terms do. A product stays one flat
 // list, since it's much faster to multiply by many short factors than by a long one.
 fn as_product(terms: [Term], edit factors: List<List<Term>>) -> Term {
-  if terms is [only] and not only.multiplies.is_empty() and only.multiplies.size <= max_length {
+  proved require are_in_order(factors), multiply_only(terms, factors.size)
+  claim are_in_order(factors) and begins_with(factors, old factors)
+  claim every at in (old factors).size..factors.size { factors[at] == terms }
+  claim result.along is none and multiply_only([result], factors.size)
+  claim every put: Integers {
+    result.value(values_of(factors, put), put) == value_of(terms, values_of(old factors, put), put)
+  } by {
+    factor_has_its_value(factors, result.multiplies[0], put)
+    later_factors_change_nothing(terms, factors, old factors, put)
+  }
+
+  if terms is [only] and only.along is none and 0 < only.multiplies.size <= max_length {
     return only
   }
 
   Term { multiplies: [place_for(terms, edit factors, factors.size)] }
 }
 
-// Returns both operators' factors, and where each of the other's is among them.
-fn Operator.joined(self, other: Operator) -> (List<List<Term>>, List<Size>) {
-  claim are_joined(result.0, result.1, @factors, other.factors)
+// Returns both operators' factors, and the other's terms as they refer to those.
+fn Operator.joined(self, other: Operator) -> (List<List<Term>>, List<Term>) {
+  claim are_in_order(result.0)
+    and begins_with(result.0, @factors)
+    and multiply_only(result.1, result.0.size)
+  claim any places: List<Size> {
+    are_joined(result.0, places, @factors, other.factors)
+      and are_renumbered(result.1, other.terms, places)
+  }
+
+  claim every put: Integers {
+    values = values_of(result.0, put)
+    value_of(@terms, values, put) == @value(put)
+      and value_of(result.1, values, put) == other.value(put)
+  }
 
   var factors = copy @factors, places = List<Size>()
   for done, terms in other.factors {
@@ -156,36 +195,16 @@ fn Operator.joined(self, other: Operator) -> (List<List<Term>>, List<Size>) {
     places.push(place_for(renumbered(terms, places), edit factors, @factors.size))
   }
 
-  (factors, places)
-}
-
-spec fn are_joined(
-  all: [List<Term>],
-  places: [Size],
-  own: [List<Term>],
-  others: [List<Term>],
-) -> Bool {
-  all.size >= own.size
-    and (every at, terms in own { all[at] == terms })
-    and places.size == others.size
-    and (every at, place in places {
-      place < all.size and are_renumbered(all[place], others[at], places)
-    })
-    and (every at in own.size..all.size {
-      any place in places { place == at }
-    })
-    and every at, terms in all { multiply_only(terms, at) }
-}
-
-spec fn are_renumbered(made: [Term], terms: [Term], places: [Size]) -> Bool {
-  made.size == terms.size and every at, term in terms {
-    made[at].scales == term.scales
-      and made[at].along == term.along
-      and made[at].multiplies.size == term.multiplies.size
-      and every nth, place in term.multiplies {
-        place < places.size and made[at].multiplies[nth] == places[place]
-      }
+  moved = renumbered(other.terms, places)
+  prove every put: Integers {
+    values = values_of(factors, put)
+    value_of(@terms, values, put) == @value(put)
+      and value_of(moved, values, put) == other.value(put)
+  } by {
+    joining_keeps_values(self, other, factors, places, moved, put)
   }
+
+  (factors, moved)
 }
 
 fn renumbered(terms: [Term], places: [Size]) -> List<Term> {
