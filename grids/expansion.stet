@@ -141,8 +141,6 @@ internal fn Expansion.times(self, other: Expansion, grid: Grid) -> Expansion {
 
   prove every key: [Int; 3], left: [Int; 3], right: [Int; 3] {
     if is_key_for(key, left, right, places) { product.pairs(key, self, left, other, right, grid) }
-  } by {
-    unfold product.pairs(key, self, left, other, right, grid)
   }
 
   product
@@ -168,12 +166,6 @@ fn multiplied(lefts: Numerators, rights: Numerators, places: Places) -> Numerato
 
   var made = Numerators()
   for i in 0..lefts.size {
-    invariant every at in 0..i {
-      every right, _ in rights { has_pair(made, lefts.key_at(at), right, places) }
-    }
-
-    invariant are_pairs(made, lefts, rights, places)
-
     left = lefts.key_at(i)
     for right, numerator in rights {
       invariant every at in 0..i {
@@ -190,7 +182,6 @@ fn multiplied(lefts: Numerators, rights: Numerators, places: Places) -> Numerato
       ]
       prove is_key_for(key, left, right, places)
       add(edit made, key, lefts.value_at(i).mul(numerator))
-      prove made.has(key)
     }
   }
 

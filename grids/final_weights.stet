@@ -158,8 +158,6 @@ fn spread(terms: Numerators, axis: Size, shares: ZoneShares) -> Numerators {
     invariant are_spread(spread_out, terms, axis, shares)
 
     for share in shares[key[axis]] {
-      invariant are_spread(spread_out, terms, axis, shares)
-
       var moved = key
       moved[axis] = share.offset
       add(edit spread_out, moved, numerator.mul(share.numerator))
@@ -183,8 +181,6 @@ fn rows_read(terms: Numerators, edit kinds: Map<RowKind, Size>) -> List<RowRead>
 
   var rows = List<RowRead>()
   for (dy, dz), kind in by_row {
-    invariant every row in rows { have_row(terms, row.dy, row.dz) }
-
     rows.push(RowRead { dy, dz, kind: kinds.get_or_insert(kind, kinds.size) })
   }
 

@@ -139,7 +139,6 @@ pub fn Operator.times(self, other: Operator) -> Operator {
     later_factors_change_nothing(others, with_left, joined, put)
     later_factors_change_nothing([left], factors, with_left, put)
     values = values_of(factors, put)
-    prove left.value(values, put) == @value(put) and right.value(values, put) == other.value(put)
     terms_multiply(term, left, right, values, put)
   }
 
@@ -162,7 +161,6 @@ fn as_product(terms: [Term], edit factors: List<List<Term>>) -> Term {
     result.value(values_of(factors, put), put) == value_of(terms, values_of(old factors, put), put)
   } by {
     factor_has_its_value(factors, result.multiplies[0], put)
-    later_factors_change_nothing(terms, factors, old factors, put)
   }
 
   if terms is [only] and only.along is none and 0 < only.multiplies.size <= max_length {
@@ -248,14 +246,7 @@ fn Operator.stencils(self) -> List<Along> {
   claim every along: Along { result.has(along) == @has_stencil(along) }
 
   var all = @terms.filter_map(term => term.along)
-  for done, terms in @factors {
-    invariant every along: Along {
-      all.has(along)
-        == (have_stencil(@terms, along) or any at in 0..done { have_stencil(@factors[at], along) })
-    }
-
-    all.append(terms.filter_map(term => term.along))
-  }
+  for terms in @factors { all.append(terms.filter_map(term => term.along)) }
 
   all
 }

@@ -131,11 +131,7 @@ proof fn earlier_values_stay(all: [List<Term>], first: [List<Term>], put: Intege
 
   claim every at in 0..first.size { values_of(all, put)[at] == values_of(first, put)[at] }
 
-  if all.size > first.size {
-    earlier_values_stay(all[..all.size - 1], first, put)
-  } else {
-    prove all == first
-  }
+  if all.size > first.size { earlier_values_stay(all[..all.size - 1], first, put) }
 }
 
 proof fn later_factors_change_nothing(
@@ -180,7 +176,6 @@ proof fn moved_factors_keep_their_values(
     last = count - 1
     moved_factors_keep_their_values(all, places, own, other, last, put)
     factor_has_its_value(all, places[last], put)
-    factor_has_its_value(other.factors, last, put)
     sums_agree(
       all[places[last]],
       values_of(all, put),
