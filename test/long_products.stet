@@ -50,6 +50,16 @@ fn check_carrying_in_a_box() {
   ])
 }
 
+fn check_most_factors() {
+  check_spike(in_one(20_000, decay(1e-4)), periodic(2, 2), [
+    (0, 0, 0, (20_000.0 * F64(-1e-4).log1p()).exp()),
+  ])
+  check_spike(in_one(20_000, heat_step(0.4, [:x])), periodic(2, 4), [
+    (0, 0, 0, 0.25),
+    (2, 0, 0, 0.25),
+  ])
+}
+
 // Draws a step that spreads, carries, jumps and decays. Its weights aren't negative, and add up to
 // at most 1.
 fn any_step(edit rng: Rng, grid: Grid, axes: [Axis]) -> Operator {
@@ -110,5 +120,6 @@ fn main() {
   if Clock.monotonic() - start > 30s { panic("ten steps in one were slow to plan") }
 
   check_heat_on_a_plane()
+  check_most_factors()
   for seed in 0..192 { check_drawn_steps(seed) }
 }
