@@ -29,6 +29,8 @@ const max_length = 20_000
 internal data Term {
   // These are the bits of F64s, so that a NaN equals itself.
   scales: List<u64> = [],
+  // The scales multiplied in turn, and rounded each time. It's for an operator with no product.
+  coefficient: u64 = F64(1).bits(),
   along: Along? = none,
   multiplies: List<Size> = [],
 }
@@ -112,7 +114,12 @@ pub fn Operator.minus(self, other: Operator) -> Operator { @plus(other.scaled(-1
 pub fn Operator.scaled(self, by: F64) -> Operator {
   claim every order: Int { result.has_order(order) == @has_order(order) }
 
-  Operator { ..self, terms: @terms.map(term => Term { ..term, scales: term.scales + [by.bits()] }) }
+  Operator { ..self, terms: @terms.map(term => term.scaled(by)) }
+}
+
+fn Term.scaled(self, by: F64) -> Term {
+  coefficient = product(@rounded_coefficient(), by).bits()
+  Term { ..self, scales: @scales + [by.bits()], coefficient }
 }
 
 // Applies one operator to the other's result, as in f_xy or the biharmonic. Stencils that share an
@@ -219,12 +226,7 @@ fn place_for(terms: [Term], edit factors: List<List<Term>>, count: Size) -> Size
   factors.size - 1
 }
 
-// Multiplies a term's scales in turn, as is done for an operator with no product.
-internal fn Term.rounded_coefficient(self) -> F64 {
-  var coefficient = 1.0
-  for bits in @scales { coefficient = product(coefficient, F64.from_bits(bits)) }
-  coefficient
-}
+internal fn Term.rounded_coefficient(self) -> F64 { F64.from_bits(@coefficient) }
 
 // Multiplies two coefficients. An underflow would pass for a true 0, or hide its lost digits if it
 // were scaled up again. So it gives NaN, which a plan refuses as it does an overflow's infinity.
