@@ -143,3 +143,54 @@ test "a product of more than 20,000 factors is refused at once, wherever they ar
   expect endless.order() == 2
   expect Plan(endless, ring()) fails :weight_out_of_range
 }
+
+fn two_rows(x: Span, ends: Ends = :bounded(:open, :open)) -> Grid {
+  Grid.plane(x, span(1.0, 2), ends)
+}
+
+// Returns what the refusal reads, or none if there's a plan.
+fn refusal(operator: Operator, grid: Grid) -> Text? {
+  _ = Plan(operator, grid) catch reason { return "{reason}" }
+  none
+}
+
+test "a shift can be squared 14 times, and not 15" {
+  var shift = Operator.along(:x, Stencil.derive(0, [1]))
+  for _ in 0..14 { shift = squared(shift) }
+
+  grid = two_rows(span(5.0, 5), :periodic)
+  found = Plan(shift, copy grid).apply(grid.sample(p => F64(2).pow(p.x)))
+  for row in found.chunks(5) { expect row == [16.0, 1.0, 2.0, 4.0, 8.0] }
+  expect Plan(squared(shift), grid) fails :weight_out_of_range
+}
+
+test "a coefficient that underflows on the way is refused, unless it's part of a product" {
+  tiny = Operator.laplacian([:x], 2).scaled(1e-170).scaled(1e-170)
+  grid = two_rows(span(4e-85, 5))
+  expect refusal(tiny, grid) == "a coefficient or a spacing gives a weight that an F64 can't hold"
+
+  squares = two_rows(span(4.0, 5)).sample(p => p.x * p.x)
+  for value in Plan(tiny.times(Operator.identity()), grid).apply(squares) {
+    expect value.is_near(2e-170, 1e-182)
+  }
+}
+
+test "a product's term needs its boundary version even if it comes to 0" {
+  curvature = Operator.laplacian([:x], 2)
+  nothing = curvature.minus(curvature).times(curvature)
+  expect refusal(nothing, two_rows(span(4.0, 5)))
+    == "the order can't be kept at the ends of x: there are too few points for that derivative and order"
+
+  grid = two_rows(span(5.0, 6))
+  expect Plan(nothing, grid).apply(grid.sample(p => p.x * p.x)) == List.filled(12, 0.0)
+}
+
+test "a long product is refused at an open end, where its boundary version overflows" {
+  expect refusal(in_one(32, heat_step(0.1, [:x])), two_rows(span(255.0, 256)))
+    == "the order can't be kept at the ends of x: a weight's numerator or denominator doesn't fit in 64 bits"
+}
+
+test "a product along an axis that the grid doesn't have is refused" {
+  product = heat_step(0.1, [:x]).times(Operator.along(:z, Stencil.central(1, 2)))
+  expect refusal(product, two_rows(span(4.0, 4), :periodic)) == "the grid has no z axis"
+}

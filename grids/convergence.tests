@@ -296,6 +296,20 @@ test "the tolerance is the caller's own" {
   expect with_errors(errors, 4, 0.51).verdict == :reached
 }
 
+test "with a tolerance as large as the order, an error that doesn't fall counts as reached" {
+  (options, verdict) =
+    each((CheckOptions {}, Verdict.missed), (CheckOptions { tolerance: 2.0 }, Verdict.reached))
+  report = Convergence.measure(along_x(1, 2), strip(5), p => p.x, _ => 2.0, options)
+  expect report.levels.map(level => level.error) == [1.0; 4] and report.verdict == verdict
+}
+
+test "an operator with no stencil promises an exact result" {
+  (error, verdict) = each((0.0, "lost in rounding"), (1.0, "missed"))
+  report = Convergence.measure(Operator.identity(), strip(5), p => p.x, p => p.x + error)
+  expect report.levels.map(level => level.error) == [error; 4]
+  expect "{report}".ends_with("\npromised an exact result: {verdict}")
+}
+
 test "an error that stays or grows is a miss, however fast it fell before" {
   expect with_errors([1.0, 1e-3, 1e-6, each(1e-6, 1e-3, 1e300)], 1, 0.25).verdict == :missed
 }

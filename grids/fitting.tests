@@ -74,6 +74,15 @@ test "a point whose offset is mirrored past an open end gets the boundary versio
   expect are_near(found, [5.0, -14.0, -4.0, 4.0, 14.0], 5.0)
 }
 
+test "a staggered stencil's boundary version reads consecutive points" {
+  staggered = Operator.along(:x, Stencil.derive(1, [-3, -1, 1, 3]))
+  grid = Grid.plane(Span { start: 0.0, end: 4.0, points: 9 }, two_rows)
+  row: List<F64> = [0.0, 0.0, 1.0, 0.0, 2.0, 0.0, 3.0, 0.0, 4.0]
+  for found in Plan(staggered, grid).apply(row + row).chunks(9) {
+    expect are_near([1, 3, 5, 7].map(at => found[at]), [10.0, 3.0, 3.0, -22.0], 3.0)
+  }
+}
+
 test "a stencil whose boundary version would overflow is fine with no open end" {
   ends = each(Ends.periodic, Ends.bounded(:even, :odd))
   expect are_near(on_row(Stencil.central(1, 50), ends, List.filled(99, 1.0)), List.filled(99, 0.0))

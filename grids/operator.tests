@@ -247,3 +247,12 @@ test "a product with an operator that has no terms has none either" {
   product = each(nothing.times(slope(:z, 2)), slope(:z, 2).times(nothing))
   expect product.order() is none and gives(product, :periodic, [1.0, 2.0], [0.0, 0.0])
 }
+
+test "an axis that's listed twice in a Laplacian counts twice" {
+  twice = Operator.laplacian([:x, :x], 2)
+  expect gives(twice, :periodic, [1.0, 2.0, 4.0, 8.0], [16.0, 2.0, 4.0, -22.0])
+}
+
+test "a term whose coefficient is 0 still counts toward the order" {
+  expect along_x(Stencil.central(2, 4)).plus(slope(:x, 2).scaled(0.0)).order() == 2
+}
