@@ -8,6 +8,7 @@ import ./ends { Line }
 import ./expansion { Expansion }
 import ./grid { Axis, Grid }
 import ./pieces { Piece, Pieces, pieces_of, products }
+import ./rounding { Rounding }
 
 // A sum of terms, such as f_xx + f_yy - 0.5 f_xy.
 pub type Operator {
@@ -18,8 +19,13 @@ pub type Operator {
   // How many factors its longest product has, if those within others are counted. It stops at one
   // more than `max_length`.
   length: Size = 1,
+  internal readonly rounding: Rounding,
 }
   claim are_in_order(@factors) and multiply_only(@terms, @factors.size)
+  claim match @rounding {
+    :by_term(coefficients) => @factors.is_empty() and coefficients.size == @terms.size
+    :once => not @factors.is_empty()
+  }
 
 // A product's exact weights get longer with each factor, so one that's squared 30 times would fill
 // the memory.
@@ -29,8 +35,6 @@ const max_length = 20_000
 internal data Term {
   // These are the bits of F64s, so that a NaN equals itself.
   scales: List<u64> = [],
-  // The scales multiplied in turn, and rounded each time. It's for an operator with no product.
-  coefficient: u64 = F64(1).bits(),
   along: Along? = none,
   multiplies: List<Size> = [],
 }
@@ -84,18 +88,24 @@ pub fn Operator.along(axis: Axis, stencil: Stencil) -> Operator {
     and only.axis == axis
     and only.stencil.is_just(stencil)
 
-  Operator { terms: [Term { along: Along { axis, stencil: Compound.of(stencil) } }] }
+  unscaled_sum([Term { along: Along { axis, stencil: Compound.of(stencil) } }])
 }
 
 // Leaves each value as it is. It's the f in a sum such as f + dt * f_xx.
-pub fn Operator.identity() -> Operator { Operator { terms: [Term {}] } }
+pub fn Operator.identity() -> Operator { unscaled_sum([Term {}]) }
 
 // Adds up the central second derivatives along these axes, which are usually `grid.axes()`.
 pub fn Operator.laplacian(axes: [Axis], order: Int) -> Operator fails StencilRefusal {
   claim if succeeds { result.has_order(order) }
 
   stencil = Stencil.central(2, order)
-  Operator { terms: axes.flat_map(axis => Operator.along(axis, stencil).terms) }
+  unscaled_sum(axes.flat_map(axis => Operator.along(axis, stencil).terms))
+}
+
+fn unscaled_sum(take terms: List<Term>) -> Operator {
+  proved require every term in terms { term.scales.is_empty() and term.multiplies.is_empty() }
+
+  Operator { rounding: :by_term(List.filled(terms.size, 1.0)), terms }
 }
 
 pub fn Operator.plus(self, other: Operator) -> Operator {
@@ -106,7 +116,8 @@ pub fn Operator.plus(self, other: Operator) -> Operator {
   claim every put: Integers { result.value(put) == @value(put) + other.value(put) }
 
   (factors, others) = @joined(other)
-  Operator { terms: @terms + others, factors, length: max(@length, other.length) }
+  length = max(@length, other.length)
+  Operator { terms: @terms + others, factors, length, rounding: @rounding.plus(other.rounding) }
 }
 
 pub fn Operator.minus(self, other: Operator) -> Operator { @plus(other.scaled(-1.0)) }
@@ -114,12 +125,8 @@ pub fn Operator.minus(self, other: Operator) -> Operator { @plus(other.scaled(-1
 pub fn Operator.scaled(self, by: F64) -> Operator {
   claim every order: Int { result.has_order(order) == @has_order(order) }
 
-  Operator { ..self, terms: @terms.map(term => term.scaled(by)) }
-}
-
-fn Term.scaled(self, by: F64) -> Term {
-  coefficient = product(@rounded_coefficient(), by).bits()
-  Term { ..self, scales: @scales + [by.bits()], coefficient }
+  terms = @terms.map(term => Term { ..term, scales: term.scales + [by.bits()] })
+  Operator { ..self, terms, rounding: @rounding.scaled(by) }
 }
 
 // Applies one operator to the other's result, as in f_xy or the biharmonic. Stencils that share an
@@ -133,7 +140,7 @@ pub fn Operator.times(self, other: Operator) -> Operator {
   // It has a term for each pair of theirs, and no others, once it's multiplied out.
   claim every put: Integers { result.value(put) == @value(put) * other.value(put) }
 
-  if @terms.is_empty() or other.terms.is_empty() { return Operator { terms: [] } }
+  if @terms.is_empty() or other.terms.is_empty() { return unscaled_sum([]) }
   var (factors, others) = @joined(other)
   spec joined = factors
   left = as_product(@terms, edit factors)
@@ -149,7 +156,8 @@ pub fn Operator.times(self, other: Operator) -> Operator {
     terms_multiply(term, left, right, values, put)
   }
 
-  Operator { terms: [term], factors, length: min(@length + other.length, max_length + 1) }
+  length = min(@length + other.length, max_length + 1)
+  Operator { terms: [term], factors, length, rounding: :once }
 }
 
 // Neither may have a stencil of its own.
@@ -224,15 +232,6 @@ fn place_for(terms: [Term], edit factors: List<List<Term>>, count: Size) -> Size
   if factors[..count].find_where(factor => factor == terms) is some(place) { return place }
   factors.push(terms)
   factors.size - 1
-}
-
-internal fn Term.rounded_coefficient(self) -> F64 { F64.from_bits(@coefficient) }
-
-// Multiplies two coefficients. An underflow would pass for a true 0, or hide its lost digits if it
-// were scaled up again. So it gives NaN, which a plan refuses as it does an overflow's infinity.
-fn product(one: F64, other: F64) -> F64 {
-  underflows = one != 0.0 and other != 0.0 and (one * other).abs() < F64.smallest_normal()
-  if underflows { F64.nan() } else { one * other }
 }
 
 // Returns the promised order of accuracy, which is the lowest of its stencils'. It's none if there

@@ -90,9 +90,7 @@ fn weights_of(
   claim if succeeds { result.suit_all(operator, along_x, along_y, along_z) }
   claim succeeds or fails :weight_out_of_range
 
-  if not operator.has_product() {
-    return :by_term(operator.terms.map(term => term.rounded_coefficient()))
-  }
+  if operator.rounding is :by_term(coefficients) { return :by_term(coefficients) }
 
   sum = operator.expanded(grid) else fail :weight_out_of_range
   :exact(FinalWeights(sum, along_x, along_y, along_z), rounded(sum.bulk, sum.denominator))

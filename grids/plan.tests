@@ -26,7 +26,7 @@ fn plain_apply(operator: Operator, grid: Grid, values: [F64]) -> List<F64> {
     parts = [term] + term.multiplies.flat_map(place => operator.factors[place])
     var field = copy values, divisor = 1.0, coefficient = 1.0
     for part in parts {
-      coefficient *= part.rounded_coefficient()
+      for bits in part.scales { coefficient *= F64.from_bits(bits) }
       Along { axis, stencil } = part.along else continue
       own = Stencil.derive(stencil.derivative, stencil.taps.map(tap => Int(tap.offset)))
       divisor *= plain_along(axis, own, grid, edit field)

@@ -62,9 +62,7 @@ pub spec fn are_loads_in(
 
 spec fn Weights.are_from(self, operator: Operator) -> Bool {
   :by_term(coefficients) = self else return operator.has_product()
-  not operator.has_product()
-    and coefficients.size == operator.terms.size
-    and every at, term in operator.terms { identical(coefficients[at], term.rounded_coefficient()) }
+  operator.rounding is :by_term(own) and identical(coefficients, own)
 }
 
 spec fn Weights.suit(self, x: Zone, y: Zone, z: Zone) -> Bool {
