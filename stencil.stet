@@ -11,6 +11,7 @@ import ./grids/ends
 import ./grids/grid
 import ./grids/operator
 import ./grids/plan
+import ./grids/refusal
 
 pub type Fraction = fraction.Fraction
 pub type Tap = exactness.Tap
@@ -27,7 +28,7 @@ pub type GridRefusal = grid.GridRefusal
 
 pub type Operator = operator.Operator
 pub type Plan = plan.Plan
-pub type PlanRefusal = plan.PlanRefusal
+pub type PlanRefusal = refusal.PlanRefusal
 
 pub type Convergence = convergence.Convergence
 pub type CheckOptions = convergence.CheckOptions

@@ -149,7 +149,7 @@ fn two_rows(x: Span, ends: Ends = :bounded(:open, :open)) -> Grid {
 }
 
 // Returns what the refusal reads, or none if there's a plan.
-fn refusal(operator: Operator, grid: Grid) -> Text? {
+fn refusal_of(operator: Operator, grid: Grid) -> Text? {
   _ = Plan(operator, grid) catch reason { return "{reason}" }
   none
 }
@@ -167,7 +167,8 @@ test "a shift can be squared 14 times, and not 15" {
 test "a coefficient that underflows on the way is refused, unless it's part of a product" {
   tiny = Operator.laplacian([:x], 2).scaled(1e-170).scaled(1e-170)
   grid = two_rows(span(4e-85, 5))
-  expect refusal(tiny, grid) == "a coefficient or a spacing gives a weight that an F64 can't hold"
+  expect refusal_of(tiny, grid)
+    == "a coefficient or a spacing gives a weight that an F64 can't hold"
 
   squares = two_rows(span(4.0, 5)).sample(p => p.x * p.x)
   for value in Plan(tiny.times(Operator.identity()), grid).apply(squares) {
@@ -178,7 +179,7 @@ test "a coefficient that underflows on the way is refused, unless it's part of a
 test "a product's term needs its boundary version even if it comes to 0" {
   curvature = Operator.laplacian([:x], 2)
   nothing = curvature.minus(curvature).times(curvature)
-  expect refusal(nothing, two_rows(span(4.0, 5)))
+  expect refusal_of(nothing, two_rows(span(4.0, 5)))
     == "the order can't be kept at the ends of x: there are too few points for that derivative and order"
 
   grid = two_rows(span(5.0, 6))
@@ -186,11 +187,11 @@ test "a product's term needs its boundary version even if it comes to 0" {
 }
 
 test "a long product is refused at an open end, where its boundary version overflows" {
-  expect refusal(in_one(32, heat_step(0.1, [:x])), two_rows(span(255.0, 256)))
+  expect refusal_of(in_one(32, heat_step(0.1, [:x])), two_rows(span(255.0, 256)))
     == "the order can't be kept at the ends of x: a weight's numerator or denominator doesn't fit in 64 bits"
 }
 
 test "a product along an axis that the grid doesn't have is refused" {
   product = heat_step(0.1, [:x]).times(Operator.along(:z, Stencil.central(1, 2)))
-  expect refusal(product, two_rows(span(4.0, 4), :periodic)) == "the grid has no z axis"
+  expect refusal_of(product, two_rows(span(4.0, 4), :periodic)) == "the grid has no z axis"
 }

@@ -3,7 +3,8 @@
 
 import ./grid { Grid, GridRefusal, Point }
 import ./operator { Operator }
-import ./plan { Plan, PlanRefusal }
+import ./plan { Plan }
+import ./refusal { PlanRefusal }
 import ./survey { Survey }
 
 pub data CheckOptions {

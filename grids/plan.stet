@@ -2,28 +2,17 @@
 
 part plan_laws, plan_rules, lemmas/plan_layout
 
-import ../exact/stencils { StencilRefusal }
 import ./compound { rounded }
 import ./final_weights { FinalWeights, is_within_taps }
 import ./grid { Axis, Grid }
 import ./kernel
 import ./lemmas/rows as row_lemmas { columns_of_row, place_in_rows, rows_add_up }
 import ./operator { Operator }
+import ./refusal { PlanRefusal, in_range }
 import ./schedule { Schedule }
 import ./strips { Columns, Load, Strips, weighted_sum }
+import ./term_weights { TermWeights, is_a_tap }
 import ./zones { Zone }
-
-pub type PlanRefusal = missing_axis(Axis) | boundary(Axis, StencilRefusal) | weight_out_of_range
-
-pub PlanRefusal is Shown {
-  fn text(self) -> Text {
-    match self {
-      :missing_axis(axis) => "the grid has no {axis.name} axis"
-      :boundary(axis, reason) => "the order can't be kept at the ends of {axis.name}: {reason}"
-      :weight_out_of_range => "a coefficient or a spacing gives a weight that an F64 can't hold"
-    }
-  }
-}
 
 pub type Plan {
   pub readonly grid: Grid,
@@ -47,10 +36,7 @@ type Slab { end: Size, bands: List<Band> }
 type Band { end: Size, strips: Strips, reach: Size }
 
 // What the loads' weights come from.
-type Weights =
-  // With no product, each term is rounded by itself. These are their coefficients.
-  | by_term(List<F64>)
-  | exact(FinalWeights, bulk: F64)
+type Weights = by_term(TermWeights) | exact(FinalWeights, bulk: F64)
 
 pub fn Plan.new(operator: Operator, take grid: Grid) -> Plan fails PlanRefusal {
   claim if succeeds { identical(result.grid, grid) }
@@ -90,7 +76,7 @@ fn weights_of(
   claim if succeeds { result.suit_all(operator, along_x, along_y, along_z) }
   claim succeeds or fails :weight_out_of_range
 
-  if operator.rounding is :by_term(coefficients) { return :by_term(coefficients) }
+  if operator.rounding is :by_term(coefficients) { return :by_term(TermWeights { coefficients }) }
 
   sum = operator.expanded(grid) else fail :weight_out_of_range
   :exact(FinalWeights(sum, along_x, along_y, along_z), rounded(sum.bulk, sum.denominator))
@@ -145,35 +131,11 @@ fn Band.new(along_x: [Zone], y: Zone, z: Zone, weights: Weights, grid: Grid) -> 
   Band { end: y.end, strips: Strips(row, grid.points(:x)), reach }
 }
 
-// Terms are counted apart, since their rounding stays even where they cancel. In a product, that's
-// only the rounding that was in the caller's coefficients.
 fn gain_of(along_x: [Zone], along_y: [Zone], along_z: [Zone], weights: Weights, grid: Grid) -> F64 {
-  var gain = 0.0
   match weights {
-    :by_term(coefficients) => {
-      for at, coefficient in coefficients {
-        if coefficient == 0.0 { continue }
-        gain += coefficient.abs() * gain_along(along_x, at, :x, grid)
-          * gain_along(along_y, at, :y, grid) * gain_along(along_z, at, :z, grid)
-      }
-    }
-    :exact(final, bulk) => { gain = max(final.gain(), bulk) }
+    :by_term(terms) => terms.gain(along_x, along_y, along_z, grid)
+    :exact(final, bulk) => max(final.gain(), bulk)
   }
-
-  gain
-}
-
-// Returns the largest sum of the weights' magnitudes in any of a term's stencils along an axis.
-fn gain_along(along_axis: [Zone], term: Size, axis: Axis, grid: Grid) -> F64 {
-  var largest = 0.0
-  for zone in along_axis {
-    stencil = zone.stencils[term] else return 1.0
-    var sum = 0.0
-    for tap in stencil.taps() { sum += tap.weight.abs() }
-    largest = max(largest, sum / grid.spacing(axis).abs().powi(stencil.derivative()))
-  }
-
-  largest
 }
 
 fn longest(along_axis: [Zone]) -> read Zone {
@@ -210,84 +172,10 @@ fn loads_in(x: Zone, y: Zone, z: Zone, weights: Weights, grid: Grid) -> List<Loa
   claim succeeds or fails :weight_out_of_range
 
   match weights {
-    :by_term(coefficients) => summed_loads(x, y, z, coefficients, grid)
+    :by_term(terms) => terms.loads_in(x, y, z, grid)
     :exact(final, _) =>
       final.loads_in(x, y, z, grid).map(load => Load { ..load, weight: in_range(load.weight) })
   }
-}
-
-fn summed_loads(x: Zone, y: Zone, z: Zone, coefficients: [F64], grid: Grid) -> List<Load>
-    fails PlanRefusal {
-  claim if succeeds {
-    every load in result { is_a_tap(load.distance, x, y, z, grid) }
-  }
-
-  claim succeeds or fails :weight_out_of_range
-
-  var weights = Map<Int, F64>()
-  for at, coefficient in coefficients {
-    if coefficient == 0.0 { continue }
-    loads = term_loads(at, coefficient, x, y, z, grid)
-    for load in loads { weights.get_or_insert(load.distance, 0.0) += load.weight }
-  }
-
-  var merged = List<Load>()
-  for distance, weight in weights {
-    if weight != 0.0 { merged.push(Load { distance, weight: in_range(weight) }) }
-  }
-
-  merged.sort_by_int(load => load.distance)
-  merged
-}
-
-fn term_loads(term: Size, coefficient: F64, x: Zone, y: Zone, z: Zone, grid: Grid) -> List<Load>
-    fails PlanRefusal {
-  claim if succeeds {
-    every load in result { is_a_tap(load.distance, x, y, z, grid) }
-  }
-
-  claim succeeds or fails :weight_out_of_range
-
-  own = [Load { distance: 0, weight: in_range(coefficient) }]
-  in_row = spread(own, x, term, :x, grid)
-  in_layer = spread(in_row, y, term, :y, grid)
-  spread(in_layer, z, term, :z, grid)
-}
-
-// Replaces each load with one for each tap of the term's stencil, if it has one along this axis.
-fn spread(loads: [Load], zone: Zone, term: Size, axis: Axis, grid: Grid) -> List<Load>
-    fails PlanRefusal {
-  claim if succeeds {
-    every made in result {
-      any load in loads {
-        any offset: Int {
-          zone.reads(term, offset) and made.distance == load.distance + offset * grid.stride(axis)
-        }
-      }
-    }
-  }
-
-  claim succeeds or fails :weight_out_of_range
-
-  stencil = zone.stencils[term] else return loads
-
-  scale = in_range(grid.spacing(axis).powi(stencil.derivative()))
-  var spread_out = List<Load>()
-  for tap in stencil.taps() {
-    weight = in_range(in_range(tap.weight) / scale)
-    for load in loads {
-      distance = load.distance + tap.offset * grid.stride(axis)
-      spread_out.push(Load { distance, weight: in_range(load.weight * weight) })
-    }
-  }
-
-  spread_out
-}
-
-// Refuses a number that has overflowed, or underflowed and so lost its digits. It can't be 0.
-fn in_range(number: F64) -> F64 fails PlanRefusal {
-  if not number.is_finite() or number.abs() < F64.smallest_normal() { fail :weight_out_of_range }
-  number
 }
 
 // Returns the operator's result at every point of the grid, boundaries included.

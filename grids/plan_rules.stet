@@ -61,7 +61,7 @@ pub spec fn are_loads_in(
 }
 
 spec fn Weights.are_from(self, operator: Operator) -> Bool {
-  :by_term(coefficients) = self else return operator.has_product()
+  :by_term(TermWeights { coefficients }) = self else return operator.has_product()
   operator.rounding is :by_term(own) and identical(coefficients, own)
 }
 
@@ -73,15 +73,5 @@ spec fn Weights.may_read(self, distance: Int, x: Zone, y: Zone, z: Zone, grid: G
   match self {
     :by_term(_) => is_a_tap(distance, x, y, z, grid)
     :exact(_, _) => is_within_taps(distance, x, y, z, grid)
-  }
-}
-
-// Whether some term has a tap along each axis, whose offsets together make this distance.
-pub spec fn is_a_tap(distance: Int, x: Zone, y: Zone, z: Zone, grid: Grid) -> Bool {
-  any term: Size, dx: Int, dy: Int, dz: Int {
-    x.reads(term, dx)
-      and y.reads(term, dy)
-      and z.reads(term, dz)
-      and distance == dx + dy * grid.stride(:y) + dz * grid.stride(:z)
   }
 }
