@@ -1,5 +1,4 @@
-// Works out the weights that each point of a grid gets from an expansion. Each is added up exactly,
-// and rounded once.
+// Works out the weights of a product. Each point's are added up exactly, and rounded once.
 //
 // That's done along z, then y, and then x. The last step would cost the most by far, but points
 // mostly do the same things to the rows that they read, so it's done once for each of those things.
@@ -10,15 +9,32 @@ import ./expansion { Expansion, Numerators, add, common_multiple, exact_quotient
 import ./fitting { RoundedTap, exact_taps }
 import ./folding { Share }
 import ./grid { Grid }
+import ./operator { Operator }
+import ./refusal { PlanRefusal, in_range }
 import ./strips { Load }
-import ./zones { Zone, start_apart }
+import ./zones { Zone }
+import ./zoning { Region, Zoning, zones_along }
 
 internal type FinalWeights {
-  // The rows that a point reads, in order, by the starts of its zones along y and z.
+  // Each zone has a stencil for each of the product's pieces along its axis.
+  internal readonly zoning: Zoning,
+  // The rows that a point reads, in order, by its zones along y and z.
   rows: Map<(Size, Size), List<RowRead>>,
-  // Its taps on each kind of row, in order, by the start of its zone along x.
-  taps: Map<Size, List<List<RoundedTap>>>,
+  // Its taps on each kind of row, in order, by its zone along x.
+  taps: List<List<List<RoundedTap>>>,
+  // The expansion's bulk, as a weight.
+  bulk: F64,
 }
+  claim @taps.size == @zoning.x.size and every x, by_kind in @taps {
+    every own in by_kind {
+      every tap in own { @zoning.x[x].has_tap(tap.offset) }
+    }
+  }
+  claim every band, own in @rows {
+    @zoning.y.get(band.0) is some(y)
+      and @zoning.z.get(band.1) is some(z)
+      and every row in own { y.has_tap(row.dy) and z.has_tap(row.dz) }
+  }
 
 data RowRead { dy: Int, dz: Int, kind: Size }
 
@@ -27,22 +43,6 @@ type RowKind = List<(Int, Integer)>
 
 // Each piece's weights in one zone, over a denominator that the whole axis shares.
 type ZoneShares = List<List<Share>>
-
-// Whether the points where these zones meet only read at the offsets of the zones' taps.
-pub spec fn FinalWeights.suit(self, x: Zone, y: Zone, z: Zone) -> Bool {
-  has_taps_for(@taps, x) and has_rows_for(@rows, y, z)
-}
-
-spec fn has_taps_for(taps: Map<Size, List<List<RoundedTap>>>, x: Zone) -> Bool {
-  taps.get(x.start) is some(by_kind) and every own in by_kind {
-    every tap in own { x.has_tap(tap.offset) }
-  }
-}
-
-spec fn has_rows_for(rows: Map<(Size, Size), List<RowRead>>, y: Zone, z: Zone) -> Bool {
-  rows.get((y.start, z.start)) is some(own)
-    and every row in own { y.has_tap(row.dy) and z.has_tap(row.dz) }
-}
 
 spec fn are_spread(made: Numerators, terms: Numerators, axis: Size, shares: ZoneShares) -> Bool {
   every moved, _ in made {
@@ -74,51 +74,32 @@ pub spec fn is_within_taps(distance: Int, x: Zone, y: Zone, z: Zone, grid: Grid)
   }
 }
 
-// Each zone needs a stencil for each of the expansion's pieces along its axis, in their order.
-internal fn FinalWeights.new(
-  sum: Expansion,
-  along_x: [Zone],
-  along_y: [Zone],
-  along_z: [Zone],
-) -> FinalWeights {
-  proved require start_apart(along_x), start_apart(along_y), start_apart(along_z)
-  claim every x in along_x {
-    every y in along_y {
-      every z in along_z { result.suit(x, y, z) }
-    }
-  }
+internal fn FinalWeights.new(operator: Operator, grid: Grid) -> FinalWeights fails PlanRefusal {
+  if operator.is_too_long() { fail :weight_out_of_range }
+  x = zones_along(:x, operator.pieces_along(:x, grid.line(:x)), grid)
+  y = zones_along(:y, operator.pieces_along(:y, grid.line(:y)), grid)
+  z = zones_along(:z, operator.pieces_along(:z, grid.line(:z)), grid)
+  sum = operator.expanded(grid) else fail :weight_out_of_range
+  FinalWeights.of(sum, Zoning { x, y, z })
+}
 
-  (xs, x_denominator) = shares_along(along_x)
-  (ys, y_denominator) = shares_along(along_y)
-  (zs, z_denominator) = shares_along(along_z)
+// Each zone needs a stencil for each of the expansion's pieces along its axis, in their order.
+fn FinalWeights.of(sum: Expansion, take zoning: Zoning) -> FinalWeights {
+  (xs, x_denominator) = shares_along(zoning.x)
+  (ys, y_denominator) = shares_along(zoning.y)
+  (zs, z_denominator) = shares_along(zoning.z)
   denominator = sum.denominator.mul(x_denominator).mul(y_denominator).mul(z_denominator)
 
   var rows = Map<(Size, Size), List<RowRead>>(), kinds = Map<RowKind, Size>()
-  for k, z in along_z {
-    invariant every layer in 0..k {
-      every y in along_y { has_rows_for(rows, y, along_z[layer]) }
-    }
-
-    in_layers = spread(sum.numerators, 2, zs[k])
-    for j, y in along_y {
-      invariant every layer in 0..k {
-        every other in along_y { has_rows_for(rows, other, along_z[layer]) }
-      }
-
-      invariant every band in 0..j { has_rows_for(rows, along_y[band], z) }
-
-      rows[(y.start, z.start)] = rows_read(spread(in_layers, 1, ys[j]), edit kinds)
+  for z, along_z in zs {
+    in_layers = spread(sum.numerators, 2, along_z)
+    for y, along_y in ys {
+      rows[(y, z)] = rows_read(spread(in_layers, 1, along_y), edit kinds)
     }
   }
 
-  var taps = Map<Size, List<List<RoundedTap>>>()
-  for i, x in along_x {
-    invariant every at in 0..i { has_taps_for(taps, along_x[at]) }
-
-    taps[x.start] = kinds.map((kind, _) => taps_on(kind, xs[i], denominator))
-  }
-
-  FinalWeights { rows, taps }
+  taps = xs.map(along_x => kinds.map((kind, _) => taps_on(kind, along_x, denominator)))
+  FinalWeights { zoning, rows, taps, bulk: rounded(sum.bulk, sum.denominator) }
 }
 
 // Returns each zone's shares, and their denominator.
@@ -209,32 +190,42 @@ fn taps_on(kind: RowKind, shares: ZoneShares, denominator: Integer) -> List<Roun
   taps
 }
 
-// Returns a load for each exact weight that isn't 0, in order. It may have rounded to 0 or
-// infinity.
-internal fn FinalWeights.loads_in(self, x: Zone, y: Zone, z: Zone, grid: Grid) -> List<Load> {
-  claim if @suit(x, y, z) {
-    every load in result { is_within_taps(load.distance, x, y, z, grid) }
+// Returns a load for each exact weight that isn't 0, in order.
+internal fn FinalWeights.loads_in(self, region: Region, grid: Grid) -> List<Load>
+    fails PlanRefusal {
+  claim if succeeds {
+    every load in result {
+      is_within_taps(
+        load.distance,
+        @zoning.x[region.x],
+        @zoning.y[region.y],
+        @zoning.z[region.z],
+        grid,
+      )
+    }
   }
 
-  taps = @taps[x.start]
+  claim succeeds or fails :weight_out_of_range
+
+  taps = @taps[region.x]
   var loads = List<Load>()
-  for row in @rows[(y.start, z.start)] {
+  for row in @rows[(region.y, region.z)] {
     for tap in taps[row.kind] {
       distance = tap.offset + row.dy * grid.stride(:y) + row.dz * grid.stride(:z)
-      loads.push(Load { distance, weight: tap.weight })
+      loads.push(Load { distance, weight: in_range(tap.weight) })
     }
   }
 
   loads
 }
 
-// Returns the largest sum of the magnitudes of one point's weights.
+// Returns the largest sum of the magnitudes of one point's weights, or the bulk if that's more.
 internal fn FinalWeights.gain(self) -> F64 {
   var largest = 0.0
-  for _, by_kind in @taps {
+  for by_kind in @taps {
     sums = by_kind.map(taps => taps.sum(tap => tap.weight.abs()))
     for _, rows in @rows { largest = max(largest, rows.sum(row => sums[row.kind])) }
   }
 
-  largest
+  max(largest, @bulk)
 }

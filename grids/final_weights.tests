@@ -1,13 +1,10 @@
 import ../exact/stencils { Stencil }
-import ./compound { Compound }
 import ./ends { Ends, open_ends }
 import ./grid { Axis, Span }
 
 // Lists the loads of the grid's first point.
-fn first_loads(sum: Expansion, grid: Grid) -> Text {
-  along = Axis.all.map(axis => zones.divide(sum.pieces[Int(axis)].list, grid.line(axis)))
-  weights = FinalWeights(sum, along[0], along[1], along[2])
-  loads = weights.loads_in(along[0][0], along[1][0], along[2][0], grid)
+fn first_loads(operator: Operator, grid: Grid) -> Text {
+  loads = FinalWeights(operator, grid).loads_in(Region { x: 0, y: 0, z: 0 }, grid)
   loads.map(load => "{load.distance}: {load.weight}").join(", ")
 }
 
@@ -17,9 +14,7 @@ fn cube(ends: Ends) -> Grid {
   Grid.box(side, side, side, ends, ends, ends)
 }
 
-fn slope(axis: Axis, grid: Grid) -> Expansion {
-  Expansion.along(axis, Compound.of(Stencil.central(1, 2)), grid)
-}
+fn slope(axis: Axis) -> Operator { Operator.along(axis, Stencil.central(1, 2)) }
 
 test "a point gets its weights in order, by the rules at the ends, and none that cancel" {
   (ends, expected) = each(
@@ -29,11 +24,11 @@ test "a point gets its weights in order, by the rules at the ends, and none that
     (Ends.bounded(:even, :even), ""),
   )
 
-  grid = cube(ends)
-  expect first_loads(slope(:z, grid).plus(slope(:x, grid)).plus(slope(:y, grid)), grid) == expected
+  slopes = slope(:z).plus(slope(:x)).plus(slope(:y))
+  expect first_loads(slopes.times(Operator.identity()), cube(ends)) == expected
 }
 
 test "a weight that's too small for an F64 isn't left out" {
-  tiny = Expansion.of_number(1e-200) else panic("it's finite")
-  expect first_loads(tiny.times(tiny, cube(open_ends)), cube(open_ends)) == "0: 0"
+  tiny = Operator.identity().scaled(1e-200)
+  expect first_loads(tiny.times(tiny), cube(open_ends)) fails :weight_out_of_range
 }

@@ -6,24 +6,6 @@
 
 part of operator
 
-// Returns the stencils that a plan has to fit along an axis. With no product, that's one for each
-// term, and otherwise it's each different piece.
-internal fn Operator.stencils_along(self, axis: Axis, line: Line) -> List<Piece> {
-  // A plan and its claims both start from this, so it mustn't lose a stencil or add one.
-  claim if not @has_product() {
-    result.size == @terms.size and every at, term in @terms {
-      every stencil: Compound {
-        (result[at] == stencil) == (term.along == Along { axis, stencil })
-      }
-    }
-  }
-
-  claim every piece in result { @allows(piece, axis, line) }
-
-  if not @has_product() { return @terms.map(term => term.stencil_along(axis)) }
-  @pieces_along(axis, line)
-}
-
 // Returns each different thing that a product's terms do along an axis, once it's multiplied out.
 internal fn Operator.pieces_along(self, axis: Axis, line: Line) -> List<Piece> {
   claim every piece in result { @allows(piece, axis, line) }

@@ -75,7 +75,8 @@ pub spec fn Operator.acts_along(self, axis: Axis) -> Bool {
   any along: Along { @has_stencil(along) and along.axis == axis }
 }
 
-internal fn Operator.has_product(self) -> Bool { not @factors.is_empty() }
+pub spec fn Operator.has_product(self) -> Bool { not @factors.is_empty() }
+
 internal fn Operator.is_too_long(self) -> Bool { @length > max_length }
 
 // Applies a stencil along one axis. Where it reaches past an open end, a boundary version takes its
@@ -232,6 +233,22 @@ fn place_for(terms: [Term], edit factors: List<List<Term>>, count: Size) -> Size
   if factors[..count].find_where(factor => factor == terms) is some(place) { return place }
   factors.push(terms)
   factors.size - 1
+}
+
+// Returns each term's own stencil along an axis. With no product, that's all that it does there.
+internal fn Operator.term_stencils(self, axis: Axis) -> List<Compound?> {
+  // A plan and its claims both start from this, so it mustn't lose a stencil or add one.
+  claim result.size == @terms.size and every at, term in @terms {
+    every stencil: Compound {
+      (result[at] == stencil) == (term.along == Along { axis, stencil })
+    }
+  }
+
+  claim every line: Line {
+    every own in result { @allows(own, axis, line) }
+  }
+
+  @terms.map(term => term.stencil_along(axis))
 }
 
 // Returns the promised order of accuracy, which is the lowest of its stencils'. It's none if there

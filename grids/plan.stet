@@ -1,18 +1,18 @@
-// Fits an operator to a grid, and applies it. All the exact arithmetic is done once, in `Plan.new`.
+// Lays an operator's weights out over a grid, in slabs and bands. All the exact arithmetic is done
+// once, in `Plan.new`.
 
 part plan_laws, plan_rules, lemmas/plan_layout
 
-import ./compound { rounded }
-import ./final_weights { FinalWeights, is_within_taps }
 import ./grid { Axis, Grid }
 import ./kernel
 import ./lemmas/rows as row_lemmas { columns_of_row, place_in_rows, rows_add_up }
 import ./operator { Operator }
-import ./refusal { PlanRefusal, in_range }
+import ./refusal { PlanRefusal }
 import ./schedule { Schedule }
 import ./strips { Columns, Load, Strips, weighted_sum }
-import ./term_weights { TermWeights, is_a_tap }
-import ./zones { Zone }
+import ./weights { Weights }
+import ./zones { Zone, is_long_enough }
+import ./zoning { Region, Zoning, serves, wanted_along }
 
 pub type Plan {
   pub readonly grid: Grid,
@@ -35,92 +35,50 @@ pub type Plan {
 type Slab { end: Size, bands: List<Band> }
 type Band { end: Size, strips: Strips, reach: Size }
 
-// What the loads' weights come from.
-type Weights = by_term(TermWeights) | exact(FinalWeights, bulk: F64)
-
 pub fn Plan.new(operator: Operator, take grid: Grid) -> Plan fails PlanRefusal {
   claim if succeeds { identical(result.grid, grid) }
   claim if succeeds { result.follows(operator) }
   claim if fails :boundary(axis, :too_few_points) {
-    not zones.is_long_enough(grid.points(axis), operator.stencils_along(axis, grid.line(axis)))
+    not is_long_enough(grid.points(axis), wanted_along(axis, operator, grid))
   }
 
   claim if fails :boundary(axis, _) { grid.line(axis).has_open_end() }
 
-  if operator.is_too_long() { fail :weight_out_of_range }
-  along_x = zones_along(:x, operator, grid)
-  along_y = zones_along(:y, operator, grid)
-  along_z = zones_along(:z, operator, grid)
-  weights = weights_of(operator, along_x, along_y, along_z, grid)
-  slabs = slabs_of(along_x, along_y, along_z, weights, grid)
+  weights = Weights(operator, grid)
+  slabs = slabs_of(weights, grid)
   var reach: Size = 0
   for slab in slabs {
     for band in slab.bands { reach = max(reach, band.reach) }
   }
 
-  gain = gain_of(along_x, along_y, along_z, weights, grid)
-  usual_loads = loads_in(longest(along_x), longest(along_y), longest(along_z), weights, grid)
+  gain = weights.gain(grid)
+  usual_loads = weights.loads_in(weights.zoning().largest_region(), grid)
   plan = Plan { schedule: Schedule(grid, usual_loads), grid, slabs, gain, reach }
-  proof slabs_follow_zones(plan, along_x, along_y, along_z, operator, weights)
+  proof slabs_follow_zones(plan, operator, weights)
   plan
 }
 
-fn weights_of(
-  operator: Operator,
-  along_x: [Zone],
-  along_y: [Zone],
-  along_z: [Zone],
-  grid: Grid,
-) -> Weights fails PlanRefusal {
-  proved require zones.start_apart(along_x), zones.start_apart(along_y), zones.start_apart(along_z)
-  claim if succeeds { result.suit_all(operator, along_x, along_y, along_z) }
-  claim succeeds or fails :weight_out_of_range
+fn slabs_of(weights: Weights, grid: Grid) -> List<Slab> fails PlanRefusal {
+  claim if succeeds { are_slabs_for(result, weights, grid) } else { fails :weight_out_of_range }
 
-  if operator.rounding is :by_term(coefficients) { return :by_term(TermWeights { coefficients }) }
-
-  sum = operator.expanded(grid) else fail :weight_out_of_range
-  :exact(FinalWeights(sum, along_x, along_y, along_z), rounded(sum.bulk, sum.denominator))
+  List.filled_by(weights.zoning().z.size, z => Slab(z, weights, grid))
 }
 
-fn slabs_of(
-  along_x: [Zone],
-  along_y: [Zone],
-  along_z: [Zone],
-  weights: Weights,
-  grid: Grid,
-) -> List<Slab> fails PlanRefusal {
-  claim if succeeds {
-    are_slabs_for(result, along_x, along_y, along_z, weights, grid)
-  } else {
-    fails :weight_out_of_range
-  }
+fn Slab.new(z: Size, weights: Weights, grid: Grid) -> Slab fails PlanRefusal {
+  claim if succeeds { result.is_for(z, weights, grid) } else { fails :weight_out_of_range }
 
-  along_z.map(z => Slab(along_x, along_y, z, weights, grid))
+  bands = List.filled_by(weights.zoning().y.size, y => Band(y, z, weights, grid))
+  Slab { end: weights.zoning().z[z].end, bands }
 }
 
-fn Slab.new(along_x: [Zone], along_y: [Zone], z: Zone, weights: Weights, grid: Grid) -> Slab
-    fails PlanRefusal {
-  claim if succeeds {
-    result.is_for(along_x, along_y, z, weights, grid)
-  } else {
-    fails :weight_out_of_range
-  }
+fn Band.new(y: Size, z: Size, weights: Weights, grid: Grid) -> Band fails PlanRefusal {
+  claim if succeeds { result.is_for(y, z, weights, grid) } else { fails :weight_out_of_range }
 
-  Slab { end: z.end, bands: along_y.map(y => Band(along_x, y, z, weights, grid)) }
-}
-
-fn Band.new(along_x: [Zone], y: Zone, z: Zone, weights: Weights, grid: Grid) -> Band
-    fails PlanRefusal {
-  claim if succeeds {
-    result.is_for(along_x, y, z, weights, grid)
-  } else {
-    fails :weight_out_of_range
-  }
-
-  row = along_x.map(x => Columns {
-    start: x.start,
-    end: x.end,
-    loads: loads_in(x, y, z, weights, grid),
+  along_x = weights.zoning().x
+  row = List.filled_by(along_x.size, x => Columns {
+    start: along_x[x].start,
+    end: along_x[x].end,
+    loads: weights.loads_in(Region { x, y, z }, grid),
   })
 
   var reach: Size = 0
@@ -128,54 +86,7 @@ fn Band.new(along_x: [Zone], y: Zone, z: Zone, weights: Weights, grid: Grid) -> 
     for load in columns.loads { reach = max(reach, load.distance.abs()) }
   }
 
-  Band { end: y.end, strips: Strips(row, grid.points(:x)), reach }
-}
-
-fn gain_of(along_x: [Zone], along_y: [Zone], along_z: [Zone], weights: Weights, grid: Grid) -> F64 {
-  match weights {
-    :by_term(terms) => terms.gain(along_x, along_y, along_z, grid)
-    :exact(final, bulk) => max(final.gain(), bulk)
-  }
-}
-
-fn longest(along_axis: [Zone]) -> read Zone {
-  along_axis.max_by(zone => zone.end - zone.start) else panic("an axis has a zone")
-}
-
-fn zones_along(axis: Axis, operator: Operator, grid: Grid) -> List<Zone> fails PlanRefusal {
-  claim if succeeds {
-    serve_axis(result, axis, operator, grid) and zones.start_apart(result)
-  }
-
-  claim if fails :boundary(short, :too_few_points) {
-    short == axis
-      and not zones.is_long_enough(
-        grid.points(axis),
-        operator.stencils_along(axis, grid.line(axis)),
-      )
-  }
-
-  claim if fails :boundary(refused, _) { refused == axis and grid.line(axis).has_open_end() }
-
-  wanted = operator.stencils_along(axis, grid.line(axis))
-  if not grid.has(axis) and wanted.any(own => own is not none) { fail :missing_axis(axis) }
-  zones.divide(wanted, grid.line(axis)) catch reason { fail :boundary(axis, reason) }
-}
-
-// Returns the loads where three zones meet. A value that several terms read gets one load.
-fn loads_in(x: Zone, y: Zone, z: Zone, weights: Weights, grid: Grid) -> List<Load>
-    fails PlanRefusal {
-  claim if succeeds and weights.suit(x, y, z) {
-    every load in result { weights.may_read(load.distance, x, y, z, grid) }
-  }
-
-  claim succeeds or fails :weight_out_of_range
-
-  match weights {
-    :by_term(terms) => terms.loads_in(x, y, z, grid)
-    :exact(final, _) =>
-      final.loads_in(x, y, z, grid).map(load => Load { ..load, weight: in_range(load.weight) })
-  }
+  Band { end: weights.zoning().y[y].end, strips: Strips(row, grid.points(:x)), reach }
 }
 
 // Returns the operator's result at every point of the grid, boundaries included.

@@ -84,14 +84,12 @@ fn continued(line: [F64], ends: Ends, at: Int) -> F64? {
 // The plain version that fixes the rounding too. Each point adds up its loads in order, with fused
 // multiply-adds.
 fn apply_in_order(operator: Operator, grid: Grid, values: [F64]) -> List<F64> {
-  (along_x, along_y) = (zones_along(:x, operator, grid), zones_along(:y, operator, grid))
-  along_z = zones_along(:z, operator, grid)
-  weights = weights_of(operator, along_x, along_y, along_z, grid)
+  weights = Weights(operator, grid)
   var out = List.filled(grid.size, 0.0)
-  for z in along_z {
-    for y in along_y {
-      for x in along_x {
-        loads = loads_in(x, y, z, weights, grid)
+  for slab, z in weights.zoning().z {
+    for band, y in weights.zoning().y {
+      for columns, x in weights.zoning().x {
+        loads = weights.loads_in(Region { x: columns, y: band, z: slab }, grid)
         for k in z.start..z.end {
           for j in y.start..y.end {
             row = grid.index(0, j, k)

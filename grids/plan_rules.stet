@@ -30,48 +30,22 @@ pub spec fn Plan.follows(self, operator: Operator) -> Bool {
 
 // Whether the point's loads are made from stencils that stay on the grid there and keep the order.
 pub spec fn Plan.follows_at(self, operator: Operator, i: Size, j: Size, k: Size) -> Bool {
-  any x: Zone, y: Zone, z: Zone, weights: Weights {
-    serves(x, :x, i, operator, @grid)
-      and serves(y, :y, j, operator, @grid)
-      and serves(z, :z, k, operator, @grid)
-      and weights.are_from(operator)
-      and weights.suit(x, y, z)
-      and are_loads_in(@loads_at(i, j, k), x, y, z, weights, @grid)
+  any region: Region, weights: Weights {
+    Zoning { x, y, z } = weights.zoning()
+    x.get(region.x) is some(columns)
+      and serves(columns, :x, i, operator, @grid)
+      and y.get(region.y) is some(rows)
+      and serves(rows, :y, j, operator, @grid)
+      and z.get(region.z) is some(layers)
+      and serves(layers, :z, k, operator, @grid)
+      and weights.are_from(operator, @grid)
+      and are_loads_in(@loads_at(i, j, k), region, weights, @grid)
   }
 }
 
-pub spec fn serves(zone: Zone, axis: Axis, index: Size, operator: Operator, grid: Grid) -> Bool {
+pub spec fn are_loads_in(loads: [Load], region: Region, weights: Weights, grid: Grid) -> Bool {
   opaque
-  zone.serves(operator.stencils_along(axis, grid.line(axis)), grid.line(axis), index)
-}
-
-pub spec fn are_loads_in(
-  loads: [Load],
-  x: Zone,
-  y: Zone,
-  z: Zone,
-  weights: Weights,
-  grid: Grid,
-) -> Bool {
-  opaque
-  loads_in(x, y, z, weights, grid) returns made
+  weights.loads_in(region, grid) returns made
     and identical(loads, made)
-    and (not weights.suit(x, y, z)
-      or every load in loads { weights.may_read(load.distance, x, y, z, grid) })
-}
-
-spec fn Weights.are_from(self, operator: Operator) -> Bool {
-  :by_term(TermWeights { coefficients }) = self else return operator.has_product()
-  operator.rounding is :by_term(own) and identical(coefficients, own)
-}
-
-spec fn Weights.suit(self, x: Zone, y: Zone, z: Zone) -> Bool {
-  if self is :exact(final, _) { final.suit(x, y, z) }
-}
-
-spec fn Weights.may_read(self, distance: Int, x: Zone, y: Zone, z: Zone, grid: Grid) -> Bool {
-  match self {
-    :by_term(_) => is_a_tap(distance, x, y, z, grid)
-    :exact(_, _) => is_within_taps(distance, x, y, z, grid)
-  }
+    and every load in loads { weights.may_read(load.distance, region, grid) }
 }

@@ -2,11 +2,22 @@
 // F64s, and then the terms are added up. So each step is rounded, and has to stay in range.
 
 import ./grid { Axis, Grid }
+import ./operator { Operator }
 import ./refusal { PlanRefusal, in_range }
 import ./strips { Load }
 import ./zones { Zone }
+import ./zoning { Region, Zoning, zones_along }
 
-internal data TermWeights { coefficients: List<F64> }
+// Each zone has a stencil for each term, in the same place as the term's coefficient.
+internal data TermWeights { zoning: Zoning, coefficients: List<F64> }
+
+internal fn TermWeights.new(operator: Operator, coefficients: [F64], grid: Grid) -> TermWeights
+    fails PlanRefusal {
+  x = zones_along(:x, operator.term_stencils(:x), grid)
+  y = zones_along(:y, operator.term_stencils(:y), grid)
+  z = zones_along(:z, operator.term_stencils(:z), grid)
+  TermWeights { zoning: Zoning { x, y, z }, coefficients }
+}
 
 // Whether some term has a tap along each axis, whose offsets together make this distance.
 pub spec fn is_a_tap(distance: Int, x: Zone, y: Zone, z: Zone, grid: Grid) -> Bool {
@@ -18,15 +29,16 @@ pub spec fn is_a_tap(distance: Int, x: Zone, y: Zone, z: Zone, grid: Grid) -> Bo
   }
 }
 
-// A value that several terms read gets one load.
-internal fn TermWeights.loads_in(self, x: Zone, y: Zone, z: Zone, grid: Grid) -> List<Load>
-    fails PlanRefusal {
+internal fn TermWeights.loads_in(self, region: Region, grid: Grid) -> List<Load> fails PlanRefusal {
   claim if succeeds {
-    every load in result { is_a_tap(load.distance, x, y, z, grid) }
+    every load in result {
+      is_a_tap(load.distance, @zoning.x[region.x], @zoning.y[region.y], @zoning.z[region.z], grid)
+    }
   }
 
   claim succeeds or fails :weight_out_of_range
 
+  (x, y, z) = (@zoning.x[region.x], @zoning.y[region.y], @zoning.z[region.z])
   var weights = Map<Int, F64>()
   for at, coefficient in @coefficients {
     if coefficient == 0.0 { continue }
@@ -88,18 +100,12 @@ fn spread(loads: [Load], zone: Zone, term: Size, axis: Axis, grid: Grid) -> List
 }
 
 // Terms are counted apart, since their rounding stays even where they cancel.
-internal fn TermWeights.gain(
-  self,
-  along_x: [Zone],
-  along_y: [Zone],
-  along_z: [Zone],
-  grid: Grid,
-) -> F64 {
+internal fn TermWeights.gain(self, grid: Grid) -> F64 {
   var gain = 0.0
   for at, coefficient in @coefficients {
     if coefficient == 0.0 { continue }
-    gain += coefficient.abs() * gain_along(along_x, at, :x, grid)
-      * gain_along(along_y, at, :y, grid) * gain_along(along_z, at, :z, grid)
+    gain += coefficient.abs() * gain_along(@zoning.x, at, :x, grid)
+      * gain_along(@zoning.y, at, :y, grid) * gain_along(@zoning.z, at, :z, grid)
   }
 
   gain

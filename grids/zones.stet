@@ -6,24 +6,18 @@ import ./compound { Compound }
 import ./ends { Line }
 import ./fitting { Fitted, fit }
 
-// `stencils` has an item for each term of an operator, which is none if the term doesn't act along
-// this axis.
+// `stencils` has an item for each one that was wanted along this axis, in the same place. An item
+// that's none leaves the values where they are.
 internal data Zone { start: Size, end: Size, stencils: List<Fitted?> }
 
-// Whether a term reads the point at this offset. With no stencil, it only reads its own.
-pub spec fn Zone.reads(self, term: Int, offset: Int) -> Bool {
-  own = @stencils.get(term) else return false
+// Whether the stencil in this place reads the point at this offset.
+pub spec fn Zone.reads(self, place: Int, offset: Int) -> Bool {
+  own = @stencils.get(place) else return false
   if own is some(stencil) { stencil.reads(offset) } else { offset == 0 }
 }
 
 pub spec fn Zone.has_tap(self, offset: Int) -> Bool {
-  any term: Size { @reads(term, offset) }
-}
-
-pub spec fn start_apart(zones: [Zone]) -> Bool {
-  every later, zone in zones {
-    every earlier in 0..later { zones[earlier].start < zone.start }
-  }
+  any place: Size { @reads(place, offset) }
 }
 
 // Whether the zones follow each other from 0 up to `size`, with no gaps or overlaps.
@@ -36,7 +30,7 @@ pub spec fn cover(zones: [Zone], size: Int) -> Bool {
 // Whether each wanted stencil has one in `used` that stays on the line at `index`, is as accurate
 // and keeps the rules at the ends.
 pub spec fn are_safe_at(used: [Fitted?], wanted: [Compound?], line: Line, index: Size) -> Bool {
-  used.size == wanted.size and every term, own in wanted { stands_in(used[term], own, line, index) }
+  used.size == wanted.size and every at, own in wanted { stands_in(used[at], own, line, index) }
 }
 
 spec fn stands_in(used: Fitted?, wanted: Compound?, line: Line, index: Size) -> Bool {
@@ -48,11 +42,11 @@ spec fn stands_in(used: Fitted?, wanted: Compound?, line: Line, index: Size) -> 
 
 // Whether `used` is the wanted stencils themselves.
 spec fn are_unchanged(used: [Fitted?], wanted: [Compound?]) -> Bool {
-  used.size == wanted.size and every term, own in wanted {
+  used.size == wanted.size and every at, own in wanted {
     if own is some(stencil) {
-      identical(used[term], Fitted.inside(stencil))
+      identical(used[at], Fitted.inside(stencil))
     } else {
-      used[term] is none
+      used[at] is none
     }
   }
 }
@@ -79,9 +73,9 @@ pub spec fn is_long_enough(size: Int, wanted: [Compound?]) -> Bool {
   }
 }
 
-// Covers a line with zones, in order. `wanted` has each term's own stencil.
+// Covers a line with zones, in order.
 internal fn divide(wanted: [Compound?], line: Line) -> List<Zone> fails StencilRefusal {
-  claim if succeeds { cover(result, line.points) and start_apart(result) }
+  claim if succeeds { cover(result, line.points) }
   claim if succeeds {
     every zone in result {
       every index in zone.start..zone.end { zone.serves(wanted, line, index) }

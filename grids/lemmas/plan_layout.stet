@@ -2,82 +2,35 @@
 
 part of plan
 
-spec fn are_slabs_for(
-  slabs: [Slab],
-  along_x: [Zone],
-  along_y: [Zone],
-  along_z: [Zone],
-  weights: Weights,
-  grid: Grid,
-) -> Bool {
-  slabs.size == along_z.size
-    and every at, slab in slabs { slab.is_for(along_x, along_y, along_z[at], weights, grid) }
+spec fn are_slabs_for(slabs: [Slab], weights: Weights, grid: Grid) -> Bool {
+  slabs.size == weights.zoning().z.size and every z, slab in slabs { slab.is_for(z, weights, grid) }
 }
 
-spec fn Slab.is_for(
-  self,
-  along_x: [Zone],
-  along_y: [Zone],
-  z: Zone,
-  weights: Weights,
-  grid: Grid,
-) -> Bool {
-  @end == z.end
-    and @bands.size == along_y.size
-    and every at, band in @bands { band.is_for(along_x, along_y[at], z, weights, grid) }
+spec fn Slab.is_for(self, z: Size, weights: Weights, grid: Grid) -> Bool {
+  @end == weights.zoning().z.get(z)?.end
+    and @bands.size == weights.zoning().y.size
+    and every y, band in @bands { band.is_for(y, z, weights, grid) }
 }
 
-spec fn Band.is_for(self, along_x: [Zone], y: Zone, z: Zone, weights: Weights, grid: Grid) -> Bool {
-  @end == y.end
+spec fn Band.is_for(self, y: Size, z: Size, weights: Weights, grid: Grid) -> Bool {
+  along_x = weights.zoning().x
+  @end == weights.zoning().y.get(y)?.end
     and @strips.width == grid.points(:x)
     and @strips.row.size == along_x.size
-    and every at, columns in @strips.row {
-      columns.end == along_x[at].end
-        and are_loads_in(columns.loads, along_x[at], y, z, weights, grid)
+    and every x, columns in @strips.row {
+      columns.end == along_x[x].end
+        and are_loads_in(columns.loads, Region { x, y, z }, weights, grid)
     }
 }
 
-spec fn zone_at(along_axis: [Zone], index: Int) -> Zone? {
-  along_axis.first_where(zone => index < zone.end)
-}
-
-spec fn serve_axis(along_axis: [Zone], axis: Axis, operator: Operator, grid: Grid) -> Bool {
-  (every zone in along_axis { zone.end <= grid.points(axis) })
-    and every index in 0..grid.points(axis) {
-      zone_at(along_axis, index) is some(zone) and serves(zone, axis, index, operator, grid)
-    }
-}
-
-spec fn Weights.suit_all(
-  self,
-  operator: Operator,
-  along_x: [Zone],
-  along_y: [Zone],
-  along_z: [Zone],
-) -> Bool {
-  @are_from(operator) and every x in along_x {
-    every y in along_y {
-      every z in along_z { @suit(x, y, z) }
-    }
-  }
-}
-
-proof fn slabs_follow_zones(
-  plan: Plan,
-  along_x: [Zone],
-  along_y: [Zone],
-  along_z: [Zone],
-  operator: Operator,
-  weights: Weights,
-) {
+proof fn slabs_follow_zones(plan: Plan, operator: Operator, weights: Weights) {
   spec grid = plan.grid
 
-  require serve_axis(along_x, :x, operator, grid), serve_axis(along_y, :y, operator, grid)
-  require serve_axis(along_z, :z, operator, grid)
-  require weights.suit_all(operator, along_x, along_y, along_z)
-  require are_slabs_for(plan.slabs, along_x, along_y, along_z, weights, grid)
+  require weights.are_from(operator, grid), are_slabs_for(plan.slabs, weights, grid)
 
   claim plan.follows(operator)
+
+  Zoning { x: along_x, y: along_y, z: along_z } = weights.zoning()
 
   // Each lookup finds the same place as the point's zone along that axis, which serves the point.
   prove every i: Size, j: Size, k: Size {
@@ -93,7 +46,7 @@ proof fn slabs_follow_zones(
       row = plan.slabs[z].bands[y].strips.row
       prove row.find_where(columns => i < columns.end) == x
       prove identical(plan.loads_at(i, j, k), row[x].loads)
-      prove are_loads_in(plan.loads_at(i, j, k), along_x[x], along_y[y], along_z[z], weights, grid)
+      prove are_loads_in(plan.loads_at(i, j, k), Region { x, y, z }, weights, grid)
       prove serves(along_x[x], :x, i, operator, grid)
       prove serves(along_y[y], :y, j, operator, grid)
       prove serves(along_z[z], :z, k, operator, grid)
