@@ -7,13 +7,14 @@ import big { Integer }
 import ../exact/exactness { Tap, common_denominator, factorial, moment }
 import ../exact/stencils { Stencil, StencilRefusal, boundary_version }
 import ./ends { Ends, continued }
+import ./taps { ExactTap }
 
 // It's like a `Stencil`, but its numbers may be too long for one. Each weight is its tap's
 // numerator over the one denominator.
 internal type Compound {
   internal readonly derivative: Size,
   internal readonly degree: Int,
-  internal readonly taps: List<WideTap>,
+  internal readonly taps: List<ExactTap>,
   internal readonly denominator: Integer,
 } where derivative <= degree < Int.max_value()
   claim @denominator.value() > 0
@@ -21,22 +22,20 @@ internal type Compound {
 
 Compound is Equal
 
-internal data WideTap { offset: i128, numerator: Integer }
-
 // What the numerators give on x^power, at x = `place`.
-pub spec fn on_power(taps: [WideTap], power: Int, place: Int) -> Int {
+pub spec fn on_power(taps: [ExactTap], power: Int, place: Int) -> Int {
   taps.sum(tap => tap.numerator.value() * big.power(place + tap.offset, power))
 }
 
 // Whether, at 0, they give `scale` on x^derivative, and 0 on each other power up to `degree`.
-pub spec fn are_exact(taps: [WideTap], derivative: Int, degree: Int, scale: Int) -> Bool {
+pub spec fn are_exact(taps: [ExactTap], derivative: Int, degree: Int, scale: Int) -> Bool {
   every power in 0..=degree {
     on_power(taps, power, 0) == if power == derivative { scale } else { 0 }
   }
 }
 
 // The sum of numerator * continued value.
-pub spec fn applied(taps: [WideTap], values: [Int], ends: Ends, index: Int) -> Int {
+pub spec fn applied(taps: [ExactTap], values: [Int], ends: Ends, index: Int) -> Int {
   taps.sum(tap => tap.numerator.value() * continued(values, ends, index + tap.offset))
 }
 
@@ -64,7 +63,7 @@ pub spec fn Compound.is_just(self, stencil: Stencil) -> Bool {
 internal fn Compound.of(stencil: Stencil) -> Compound {
   claim result.is_just(stencil)
 
-  var taps = List<WideTap>(), denominator = Integer.from_int(1)
+  var taps = List<ExactTap>(), denominator = Integer.from_int(1)
   for at, Tap { offset, weight } in stencil.taps {
     invariant denominator.value() == common_denominator(stencil.taps[..at])
     invariant every power: Int {
@@ -77,7 +76,7 @@ internal fn Compound.of(stencil: Stencil) -> Compound {
     }
 
     taps = scaled(taps, weight.denominator)
-    taps.push(WideTap { offset, numerator: denominator.mul_int(weight.numerator) })
+    taps.push(ExactTap { offset, numerator: denominator.mul_int(weight.numerator) })
     denominator = denominator.mul_int(weight.denominator)
   }
 
@@ -90,24 +89,24 @@ internal fn Compound.shift(offset: i128) -> Compound {
   Compound {
     derivative: 0,
     degree: 0,
-    taps: [WideTap { offset, numerator: copy one }],
+    taps: [ExactTap { offset, numerator: copy one }],
     denominator: one,
   }
 }
 
-fn scaled(taps: [WideTap], by: Int) -> List<WideTap> {
+fn scaled(taps: [ExactTap], by: Int) -> List<ExactTap> {
   claim every power: Int { on_power(result, power, 0) == on_power(taps, power, 0) * by }
   claim every values: List<Int>, ends: Ends, index: Int {
     applied(result, values, ends, index) == applied(taps, values, ends, index) * by
   }
 
-  taps.map(tap => WideTap { offset: tap.offset, numerator: tap.numerator.mul_int(by) })
+  taps.map(tap => ExactTap { offset: tap.offset, numerator: tap.numerator.mul_int(by) })
 }
 
 // What `outer` gives on the results of `inner`, which it also takes past the ends.
 pub spec fn applied_in_turn(
-  outer: [WideTap],
-  inner: [WideTap],
+  outer: [ExactTap],
+  inner: [ExactTap],
   values: [Int],
   ends: Ends,
   index: Int,
@@ -115,11 +114,11 @@ pub spec fn applied_in_turn(
   outer.sum(tap => tap.numerator.value() * applied(inner, values, ends, index + tap.offset))
 }
 
-pub spec fn has_offset(taps: [WideTap], offset: Int) -> Bool {
+pub spec fn has_offset(taps: [ExactTap], offset: Int) -> Bool {
   any tap in taps { tap.offset == offset }
 }
 
-pub spec fn are_rising(taps: [WideTap]) -> Bool {
+pub spec fn are_rising(taps: [ExactTap]) -> Bool {
   every later in 0..taps.size {
     every earlier in 0..later { taps[earlier].offset < taps[later].offset }
   }
@@ -145,7 +144,7 @@ pub spec fn Compound.is_product_of(self, outer: Compound, inner: Compound) -> Bo
 internal fn Compound.times(self, other: Compound) -> Compound {
   claim result.is_product_of(self, other)
 
-  var taps = List<WideTap>()
+  var taps = List<ExactTap>()
   for at, step in @taps {
     invariant every values: List<Int>, ends: Ends, index: Int {
       applied(taps, values, ends, index)
@@ -176,7 +175,7 @@ internal fn Compound.times(self, other: Compound) -> Compound {
 }
 
 // Adds `inner`, moved to the offset of `step` and multiplied by its numerator.
-fn add_shifted(edit taps: List<WideTap>, inner: [WideTap], step: WideTap) {
+fn add_shifted(edit taps: List<ExactTap>, inner: [ExactTap], step: ExactTap) {
   proved require are_rising(taps)
   claim are_rising(taps)
   claim every tap in taps {
@@ -200,7 +199,7 @@ fn add_shifted(edit taps: List<WideTap>, inner: [WideTap], step: WideTap) {
 }
 
 // Keeps one tap for each offset.
-fn add(edit taps: List<WideTap>, offset: i128, take numerator: Integer) {
+fn add(edit taps: List<ExactTap>, offset: i128, take numerator: Integer) {
   proved require are_rising(taps)
   claim are_rising(taps)
   claim every tap in taps { has_offset(old taps, tap.offset) or tap.offset == offset }
@@ -219,7 +218,7 @@ fn add(edit taps: List<WideTap>, offset: i128, take numerator: Integer) {
   if at < taps.size and taps[at].offset == offset {
     taps[at].numerator = taps[at].numerator.add(numerator)
   } else {
-    taps.insert(at, WideTap { offset, numerator })
+    taps.insert(at, ExactTap { offset, numerator })
   }
 }
 
@@ -247,9 +246,4 @@ pub proof fn agrees_with_at(compound: Compound, stencil: Stencil, index: Size, s
   claim if compound.boundary_version(index, size) returns version {
     stencil.at(index, size) returns same and identical(version, same)
   }
-}
-
-// Returns the nearest F64 to a weight. A long product's may be infinite, which a plan refuses.
-internal fn rounded(numerator: Integer, denominator: Integer) -> F64 {
-  numerator.divide_to_float(denominator) else F64(numerator.sign()) * F64.infinity()
 }

@@ -1,3 +1,5 @@
+import ./taps { rounded }
+
 // Lists the taps as a `Stencil` does, but with rounded weights.
 fn Compound.outline(self) -> Text {
   @taps.map(tap => "{tap.offset}: {rounded(tap.numerator, @denominator)}").join(", ")

@@ -5,6 +5,7 @@ import big { Integer }
 import ./compound { Compound }
 import ./grid { Axis, Grid }
 import ./pieces { Pieces, is_product, pieces_of, products }
+import ./taps { common_multiple, exact_quotient }
 
 // A sum of terms, each of which is a coefficient times one piece along each axis.
 internal data Expansion {
@@ -219,15 +220,4 @@ internal fn add<K: Key + Plain>(edit numerators: Map<K, Integer>, key: K, take m
   } else {
     numerators[key] = more
   }
-}
-
-// Both have to be positive.
-internal fn common_multiple(one: Integer, other: Integer) -> Integer {
-  exact_quotient(one, one.magnitude.gcd(other.magnitude).to_integer()).mul(other)
-}
-
-internal fn exact_quotient(number: Integer, factor: Integer) -> Integer {
-  division = number.div_rem_floor(factor) else panic("a denominator isn't 0")
-  if not division.remainder.is_zero() { panic("a denominator divides its multiples") }
-  division.quotient
 }

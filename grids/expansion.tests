@@ -1,7 +1,7 @@
 import ../exact/stencils { Stencil }
-import ./compound { rounded }
 import ./ends { Ends, open_ends }
 import ./grid { Span }
+import ./taps { rounded }
 
 // Its spacing along x is -0.5.
 fn strip(points: Int, ends: Ends) -> Grid {

@@ -4,14 +4,12 @@
 // mostly do the same things to the rows that they read, so it's done once for each of those things.
 
 import big { Integer }
-import ./compound { rounded }
-import ./expansion { Expansion, Numerators, add, common_multiple, exact_quotient }
-import ./fitting { RoundedTap, exact_taps }
-import ./folding { Share }
+import ./expansion { Expansion, Numerators, add }
 import ./grid { Grid }
 import ./operator { Operator }
 import ./refusal { PlanRefusal, in_range }
 import ./strips { Load }
+import ./taps { ExactTap, PointStencil, RoundedTap, common_multiple, exact_quotient, rounded }
 import ./zones { Zone }
 import ./zoning { Region, Zoning, zones_along }
 
@@ -42,13 +40,13 @@ data RowRead { dy: Int, dz: Int, kind: Size }
 type RowKind = List<(Int, Integer)>
 
 // Each piece's weights in one zone, over a denominator that the whole axis shares.
-type ZoneShares = List<List<Share>>
+type PieceTaps = List<List<ExactTap>>
 
-spec fn are_spread(made: Numerators, terms: Numerators, axis: Size, shares: ZoneShares) -> Bool {
+spec fn are_spread(made: Numerators, terms: Numerators, axis: Size, by_piece: PieceTaps) -> Bool {
   every moved, _ in made {
     any key, _ in terms {
       every at in 0..3 {
-        if at == axis { have_offset(shares, moved[at]) } else { moved[at] == key[at] }
+        if at == axis { have_offset(by_piece, moved[at]) } else { moved[at] == key[at] }
       }
     }
   }
@@ -58,9 +56,9 @@ spec fn have_row(terms: Numerators, dy: Int, dz: Int) -> Bool {
   any key, _ in terms { key[1] == dy and key[2] == dz }
 }
 
-spec fn have_offset(shares: ZoneShares, offset: Int) -> Bool {
-  any own in shares {
-    any share in own { share.offset == offset }
+spec fn have_offset(by_piece: PieceTaps, offset: Int) -> Bool {
+  any own in by_piece {
+    any tap in own { tap.offset == offset }
   }
 }
 
@@ -85,9 +83,9 @@ internal fn FinalWeights.new(operator: Operator, grid: Grid) -> FinalWeights fai
 
 // Each zone needs a stencil for each of the expansion's pieces along its axis, in their order.
 fn FinalWeights.of(sum: Expansion, take zoning: Zoning) -> FinalWeights {
-  (xs, x_denominator) = shares_along(zoning.x)
-  (ys, y_denominator) = shares_along(zoning.y)
-  (zs, z_denominator) = shares_along(zoning.z)
+  (xs, x_denominator) = taps_along(zoning.x)
+  (ys, y_denominator) = taps_along(zoning.y)
+  (zs, z_denominator) = taps_along(zoning.z)
   denominator = sum.denominator.mul(x_denominator).mul(y_denominator).mul(z_denominator)
 
   var rows = Map<(Size, Size), List<RowRead>>(), kinds = Map<RowKind, Size>()
@@ -102,46 +100,50 @@ fn FinalWeights.of(sum: Expansion, take zoning: Zoning) -> FinalWeights {
   FinalWeights { zoning, rows, taps, bulk: rounded(sum.bulk, sum.denominator) }
 }
 
-// Returns each zone's shares, and their denominator.
-fn shares_along(along_axis: [Zone]) -> (List<ZoneShares>, Integer) {
+// Returns each zone's taps, and their denominator.
+fn taps_along(along_axis: [Zone]) -> (List<PieceTaps>, Integer) {
   claim result.0.size == along_axis.size and every at, zone in along_axis {
     every offset: Int {
       if have_offset(result.0[at], offset) { zone.has_tap(offset) }
     }
   }
 
-  exact = along_axis.map(zone => zone.stencils.map(own => exact_taps(own)))
+  exact = along_axis.map(zone => zone.stencils.map(own => own?.exact() else only_itself()))
   var denominators = Set<Integer>(), common = Integer.from_int(1)
   for stencils in exact {
-    for taps in stencils {
-      for tap in taps {
-        if denominators.add(tap.denominator) { common = common_multiple(common, tap.denominator) }
-      }
+    for own in stencils {
+      if denominators.add(own.denominator) { common = common_multiple(common, own.denominator) }
     }
   }
 
-  shares = exact.map(stencils => stencils.map(taps => taps.map(tap => Share {
-    offset: tap.offset,
-    numerator: tap.numerator.mul(exact_quotient(common, tap.denominator)),
-  })))
+  (exact.map(stencils => stencils.map(own => taps_over(common, own))), common)
+}
 
-  (shares, common)
+// With no stencil, a point just reads itself.
+fn only_itself() -> PointStencil {
+  one = Integer.from_int(1)
+  PointStencil { derivative: 0, taps: [ExactTap { offset: 0, numerator: one }], denominator: one }
+}
+
+fn taps_over(denominator: Integer, stencil: PointStencil) -> List<ExactTap> {
+  scale = exact_quotient(denominator, stencil.denominator)
+  stencil.taps.map(tap => ExactTap { offset: tap.offset, numerator: tap.numerator.mul(scale) })
 }
 
 // In each term's key, replaces its piece along one axis with each offset that the piece reads.
-fn spread(terms: Numerators, axis: Size, shares: ZoneShares) -> Numerators {
+fn spread(terms: Numerators, axis: Size, by_piece: PieceTaps) -> Numerators {
   require axis < 3
 
-  claim are_spread(result, terms, axis, shares)
+  claim are_spread(result, terms, axis, by_piece)
 
   var spread_out = Numerators()
   for key, numerator in terms {
-    invariant are_spread(spread_out, terms, axis, shares)
+    invariant are_spread(spread_out, terms, axis, by_piece)
 
-    for share in shares[key[axis]] {
+    for tap in by_piece[key[axis]] {
       var moved = key
-      moved[axis] = share.offset
-      add(edit spread_out, moved, numerator.mul(share.numerator))
+      moved[axis] = Int(tap.offset)
+      add(edit spread_out, moved, numerator.mul(tap.numerator))
     }
   }
 
@@ -169,13 +171,13 @@ fn rows_read(terms: Numerators, edit kinds: Map<RowKind, Size>) -> List<RowRead>
   rows
 }
 
-fn taps_on(kind: RowKind, shares: ZoneShares, denominator: Integer) -> List<RoundedTap> {
-  claim every tap in result { have_offset(shares, tap.offset) }
+fn taps_on(kind: RowKind, by_piece: PieceTaps, denominator: Integer) -> List<RoundedTap> {
+  claim every tap in result { have_offset(by_piece, tap.offset) }
 
   var numerators = Map<Int, Integer>()
   for (piece, numerator) in kind {
-    for share in shares[piece] {
-      add(edit numerators, share.offset, numerator.mul(share.numerator))
+    for tap in by_piece[piece] {
+      add(edit numerators, Int(tap.offset), numerator.mul(tap.numerator))
     }
   }
 

@@ -2,38 +2,34 @@
 // needs no ghost cells. The sums are exact, so weights that cancel leave nothing behind.
 
 import big { Integer }
-import ./compound { Compound, applied, rounded }
+import ./compound { Compound, applied }
 import ./ends { Line }
+import ./taps { ExactTap, PointStencil }
 
-// Each real point's weight is its share's numerator over the one denominator.
-internal data Folded { derivative: Size, shares: List<Share>, denominator: Integer }
-internal data Share { offset: Int, numerator: Integer }
-
-pub spec fn stay_on(line: Line, shares: [Share], index: Int) -> Bool {
-  every share in shares { 0 <= index + share.offset < line.points }
+pub spec fn stay_on(line: Line, taps: [ExactTap], index: Int) -> Bool {
+  every tap in taps { 0 <= index + tap.offset < line.points }
 }
 
-// Whether each point has at most one share, and none of them is 0.
-pub spec fn are_merged(shares: [Share]) -> Bool {
-  every at, share in shares {
-    share.numerator.value() != 0
-      and every earlier in 0..at { shares[earlier].offset != share.offset }
+// Whether each point has at most one tap, and none of them is 0.
+pub spec fn are_merged(taps: [ExactTap]) -> Bool {
+  every at, tap in taps {
+    tap.numerator.value() != 0 and every earlier in 0..at { taps[earlier].offset != tap.offset }
   }
 }
 
 // The sum of numerator * value, over the real points.
-pub spec fn total(shares: [Share], values: [Int], index: Int) -> Int {
-  shares.sum(share => share.numerator.value() * (values.get(index + share.offset) else 0))
+pub spec fn total(taps: [ExactTap], values: [Int], index: Int) -> Int {
+  taps.sum(tap => tap.numerator.value() * (values.get(index + tap.offset) else 0))
 }
 
 // Whether, on any values, its exact weights give what `own` gives on the continued ones.
-pub spec fn Folded.does_the_work_of(self, own: Compound, line: Line, index: Int) -> Bool {
+pub spec fn does_the_work_of(folded: PointStencil, own: Compound, line: Line, index: Int) -> Bool {
   opaque
-  are_merged(@shares)
-    and @denominator.value() == own.denominator.value()
+  are_merged(folded.taps)
+    and folded.denominator.value() == own.denominator.value()
     and every values: List<Int> {
       if values.size == line.points {
-        total(@shares, values, index) == applied(own.taps, values, line.ends, index)
+        total(folded.taps, values, index) == applied(own.taps, values, line.ends, index)
       }
     }
 }
@@ -43,64 +39,61 @@ pub spec fn reaches_past_open_end(stencil: Compound, line: Line, index: Int) -> 
 }
 
 // Returns none if any of the stencil's offsets from `index` lands past an open end.
-internal fn fold(stencil: Compound, line: Line, index: Size) -> Folded? {
+internal fn fold(stencil: Compound, line: Line, index: Size) -> PointStencil? {
   require index < line.points
 
   claim (result is none) == reaches_past_open_end(stencil, line, index)
   claim line.has_open_end() or result is not none
-  claim if result is some(folded) { folded.does_the_work_of(stencil, line, index) }
+  claim if result is some(folded) { does_the_work_of(folded, stencil, line, index) }
   claim if result is some(folded) {
-    folded.derivative == stencil.derivative and stay_on(line, folded.shares, index)
+    folded.derivative == stencil.derivative and stay_on(line, folded.taps, index)
   }
 
-  var shares = List<Share>()
+  var folded = List<ExactTap>()
   for at, tap in stencil.taps {
-    // The shares do the work of the taps so far.
+    // The folded taps do the work of the stencil's so far.
     invariant every values: List<Int> {
       if values.size == line.points {
-        total(shares, values, index) == applied(stencil.taps[..at], values, line.ends, index)
+        total(folded, values, index) == applied(stencil.taps[..at], values, line.ends, index)
       }
     }
 
     source = try line.source(i128(index) + tap.offset)
-    spec before = shares
-    add(edit shares, source.point - index, tap.numerator, source.sign)
-    add(edit shares, -index, tap.numerator, source.firsts)
-    add(edit shares, line.points - 1 - index, tap.numerator, source.lasts)
+    spec before = folded
+    add(edit folded, source.point - index, tap.numerator, source.sign)
+    add(edit folded, -index, tap.numerator, source.firsts)
+    add(edit folded, line.points - 1 - index, tap.numerator, source.lasts)
     prove every values: List<Int> {
       if values.size == line.points {
-        total(shares, values, index)
+        total(folded, values, index)
           == total(before, values, index) + tap.numerator.value() * source.value_in(values)
       }
     }
   }
 
-  Folded { derivative: stencil.derivative, shares, denominator: stencil.denominator }
+  PointStencil { derivative: stencil.derivative, taps: folded, denominator: stencil.denominator }
 }
 
-// Keeps one share for each point, and none for a point whose weights add up to 0.
-fn add(edit shares: List<Share>, offset: Int, weight: Integer, times: i128) {
-  claim if are_merged(old shares) { are_merged(shares) }
+// Keeps one tap for each point, and none for a point whose weights add up to 0.
+fn add(edit taps: List<ExactTap>, offset: Int, weight: Integer, times: i128) {
+  claim if are_merged(old taps) { are_merged(taps) }
   claim every line: Line, index: Int {
-    if stay_on(line, old shares, index) and 0 <= index + offset < line.points {
-      stay_on(line, shares, index)
+    if stay_on(line, old taps, index) and 0 <= index + offset < line.points {
+      stay_on(line, taps, index)
     }
   }
 
   claim every values: List<Int>, index: Int {
-    total(shares, values, index)
-      == total(old shares, values, index)
+    total(taps, values, index)
+      == total(old taps, values, index)
         + weight.value() * times * (values.get(index + offset) else 0)
   }
 
   if times == 0 { return }
   var numerator = weight.mul(Integer.from_i128(times))
-  if shares.find_where(share => share.offset == offset) is some(at) {
-    numerator = numerator.add(shares.remove(at).numerator)
+  if taps.find_where(tap => tap.offset == offset) is some(at) {
+    numerator = numerator.add(taps.remove(at).numerator)
   }
 
-  if not numerator.is_zero() { shares.push(Share { offset, numerator }) }
+  if not numerator.is_zero() { taps.push(ExactTap { offset, numerator }) }
 }
-
-// Returns the nearest F64 to a share's weight.
-internal fn Folded.weight(self, share: Share) -> F64 { rounded(share.numerator, @denominator) }

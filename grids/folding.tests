@@ -1,11 +1,12 @@
 import ../exact/stencils { Stencil }
 import ./ends { Ends }
+import ./taps { rounded }
 
 // Lists the weights by real point, as in "0: -2, 1: 2".
 fn folded(stencil: Stencil, points: Size, ends: Ends, index: Size) -> Text? {
   found = try fold(Compound.of(stencil), Line { points, ends }, index)
-  shares = found.shares.sorted_by(share => share.offset)
-  shares.map(share => "{index + share.offset}: {found.weight(share)}").join(", ")
+  taps = found.taps.sorted_by(tap => tap.offset)
+  taps.map(tap => "{index + tap.offset}: {rounded(tap.numerator, found.denominator)}").join(", ")
 }
 
 test "weights that land on one point are added up" {
@@ -16,7 +17,7 @@ test "weights that land on one point are added up" {
     == "0: {4.0 / 3.0}, 1: -2.5, 2: {4.0 / 3.0}, 3: {-1.0 / 6.0}"
 }
 
-test "a point whose weights add up to 0 gets no share" {
+test "a point whose weights add up to 0 gets no tap" {
   order = each(2, 8, 30)
   (points, index) = each((2, 0), (5, 4), (50, 0))
   expect folded(Stencil.central(2, order), points, :bounded(:odd, :odd), index) == ""
@@ -41,6 +42,6 @@ test "a sum that's too long for a fraction still gets its nearest F64" {
   stencil = Stencil.derive(1, [-976, -914, 283, 517, 885])
   found =
     fold(Compound.of(stencil), Line { points: 2, ends: :periodic }, 0) else panic("no end is open")
-  expect found.shares.map(share => (share.offset, found.weight(share)))
+  expect found.rounded_taps().map(tap => (tap.offset, tap.weight))
     == [(0, -0.0006832362741464669), (1, 0.0006832362741464669)]
 }

@@ -1,9 +1,9 @@
 import math { pi }
-import ./compound { rounded }
 import ./convergence { CheckOptions, Convergence, Verdict }
 import ./ends { Ends }
 import ./grid { Point, Span }
 import ./plan { Plan }
+import ./taps { rounded }
 
 fn slope(axis: Axis, order: Int) -> Operator { Operator.along(axis, Stencil.central(1, order)) }
 

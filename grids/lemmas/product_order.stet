@@ -4,17 +4,17 @@
 
 part of compound
 
-spec fn on_power_in_turn(outer: [WideTap], inner: [WideTap], power: Int) -> Int {
+spec fn on_power_in_turn(outer: [ExactTap], inner: [ExactTap], power: Int) -> Int {
   outer.sum(tap => tap.numerator.value() * on_power(inner, power, tap.offset))
 }
 
 // The weighted sum of b^j (a + b)^p, over the offsets b.
-spec fn inner_sum(inner: [WideTap], a: Int, j: Int, p: Int) -> Int {
+spec fn inner_sum(inner: [ExactTap], a: Int, j: Int, p: Int) -> Int {
   inner.sum(tap => tap.numerator.value() * big.power(tap.offset, j) * big.power(a + tap.offset, p))
 }
 
 // The weighted sum of a^i b^j (a + b)^p, over the pairs of offsets.
-spec fn pair_sum(outer: [WideTap], inner: [WideTap], i: Int, j: Int, p: Int) -> Int {
+spec fn pair_sum(outer: [ExactTap], inner: [ExactTap], i: Int, j: Int, p: Int) -> Int {
   outer.sum(
     tap => tap.numerator.value() * big.power(tap.offset, i) * inner_sum(inner, tap.offset, j, p)
   )
@@ -64,15 +64,15 @@ proof fn multiplies_out(outer: Compound, inner: Compound, i: Int, j: Int, p: Int
   }
 }
 
-proof fn starts_as_a_pair_sum(outer: [WideTap], inner: [WideTap], p: Int) {
+proof fn starts_as_a_pair_sum(outer: [ExactTap], inner: [ExactTap], p: Int) {
   claim on_power_in_turn(outer, inner, p) == pair_sum(outer, inner, 0, 0, p)
 }
 
-proof fn pair_sum_separates(outer: [WideTap], inner: [WideTap], i: Int, j: Int) {
+proof fn pair_sum_separates(outer: [ExactTap], inner: [ExactTap], i: Int, j: Int) {
   claim pair_sum(outer, inner, i, j, 0) == on_power(outer, i, 0) * on_power(inner, j, 0)
 }
 
-proof fn pair_sum_splits(outer: [WideTap], inner: [WideTap], i: Int, j: Int, p: Int) {
+proof fn pair_sum_splits(outer: [ExactTap], inner: [ExactTap], i: Int, j: Int, p: Int) {
   require i >= 0, j >= 0, p > 0
 
   claim pair_sum(outer, inner, i, j, p)
@@ -84,7 +84,7 @@ proof fn pair_sum_splits(outer: [WideTap], inner: [WideTap], i: Int, j: Int, p: 
   }
 }
 
-proof fn inner_sum_splits(inner: [WideTap], a: Int, j: Int, p: Int) {
+proof fn inner_sum_splits(inner: [ExactTap], a: Int, j: Int, p: Int) {
   require j >= 0, p > 0
 
   claim inner_sum(inner, a, j, p)
