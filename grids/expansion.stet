@@ -1,7 +1,7 @@
 // An operator that's multiplied out for one grid, with exact coefficients. A long product's terms
 // are huge and mostly cancel, so nothing here is rounded.
 
-import big { Integer }
+import big { Integer, Nat }
 import ./compound { Compound }
 import ./grid { Axis, Grid }
 import ./pieces { Pieces, is_product, pieces_of, products }
@@ -202,12 +202,9 @@ spec fn are_pairs(made: Numerators, lefts: Numerators, rights: Numerators, place
 }
 
 fn Expansion.magnitude(self) -> Integer {
-  var total = Integer.from_int(0)
-  for _, numerator in @numerators {
-    total = if numerator.negative { total.sub(numerator) } else { total.add(numerator) }
-  }
-
-  total
+  var total = Nat.zero()
+  for _, numerator in @numerators { total = total.add(numerator.magnitude) }
+  Integer.from_sign_and_magnitude(false, total)
 }
 
 internal fn add<K: Key + Plain>(edit numerators: Map<K, Integer>, key: K, take more: Integer) {

@@ -109,7 +109,8 @@ fn unscaled_sum(take terms: List<Term>) -> Operator {
   Operator { rounding: :by_term(List.filled(terms.size, 1.0)), terms }
 }
 
-pub fn Operator.plus(self, other: Operator) -> Operator {
+// This and `minus` are inlined so that a chain of them moves its terms, and doesn't copy them.
+pub inline fn Operator.plus(self, other: Operator) -> Operator {
   claim every order: Int {
     result.has_order(order) == (@has_order(order) and other.has_order(order))
   }
@@ -121,7 +122,7 @@ pub fn Operator.plus(self, other: Operator) -> Operator {
   Operator { terms: @terms + others, factors, length, rounding: @rounding.plus(other.rounding) }
 }
 
-pub fn Operator.minus(self, other: Operator) -> Operator { @plus(other.scaled(-1.0)) }
+pub inline fn Operator.minus(self, other: Operator) -> Operator { @plus(other.scaled(-1.0)) }
 
 pub fn Operator.scaled(self, by: F64) -> Operator {
   claim every order: Int { result.has_order(order) == @has_order(order) }

@@ -85,13 +85,14 @@ internal fn divide(wanted: [Compound?], line: Line) -> List<Zone> fails StencilR
   claim if fails :too_few_points { not is_long_enough(line.points, wanted) }
   claim succeeds or line.has_open_end()
 
+  (back, ahead) = reach_of(wanted)
   var zones = List<Zone>(), was_interior = false
   for index in 0..line.points {
     invariant if was_interior {
       zones.last() is some(zone) and are_unchanged(zone.stencils, wanted)
     }
 
-    is_interior = wanted.all(own => own?.fits_at(index, line.points) else true)
+    is_interior = back <= index and ahead < line.points - index
     if not (is_interior and was_interior) {
       stencils = stencils_at(wanted, line, index)
       if zones.is_empty() or zones[zones.size - 1].stencils != stencils {
@@ -104,6 +105,26 @@ internal fn divide(wanted: [Compound?], line: Line) -> List<Zone> fails StencilR
   }
 
   zones
+}
+
+// Returns how far any of these stencils reads before a point, and after it.
+fn reach_of(wanted: [Compound?]) -> (i128, i128) {
+  claim every index: Size, size: Size {
+    if index < size {
+      wanted.all(own => own?.fits_at(index, size) else true)
+        == (result.0 <= index and result.1 < size - index)
+    }
+  }
+
+  var back: i128 = 0, ahead: i128 = 0
+  for own in wanted {
+    stencil = own else continue
+    for tap in stencil.taps {
+      (back, ahead) = (max(back, -tap.offset), max(ahead, tap.offset))
+    }
+  }
+
+  (back, ahead)
 }
 
 fn stencils_at(wanted: [Compound?], line: Line, index: Size) -> List<Fitted?> fails StencilRefusal {
