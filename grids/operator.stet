@@ -106,7 +106,7 @@ pub fn Operator.laplacian(axes: [Axis], order: Int) -> Operator fails StencilRef
 fn unscaled_sum(take terms: List<Term>) -> Operator {
   proved require every term in terms { term.scales.is_empty() and term.multiplies.is_empty() }
 
-  Operator { rounding: :by_term(List.filled(terms.size, 1.0)), terms }
+  Operator { rounding: :by_term(List.filled(terms.size, F64(1).bits())), terms }
 }
 
 // This and `minus` are inlined so that a chain of them moves its terms, and doesn't copy them.

@@ -1,9 +1,9 @@
 // Which of two ways a plan rounds an operator's weights.
 
 internal type Rounding =
-  // With no product, each term is rounded by itself, at every step. These are the terms'
-  // coefficients so far. They're kept so that planning gets no slower with each call of `scaled`.
-  | by_term(coefficients: List<F64>)
+  // With no product, each term is rounded by itself, at every step. These are the bits of each
+  // term's coefficient so far, kept so that planning gets no slower with each call of `scaled`.
+  | by_term(coefficients: List<u64>)
   // A product's terms can be huge and mostly cancel, so only its final weights are rounded.
   | once
 
@@ -13,7 +13,8 @@ internal fn Rounding.plus(self, other: Rounding) -> Rounding {
 
 internal fn Rounding.scaled(self, by: F64) -> Rounding {
   match self {
-    :by_term(coefficients) => :by_term(coefficients.map(coefficient => product(coefficient, by)))
+    :by_term(coefficients) =>
+      :by_term(coefficients.map(bits => product(F64.from_bits(bits), by).bits()))
     :once => :once
   }
 }

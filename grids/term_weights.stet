@@ -42,12 +42,13 @@ spec fn reads(stencil: RoundedStencil?, offset: Int) -> Bool {
   any tap in own.taps { tap.offset == offset }
 }
 
-internal fn TermWeights.new(operator: Operator, coefficients: [F64], grid: Grid) -> TermWeights
+internal fn TermWeights.new(operator: Operator, coefficient_bits: [u64], grid: Grid) -> TermWeights
     fails PlanRefusal {
   x = zones_along(:x, operator.term_stencils(:x), grid)
   y = zones_along(:y, operator.term_stencils(:y), grid)
   z = zones_along(:z, operator.term_stencils(:z), grid)
   (along_x, along_y, along_z) = (rounded_zones(x), rounded_zones(y), rounded_zones(z))
+  coefficients = coefficient_bits.map(bits => F64.from_bits(bits))
   TermWeights { zoning: Zoning { x, y, z }, coefficients, along_x, along_y, along_z }
 }
 

@@ -14,7 +14,9 @@ internal type Weights = by_term(TermWeights) | once(FinalWeights)
 
 pub spec fn Weights.are_from(self, operator: Operator, grid: Grid) -> Bool {
   @zoning().is_for(operator, grid) and match self {
-    :by_term(own) => operator.rounding is :by_term(given) and identical(own.coefficients, given)
+    :by_term(own) => operator.rounding is :by_term(given)
+      and own.coefficients.size == given.size
+      and every at, bits in given { identical(own.coefficients[at], F64.from_bits(bits)) }
     :once(_) => operator.has_product()
   }
 }
