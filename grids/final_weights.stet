@@ -3,15 +3,17 @@
 // That's done along z, then y, and then x. The last step would cost the most by far, but points
 // mostly do the same things to the rows that they read, so it's done once for each of those things.
 
+part lemmas/single_term
+
 import big { Integer }
 import ./expansion { Expansion, Numerators, add }
-import ./grid { Grid }
+import ./grid { Axis, Grid }
 import ./operator { Operator }
 import ./refusal { PlanRefusal, in_range }
 import ./strips { Load }
 import ./taps { ExactTap, PointStencil, RoundedTap, common_multiple, exact_quotient, rounded }
 import ./zones { Zone }
-import ./zoning { Region, Zoning, zones_along }
+import ./zoning { Region, Zoning, reads_in, zones_along }
 
 internal type FinalWeights {
   // Each zone has a stencil for each of the product's pieces along its axis.
@@ -22,89 +24,88 @@ internal type FinalWeights {
   taps: List<List<List<RoundedTap>>>,
   // The expansion's bulk, as a weight.
   bulk: F64,
+  sum: ProofOnly<Expansion>,
+  kinds: ProofOnly<Kinds>,
 }
-  claim @taps.size == @zoning.x.size and every x, by_kind in @taps {
-    every own in by_kind {
-      every tap in own { @zoning.x[x].has_tap(tap.offset) }
-    }
-  }
-  claim every band, own in @rows {
-    @zoning.y.get(band.0) is some(y)
-      and @zoning.z.get(band.1) is some(z)
-      and every row in own { y.has_tap(row.dy) and z.has_tap(row.dz) }
-  }
+  claim are_taps_for(@taps, @kinds, @zoning.x)
+  claim are_rows_for(@rows, @kinds, @sum.numerators, @zoning)
 
 data RowRead { dy: Int, dz: Int, kind: Size }
 
 // What's done to one row: the place of each piece along x, and its numerator.
 type RowKind = List<(Int, Integer)>
 
+// Each different kind of row, and its number.
+type Kinds = Map<RowKind, Size>
+
 // Each piece's weights in one zone, over a denominator that the whole axis shares.
 type PieceTaps = List<List<ExactTap>>
 
-spec fn are_spread(made: Numerators, terms: Numerators, axis: Size, by_piece: PieceTaps) -> Bool {
-  every moved, _ in made {
-    any key, _ in terms {
-      every at in 0..3 {
-        if at == axis { have_offset(by_piece, moved[at]) } else { moved[at] == key[at] }
-      }
-    }
+// Whether its terms are the operator's, and its zones' stencils are for those terms' pieces.
+pub spec fn FinalWeights.are_from(self, operator: Operator, grid: Grid) -> Bool {
+  identical(operator.expanded(grid), @sum) and every axis: Axis {
+    @sum.pieces[Int(axis)].list == operator.pieces_along(axis, grid.line(axis))
   }
 }
 
-spec fn have_row(terms: Numerators, dy: Int, dz: Int) -> Bool {
-  any key, _ in terms { key[1] == dy and key[2] == dz }
-}
-
-spec fn have_offset(by_piece: PieceTaps, offset: Int) -> Bool {
-  any own in by_piece {
-    any tap in own { tap.offset == offset }
-  }
-}
-
-// Whether each zone has a tap, whose offsets together make this distance.
-pub spec fn is_within_taps(distance: Int, x: Zone, y: Zone, z: Zone, grid: Grid) -> Bool {
-  any dx: Int, dy: Int, dz: Int {
-    x.has_tap(dx)
-      and y.has_tap(dy)
-      and z.has_tap(dz)
-      and distance == dx + dy * grid.stride(:y) + dz * grid.stride(:z)
-  }
-}
+pub spec fn FinalWeights.have_term(self, term: [Int; 3]) -> Bool { @sum.numerators.has(term) }
 
 internal fn FinalWeights.new(operator: Operator, grid: Grid) -> FinalWeights fails PlanRefusal {
+  claim if succeeds { result.are_from(operator, grid) }
+
   if operator.is_too_long() { fail :weight_out_of_range }
-  x = zones_along(:x, operator.pieces_along(:x, grid.line(:x)), grid)
-  y = zones_along(:y, operator.pieces_along(:y, grid.line(:y)), grid)
-  z = zones_along(:z, operator.pieces_along(:z, grid.line(:z)), grid)
+  x_pieces = operator.pieces_along(:x, grid.line(:x))
+  x = zones_along(:x, x_pieces, grid)
+  y_pieces = operator.pieces_along(:y, grid.line(:y))
+  y = zones_along(:y, y_pieces, grid)
+  z_pieces = operator.pieces_along(:z, grid.line(:z))
+  z = zones_along(:z, z_pieces, grid)
+
   sum = operator.expanded(grid) else fail :weight_out_of_range
+  if sum.pieces[0].list != x_pieces
+      or sum.pieces[1].list != y_pieces
+      or sum.pieces[2].list != z_pieces {
+    panic("an expansion has the pieces that were fitted, in the same places")
+  }
+
   FinalWeights.of(sum, Zoning { x, y, z })
 }
 
-// Each zone needs a stencil for each of the expansion's pieces along its axis, in their order.
 fn FinalWeights.of(sum: Expansion, take zoning: Zoning) -> FinalWeights {
+  claim identical(result.sum, sum) and identical(result.zoning, zoning)
+
   (xs, x_denominator) = taps_along(zoning.x)
   (ys, y_denominator) = taps_along(zoning.y)
   (zs, z_denominator) = taps_along(zoning.z)
   denominator = sum.denominator.mul(x_denominator).mul(y_denominator).mul(z_denominator)
 
-  var rows = Map<(Size, Size), List<RowRead>>(), kinds = Map<RowKind, Size>()
+  var rows = Map<(Size, Size), List<RowRead>>(), kinds = Kinds()
   for z, along_z in zs {
-    in_layers = spread(sum.numerators, 2, along_z)
+    invariant are_numbered(kinds) and are_rows_for(rows, kinds, sum.numerators, zoning)
+
+    in_layers = with_offsets(sum.numerators, 2, along_z)
     for y, along_y in ys {
-      rows[(y, z)] = rows_read(spread(in_layers, 1, along_y), edit kinds)
+      invariant are_numbered(kinds) and are_rows_for(rows, kinds, sum.numerators, zoning)
+
+      in_rows = with_offsets(in_layers, 1, along_y)
+      prove every key, _ in in_rows {
+        reaches_row(sum.numerators, zoning, y, z, key[0], key[1], key[2])
+      }
+
+      rows[(y, z)] = rows_read(in_rows, edit kinds)
     }
   }
 
   taps = xs.map(along_x => kinds.map((kind, _) => taps_on(kind, along_x, denominator)))
-  FinalWeights { zoning, rows, taps, bulk: rounded(sum.bulk, sum.denominator) }
+  bulk = rounded(sum.bulk, sum.denominator)
+  FinalWeights { zoning, rows, taps, bulk, sum: proof_only(sum), kinds: proof_only(kinds) }
 }
 
 // Returns each zone's taps, and their denominator.
 fn taps_along(along_axis: [Zone]) -> (List<PieceTaps>, Integer) {
   claim result.0.size == along_axis.size and every at, zone in along_axis {
-    every offset: Int {
-      if have_offset(result.0[at], offset) { zone.has_tap(offset) }
+    every piece: Int, offset: Int {
+      if has_tap(result.0[at], piece, offset) { zone.reads(piece, offset) }
     }
   }
 
@@ -131,33 +132,39 @@ fn taps_over(denominator: Integer, stencil: PointStencil) -> List<ExactTap> {
 }
 
 // In each term's key, replaces its piece along one axis with each offset that the piece reads.
-fn spread(terms: Numerators, axis: Size, by_piece: PieceTaps) -> Numerators {
+fn with_offsets(terms: Numerators, axis: Size, by_piece: PieceTaps) -> Numerators {
   require axis < 3
 
-  claim are_spread(result, terms, axis, by_piece)
+  claim have_offsets(result, terms, axis, by_piece)
 
-  var spread_out = Numerators()
+  var made = Numerators()
   for key, numerator in terms {
-    invariant are_spread(spread_out, terms, axis, by_piece)
+    invariant have_offsets(made, terms, axis, by_piece)
 
     for tap in by_piece[key[axis]] {
       var moved = key
       moved[axis] = Int(tap.offset)
-      add(edit spread_out, moved, numerator.mul(tap.numerator))
+      add(edit made, moved, numerator.mul(tap.numerator))
     }
   }
 
-  spread_out.retain((_, numerator) => not numerator.is_zero())
-  spread_out
+  made.retain((_, numerator) => not numerator.is_zero())
+  made
 }
 
 // Groups the terms by the row that they read, and numbers any kinds of row that are new.
-fn rows_read(terms: Numerators, edit kinds: Map<RowKind, Size>) -> List<RowRead> {
-  claim every row in result { have_row(terms, row.dy, row.dz) }
+fn rows_read(terms: Numerators, edit kinds: Kinds) -> List<RowRead> {
+  claim if are_numbered(old kinds) { are_numbered(kinds) }
+  claim every kind, number in old kinds { kinds.get(kind) == number }
+  claim every row in result {
+    any kind, number in kinds {
+      number == row.kind and is_kind_for(kind, terms, row.dy, row.dz)
+    }
+  }
 
   var by_row = Map<(Int, Int), RowKind>()
   for [piece, dy, dz], numerator in terms {
-    invariant every row, _ in by_row { have_row(terms, row.0, row.1) }
+    invariant every row, kind in by_row { is_kind_for(kind, terms, row.0, row.1) }
 
     by_row.get_or_insert((dy, dz), []).push((piece, numerator))
   }
@@ -172,7 +179,9 @@ fn rows_read(terms: Numerators, edit kinds: Map<RowKind, Size>) -> List<RowRead>
 }
 
 fn taps_on(kind: RowKind, by_piece: PieceTaps, denominator: Integer) -> List<RoundedTap> {
-  claim every tap in result { have_offset(by_piece, tap.offset) }
+  claim every tap in result {
+    any own in kind { has_tap(by_piece, own.0, tap.offset) }
+  }
 
   var numerators = Map<Int, Integer>()
   for (piece, numerator) in kind {
@@ -197,13 +206,9 @@ internal fn FinalWeights.loads_in(self, region: Region, grid: Grid) -> List<Load
     fails PlanRefusal {
   claim if succeeds {
     every load in result {
-      is_within_taps(
-        load.distance,
-        @zoning.x[region.x],
-        @zoning.y[region.y],
-        @zoning.z[region.z],
-        grid,
-      )
+      any term: [Int; 3] {
+        @have_term(term) and @zoning.is_a_tap(load.distance, term, region, grid)
+      }
     }
   }
 
@@ -214,6 +219,7 @@ internal fn FinalWeights.loads_in(self, region: Region, grid: Grid) -> List<Load
   for row in @rows[(region.y, region.z)] {
     for tap in taps[row.kind] {
       distance = tap.offset + row.dy * grid.stride(:y) + row.dz * grid.stride(:z)
+      proof one_term_reads(self, region, row, tap, distance, grid)
       loads.push(Load { distance, weight: in_range(tap.weight) })
     }
   }

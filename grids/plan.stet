@@ -74,12 +74,16 @@ fn Slab.new(z: Size, weights: Weights, grid: Grid) -> Slab fails PlanRefusal {
 fn Band.new(y: Size, z: Size, weights: Weights, grid: Grid) -> Band fails PlanRefusal {
   claim if succeeds { result.is_for(y, z, weights, grid) } else { fails :weight_out_of_range }
 
-  along_x = weights.zoning().x
-  row = List.filled_by(along_x.size, x => Columns {
-    start: along_x[x].start,
-    end: along_x[x].end,
-    loads: weights.loads_in(Region { x, y, z }, grid),
-  })
+  var row = List<Columns>()
+  for x, zone in weights.zoning().x {
+    invariant row.size == x and every at, columns in row {
+      columns.end == weights.zoning().x[at].end
+        and are_loads_in(columns.loads, Region { x: at, y, z }, weights, grid)
+    }
+
+    loads = weights.loads_in(Region { x, y, z }, grid)
+    row.push(Columns { start: zone.start, end: zone.end, loads })
+  }
 
   var reach: Size = 0
   for columns in row {

@@ -27,6 +27,10 @@ type RoundedZone = List<RoundedStencil?>
 // Its weights are for a spacing of 1.
 data RoundedStencil { derivative: Size, taps: List<RoundedTap> }
 
+pub spec fn TermWeights.have_term(self, term: [Int; 3]) -> Bool {
+  0 <= term[0] < @coefficients.size and term[1] == term[0] and term[2] == term[0]
+}
+
 spec fn are_rounded(rounded: [RoundedZone], zones: [Zone]) -> Bool {
   rounded.size == zones.size and every at, zone in zones {
     every term, stencil in rounded[at] {
@@ -61,20 +65,12 @@ fn rounded_zones(zones: [Zone]) -> List<RoundedZone> {
   }))
 }
 
-// Whether some term has a tap along each axis, whose offsets together make this distance.
-pub spec fn is_a_tap(distance: Int, x: Zone, y: Zone, z: Zone, grid: Grid) -> Bool {
-  any term: Size, dx: Int, dy: Int, dz: Int {
-    x.reads(term, dx)
-      and y.reads(term, dy)
-      and z.reads(term, dz)
-      and distance == dx + dy * grid.stride(:y) + dz * grid.stride(:z)
-  }
-}
-
 internal fn TermWeights.loads_in(self, region: Region, grid: Grid) -> List<Load> fails PlanRefusal {
   claim if succeeds {
     every load in result {
-      is_a_tap(load.distance, @zoning.x[region.x], @zoning.y[region.y], @zoning.z[region.z], grid)
+      any term: [Int; 3] {
+        @have_term(term) and @zoning.is_a_tap(load.distance, term, region, grid)
+      }
     }
   }
 
@@ -99,9 +95,7 @@ internal fn TermWeights.loads_in(self, region: Region, grid: Grid) -> List<Load>
 fn TermWeights.term_loads(self, term: Size, region: Region, grid: Grid) -> List<Load>
     fails PlanRefusal {
   claim if succeeds {
-    every load in result {
-      is_a_tap(load.distance, @zoning.x[region.x], @zoning.y[region.y], @zoning.z[region.z], grid)
-    }
+    every load in result { @zoning.is_a_tap(load.distance, [term; 3], region, grid) }
   }
 
   claim succeeds or fails :weight_out_of_range
@@ -135,6 +129,7 @@ fn spread(loads: [Load], own: RoundedStencil?, axis: Axis, grid: Grid) -> List<L
     weight = in_range(in_range(tap.weight) / scale)
     for load in loads {
       distance = load.distance + tap.offset * grid.stride(axis)
+      prove reads(own, tap.offset)
       spread_out.push(Load { distance, weight: in_range(load.weight * weight) })
     }
   }

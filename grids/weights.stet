@@ -1,12 +1,12 @@
 // What each region of a grid reads for an operator, and with what weights. This is the only place
 // that chooses between the two ways of rounding them.
 
-import ./final_weights { FinalWeights, is_within_taps }
+import ./final_weights { FinalWeights }
 import ./grid { Grid }
 import ./operator { Operator }
 import ./refusal { PlanRefusal }
 import ./strips { Load }
-import ./term_weights { TermWeights, is_a_tap }
+import ./term_weights { TermWeights }
 import ./zones { is_long_enough }
 import ./zoning { Region, Zoning, wanted_along }
 
@@ -17,17 +17,21 @@ pub spec fn Weights.are_from(self, operator: Operator, grid: Grid) -> Bool {
     :by_term(own) => operator.rounding is :by_term(given)
       and own.coefficients.size == given.size
       and every at, bits in given { identical(own.coefficients[at], F64.from_bits(bits)) }
-    :once(_) => operator.has_product()
+    :once(own) => operator.has_product() and own.are_from(operator, grid)
+  }
+}
+
+// Whether the operator, once it's multiplied out, has a term whose stencils are in these places.
+pub spec fn Weights.have_term(self, term: [Int; 3]) -> Bool {
+  match self {
+    :by_term(own) => own.have_term(term)
+    :once(own) => own.have_term(term)
   }
 }
 
 pub spec fn Weights.may_read(self, distance: Int, region: Region, grid: Grid) -> Bool {
-  x = @zoning().x.get(region.x) else return false
-  y = @zoning().y.get(region.y) else return false
-  z = @zoning().z.get(region.z) else return false
-  match self {
-    :by_term(_) => is_a_tap(distance, x, y, z, grid)
-    :once(_) => is_within_taps(distance, x, y, z, grid)
+  any term: [Int; 3] {
+    @have_term(term) and @zoning().is_a_tap(distance, term, region, grid)
   }
 }
 

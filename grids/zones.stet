@@ -2,7 +2,7 @@
 // long zone in the middle, and one for each point that is near a boundary.
 
 import ../exact/stencils { StencilRefusal }
-import ./compound { Compound }
+import ./compound { Compound, has_offset }
 import ./ends { Line }
 import ./fitting { Fitted, fit }
 
@@ -14,10 +14,6 @@ internal data Zone { start: Size, end: Size, stencils: List<Fitted?> }
 pub spec fn Zone.reads(self, place: Int, offset: Int) -> Bool {
   own = @stencils.get(place) else return false
   if own is some(stencil) { stencil.reads(offset) } else { offset == 0 }
-}
-
-pub spec fn Zone.has_tap(self, offset: Int) -> Bool {
-  any place: Size { @reads(place, offset) }
 }
 
 // Whether the zones follow each other from 0 up to `size`, with no gaps or overlaps.
@@ -109,10 +105,11 @@ internal fn divide(wanted: [Compound?], line: Line) -> List<Zone> fails StencilR
 
 // Returns how far any of these stencils reads before a point, and after it.
 fn reach_of(wanted: [Compound?]) -> (i128, i128) {
-  claim every index: Size, size: Size {
-    if index < size {
-      wanted.all(own => own?.fits_at(index, size) else true)
-        == (result.0 <= index and result.1 < size - index)
+  claim result.0 >= 0 and is_reached(wanted, -result.0)
+  claim result.1 >= 0 and is_reached(wanted, result.1)
+  claim every own in wanted {
+    if own is some(stencil) {
+      every tap in stencil.taps { -result.0 <= tap.offset <= result.1 }
     }
   }
 
@@ -125,6 +122,11 @@ fn reach_of(wanted: [Compound?]) -> (i128, i128) {
   }
 
   (back, ahead)
+}
+
+// Whether it's the point's own offset, or one that a stencil has.
+spec fn is_reached(wanted: [Compound?], offset: Int) -> Bool {
+  offset == 0 or any own in wanted { own is some(stencil) and has_offset(stencil.taps, offset) }
 }
 
 fn stencils_at(wanted: [Compound?], line: Line, index: Size) -> List<Fitted?> fails StencilRefusal {

@@ -39,6 +39,27 @@ pub spec fn Zoning.is_for(self, operator: Operator, grid: Grid) -> Bool {
     and serve_axis(@z, :z, operator, grid)
 }
 
+// Whether one term has a tap along each axis, whose offsets together make this distance. `term`
+// says where its three stencils are in the zones.
+pub spec fn Zoning.is_a_tap(
+  self,
+  distance: Int,
+  term: [Int; 3],
+  region: Region,
+  grid: Grid,
+) -> Bool {
+  any dx: Int, dy: Int, dz: Int {
+    reads_in(@x, region.x, term[0], dx)
+      and reads_in(@y, region.y, term[1], dy)
+      and reads_in(@z, region.z, term[2], dz)
+      and distance == dx + dy * grid.stride(:y) + dz * grid.stride(:z)
+  }
+}
+
+pub spec fn reads_in(zones: [Zone], at: Int, place: Int, offset: Int) -> Bool {
+  0 <= at < zones.size and zones[at].reads(place, offset)
+}
+
 internal fn zones_along(axis: Axis, wanted: [Compound?], grid: Grid) -> List<Zone>
     fails PlanRefusal {
   claim every operator: Operator {
