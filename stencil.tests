@@ -1,21 +1,6 @@
 // Many steps in one, as a caller builds them.
 
-fn span(end: F64, points: Int) -> Span { Span { start: 0.0, end, points } }
-
-// Steps along x alone leave its two rows the same.
-fn ring(length: F64 = 256.0) -> Grid { Grid.plane(span(length, 256), span(1.0, 2), :periodic) }
-
-fn heat_step(by: F64, axes: [Axis]) -> Operator {
-  Operator.identity().plus(Operator.laplacian(axes, 2).scaled(by))
-}
-
-fn in_one(count: Int, step: Operator) -> Operator {
-  var product = copy step
-  for _ in 1..count { product = product.times(step) }
-  product
-}
-
-fn squared(operator: Operator) -> Operator { operator.times(operator) }
+import ./test/helpers { decay, heat_step, in_one, ring, span, squared, two_rows }
 
 fn on_ones(operator: Operator, grid: Grid) -> List<F64> {
   Plan(operator, grid).apply(grid.sample(_ => 1.0))
@@ -37,44 +22,47 @@ test "many heat steps in one keep their digits, a factor at a time or as two hal
 
   step = heat_step(0.4, [:x])
   product = each(in_one(count, step), squared(in_one(count / 2, step)))
-  for value in on_ones(product, ring()) { expect value.is_near(1.0, 1e-12) }
-  expect has_values(on_spike(product, ring()), [(0, own), (1, next), (10, far), (246, far)])
+  for value in on_ones(product, ring(256.0, 256)) { expect value.is_near(1.0, 1e-12) }
+  expect has_values(on_spike(product, ring(256.0, 256)), [
+    (0, own),
+    (1, next),
+    (10, far),
+    (246, far),
+  ])
 }
 
 test "a long product keeps its digits when it's scaled and added to" {
   operator = in_one(64, heat_step(0.4, [:x])).scaled(3.0).plus(Operator.identity())
-  for value in on_ones(operator, ring()) { expect value.is_near(4.0, 1e-12) }
+  for value in on_ones(operator, ring(256.0, 256)) { expect value.is_near(4.0, 1e-12) }
 }
 
 test "a long product keeps its digits between walls" {
-  grid = Grid.plane(span(10.0, 11), span(1.0, 2), :bounded(:odd, :even))
+  grid = two_rows(span(10.0, 11), :bounded(:odd, :even))
   values = grid.sample(p => 1.0 + p.x * p.x / 100.0)
   found = Plan(in_one(40, heat_step(0.4, [:x])), grid).apply(values)
   expect has_values(found, [(0, 1.0), (5, 1.277872330675), (10, 1.404506687973)])
 }
 
-fn decay(by: F64) -> Operator { Operator.identity().minus(Operator.identity().scaled(by)) }
-
 test "many steps of plain decay in one are right to 12 digits" {
   (by, count, left) =
     each((0.9, 20, 1e-20), (0.1, 24, 0.07976644307687), (0.1, 200, 7.055079108655e-10))
-  for value in on_ones(in_one(count, decay(by)), ring()) {
+  for value in on_ones(in_one(count, decay(by)), ring(256.0, 256)) {
     expect value.is_near(left, 1e-13 * left)
   }
 }
 
 test "a product works in meters as it does in nanometers" {
-  (by, grid) = each((0.1, ring()), (1e-19, ring(256e-9)))
+  (by, grid) = each((0.1, ring(256.0, 256)), (1e-19, ring(256e-9, 256)))
   found = on_spike(in_one(17, heat_step(by, [:x])), grid)
   expect has_values(found, [(0, 0.2203750744059), (1, 0.1879323055948)]) and found[18] == 0.0
 }
 
 test "a product is refused for a final weight that's too large or too small" {
   curvature = Operator.laplacian([:x], 2)
-  expect Plan(in_one(17, curvature), ring(each(256e-9, 256e10))) fails :weight_out_of_range
+  expect Plan(in_one(17, curvature), ring(each(256e-9, 256e10), 256)) fails :weight_out_of_range
 
   // Only the two outermost weights are too small, at 1e-320.
-  expect Plan(in_one(16, heat_step(1e-20, [:x])), ring()) fails :weight_out_of_range
+  expect Plan(in_one(16, heat_step(1e-20, [:x])), ring(256.0, 256)) fails :weight_out_of_range
 }
 
 test "a product is refused for a coefficient that isn't finite, wherever it is" {
@@ -86,7 +74,7 @@ test "a product is refused for a coefficient that isn't finite, wherever it is" 
     squared(step).scaled(by),
     squared(step).plus(bad),
   )
-  expect Plan(operator, ring()) fails :weight_out_of_range
+  expect Plan(operator, ring(256.0, 256)) fails :weight_out_of_range
 }
 
 // Scaling by a power of two changes no digit.
@@ -103,7 +91,7 @@ test "a product's results don't depend on its units, or on its size on the way" 
     step = heat_step(0.1 * length * length, [:x])
     product =
       in_one(count, step).times(step.scaled(by).scaled(by)).scaled(1.0 / by).scaled(1.0 / by)
-    on_spike(product, Grid.plane(span(17.0 * length, 16), span(1.0, 2), ends))
+    on_spike(product, two_rows(span(17.0 * length, 16), ends))
   })
 
   expect results[0] == results[1]
@@ -115,7 +103,7 @@ type Growth = by_its_change | by_halves | by_two_decays
 test "however an operator is built from itself, its cost doesn't double with each step" (
   ways: [Growth; 4],
 ) {
-  grid = Grid.plane(span(5.0, 5), span(1.0, 2), :periodic)
+  grid = ring(5.0, 5)
   var product = Operator.identity(), expected = on_spike(product, grid)
   for done in 0..60 {
     product = grown(product, ways[done % 4])
@@ -135,17 +123,13 @@ fn grown(operator: Operator, way: Growth) -> Operator {
 
 test "a product of more than 20,000 factors is refused at once, wherever they are" {
   most = in_one(200, in_one(100, Operator.identity()))
-  expect on_ones(most.plus(most), ring()).all(value => value == 2.0)
-  expect Plan(most.plus(most).times(decay(0.1)), ring()) fails :weight_out_of_range
+  expect on_ones(most.plus(most), ring(256.0, 256)).all(value => value == 2.0)
+  expect Plan(most.plus(most).times(decay(0.1)), ring(256.0, 256)) fails :weight_out_of_range
 
   var endless = heat_step(each(0.4, F64.nan()), [:x])
   for _ in 0..100 { endless = squared(endless).scaled(0.9) }
   expect endless.order() == 2
-  expect Plan(endless, ring()) fails :weight_out_of_range
-}
-
-fn two_rows(x: Span, ends: Ends = :bounded(:open, :open)) -> Grid {
-  Grid.plane(x, span(1.0, 2), ends)
+  expect Plan(endless, ring(256.0, 256)) fails :weight_out_of_range
 }
 
 // Returns what the refusal reads, or none if there's a plan.
@@ -158,7 +142,7 @@ test "a shift can be squared 14 times, and not 15" {
   var shift = Operator.along(:x, Stencil.derive(0, [1]))
   for _ in 0..14 { shift = squared(shift) }
 
-  grid = two_rows(span(5.0, 5), :periodic)
+  grid = ring(5.0, 5)
   found = Plan(shift, copy grid).apply(grid.sample(p => F64(2).pow(p.x)))
   for row in found.chunks(5) { expect row == [16.0, 1.0, 2.0, 4.0, 8.0] }
   expect Plan(squared(shift), grid) fails :weight_out_of_range
@@ -193,5 +177,5 @@ test "a long product is refused at an open end, where its boundary version overf
 
 test "a product along an axis that the grid doesn't have is refused" {
   product = heat_step(0.1, [:x]).times(Operator.along(:z, Stencil.central(1, 2)))
-  expect refusal_of(product, two_rows(span(4.0, 4), :periodic)) == "the grid has no z axis"
+  expect refusal_of(product, ring(4.0, 4)) == "the grid has no z axis"
 }

@@ -1,13 +1,7 @@
 import math { pi }
 import ../exact/stencils { Stencil }
+import ../test/helpers { central, ring, two_rows, unit }
 import ./grid { Span }
-
-fn unit(points: Int, start: F64 = 0.0) -> Span { Span { start, end: start + 1.0, points } }
-fn strip(points: Int, start: F64 = 0.0) -> Grid { Grid.plane(unit(points, start), unit(2)) }
-
-fn along_x(derivative: Int, order: Int) -> Operator {
-  Operator.along(:x, Stencil.central(derivative, order))
-}
 
 // Each derivative along x multiplies this by 3, and each along y or z by -2.
 fn growth(p: Point) -> F64 { (3.0 * p.x - 2.0 * p.y - 2.0 * p.z).exp() }
@@ -43,8 +37,8 @@ test "a sound stencil whose order dips on these grids is unsettled, and finer on
   (rate, phase) = (19.81, 2.44)
   (refinements, last_order, verdict) = each((3, "1.47", "unsettled"), (6, "1.96", "reached"))
   report = Convergence.measure(
-    along_x(2, 2),
-    strip(17),
+    central(:x, 2, 2),
+    two_rows(unit(17)),
     p => (rate * p.x + phase).sin(),
     p => -rate * rate * (rate * p.x + phase).sin(),
     CheckOptions { refinements },
@@ -57,8 +51,8 @@ test "a sound stencil whose order dips on these grids is unsettled, and finer on
 test "a sound stencil of a high order is unsettled if only its last order dips" {
   (rate, phase) = (14.95, 0.09)
   report = Convergence.measure(
-    along_x(1, 8),
-    strip(17),
+    central(:x, 1, 8),
+    two_rows(unit(17)),
     p => (rate * p.x + phase).sin(),
     p => rate * (rate * p.x + phase).cos(),
   )
@@ -66,13 +60,11 @@ test "a sound stencil of a high order is unsettled if only its last order dips" 
 }
 
 test "a mixed derivative in a box reaches the lower of its orders" {
-  operator = along_x(1, 4).times(Operator.along(:z, Stencil.forward(1, 2)))
+  operator = central(:x, 1, 4).times(Operator.along(:z, Stencil.forward(1, 2)))
   grid = Grid.box(unit(6), unit(2), unit(6))
   report = Convergence.measure(operator, grid, growth, p => -6.0 * growth(p))
   expect report.verdict == :reached and is_near(report.observed, 2.0)
 }
-
-fn ring(points: Int) -> Grid { Grid.plane(unit(points), unit(2), x_ends: :periodic) }
 
 fn shown_errors(report: Convergence) -> List<Text> {
   report.levels.map(level => scientific(level.error))
@@ -81,8 +73,8 @@ fn shown_errors(report: Convergence) -> List<Text> {
 test "a periodic wave reaches its order, and is never sampled at the span's end" {
   var farthest = 0.0
   report = Convergence.measure(
-    along_x(2, 4),
-    ring(16),
+    central(:x, 2, 4),
+    ring(1.0, 16),
     p => {
       farthest = max(farthest, p.x)
       (2.0 * pi * p.x + 0.7).sin()
@@ -96,14 +88,14 @@ test "a periodic wave reaches its order, and is never sampled at the span's end"
 }
 
 test "a function that isn't periodic misses on a periodic axis" {
-  report = Convergence.measure(along_x(1, 2), ring(16), p => p.x, _ => 1.0)
+  report = Convergence.measure(central(:x, 1, 2), ring(1.0, 16), p => p.x, _ => 1.0)
   expect report.levels.map(level => level.error) == [8.0, 16.0, 32.0, 64.0]
   expect report.verdict == :missed
 }
 
 test "a function that continues smoothly past both walls reaches its order" {
   report = Convergence.measure(
-    along_x(2, 4),
+    central(:x, 2, 4),
     Grid.plane(unit(17), unit(2), x_ends: :bounded(:odd, :even)),
     p => 5.0 + (1.5 * pi * p.x).sin(),
     p => -2.25 * pi * pi * (1.5 * pi * p.x).sin(),
@@ -113,7 +105,12 @@ test "a function that continues smoothly past both walls reaches its order" {
 }
 
 test "a function that isn't smooth enough misses, and the report shows where" {
-  report = Convergence.measure(along_x(1, 4), strip(9), p => p.x.pow(2.5), p => 2.5 * p.x.pow(1.5))
+  report = Convergence.measure(
+    central(:x, 1, 4),
+    two_rows(unit(9)),
+    p => p.x.pow(2.5),
+    p => 2.5 * p.x.pow(1.5),
+  )
   expect report.verdict == :missed and is_near(report.observed, 1.5)
   expect report.levels[3].worst.x == 0.0
 }
@@ -121,8 +118,8 @@ test "a function that isn't smooth enough misses, and the report shows where" {
 test "a real fault is unsettled on one measurement, and misses on more" {
   (refinements, verdict) = each((1, Verdict.unsettled), (2, Verdict.missed), (3, Verdict.missed))
   report = Convergence.measure(
-    along_x(2, 4),
-    strip(17),
+    central(:x, 2, 4),
+    two_rows(unit(17)),
     p => p.x.pow(4.5),
     p => 4.5 * 3.5 * p.x.pow(2.5),
     CheckOptions { refinements },
@@ -133,8 +130,8 @@ test "a real fault is unsettled on one measurement, and misses on more" {
 
 test "a derivative that is 1% off misses" {
   report = Convergence.measure(
-    along_x(1, 4),
-    strip(17),
+    central(:x, 1, 4),
+    two_rows(unit(17)),
     p => (3.0 * p.x).sin(),
     p => 3.03 * (3.0 * p.x).cos(),
   )
@@ -143,8 +140,8 @@ test "a derivative that is 1% off misses" {
 
 test "a wrong derivative misses, even if coarse grids hide it" {
   report = Convergence.measure(
-    along_x(1, 2),
-    strip(17),
+    central(:x, 1, 2),
+    two_rows(unit(17)),
     growth,
     p => 3.0 * growth(p) + 0.01,
     CheckOptions { refinements: 6 },
@@ -156,8 +153,8 @@ test "a wrong derivative misses, even if coarse grids hide it" {
 test "an error that only the finest grid shows is a miss" {
   spike = 1.0 / 32.0
   report = Convergence.measure(
-    along_x(1, 2),
-    strip(5),
+    central(:x, 1, 2),
+    two_rows(unit(5)),
     p => p.x,
     p => if p.x == spike { 2.0 } else { 1.0 },
   )
@@ -167,8 +164,8 @@ test "an error that only the finest grid shows is a miss" {
 test "rounding on the finest grids isn't blamed on the stencil" {
   start = each(0.0, 1000.1)
   report = Convergence.measure(
-    along_x(2, 4),
-    strip(12, start),
+    central(:x, 2, 4),
+    two_rows(unit(12, start)),
     p => (3.0 * (p.x - start)).exp(),
     p => 9.0 * (3.0 * (p.x - start)).exp(),
     CheckOptions { refinements: 9 },
@@ -179,14 +176,18 @@ test "rounding on the finest grids isn't blamed on the stencil" {
 
 test "a function that shows no error proves nothing about the order" {
   scale = each(0.0, 0.7)
-  report =
-    Convergence.measure(along_x(2, 2), strip(7), p => scale * p.x.powi(3), p => scale * 6.0 * p.x)
+  report = Convergence.measure(
+    central(:x, 2, 2),
+    two_rows(unit(7)),
+    p => scale * p.x.powi(3),
+    p => scale * 6.0 * p.x,
+  )
   expect report.verdict == :lost_in_rounding and report.observed is none
 }
 
 test "rounding isn't blamed on the stencil in the far tail of a bell curve" {
   report = Convergence.measure(
-    along_x(2, 4),
+    central(:x, 2, 4),
     Grid.plane(Span { start: 27.0, end: 27.1, points: 17 }, unit(2)),
     p => (-p.x * p.x).exp(),
     p => (4.0 * p.x * p.x - 2.0) * (-p.x * p.x).exp(),
@@ -195,15 +196,16 @@ test "rounding isn't blamed on the stencil in the far tail of a bell curve" {
 }
 
 test "rounding isn't blamed on the stencil when terms cancel" {
-  curvature = along_x(2, 4)
+  curvature = central(:x, 2, 4)
   nothing = curvature.scaled(0.1).plus(curvature.scaled(0.2)).minus(curvature.scaled(0.3))
-  expect Convergence.measure(nothing, strip(17), growth, _ => 0.0).verdict == :lost_in_rounding
+  expect Convergence.measure(nothing, two_rows(unit(17)), growth, _ => 0.0).verdict
+    == :lost_in_rounding
 }
 
 test "a real error isn't taken for rounding when the values are huge" {
   report = Convergence.measure(
-    along_x(1, 2),
-    strip(17, 1000.0),
+    central(:x, 1, 2),
+    two_rows(unit(17, 1000.0)),
     p => 1e306 * (p.x - 1000.0).sin(),
     p => 1e306 * (p.x - 1000.0).cos(),
   )
@@ -213,7 +215,7 @@ test "a real error isn't taken for rounding when the values are huge" {
 test "the rounding is the largest sum of weights, times the noise in a sample and its coordinates" {
   // The end stencil's weights add up to 4 / h, the largest sample is 6, and x reaches 2 with
   // slope 3.
-  report = Convergence.measure(along_x(1, 2), strip(5, 1.0), p => 3.0 * p.x, _ => 3.0)
+  report = Convergence.measure(central(:x, 1, 2), two_rows(unit(5, 1.0)), p => 3.0 * p.x, _ => 3.0)
   expect report.levels[0].rounding == 16.0 * (6.0 + 2.0 * 3.0) * F64.epsilon()
 }
 
@@ -234,10 +236,10 @@ test "where the stencils are exact, the estimate of rounding covers the whole er
   (left, extra) = (F64(tenths[0]), F64(tenths[1]))
   scale = each(F64(0.5).powi(shrinking), F64(2).powi(shrinking))
   size = each(0.7, 1e-200, 1e-315)
-  term = along_x(derivative, order).scaled(scale)
+  term = central(:x, derivative, order).scaled(scale)
   report = Convergence.measure(
     term.scaled((left + extra) / 10.0).minus(term.scaled(0.1).scaled(extra)),
-    strip(10),
+    two_rows(unit(10)),
     p => size * p.x.powi(derivative),
     _ => size * scale * (left / 10.0 * [1.0, 2.0, 6.0][derivative - 1]),
     CheckOptions { refinements: 1 },
@@ -247,8 +249,8 @@ test "where the stencils are exact, the estimate of rounding covers the whole er
 
 fn order_of_wave(size: F64) -> F64? {
   report = Convergence.measure(
-    along_x(1, 2),
-    strip(9, 1e4),
+    central(:x, 1, 2),
+    two_rows(unit(9, 1e4)),
     p => size * (p.x - 1e4).sin(),
     p => size * (p.x - 1e4).cos(),
   )
@@ -266,7 +268,7 @@ fn with_errors(errors: [F64], order: Order, tolerance: F64) -> Convergence {
   var level = -1
   Convergence.measure(
     Operator.along(:x, Stencil.forward(1, order)),
-    strip(9),
+    two_rows(unit(9)),
     _ => 1.0,
     p => {
       if p.x == 0.0 and p.y == 0.0 { level += 1 }
@@ -299,13 +301,13 @@ test "the tolerance is the caller's own" {
 test "with a tolerance as large as the order, an error that doesn't fall counts as reached" {
   (options, verdict) =
     each((CheckOptions {}, Verdict.missed), (CheckOptions { tolerance: 2.0 }, Verdict.reached))
-  report = Convergence.measure(along_x(1, 2), strip(5), p => p.x, _ => 2.0, options)
+  report = Convergence.measure(central(:x, 1, 2), two_rows(unit(5)), p => p.x, _ => 2.0, options)
   expect report.levels.map(level => level.error) == [1.0; 4] and report.verdict == verdict
 }
 
 test "an operator with no stencil promises an exact result" {
   (error, verdict) = each((0.0, "lost in rounding"), (1.0, "missed"))
-  report = Convergence.measure(Operator.identity(), strip(5), p => p.x, p => p.x + error)
+  report = Convergence.measure(Operator.identity(), two_rows(unit(5)), p => p.x, p => p.x + error)
   expect report.levels.map(level => level.error) == [error; 4]
   expect "{report}".ends_with("\npromised an exact result: {verdict}")
 }
@@ -331,7 +333,7 @@ test "a grid that gives no order is skipped in looking for the order before" {
   fallen = F64(2).pow(-first)
   levels = [(1.0, 0.0), (fallen, 0.0), (fallen / 16.0, 1.0), (fallen / 128.0, 0.0)].map(
     ((error, rounding)) => Level {
-      grid: strip(2),
+      grid: two_rows(unit(2)),
       error,
       worst: Point { x: 0.0, y: 0.0, z: 0.0 },
       rounding,
@@ -346,8 +348,8 @@ test "a wrong derivative misses, even if its error has only just appeared" {
   // This wave is 0 at each point of the first two grids.
   rate = 8.0 * pi
   report = Convergence.measure(
-    along_x(2, 2),
-    strip(5),
+    central(:x, 2, 2),
+    two_rows(unit(5)),
     p => (rate * p.x).sin(),
     p => -20.0 * rate * rate * (rate * p.x).sin(),
   )
@@ -356,7 +358,10 @@ test "a wrong derivative misses, even if its error has only just appeared" {
 }
 
 fn where_it_fails(f: fn(Point) -> F64, exact: fn(Point) -> F64) -> Point? {
-  _ = Convergence.measure(along_x(1, 2), strip(5), f, exact) catch NotFinite(e) { return e.at }
+  _ = Convergence.measure(central(:x, 1, 2), two_rows(unit(5)), f, exact) catch NotFinite(e) {
+    return e.at
+  }
+
   none
 }
 
@@ -369,13 +374,16 @@ test "a value that isn't finite is never taken for a small error" {
 }
 
 test "a grid that is too small or too large is refused" {
-  expect Convergence.measure(along_x(2, 4), strip(5), growth, growth) fails PlanRefusal.boundary(
-    :x, :too_few_points,
-  )
+  expect Convergence.measure(
+    central(:x, 2, 4),
+    two_rows(unit(5)),
+    growth,
+    growth,
+  ) fails PlanRefusal.boundary(:x, :too_few_points)
   options = CheckOptions { refinements: Int.max_value() }
   expect Convergence.measure(
-    along_x(2, 4),
-    strip(9),
+    central(:x, 2, 4),
+    two_rows(unit(9)),
     growth,
     growth,
     options,
@@ -385,11 +393,11 @@ test "a grid that is too small or too large is refused" {
 test "a check whose finest grid's points would run together is refused before any call" {
   grid = Grid.plane(Span { start: 1e9, end: 1e9 + 1e-4, points: 17 }, unit(2))
   options = CheckOptions { refinements: 2 }
-  report = Convergence.measure(along_x(1, 2), grid, p => p.x - 1e9, _ => 1.0, options)
+  report = Convergence.measure(central(:x, 1, 2), grid, p => p.x - 1e9, _ => 1.0, options)
   expect report.verdict == :lost_in_rounding
 
   expect Convergence.measure(
-    along_x(1, 2),
+    central(:x, 1, 2),
     grid,
     _ => panic("f was called"),
     _ => panic("exact was called"),

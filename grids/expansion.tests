@@ -1,13 +1,7 @@
 import ../exact/stencils { Stencil }
+import ../test/helpers { spaced_rows }
 import ./ends { Ends, open_ends }
-import ./grid { Span }
 import ./taps { rounded }
-
-// Its spacing along x is -0.5.
-fn strip(points: Int, ends: Ends) -> Grid {
-  end = -0.5 * F64(if ends is :periodic { points } else { points - 1 })
-  Grid.plane(Span { start: 0.0, end, points }, Span { start: 0.0, end: 1.0, points: 2 }, ends)
-}
 
 fn number(value: F64) -> Expansion { Expansion.of_number(value) else panic("it's finite") }
 
@@ -34,19 +28,19 @@ test "terms are added up by their stencils if an end is open, and otherwise by t
     (Ends.periodic, "13 [], -12 [-1]"),
   )
 
-  grid = strip(2, ends)
+  grid = spaced_rows(2, ends, -0.5)
   step = Expansion.identity().plus(Expansion.along(:x, Compound.of(Stencil.forward(1, 1)), grid))
   expect step.times(step, grid).outline() == expected
 }
 
 test "nothing is lost where terms cancel, or leave an F64's range on the way" {
-  grid = strip(2, open_ends)
+  grid = spaced_rows(2, open_ends, -0.5)
   huge = number(1e300).times(number(1e300), grid)
   expect huge.plus(number(0.1)).plus(huge.times(number(-1.0), grid)).outline() == "0.1 []"
 }
 
 test "the bulk counts what cancels in one factor, and not in all of them" {
-  (half, grid) = (number(2.0).plus(number(-1.5)), strip(2, open_ends))
+  (half, grid) = (number(2.0).plus(number(-1.5)), spaced_rows(2, open_ends, -0.5))
   eighth = half.times(half, grid).times(half, grid)
   expect rounded(eighth.bulk, eighth.denominator) == 3.5 * 0.25
 }

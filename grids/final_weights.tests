@@ -1,4 +1,4 @@
-import ../exact/stencils { Stencil }
+import ../test/helpers { slope }
 import ./ends { Ends, open_ends }
 import ./grid { Axis, Span }
 
@@ -14,8 +14,6 @@ fn cube(ends: Ends) -> Grid {
   Grid.box(side, side, side, ends, ends, ends)
 }
 
-fn slope(axis: Axis) -> Operator { Operator.along(axis, Stencil.central(1, 2)) }
-
 test "a point gets its weights in order, by the rules at the ends, and none that cancel" {
   (ends, expected) = each(
     (open_ends, "0: -4.5, 1: 2, 2: -0.5, 10: 2, 20: -0.5, 100: 2, 200: -0.5"),
@@ -24,7 +22,7 @@ test "a point gets its weights in order, by the rules at the ends, and none that
     (Ends.bounded(:even, :even), ""),
   )
 
-  slopes = slope(:z).plus(slope(:x)).plus(slope(:y))
+  slopes = slope(:z, 2).plus(slope(:x, 2)).plus(slope(:y, 2))
   expect first_loads(slopes.times(Operator.identity()), cube(ends)) == expected
 }
 

@@ -1,29 +1,18 @@
 import math { pi }
+import ../test/helpers { are_near, spaced_rows, span, two_rows }
 import ./ends { End, Ends }
 import ./grid { Axis, Grid, Span }
 import ./operator { Operator }
 import ./plan { Plan }
 
-const two_rows = Span { start: 0.0, end: 1.0, points: 2 }
 const doubling: List<F64> = [1.0, 2.0, 4.0, 8.0, 16.0]
-
-// A plane of two rows, whose spacing along x is 1.
-fn strip(points: Int, ends: Ends) -> Grid {
-  end = F64(if ends is :periodic { points } else { points - 1 })
-  Grid.plane(Span { start: 0.0, end, points }, two_rows, x_ends: ends)
-}
 
 // Applies a stencil along x to this row and a row of zeros, which have to stay 0.
 fn on_row(stencil: Stencil, ends: Ends, row: [F64]) -> List<F64> {
-  plan = Plan(Operator.along(:x, stencil), strip(row.size, ends))
+  plan = Plan(Operator.along(:x, stencil), spaced_rows(row.size, ends))
   found = plan.apply(row + List.filled(row.size, 0.0))
   if found[row.size..].any(value => value != 0.0) { panic("a stencil left its row") }
   found[..row.size]
-}
-
-fn are_near(found: [F64], expected: [F64], divisor: F64 = 1.0) -> Bool {
-  found.size == expected.size
-    and every at in 0..found.size { (found[at] - expected[at] / divisor).abs() < 1e-13 }
 }
 
 test "a periodic row wraps around, as often as its stencil needs" {
@@ -36,10 +25,10 @@ test "a periodic row wraps around, as often as its stencil needs" {
 
 test "on a span that runs downward, the signs flip and the rules keep their ends" {
   (slope, zeros) = (Operator.along(:x, Stencil.central(1, 2)), List.filled(5, 0.0))
-  ring = Grid.plane(Span { start: 4.0, end: 0.0, points: 4 }, two_rows, x_ends: :periodic)
+  ring = two_rows(Span { start: 4.0, end: 0.0, points: 4 }, :periodic)
   expect Plan(slope, ring).apply(doubling[..4] + zeros[..4])[..4] == [3.0, -1.5, -3.0, 1.5]
 
-  walled = Grid.plane(Span { start: 4.0, end: 0.0, points: 5 }, two_rows, :bounded(:odd, :even))
+  walled = two_rows(Span { start: 4.0, end: 0.0, points: 5 }, :bounded(:odd, :even))
   expect Plan(slope, walled).apply(doubling + zeros)[..5] == [-1.0, -1.5, -3.0, -6.0, 0.0]
 }
 
@@ -76,7 +65,7 @@ test "a point whose offset is mirrored past an open end gets the boundary versio
 
 test "a staggered stencil's boundary version reads consecutive points" {
   staggered = Operator.along(:x, Stencil.derive(1, [-3, -1, 1, 3]))
-  grid = Grid.plane(Span { start: 0.0, end: 4.0, points: 9 }, two_rows)
+  grid = two_rows(span(4.0, 9))
   row: List<F64> = [0.0, 0.0, 1.0, 0.0, 2.0, 0.0, 3.0, 0.0, 4.0]
   for found in Plan(staggered, grid).apply(row + row).chunks(9) {
     expect are_near([1, 3, 5, 7].map(at => found[at]), [10.0, 3.0, 3.0, -22.0], 3.0)
@@ -106,7 +95,7 @@ test "in a mixed derivative each axis follows its own rule, corners included" {
 test "a wave between odd walls stays bounded, and the walls stay 0 without being set" {
   set_time_limit(120s)
 
-  grid = strip(41, :bounded(:odd, :odd))
+  grid = spaced_rows(41, :bounded(:odd, :odd))
   plan = Plan(Operator.along(:x, Stencil.central(2, 8)), copy grid)
   var now =
     grid.sample(p => if 0.0 < p.x < 40.0 { (-((p.x - 20.0) / 4.0).powi(2)).exp() } else { 0.0 })
@@ -124,7 +113,7 @@ test "a wave between odd walls stays bounded, and the walls stay 0 without being
 // Takes 500 steps of README.md's wave loop on a string, sets its ends to 0 after each, and returns
 // the largest magnitude.
 fn held_string(rule: End, order: Int) -> F64 {
-  grid = strip(41, :bounded(rule, rule))
+  grid = spaced_rows(41, :bounded(rule, rule))
   spread = Operator.laplacian([:x], order).scaled(0.09)
   plan = Plan(Operator.identity().scaled(2.0).plus(spread), copy grid)
   var now = grid.sample(p => (pi * p.x / 40.0).sin()), before = copy now

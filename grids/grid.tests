@@ -1,4 +1,4 @@
-fn unit(points: Int) -> Span { Span { start: 0.0, end: 1.0, points } }
+import ../test/helpers { unit }
 
 test "values are stored a row at a time" {
   grid = Grid.plane(unit(3), Span { start: 20.0, end: 10.0, points: 2 })

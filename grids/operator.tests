@@ -1,11 +1,12 @@
 import math { pi }
+import ../test/helpers {
+  along_x, are_near, heat_step, in_one, ring, slope, span, squared, torus, two_rows,
+}
 import ./convergence { CheckOptions, Convergence, Verdict }
 import ./ends { Ends }
 import ./grid { Point, Span }
 import ./plan { Plan }
 import ./taps { rounded }
-
-fn slope(axis: Axis, order: Int) -> Operator { Operator.along(axis, Stencil.central(1, order)) }
 
 // Lists the terms that it has on an open box with a spacing of 1.
 fn Operator.outline(self) -> List<Text> {
@@ -29,16 +30,7 @@ test "an operator promises the lowest order of its stencils" {
   expect Operator.identity().order() is none
 }
 
-fn along_x(stencil: Stencil) -> Operator { Operator.along(:x, stencil) }
 fn laplacian(order: Int) -> Operator { Operator.laplacian([:x, :y], order) }
-fn squared(operator: Operator) -> Operator { operator.times(operator) }
-fn span(end: F64, points: Int) -> Span { Span { start: 0.0, end, points } }
-fn torus(side: Span) -> Grid { Grid.plane(side, side, :periodic, :periodic) }
-
-fn are_near(found: [F64], expected: [F64]) -> Bool {
-  found.size == expected.size
-    and every at in 0..found.size { (found[at] - expected[at]).abs() < 1e-12 }
-}
 
 // Whether a single 1 on a torus spreads to these values: at its own point, one step away, one step
 // along each axis, and two steps away.
@@ -69,13 +61,13 @@ test "the Laplacian times itself is the biharmonic" {
 }
 
 test "a heat step times itself takes two steps" {
-  step = Operator.identity().plus(laplacian(2).scaled(0.1))
+  step = heat_step(0.1, [:x, :y])
   expect spreads_as(squared(step), [0.4, 0.12, 0.02, 0.01])
 }
 
 // Whether it gives this on two rows that are the same, where x runs from 0 to 4.
 fn gives(operator: Operator, ends: Ends, row: [F64], expected: [F64]) -> Bool {
-  grid = Grid.plane(span(4.0, row.size), span(1.0, 2), ends)
+  grid = two_rows(span(4.0, row.size), ends)
   are_near(Plan(operator, grid).apply(row + row), expected + expected)
 }
 
@@ -159,7 +151,7 @@ test "a grid that can't keep a product's order is refused, though each factor fi
 test "a NaN doesn't spread to a point where a product's weights on it cancel" {
   // These two have weights at -1 and 1, and so each path from 0 back to 0 cancels the other.
   operator = slope(:x, 2).times(along_x(Stencil.derive(0, [-1, 1])))
-  grid = Grid.plane(span(8.0, 8), span(1.0, 2), :periodic)
+  grid = ring(8.0, 8)
   var values = List.filled(16, 0.0)
   values[4] = F64.nan()
   expect "{Plan(operator, grid).apply(values)[..8]}" == "[0, 0, NaN, 0, 0, 0, NaN, 0]"
@@ -167,48 +159,39 @@ test "a NaN doesn't spread to a point where a product's weights on it cancel" {
 
 test "a product whose fractions or offsets don't fit in 64 bits is still applied" {
   wide = along_x(each(Stencil.central(2, 40), Stencil.derive(1, [0, Int.max_value()])))
-  grid = Grid.plane(span(9.0, 9), span(1.0, 2), :periodic)
+  grid = ring(9.0, 9)
   (plan, values) = (Plan(wide, copy grid), grid.sample(p => (p.x * p.x).sin()))
   twice = plan.apply(plan.apply(values))
   found = Plan(squared(wide), grid).apply(values)
   for at, value in twice { expect (found[at] - value).abs() < 1e-12 * value.abs() }
 }
 
-fn power(operator: Operator, count: Int) -> Operator {
-  var result = Operator.identity()
-  for _ in 0..count { result = result.times(operator) }
-  result
-}
-
 test "a product's weight that an F64 can't hold is refused" {
   // The weights are about 2^1200.
   stencil = Stencil.derive(0, [1 << 60, (1 << 60) + 1])
-  grid = Grid.plane(span(1.0, 101), span(1.0, 2), :periodic)
-  expect Plan(power(along_x(stencil), 20), grid) fails :weight_out_of_range
+  grid = ring(1.0, 101)
+  expect Plan(in_one(20, along_x(stencil)), grid) fails :weight_out_of_range
 }
 
 test "a product's weight is judged once its spacing has scaled it" {
   // At a spacing of 1, a point's own weight is -2^-1054.
-  product = power(along_x(Stencil.derive(1, [0, 1 << 62])), 17)
-  expect Plan(
-    product,
-    Grid.plane(span(101.0, 101), span(1.0, 2), :periodic),
-  ) fails :weight_out_of_range
+  product = in_one(17, along_x(Stencil.derive(1, [0, 1 << 62])))
+  expect Plan(product, ring(101.0, 101)) fails :weight_out_of_range
 
-  plan = Plan(product, Grid.plane(span(101.0 / 16.0, 101), span(1.0, 2), :periodic))
+  plan = Plan(product, ring(101.0 / 16.0, 101))
   expect plan.apply([1.0] + List.filled(201, 0.0))[0] == -F64(2).powi(-1054 + 4 * 17)
 }
 
 test "a product collects its like terms, so that many steps in one stay cheap" {
   expect squared(laplacian(2)).outline() == ["1x", "2xy", "1y"]
 
-  (step, grid) = (Operator.identity().plus(laplacian(2).scaled(0.1)), torus(span(6.0, 6)))
-  expect power(step, 10).outline().size == 66
+  (step, grid) = (heat_step(0.1, [:x, :y]), torus(span(6.0, 6)))
+  expect in_one(10, step).outline().size == 66
 
   values = grid.sample(p => (p.x * p.x + p.y).sin())
   var expected = copy values
   for _ in 0..10 { expected = Plan(step, copy grid).apply(expected) }
-  expect are_near(Plan(power(step, 10), grid).apply(values), expected)
+  expect are_near(Plan(in_one(10, step), grid).apply(values), expected)
 }
 
 test "terms that differ in a stencil or an order aren't collected, and all others are" {
@@ -226,8 +209,8 @@ test "what's left of a product's terms that cancel is taken for rounding" {
 }
 
 test "the checker can measure a long product, whose terms would swamp any error" {
-  (grid, by) = (Grid.plane(span(1.0, 16), span(1.0, 2), :periodic), 0.4 / 1024.0)
-  steps = power(Operator.identity().plus(along_x(Stencil.central(2, 2)).scaled(by)), 64)
+  (grid, by) = (ring(1.0, 16), 0.4 / 1024.0)
+  steps = in_one(64, heat_step(by, [:x]))
   (count, verdict) = each((64, Verdict.reached), (60, Verdict.missed))
   left = (1.0 - 4.0 * pi * pi * by).powi(count)
   options = CheckOptions { refinements: 1 }

@@ -1,16 +1,9 @@
 import random
 import ../exact/stencils { Stencil }
+import ../test/helpers { central, spaced }
 import ./ends { Ends, open_ends }
 import ./grid { Span }
 import ./operator { Along }
-
-fn span(points: Int, spacing: F64 = 1.0) -> Span {
-  Span { start: 0.0, end: spacing * F64(points - 1), points }
-}
-
-fn central(axis: Axis, derivative: Int, order: Int) -> Operator {
-  Operator.along(axis, Stencil.central(derivative, order))
-}
 
 fn noise(size: Size, seed: u64) -> List<F64> {
   var rng = random.new(seed)
@@ -131,14 +124,14 @@ fn agrees_on(values: [F64], operator: Operator, grid: Grid) -> Bool {
 }
 
 test "the Laplacian of a cubic is exact at every point, corners included" {
-  grid = Grid.plane(span(5, 0.5), span(4, 2.0))
+  grid = Grid.plane(spaced(5, 0.5), spaced(4, 2.0))
   values = grid.sample(p => p.x * p.x * p.x * p.y + p.y * p.y)
   plan = Plan(Operator.laplacian(grid.axes(), 2), grid)
   expect plan.apply(values) == grid.sample(p => 6.0 * p.x * p.y + 2.0)
 }
 
 test "a mixed derivative of a polynomial is exact at every point of a box" {
-  grid = Grid.box(span(7, 0.5), span(6, -0.25), span(8, 0.125))
+  grid = Grid.box(spaced(7, 0.5), spaced(6, -0.25), spaced(8, 0.125))
   operator = central(:x, 1, 4).times(central(:y, 1, 4)).times(central(:z, 2, 4))
   values = grid.sample(p => p.x.powi(4) * p.y.powi(4) * p.z.powi(5))
   expected = grid.sample(p => 320.0 * (p.x * p.y * p.z).powi(3))
@@ -182,15 +175,15 @@ test "any operator agrees with the plain version" (
   seed: u64,
 ) {
   operator = drawn_operator(terms, is_box)
-  (x, y) = (span(width, 0.5), span(7 + 4 * extra_rows, -1.5))
-  grid = if is_box { Grid.box(x, y, span(7, 0.75)) } else { Grid.plane(x, y) }
+  (x, y) = (spaced(width, 0.5), spaced(7 + 4 * extra_rows, -1.5))
+  grid = if is_box { Grid.box(x, y, spaced(7, 0.75)) } else { Grid.plane(x, y) }
   expect agrees_with_plain(operator, grid, seed)
 }
 
 // An axis with an open end needs room for the boundary versions, and any other may be tiny.
 fn span_for(ends: Ends, extra: Int, spacing: F64) -> Span {
   has_open_end = ends is :bounded(:open, _) | :bounded(_, :open)
-  span(extra + (if has_open_end { 7 } else { 2 }), spacing)
+  spaced(extra + (if has_open_end { 7 } else { 2 }), spacing)
 }
 
 test "any operator agrees with the plain version, whatever lies past the ends" (
@@ -226,10 +219,10 @@ test "away from the ends, any product gives what one operator and then the other
   set_time_limit(120s)
 
   (inner, outer) = (drawn_operator(first, is_box), drawn_operator(second, is_box))
-  x = span(extra + (if rules[0] is :periodic { 2 } else { 25 }), 0.5)
-  y = span(if rules[1] is :periodic { 5 } else { 25 }, -1.5)
+  x = spaced(extra + (if rules[0] is :periodic { 2 } else { 25 }), 0.5)
+  y = spaced(if rules[1] is :periodic { 5 } else { 25 }, -1.5)
   grid = if is_box {
-    Grid.box(x, y, span(2, 0.75), rules[0], rules[1], :periodic)
+    Grid.box(x, y, spaced(2, 0.75), rules[0], rules[1], :periodic)
   } else {
     Grid.plane(x, y, rules[0], rules[1])
   }
@@ -256,7 +249,7 @@ test "any operator gives a plain loop's bits around values that aren't finite" (
 ) {
   (x_ends, y_ends) = each((open_ends, open_ends), (rules[0], rules[1]))
   (operator, grid) =
-    (drawn_operator(terms, false), Grid.plane(span(width), span(13), x_ends, y_ends))
+    (drawn_operator(terms, false), Grid.plane(spaced(width), spaced(13), x_ends, y_ends))
   var values = noise(grid.size, 1)
   for at, bad in [F64.nan(), F64.infinity(), -F64.infinity()] {
     values[Int(places[at]) % grid.size] = bad
@@ -270,7 +263,7 @@ test "any operator gives a plain loop's bits around values that aren't finite" (
 
 test "central stencils give a plain loop's bits in every shape of whole row" {
   order = each(2, 4, 6, 8)
-  grid = Grid.plane(span(each(32, 40, 41, 48, 56, 64, 73, 112, 129, 195)), span(4))
+  grid = Grid.plane(spaced(each(32, 40, 41, 48, 56, 64, 73, 112, 129, 195)), spaced(4))
   operator = central(:x, 2, order).plus(central(:x, 1, order).times(central(:y, 1, 2)))
   plan = Plan(operator, copy grid)
   expect plan.band_at(1, 0).strips.middles is [:whole(_)]
@@ -284,14 +277,14 @@ test "central stencils give a plain loop's bits in every shape of whole row" {
 test "a grid of several jobs has no seams" {
   set_time_limit(120s)
 
-  grid = each(Grid.plane(span(301), span(230)), Grid.box(span(45), span(37), span(41)))
+  grid = each(Grid.plane(spaced(301), spaced(230)), Grid.box(spaced(45), spaced(37), spaced(41)))
   laplacian = Operator.laplacian(grid.axes(), 4)
   expect Plan(laplacian, copy grid).schedule.job < grid.size
   expect agrees_with_plain(laplacian, grid)
 }
 
 test "tiles have no seams" {
-  grid = Grid.box(span(25), span(11), span(10))
+  grid = Grid.box(spaced(25), spaced(11), spaced(10))
   (laplacian, values) = (Operator.laplacian(grid.axes(), 4), noise(grid.size, 1))
   var plan = Plan(laplacian, copy grid)
   plan.schedule = Schedule {
@@ -308,12 +301,13 @@ test "tiles have no seams" {
 // drawn/main.stet relies on this, and can't see a plan's schedule.
 test "a box of 310 x 310 x 32 is tiled if its points read more than one layer" {
   stencil = each(Stencil.backward(1, 1), Stencil.forward(1, 8), Stencil.central(1, 2))
-  schedule = Plan(Operator.along(:z, stencil), Grid.box(span(310), span(310), span(32))).schedule
+  schedule =
+    Plan(Operator.along(:z, stencil), Grid.box(spaced(310), spaced(310), spaced(32))).schedule
   expect schedule.tile < schedule.layer and schedule.layer < schedule.job
 }
 
 test "a stencil never runs off its row into the next" {
-  grid = Grid.box(span(9), span(7), span(7))
+  grid = Grid.box(spaced(9), spaced(7), spaced(7))
   var values = List.filled(grid.size, 1.0)
   for i in 0..9 { values[grid.index(i, 3, 3)] = 0.0 / 0.0 }
   expect Plan(central(:x, 2, 4), grid).apply(values).count(value => value.is_nan()) == 9
@@ -322,7 +316,7 @@ test "a stencil never runs off its row into the next" {
 test "wrapping and mirroring never leave the line that they started on" {
   ends = each(Ends.periodic, Ends.bounded(:even, :odd), Ends.bounded(:odd, :odd))
   stencil = Stencil.derive(1, each([-1, 0, 2], [-23, 1, 40], [0, Int.max_value()]))
-  (grid, axis) = (Grid.box(span(5), span(4), span(3), ends, ends, ends), each(Axis.all))
+  (grid, axis) = (Grid.box(spaced(5), spaced(4), spaced(3), ends, ends, ends), each(Axis.all))
   var values = List.filled(grid.size, F64.nan())
   (first, stride) = (grid.index(1, 1, 1) - grid.stride(axis), grid.stride(axis))
   for step in 0..grid.points(axis) { values[first + step * stride] = 1.0 }
@@ -331,7 +325,7 @@ test "wrapping and mirroring never leave the line that they started on" {
 }
 
 test "a value that isn't finite reaches only the points that give it a weight" {
-  grid = Grid.plane(span(each(5, 9, 43)), span(9))
+  grid = Grid.plane(spaced(each(5, 9, 43)), spaced(9))
   operator = central(:x, 1, 4).plus(central(:x, 1, 2).times(central(:y, 1, 2)))
   plan = Plan(operator, copy grid)
   for column in 0..grid.points(:x) {
@@ -342,47 +336,50 @@ test "a value that isn't finite reaches only the points that give it a weight" {
 }
 
 test "terms that cancel give zeros" {
-  grid = Grid.plane(span(40), span(3))
+  grid = Grid.plane(spaced(40), spaced(3))
   operator = central(:x, 1, 2).minus(central(:x, 1, 2))
   expect Plan(operator, grid).apply(noise(grid.size, 1)).all(value => value == 0.0)
 }
 
 test "a grid that can't keep the order is refused" {
   laplacian = Operator.laplacian([:x, :y], 4)
-  expect Plan(laplacian, Grid.plane(span(6), span(5))) fails :boundary(:y, :too_few_points)
-  expect Plan(laplacian, Grid.plane(span(6), span(6))) succeeds
-  expect Plan(central(:z, 1, 2), Grid.plane(span(6), span(6))) fails :missing_axis(:z)
+  expect Plan(laplacian, Grid.plane(spaced(6), spaced(5))) fails :boundary(:y, :too_few_points)
+  expect Plan(laplacian, Grid.plane(spaced(6), spaced(6))) succeeds
+  expect Plan(central(:z, 1, 2), Grid.plane(spaced(6), spaced(6))) fails :missing_axis(:z)
 }
 
 test "a boundary stencil that overflows is refused, though the central one fits" {
-  expect Plan(central(:x, 1, 50), Grid.plane(span(99), span(2))) fails :boundary(:x, :overflow)
+  expect Plan(central(:x, 1, 50), Grid.plane(spaced(99), spaced(2))) fails :boundary(:x, :overflow)
 }
 
 test "a weight that an F64 can't hold is refused" {
   operator = central(:x, 2, 2)
   expect Plan(
     operator,
-    Grid.plane(span(5, each(1e-200, 1e200)), span(2)),
+    Grid.plane(spaced(5, each(1e-200, 1e200)), spaced(2)),
   ) fails :weight_out_of_range
 
   coefficient = each(F64.max_value(), F64.infinity(), 0.0 / 0.0)
-  expect Plan(operator.scaled(coefficient), Grid.plane(span(5), span(2))) fails :weight_out_of_range
+  expect Plan(
+    operator.scaled(coefficient),
+    Grid.plane(spaced(5), spaced(2)),
+  ) fails :weight_out_of_range
 }
 
 test "a product's coefficient may be too small for an F64, if its weights aren't" {
   // These coefficients are h^2, so the true weights are 1, -2 and 4.
   undivided = central(:x, 2, 2).scaled(1e-170).times(central(:y, 2, 2).scaled(1e-170))
-  values = Grid.plane(span(5), span(5)).sample(p => (p.x * p.y).powi(2))
-  found = Plan(undivided, Grid.plane(span(5, 1e-85), span(5, 1e-85))).apply(values)
+  values = Grid.plane(spaced(5), spaced(5)).sample(p => (p.x * p.y).powi(2))
+  found = Plan(undivided, Grid.plane(spaced(5, 1e-85), spaced(5, 1e-85))).apply(values)
   expect agree(found, List.filled(25, 4.0))
 }
 
 test "a coefficient that underflows is refused, and not taken for 0 or for a nearby number" {
   lost = central(:x, 2, 2).scaled(1e-170).scaled(1e-170)
-  expect Plan(lost, Grid.plane(span(5, 1e-85), span(2))) fails :weight_out_of_range
+  expect Plan(lost, Grid.plane(spaced(5, 1e-85), spaced(2))) fails :weight_out_of_range
 
   restored = central(:x, 1, 2).scaled(1e-162).scaled(7e-162).scaled(1e300)
-  expect Plan(restored, Grid.plane(span(5), span(2))) fails :weight_out_of_range
+  expect Plan(restored, Grid.plane(spaced(5), spaced(2))) fails :weight_out_of_range
 }
 
 // Products of powers of two are exact unless they leave an F64's range.
@@ -404,7 +401,7 @@ test "however a term is scaled, it's either applied exactly or refused" (
     if total.abs() > 1010 { stayed_in_range = false }
   }
 
-  grid = Grid.plane(span(3), span(2))
+  grid = Grid.plane(spaced(3), spaced(2))
   plan = Plan(operator, copy grid) catch :weight_out_of_range {
     expect not stayed_in_range
     return

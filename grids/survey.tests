@@ -1,10 +1,9 @@
 import random
 import ../exact/stencils { Stencil }
+import ../test/helpers { spaced }
 import ./ends { Ends, open_ends }
 import ./grid { Span }
 import ./operator { Operator }
-
-fn whole(points: Int) -> Span { Span { start: 0.0, end: F64(points - 1), points } }
 
 // The plain version, for finite values. It holds the whole grid, and takes a point at a time.
 fn plain_survey(plan: Plan, values: [F64], expected: [F64]) -> Survey {
@@ -42,9 +41,9 @@ test "batches of any size find what the plain version does" (
 ) {
   rules = each([open_ends; 3], drawn)
   grid = if z is some(layers) {
-    Grid.box(whole(x), whole(y), whole(layers), rules[0], rules[1], rules[2])
+    Grid.box(spaced(x), spaced(y), spaced(layers), rules[0], rules[1], rules[2])
   } else {
-    Grid.plane(whole(x), whole(y), rules[0], rules[1])
+    Grid.plane(spaced(x), spaced(y), rules[0], rules[1])
   }
 
   operator = each(Operator.laplacian(grid.axes(), 2), Operator.along(:x, Stencil.forward(1, 1)))
@@ -61,7 +60,7 @@ test "batches of any size find what the plain version does" (
 
 test "a batch keeps all the samples that a far-reaching stencil reads" {
   ends = each(open_ends, :periodic, :bounded(:odd, :even))
-  grid = Grid.box(whole(5), whole(12), whole(130), ends, ends, ends)
+  grid = Grid.box(spaced(5), spaced(12), spaced(130), ends, ends, ends)
   stencil = Stencil.derive(1, each([-11, 0], [0, 11], [-3, 7]))
   along_y = Operator.along(:y, Stencil.backward(1, 3))
   plan = Plan(each(along_y, Operator.along(:z, stencil).times(along_y)), copy grid)
@@ -70,7 +69,7 @@ test "a batch keeps all the samples that a far-reaching stencil reads" {
 }
 
 test "only a plan that wraps around the last axis needs all the samples at once" {
-  (laplacian, side) = (Operator.laplacian([:x, :y, :z], 4), whole(20))
+  (laplacian, side) = (Operator.laplacian([:x, :y, :z], 4), spaced(20))
   walled = Grid.box(side, side, side, :periodic, :periodic, :bounded(:even, :odd))
   expect Plan(laplacian, walled).reach == 2 * 400
   expect Plan(laplacian, Grid.box(side, side, side, z_ends: :periodic)).reach == 19 * 400
@@ -79,7 +78,7 @@ test "only a plan that wraps around the last axis needs all the samples at once"
 fn ripple(p: Point) -> F64 { (p.x + 0.3 * p.y * p.z).sin() }
 
 test "a lone error or bad value is found at any point" {
-  grid = Grid.box(whole(7), whole(4), whole(5))
+  grid = Grid.box(spaced(7), spaced(4), spaced(5))
   plan = Plan(Operator.laplacian(grid.axes(), 2), copy grid)
   batching = Batching { batch: 49, job: 21 }
   bad = each(F64.nan(), F64.infinity(), -F64.infinity())
@@ -95,7 +94,7 @@ test "a lone error or bad value is found at any point" {
 }
 
 test "of several equal errors or bad values, the first is reported" {
-  plan = Plan(Operator.identity(), Grid.plane(whole(4), whole(20)))
+  plan = Plan(Operator.identity(), Grid.plane(spaced(4), spaced(20)))
   small = Batching { batch: 8, job: 4 }
   expect Survey(plan, p => if p.y >= 5.0 { 1.0 } else { 0.0 }, _ => 0.0, small).worst == 20
 

@@ -2,10 +2,9 @@
 
 import math { pi }
 import stencil { CheckOptions, Convergence, Ends, Grid, Operator, Plan, Point, Span, Stencil }
+import ./helpers { spaced }
 
 // A spacing of 1 keeps all the arithmetic exact, so results can be compared with `==`.
-fn whole(points: Int) -> Span { Span { start: 0.0, end: F64(points - 1), points } }
-
 fn check_laplacian(grid: Grid) {
   values = grid.sample(p => p.x * p.x * p.y + p.y * p.y * p.y + p.z * p.z * p.z)
   found = Plan(Operator.laplacian(grid.axes(), 2), grid).apply(values)
@@ -63,15 +62,15 @@ fn check_long_request(derivative: Int, points: Size) {
 }
 
 fn main() {
-  check_laplacian(Grid.plane(whole(3001), whole(2999)))
-  check_laplacian(Grid.plane(whole(500_003), whole(5)))
-  check_laplacian(Grid.plane(whole(4), whole(100_003)))
-  check_laplacian(Grid.box(whole(211), whole(199), whole(203)))
-  check_laplacian(Grid.box(whole(301), whole(259), whole(37)))  // This one is tiled.
-  check_biharmonic(Grid.plane(whole(1201), whole(1199)))
-  check_biharmonic(Grid.box(whole(301), whole(259), whole(37)))
-  check_checker(Grid.plane(whole(900), whole(700)), Point { x: 0.5, y: 698.5, z: 0.0 })
-  check_checker(Grid.box(whole(70), whole(80), whole(90)), Point { x: 3.5, y: 0.0, z: 60.5 })
+  check_laplacian(Grid.plane(spaced(3001), spaced(2999)))
+  check_laplacian(Grid.plane(spaced(500_003), spaced(5)))
+  check_laplacian(Grid.plane(spaced(4), spaced(100_003)))
+  check_laplacian(Grid.box(spaced(211), spaced(199), spaced(203)))
+  check_laplacian(Grid.box(spaced(301), spaced(259), spaced(37)))  // This one is tiled.
+  check_biharmonic(Grid.plane(spaced(1201), spaced(1199)))
+  check_biharmonic(Grid.box(spaced(301), spaced(259), spaced(37)))
+  check_checker(Grid.plane(spaced(900), spaced(700)), Point { x: 0.5, y: 698.5, z: 0.0 })
+  check_checker(Grid.box(spaced(70), spaced(80), spaced(90)), Point { x: 3.5, y: 0.0, z: 60.5 })
   check_ends(:periodic, :periodic, :periodic)
   check_ends(:periodic, :periodic, :bounded(:even, :odd))
   check_ends(:bounded(:even, :odd), :bounded(:even, :odd), :periodic)

@@ -2,23 +2,12 @@
 
 import random { Rng }
 import stencil { Axis, Grid, Operator, Plan, Span, Stencil }
+import ./helpers { decay, heat_step, in_one }
 
 fn periodic(axes: Int, points: Int) -> Grid {
   side = Span { start: 0.0, end: F64(points), points }
   if axes == 2 { return Grid.plane(side, side, :periodic, :periodic) }
   Grid.box(side, side, side, :periodic, :periodic, :periodic)
-}
-
-fn heat_step(by: F64, axes: [Axis]) -> Operator {
-  Operator.identity().plus(Operator.laplacian(axes, 2).scaled(by))
-}
-
-fn decay(by: F64) -> Operator { Operator.identity().minus(Operator.identity().scaled(by)) }
-
-fn in_one(count: Int, step: Operator) -> Operator {
-  var product = copy step
-  for _ in 1..count { product = product.times(step) }
-  product
 }
 
 fn check_spike(operator: Operator, grid: Grid, expected: [(Size, Size, Size, F64)]) {
