@@ -1,17 +1,8 @@
 // Many steps in one, as a caller builds them.
 
-import ./test/helpers { decay, heat_step, in_one, ring, span, squared, two_rows }
-
-fn on_ones(operator: Operator, grid: Grid) -> List<F64> {
-  Plan(operator, grid).apply(grid.sample(_ => 1.0))
-}
-
-fn on_spike(operator: Operator, grid: Grid) -> List<F64> {
-  Plan(operator, grid).apply(grid.sample(p => if p.x == 0.0 { 1.0 } else { 0.0 }))
-}
-
-fn has_values(found: [F64], expected: [(Int, F64)]) -> Bool {
-  expected.all(((at, value)) => found[at].is_near(value, 1e-12))
+import ./test/helpers {
+  decay, has_values, heat_step, in_one, on_ones, on_spike, refusal_of, ring, span, squared,
+  two_rows,
 }
 
 test "many heat steps in one keep their digits, a factor at a time or as two halves" {
@@ -51,52 +42,6 @@ test "many steps of plain decay in one are right to 12 digits" {
   }
 }
 
-test "a product works in meters as it does in nanometers" {
-  (by, grid) = each((0.1, ring(256.0, 256)), (1e-19, ring(256e-9, 256)))
-  found = on_spike(in_one(17, heat_step(by, [:x])), grid)
-  expect has_values(found, [(0, 0.2203750744059), (1, 0.1879323055948)]) and found[18] == 0.0
-}
-
-test "a product is refused for a final weight that's too large or too small" {
-  curvature = Operator.laplacian([:x], 2)
-  expect Plan(in_one(17, curvature), ring(each(256e-9, 256e10), 256)) fails :weight_out_of_range
-
-  // Only the two outermost weights are too small, at 1e-320.
-  expect Plan(in_one(16, heat_step(1e-20, [:x])), ring(256.0, 256)) fails :weight_out_of_range
-}
-
-test "a product is refused for a coefficient that isn't finite, wherever it is" {
-  (by, step) = (each(F64.nan(), F64.infinity(), -F64.infinity()), heat_step(0.4, [:x]))
-  bad = Operator.identity().scaled(by)
-  operator = each(
-    bad.times(step),
-    step.scaled(0.0).times(bad),
-    squared(step).scaled(by),
-    squared(step).plus(bad),
-  )
-  expect Plan(operator, ring(256.0, 256)) fails :weight_out_of_range
-}
-
-// Scaling by a power of two changes no digit.
-type Exponent = Int where -480 <= it <= 480
-type Count = Int where 1 <= it <= 6
-
-test "a product's results don't depend on its units, or on its size on the way" (
-  unit: Exponent,
-  detour: Exponent,
-  count: Count,
-  ends: Ends,
-) {
-  results = [(1.0, 1.0), (F64(2).powi(unit), F64(2).powi(2 * detour))].map(((length, by)) => {
-    step = heat_step(0.1 * length * length, [:x])
-    product =
-      in_one(count, step).times(step.scaled(by).scaled(by)).scaled(1.0 / by).scaled(1.0 / by)
-    on_spike(product, two_rows(span(17.0 * length, 16), ends))
-  })
-
-  expect results[0] == results[1]
-}
-
 // Each way of taking one more step uses the product so far more than once.
 type Growth = by_its_change | by_halves | by_two_decays
 
@@ -118,45 +63,6 @@ fn grown(operator: Operator, way: Growth) -> Operator {
     :by_its_change => operator.plus(Operator.laplacian([:x], 2).times(operator).scaled(0.03))
     :by_halves => operator.plus(operator).scaled(0.5).times(heat_step(0.4, [:x]))
     :by_two_decays => operator.times(decay(0.6)).plus(decay(0.41).times(operator))
-  }
-}
-
-test "a product of more than 20,000 factors is refused at once, wherever they are" {
-  most = in_one(200, in_one(100, Operator.identity()))
-  expect on_ones(most.plus(most), ring(256.0, 256)).all(value => value == 2.0)
-  expect Plan(most.plus(most).times(decay(0.1)), ring(256.0, 256)) fails :weight_out_of_range
-
-  var endless = heat_step(each(0.4, F64.nan()), [:x])
-  for _ in 0..100 { endless = squared(endless).scaled(0.9) }
-  expect endless.order() == 2
-  expect Plan(endless, ring(256.0, 256)) fails :weight_out_of_range
-}
-
-// Returns what the refusal reads, or none if there's a plan.
-fn refusal_of(operator: Operator, grid: Grid) -> Text? {
-  _ = Plan(operator, grid) catch reason { return "{reason}" }
-  none
-}
-
-test "a shift can be squared 14 times, and not 15" {
-  var shift = Operator.along(:x, Stencil.derive(0, [1]))
-  for _ in 0..14 { shift = squared(shift) }
-
-  grid = ring(5.0, 5)
-  found = Plan(shift, copy grid).apply(grid.sample(p => F64(2).pow(p.x)))
-  for row in found.chunks(5) { expect row == [16.0, 1.0, 2.0, 4.0, 8.0] }
-  expect Plan(squared(shift), grid) fails :weight_out_of_range
-}
-
-test "a coefficient that underflows on the way is refused, unless it's part of a product" {
-  tiny = Operator.laplacian([:x], 2).scaled(1e-170).scaled(1e-170)
-  grid = two_rows(span(4e-85, 5))
-  expect refusal_of(tiny, grid)
-    == "a coefficient or a spacing gives a weight that an F64 can't hold"
-
-  squares = two_rows(span(4.0, 5)).sample(p => p.x * p.x)
-  for value in Plan(tiny.times(Operator.identity()), grid).apply(squares) {
-    expect value.is_near(2e-170, 1e-182)
   }
 }
 

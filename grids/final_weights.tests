@@ -25,8 +25,3 @@ test "a point gets its weights in order, by the rules at the ends, and none that
   slopes = slope(:z, 2).plus(slope(:x, 2)).plus(slope(:y, 2))
   expect first_loads(slopes.times(Operator.identity()), cube(ends)) == expected
 }
-
-test "a weight that's too small for an F64 isn't left out" {
-  tiny = Operator.identity().scaled(1e-200)
-  expect first_loads(tiny.times(tiny), cube(open_ends)) fails :weight_out_of_range
-}

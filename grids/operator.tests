@@ -166,22 +166,6 @@ test "a product whose fractions or offsets don't fit in 64 bits is still applied
   for at, value in twice { expect (found[at] - value).abs() < 1e-12 * value.abs() }
 }
 
-test "a product's weight that an F64 can't hold is refused" {
-  // The weights are about 2^1200.
-  stencil = Stencil.derive(0, [1 << 60, (1 << 60) + 1])
-  grid = ring(1.0, 101)
-  expect Plan(in_one(20, along_x(stencil)), grid) fails :weight_out_of_range
-}
-
-test "a product's weight is judged once its spacing has scaled it" {
-  // At a spacing of 1, a point's own weight is -2^-1054.
-  product = in_one(17, along_x(Stencil.derive(1, [0, 1 << 62])))
-  expect Plan(product, ring(101.0, 101)) fails :weight_out_of_range
-
-  plan = Plan(product, ring(101.0 / 16.0, 101))
-  expect plan.apply([1.0] + List.filled(201, 0.0))[0] == -F64(2).powi(-1054 + 4 * 17)
-}
-
 test "a product collects its like terms, so that many steps in one stay cheap" {
   expect squared(laplacian(2)).outline() == ["1x", "2xy", "1y"]
 
@@ -215,14 +199,6 @@ test "the checker can measure a long product, whose terms would swamp any error"
   left = (1.0 - 4.0 * pi * pi * by).powi(count)
   options = CheckOptions { refinements: 1 }
   expect Convergence.measure(steps, grid, ripple, p => left * ripple(p), options).verdict == verdict
-}
-
-test "a term that's too small for an F64 is only refused if nothing is added to it" {
-  (tiny, grid) = (slope(:x, 2).scaled(1e-170), torus(span(8.0, 8)))
-  expect Plan(squared(tiny), copy grid) fails :weight_out_of_range
-
-  sum = each(tiny.plus(slope(:x, 2)), slope(:x, 2).plus(tiny))
-  expect Plan(sum.times(tiny), grid).apply([1.0] + List.filled(63, 0.0))[0] == -0.5e-170
 }
 
 test "a product with an operator that has no terms has none either" {

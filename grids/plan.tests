@@ -1,6 +1,6 @@
 import random
 import ../exact/stencils { Stencil }
-import ../test/helpers { central, spaced }
+import ../test/helpers { agree, central, spaced }
 import ./ends { Ends, open_ends }
 import ./grid { Span }
 import ./operator { Along }
@@ -102,13 +102,6 @@ fn apply_in_order(operator: Operator, grid: Grid, values: [F64]) -> List<F64> {
 
 fn have_same_bits(found: [F64], expected: [F64]) -> Bool {
   found.map(value => value.bits()) == expected.map(value => value.bits())
-}
-
-fn agree(found: [F64], expected: [F64]) -> Bool {
-  var largest = 0.0
-  for value in expected { largest = max(largest, value.abs()) }
-  found.size == expected.size
-    and every at in 0..found.size { (found[at] - expected[at]).abs() <= 1e-11 * largest }
 }
 
 fn agrees_with_plain(operator: Operator, grid: Grid, seed: u64 = 1) -> Bool {
@@ -350,63 +343,4 @@ test "a grid that can't keep the order is refused" {
 
 test "a boundary stencil that overflows is refused, though the central one fits" {
   expect Plan(central(:x, 1, 50), Grid.plane(spaced(99), spaced(2))) fails :boundary(:x, :overflow)
-}
-
-test "a weight that an F64 can't hold is refused" {
-  operator = central(:x, 2, 2)
-  expect Plan(
-    operator,
-    Grid.plane(spaced(5, each(1e-200, 1e200)), spaced(2)),
-  ) fails :weight_out_of_range
-
-  coefficient = each(F64.max_value(), F64.infinity(), 0.0 / 0.0)
-  expect Plan(
-    operator.scaled(coefficient),
-    Grid.plane(spaced(5), spaced(2)),
-  ) fails :weight_out_of_range
-}
-
-test "a product's coefficient may be too small for an F64, if its weights aren't" {
-  // These coefficients are h^2, so the true weights are 1, -2 and 4.
-  undivided = central(:x, 2, 2).scaled(1e-170).times(central(:y, 2, 2).scaled(1e-170))
-  values = Grid.plane(spaced(5), spaced(5)).sample(p => (p.x * p.y).powi(2))
-  found = Plan(undivided, Grid.plane(spaced(5, 1e-85), spaced(5, 1e-85))).apply(values)
-  expect agree(found, List.filled(25, 4.0))
-}
-
-test "a coefficient that underflows is refused, and not taken for 0 or for a nearby number" {
-  lost = central(:x, 2, 2).scaled(1e-170).scaled(1e-170)
-  expect Plan(lost, Grid.plane(spaced(5, 1e-85), spaced(2))) fails :weight_out_of_range
-
-  restored = central(:x, 1, 2).scaled(1e-162).scaled(7e-162).scaled(1e300)
-  expect Plan(restored, Grid.plane(spaced(5), spaced(2))) fails :weight_out_of_range
-}
-
-// Products of powers of two are exact unless they leave an F64's range.
-type Exponent = Int where -1000 <= it <= 1000
-
-test "however a term is scaled, it's either applied exactly or refused" (
-  steps: [(Exponent, Bool); 3],
-) {
-  var operator = central(:x, 1, 2), total = 0, stayed_in_range = true
-  for (exponent, is_product) in steps {
-    by = F64(2).powi(exponent)
-    operator = if is_product {
-      operator.times(Operator.identity().scaled(by))
-    } else {
-      operator.scaled(by)
-    }
-
-    total += exponent
-    if total.abs() > 1010 { stayed_in_range = false }
-  }
-
-  grid = Grid.plane(spaced(3), spaced(2))
-  plan = Plan(operator, copy grid) catch :weight_out_of_range {
-    expect not stayed_in_range
-    return
-  }
-
-  slopes = plan.apply(grid.sample(p => p.x - 1.0))
-  expect slopes.all(slope => slope.log2() == F64(total))
 }

@@ -1,7 +1,7 @@
 // The grids and operators that several tests use. It isn't a .tests file, so that the scripts
 // beside it can import it too.
 
-import stencil { Axis, Ends, Grid, Operator, Span, Stencil }
+import stencil { Axis, Ends, Grid, Operator, Plan, Span, Stencil }
 
 // From 0 to `end`.
 pub fn span(end: F64, points: Int) -> Span { Span { start: 0.0, end, points } }
@@ -52,4 +52,30 @@ pub fn in_one(count: Int, step: Operator) -> Operator {
 pub fn are_near(found: [F64], expected: [F64], divisor: F64 = 1.0) -> Bool {
   found.size == expected.size
     and every at in 0..found.size { (found[at] - expected[at] / divisor).abs() < 1e-13 }
+}
+
+// Whether they match to 11 digits of the largest expected value, whatever its size.
+pub fn agree(found: [F64], expected: [F64]) -> Bool {
+  var largest = 0.0
+  for value in expected { largest = max(largest, value.abs()) }
+  found.size == expected.size
+    and every at in 0..found.size { (found[at] - expected[at]).abs() <= 1e-11 * largest }
+}
+
+pub fn has_values(found: [F64], expected: [(Int, F64)]) -> Bool {
+  expected.all(((at, value)) => found[at].is_near(value, 1e-12))
+}
+
+pub fn on_ones(operator: Operator, grid: Grid) -> List<F64> {
+  Plan(operator, grid).apply(grid.sample(_ => 1.0))
+}
+
+pub fn on_spike(operator: Operator, grid: Grid) -> List<F64> {
+  Plan(operator, grid).apply(grid.sample(p => if p.x == 0.0 { 1.0 } else { 0.0 }))
+}
+
+// Returns what the refusal reads, or none if there's a plan.
+pub fn refusal_of(operator: Operator, grid: Grid) -> Text? {
+  _ = Plan(operator, grid) catch reason { return "{reason}" }
+  none
 }
