@@ -14,6 +14,7 @@ internal data Expansion {
   numerators: Numerators,
   denominator: Integer,
   // What the numerators' magnitudes would add up to, if the terms of any one factor didn't cancel.
+  // No weight depends on it. It's only for the checker's estimate of rounding.
   bulk: Integer,
 }
 
@@ -132,12 +133,11 @@ internal fn Expansion.times(self, other: Expansion, grid: Grid) -> Expansion {
   (along_z, zs) = products(@pieces[2], other.pieces[2], grid.line(:z))
   places = [xs, ys, zs]
   numerators = multiplied(@numerators, other.numerators, places)
-  (first, second) = (@bulk.mul(other.magnitude()), other.bulk.mul(@magnitude()))
   product = Expansion {
     pieces: [along_x, along_y, along_z],
     numerators,
     denominator: @denominator.mul(other.denominator),
-    bulk: if first.compare(second) > 0 { first } else { second },
+    bulk: @bulk_times(other),
   }
 
   prove every key: [Int; 3], left: [Int; 3], right: [Int; 3] {
@@ -199,6 +199,16 @@ spec fn are_pairs(made: Numerators, lefts: Numerators, rights: Numerators, place
       any right, _ in rights { is_key_for(key, left, right, places) }
     }
   }
+}
+
+// A caller's coefficients were rounded, so terms that should cancel within a factor leave an error
+// in proportion to its bulk. The rest of the product scales that by its true magnitude. Either side
+// may have the worst such factor, so this takes the larger. Multiplying the two bulks would
+// compound every factor's cancellation, and the checker would take a long product's real error for
+// rounding.
+fn Expansion.bulk_times(self, other: Expansion) -> Integer {
+  (from_self, from_other) = (@bulk.mul(other.magnitude()), other.bulk.mul(@magnitude()))
+  if from_self.compare(from_other) > 0 { from_self } else { from_other }
 }
 
 fn Expansion.magnitude(self) -> Integer {

@@ -155,7 +155,7 @@ inline fn add_end<radius>(edit sum: Vector, weights: [Vector], line: [F64], firs
     identical(sum[lane], plus_end((old sum)[lane], weights, lane, line, first, 2 * radius + 2))
   }
 
-  for nth in 0..2 * radius + 2 {
+  for nth in 0..strips.end_columns(radius) {
     value = line[first + nth]
     for lane in 0..vector_size {
       sum[lane] = add_unless_zero(sum[lane], weights[nth][lane], value)

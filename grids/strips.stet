@@ -118,12 +118,22 @@ fn Run.new(start: Size, end: Size, loads: [Load]) -> Run {
   }
 }
 
-// Chooses how many vectors wide a run's blocks are. Each multiply-add waits for the last one on the
-// same sum, so wide blocks are faster, but the last block repeats some of the one before it.
+// Chooses how many vectors wide a run's blocks are.
 fn block_vectors(columns: Size) -> Size {
-  fitting = [8, 7, 6, 5, 4].filter(vectors => vectors * vector_size <= columns)
-  fitting.min_by(vectors => columns.ceil_div(vectors * vector_size) * (vectors + 2)) else 1
+  cheapest_block(columns, vectors => vectors * vector_size <= columns) else 1
 }
+
+// Of the kernel's wide blocks that fit, returns the vectors in the one that covers these columns
+// fastest. The last block repeats some of the one before it, and so costs as much as any other.
+fn cheapest_block(columns: Size, fits: fn(Size) -> Bool) -> Size? {
+  fitting = [8, 7, 6, 5, 4].filter(vectors => fits(vectors))
+  fitting.min_by(vectors => columns.ceil_div(vectors * vector_size) * (vectors + block_overhead))
+}
+
+// About what a block costs beyond its own vectors, counted in vectors. However wide it is, it reads
+// each step's weights, and a cluster loads one more vector on each side. This favors wide blocks,
+// which also wait less, since each multiply-add waits for the last one on the same sum.
+const block_overhead = 2
 
 fn run_steps(loads: [Load], back: Size, radius: Radius) -> List<RunStep> {
   var steps = List<RunStep>(), rest = loads

@@ -17,10 +17,14 @@ internal data WholeRow {
 
 // What takes a cluster's place at the ends of a row. The first `radius` lanes of item n weigh the
 // nth of the row's first `end_columns`, and the last `radius` lanes the nth of its last.
-internal type EndWeights = [[F64; vector_size]; 2 * max_radius + 2]
+internal type EndWeights = [[F64; vector_size]; max_end_columns]
 
-// A boundary stencil has up to one more point than the central one.
+// A boundary stencil has up to one more point than the central one. The claims and the layout's
+// check count these for themselves, so that they'd catch a slip here.
 internal inline fn end_columns(radius: Radius) -> Size { 2 * radius + 2 }
+
+// This is `end_columns(max_radius)`, which an array's size can't call.
+const max_end_columns = 2 * max_radius + 2
 
 // Returns none if the row isn't of that kind, or is too short for wide blocks. `middle` is the part
 // of `row` that has its middle column.
@@ -39,7 +43,7 @@ fn WholeRow.matching(row: [Columns], middle: Columns, width: Size) -> WholeRow? 
   steps = List.filled_by(centers.size, at => RunStep { ..run.steps[at], place: back + centers[at] })
   var ends = List.filled(
     steps.count(step => step.kind is not :single),
-    [[0.0; vector_size]; 2 * max_radius + 2],
+    [[0.0; vector_size]; max_end_columns],
   )
   for columns in row {
     if columns.start == middle.start { continue }
@@ -91,8 +95,8 @@ fn place_end_column(
 
 // A block is either the whole row, or leaves a vector's room at any end that it doesn't reach.
 fn whole_row_vectors(width: Size) -> Size? {
-  fitting = [8, 7, 6, 5, 4].filter(
-    vectors => vectors * vector_size == width or (vectors + 1) * vector_size <= width
+  cheapest_block(
+    width,
+    vectors => vectors * vector_size == width or (vectors + 1) * vector_size <= width,
   )
-  fitting.min_by(vectors => width.ceil_div(vectors * vector_size) * (vectors + 2))
 }
