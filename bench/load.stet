@@ -1,5 +1,6 @@
-// The load that TICKET.md describes, written as a caller would. Each part prints a summary of its
-// answer, and logs its time. To run only some of the parts, name them as arguments.
+// The load that the package was tuned on: heat steps on planes, operators on boxes, and the
+// checker. Each part prints a summary of its answer, and logs its time. To run only some of the
+// parts, name them as arguments.
 
 import stencil { Axis, Convergence, Grid, Operator, Plan, Point, Span, Stencil }
 

@@ -24,6 +24,7 @@ internal type FinalWeights {
   taps: List<List<List<RoundedTap>>>,
   // The expansion's bulk, as a weight.
   bulk: F64,
+  // The claims trace each weight back through these, to a term.
   sum: ProofOnly<Expansion>,
   kinds: ProofOnly<Kinds>,
 }
@@ -54,6 +55,8 @@ internal fn FinalWeights.new(operator: Operator, grid: Grid) -> FinalWeights fai
   claim if succeeds { result.are_from(operator, grid) }
 
   if operator.is_too_long() { fail :weight_out_of_range }
+
+  // The ends are fitted first, since that may refuse a product that is far too long to expand.
   x_pieces = operator.pieces_along(:x, grid.line(:x))
   x = zones_along(:x, x_pieces, grid)
   y_pieces = operator.pieces_along(:y, grid.line(:y))

@@ -19,7 +19,7 @@ pub type Plan {
   // The grid is cut along z, each slab along y, and each band along x.
   slabs: List<Slab>,
   schedule: Schedule,
-  // The most that the terms' results can change, in all, if each value changes by at most 1.
+  // The checker's estimate of how many times over a result can have the values' rounding.
   internal gain: F64,
   // The farthest that any point reads, in either direction along the list.
   internal reach: Size,

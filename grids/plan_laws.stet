@@ -36,8 +36,8 @@ spec fn may_step(operator: Operator, grid: Grid, axis: Axis, index: Int, offset:
 proof fn zones_take_safe_steps(operator: Operator, grid: Grid, axis: Axis, index: Size) {
   require index < grid.points(axis)
 
-  claim every zone: Zone, term: Size, offset: Int {
-    if serves(zone, axis, index, operator, grid) and zone.reads(term, offset) {
+  claim every zone: Zone, place: Size, offset: Int {
+    if serves(zone, axis, index, operator, grid) and zone.reads(place, offset) {
       may_step(operator, grid, axis, index, offset)
     }
   }

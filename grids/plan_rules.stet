@@ -28,7 +28,8 @@ pub spec fn Plan.follows(self, operator: Operator) -> Bool {
   }
 }
 
-// Whether the point's loads are made from stencils that stay on the grid there and keep the order.
+// Whether the point's loads are made from stencils that stay on the grid there and keep the order,
+// and each is at the taps of a single term.
 pub spec fn Plan.follows_at(self, operator: Operator, i: Size, j: Size, k: Size) -> Bool {
   any region: Region, weights: Weights {
     Zoning { x, y, z } = weights.zoning()
