@@ -1,8 +1,8 @@
 // Runs the long products that are too much for the test runner.
 
 import random { Rng }
-import stencil { Axis, Grid, Operator, Plan, Span, Stencil }
-import ./helpers { decay, heat_step, in_one }
+import stencil { Axis, Grid, Operator, Plan, PlanRefusal, Span, Stencil }
+import ./helpers { decay, heat_step, in_one, spaced }
 
 fn periodic(axes: Int, points: Int) -> Grid {
   side = Span { start: 0.0, end: F64(points), points }
@@ -37,6 +37,13 @@ fn check_carrying_in_a_box() {
     (31, 31, 31, 0.0008853710625),
     (11, 0, 0, 0.0),
   ])
+}
+
+// With open ends this has millions of terms, so it has to be refused before it's multiplied out.
+fn check_early_refusal() {
+  open = Grid.box(spaced(32), spaced(32), spaced(32))
+  _ = Plan(in_one(40, carrying_step()), open) catch PlanRefusal.boundary(:x, _) { return }
+  panic("forty steps in one weren't refused at an open end")
 }
 
 fn check_most_factors() {
@@ -104,9 +111,10 @@ fn check_drawn_steps(seed: Size) {
 fn main() {
   start = Clock.monotonic()
   check_carrying_in_a_box()
+  check_early_refusal()
 
   // This leaves room for a slow and busy machine.
-  if Clock.monotonic() - start > 30s { panic("ten steps in one were slow to plan") }
+  if Clock.monotonic() - start > 30s { panic("many steps in one were slow to plan or to refuse") }
 
   check_heat_on_a_plane()
   check_most_factors()
