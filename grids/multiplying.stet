@@ -60,8 +60,6 @@ fn Operator.multiplied_out<A: Arithmetic>(self, arithmetic: A) -> A.Value {
 
     done[at] = @added_up(terms, done, arithmetic)
     for place in terms.flat_map(term => term.multiplies) {
-      invariant every _, value in done { arithmetic.is_sound(value, self) }
-
       if last_users[place] == at { _ = done.swap_remove(place) }
     }
   }

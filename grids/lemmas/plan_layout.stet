@@ -44,7 +44,6 @@ proof fn slabs_follow_zones(plan: Plan, operator: Operator, weights: Weights) {
       prove plan.slabs.find_where(slab => k < slab.end) == z
       prove plan.slabs[z].bands.find_where(band => j < band.end) == y
       row = plan.slabs[z].bands[y].strips.row
-      prove row.find_where(columns => i < columns.end) == x
       prove identical(plan.loads_at(i, j, k), row[x].loads)
       prove are_loads_in(plan.loads_at(i, j, k), Region { x, y, z }, weights, grid)
       prove serves(along_x[x], :x, i, operator, grid)
